@@ -1,0 +1,84 @@
+// A holding is a list of lots, oldest first, so that each share remembers how long it's been held.
+import json { Json }
+import time
+import ./dates { Day }
+
+// No company has issued this many, and it keeps every split clear of overflow.
+pub const max_shares = 999_999_999_999
+
+pub type Shares = Int where 0 <= it <= max_shares
+pub type SplitTerm = Int where 1 <= it <= 10_000, "Enter a whole number from 1 to 10,000."
+
+// Every `old_shares` become `new_shares`.
+pub data Ratio is Json { new_shares: SplitTerm, old_shares: SplitTerm }
+
+pub data Lot is Json { held_since: Day, shares: Shares }
+
+pub fn shares_in(lot: Lot) -> Int { lot.shares }
+
+pub fn Lot.days_held(self, on: Day) -> Int { time.days_between(@held_since, on) }
+
+// Counts the shares that have been held for at least `days` by the given day.
+pub fn held_for(lots: [Lot], days: Int, on: Day) -> Int {
+  lots.sum(lot => if lot.days_held(on) >= days { lot.shares } else { 0 })
+}
+
+// Takes the oldest shares first. A lot that's sold out stays in the list, with no shares.
+pub fn after_sale(lots: [Lot], sold: Shares) -> List<Lot> {
+  require sold <= lots.sum(shares_in)
+  claim result.sum(shares_in) == lots.sum(shares_in) - sold
+  claim result.size == lots.size
+  claim every i in 0..lots.size {
+    result[i].held_since == lots[i].held_since and result[i].shares <= lots[i].shares
+  }
+
+  // A lot is only touched once every older one has gone.
+  claim every i in 0..lots.size {
+    every older in 0..i { result[i] == lots[i] or result[older].shares == 0 }
+  }
+
+  var kept = List<Lot>(), to_sell = sold
+  for at, lot in lots {
+    invariant to_sell == max(0, sold - lots[..at].sum(shares_in))
+    invariant kept.sum(shares_in) == lots[..at].sum(shares_in) - (sold - to_sell)
+    invariant to_sell == 0 or every older in kept { older.shares == 0 }
+
+    taken = min(lot.shares, to_sell)
+    kept.push(Lot { ..lot, shares: lot.shares - taken })
+    to_sell -= taken
+  }
+
+  kept
+}
+
+pub fn Ratio.apply(self, shares: Int) -> Int { shares * @new_shares / @old_shares }
+
+// A fraction of a share passes on to the next lot, and the last one is paid out in cash. So
+// rounding can't make a share older than it is.
+pub fn after_split(lots: [Lot], ratio: Ratio) -> List<Lot> {
+  require ratio.apply(lots.sum(shares_in)) <= max_shares
+  claim result.sum(shares_in) == lots.sum(shares_in) * ratio.new_shares / ratio.old_shares
+
+  // No holding period restarts: each lot keeps its date, and its part of the holding to within
+  // less than a share.
+  claim result.size == lots.size
+  claim every i in 0..lots.size { result[i].held_since == lots[i].held_since }
+  claim every i in 0..lots.size {
+    -ratio.old_shares
+      < result[i].shares * ratio.old_shares - lots[i].shares * ratio.new_shares
+      < ratio.old_shares
+  }
+
+  var split = List<Lot>(), carry = 0
+  for at, lot in lots {
+    invariant 0 <= carry < ratio.old_shares
+    invariant split.sum(shares_in) * ratio.old_shares + carry
+      == lots[..at].sum(shares_in) * ratio.new_shares
+
+    parts = lot.shares * ratio.new_shares + carry
+    split.push(Lot { ..lot, shares: parts / ratio.old_shares })
+    carry = parts % ratio.old_shares
+  }
+
+  split
+}
