@@ -1,0 +1,51 @@
+import ./helpers { buy, day, sell, split }
+
+fn lots_on(events: [Event], date: Str) -> List<Text> {
+  match holding_on(history_of(events, 1), day(date)) {
+    :known(held) => held.map(lot => "{lot.shares} since {lot.held_since}")
+    :broken_at(event) => ["broken on {event.date}"]
+  }
+}
+
+test "a trade counts from the day that it settles" {
+  events = [buy(100, "2025-01-06", "2025-01-08"), sell(40, "2025-02-03", "2025-02-05")]
+  expect lots_on(events, "2025-01-07").is_empty()
+  expect lots_on(events, "2025-01-08") == ["100 since 2025-01-08"]
+  expect lots_on(events, "2025-02-04") == ["100 since 2025-01-08"]
+  expect lots_on(events, "2025-02-05") == ["60 since 2025-01-08"]
+}
+
+test "a split applies to trades that were still waiting to settle" {
+  events = [
+    buy(100, "2025-01-06", "2025-01-08"), sell(10, "2025-01-06", "2025-01-09"),
+    split(2, 1, "2025-01-07"),
+  ]
+  expect lots_on(events, "2025-01-08") == ["200 since 2025-01-08"]
+  expect lots_on(events, "2025-01-09") == ["180 since 2025-01-08"]
+}
+
+test "one day's events go in the same order however they were entered" {
+  events = [
+    sell(210, "2025-03-03", "2025-03-05"),
+    buy(50, "2025-03-03", "2025-03-05"),
+    split(2, 1, "2025-03-03"),
+    buy(100, "2025-01-06", "2025-01-08"),
+  ]
+  expect lots_on(events, "2025-03-05") == ["0 since 2025-01-08", "40 since 2025-03-05"]
+  expect balances(history_of(events, 1)) == [100, 200, 250, 40]
+}
+
+test "a sale of too many shares breaks the history from then on" {
+  events = [
+    buy(100, "2025-01-06", "2025-01-08"), sell(101, "2025-02-03", "2025-02-05"),
+    buy(500, "2025-03-03", "2025-03-05"),
+  ]
+  expect lots_on(events, "2025-02-04") == ["100 since 2025-01-08"]
+  expect lots_on(events, "2025-06-01") == ["broken on 2025-02-03"]
+  expect balances(events) == [100]
+}
+
+test "splits that pass the limit break the history, and don't overflow" {
+  events = [buy(max_shares, "2025-01-06", "2025-01-08"), split(10_000, 1, "2025-02-03")]
+  expect lots_on(events, "2025-06-01") == ["broken on 2025-02-03"]
+}
