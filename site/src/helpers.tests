@@ -2,6 +2,9 @@ import time
 import ./dates { Day }
 import ./history { Event, Quantity, Trade }
 import ./lots { Ratio, SplitTerm }
+import ./residence { Residence }
+import ./slips { Slip }
+import ./treaties { Country }
 
 pub fn day(text: Str) -> Day { time.Date.parse(text) else panic("that isn't a date") }
 
@@ -18,3 +21,21 @@ pub fn split(new_shares: SplitTerm, old_shares: SplitTerm, on: Str) -> Event {
 }
 
 fn trade(shares: Quantity, settles: Str) -> Trade { Trade { shares, settles_on: day(settles) } }
+
+pub fn home(country: Country, since: Str) -> Residence {
+  Residence { id: 0, country, since: day(since) }
+}
+
+// An Aldmark company pays 10.00 on each of 100 shares, and withholds its usual 35%.
+pub fn june_slip() -> Slip {
+  Slip {
+    id: 10,
+    company: 1,
+    number: "A-1",
+    qualifying_day: day("2025-06-02"),
+    paid_on: day("2025-06-10"),
+    shares: 100,
+    gross: 1000,
+    withheld: 350,
+  }
+}

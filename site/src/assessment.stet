@@ -1,0 +1,94 @@
+// Works out the refund that one slip would earn, from the holding and the treaty.
+import json { Json }
+import ./dates { Day }
+import ./history { Event, holding_on, settled_count }
+import ./lots { Lot, held_for, shares_in }
+import ./residence { Residence, residence_on }
+import ./slips { Money, Slip }
+import ./treaties { Country, Percent, treaty_rate }
+
+// One line of a claim's schedule. `lots` and `held` are as they were on the qualifying day.
+pub type Line {
+  pub readonly slip: Slip,
+  pub readonly residence: Country,
+  pub readonly rate: Percent,
+  pub readonly lots: List<Lot>,
+  pub readonly held: Int,
+  pub readonly eligible: Int,
+  pub readonly refund: Money,
+}
+  claim 0 <= @refund <= @slip.withheld
+  claim 0 <= @eligible <= @held and @eligible <= @slip.shares
+
+pub Line is Json
+
+pub type Obstacle = no_residence | domestic | no_treaty(Country) | broken_history(Event)
+pub type Assessment = worked_out(Line) | blocked(Obstacle)
+
+// Rounding goes the tax office's way, both here and in the refund.
+pub fn treaty_tax(slip: Slip, rate: Percent) -> Money {
+  slip.gross.mul_div(rate, 100, :up) else never
+}
+
+pub fn excess_tax(slip: Slip, rate: Percent) -> Money {
+  max(slip.withheld - treaty_tax(slip, rate), 0)
+}
+
+// The part of the excess tax that falls on some of the slip's shares.
+pub fn excess_on(slip: Slip, rate: Percent, shares: Int) -> Money {
+  require 0 <= shares <= slip.shares
+  spec kept_cents = (slip.gross.units * rate + 99) / 100
+  claim result.units == max(slip.withheld.units - kept_cents, 0) * shares / slip.shares
+
+  // A refund never leaves the country with less than the treaty gives it.
+  claim result == 0 or (slip.withheld.units - result.units) * 100 >= slip.gross.units * rate
+
+  excess_tax(slip, rate).mul_div(shares, slip.shares, :down) else never
+}
+
+spec fn old_enough(held: [Lot], source: Country, day: Day) -> Int {
+  held.sum(lot => if lot.held_since.day_number() + source.holding_days <= day.day_number() {
+    lot.shares
+  } else {
+    0
+  })
+}
+
+pub fn assess(
+  slip: Slip,
+  source: Country,
+  history: [Event],
+  residences: [Residence],
+) -> Assessment {
+  claim if result is :worked_out(line) {
+    line.slip == slip and line.held == settled_count(history, slip.qualifying_day)
+  }
+
+  claim if result is :worked_out(line) {
+    line.eligible == min(slip.shares, old_enough(line.lots, source, slip.qualifying_day))
+  }
+
+  home = residence_on(residences, slip.paid_on) else return :blocked(:no_residence)
+  if home.country == source { return :blocked(:domestic) }
+  rate = treaty_rate(source, home.country) else return :blocked(:no_treaty(home.country))
+
+  match holding_on(history, slip.qualifying_day) {
+    :broken_at(event) => :blocked(:broken_history(event))
+    :known(held) => {
+      eligible = min(slip.shares, held_for(held, source.holding_days, slip.qualifying_day))
+      :worked_out(Line {
+        slip,
+        residence: home.country,
+        rate,
+        lots: held,
+        held: held.sum(shares_in),
+        eligible,
+        refund: excess_on(slip, rate, eligible),
+      })
+    }
+  }
+}
+
+// Each of a slip's shares is eligible, or too recent, or not held.
+pub fn Line.too_recent(self) -> Int { min(@slip.shares, @held) - @eligible }
+pub fn Line.not_held(self) -> Int { max(@slip.shares - @held, 0) }

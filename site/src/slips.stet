@@ -1,0 +1,27 @@
+import json { Json }
+import ./dates { Day }
+import ./history { Quantity }
+
+pub type Money = Decimal(2)
+
+pub type Amount = Money
+  where 0 <= it <= 999_999_999_999, "Enter an amount from 0 to 999,999,999,999."
+
+// A bank's advice of one dividend payment. Its amounts are in the currency of the company's
+// country.
+pub data Slip is Json {
+  key id: Int,
+  company: Int,
+  number: Text,
+  qualifying_day: Day,
+  paid_on: Day,
+  shares: Quantity,
+  gross: Amount,
+  withheld: Amount,
+}
+
+// Any one match is enough, so neither a reissued slip nor a mistyped date makes a second payment.
+pub fn is_same_payment(a: Slip, b: Slip) -> Bool {
+  a.company == b.company
+    and (a.qualifying_day == b.qualifying_day or a.paid_on == b.paid_on or a.number == b.number)
+}
