@@ -2,6 +2,7 @@ import time
 import ./dates { Day }
 import ./history { Event, Quantity, Trade }
 import ./lots { Ratio, SplitTerm }
+import ./records { Company, Records }
 import ./residence { Residence }
 import ./slips { Slip }
 import ./treaties { Country }
@@ -37,5 +38,29 @@ pub fn june_slip() -> Slip {
     shares: 100,
     gross: 1000,
     withheld: 350,
+  }
+}
+
+pub fn later_slip() -> Slip {
+  Slip {
+    ..june_slip(),
+    id: 11,
+    number: "A-2",
+    qualifying_day: day("2025-12-01"),
+    paid_on: day("2026-01-09"),
+  }
+}
+
+// A resident of Brevia has long held 100 shares each of an Aldmark and a Corvane company.
+pub fn records_with(slips: List<Slip>) -> Records {
+  purchase = buy(100, "2020-01-06", "2020-01-08")
+  Records {
+    residences: [Residence { ..home(:brevia, "2020-01-01"), id: 3 }],
+    companies: [
+      Company { id: 1, name: "Alder", country: :aldmark },
+      Company { id: 2, name: "Corbel", country: :corvane },
+    ],
+    events: [Event { ..purchase, id: 4 }, Event { ..purchase, id: 5, company: 2 }],
+    slips,
   }
 }

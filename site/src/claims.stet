@@ -1,0 +1,99 @@
+// Gathers the slips that can be claimed into one claim for each country.
+import json { Json }
+import time
+import ./assessment { Line }
+import ./records { Records }
+import ./review { Finding, each_payment_is_open_once, is_backed_by, review }
+import ./slips { Money, is_same_payment }
+import ./treaties { Country, deadline }
+
+pub data Claim is Json { key country: Country, lines: List<Line> } where not lines.is_empty()
+
+pub spec fn has_no_repeats(lines: [Line]) -> Bool {
+  every later in 0..lines.size {
+    every earlier in 0..later { not is_same_payment(lines[earlier].slip, lines[later].slip) }
+  }
+}
+
+pub spec fn are_apart(a: Claim, b: Claim) -> Bool {
+  every one in a.lines {
+    every other in b.lines { not is_same_payment(one.slip, other.slip) }
+  }
+}
+
+pub fn draft_claims(records: Records, today: time.Date) -> List<Claim> {
+  // No payment is claimed twice, and no country gets two claims.
+  claim every draft in result { has_no_repeats(draft.lines) }
+  claim every later in 0..result.size {
+    every earlier in 0..later {
+      result[earlier].country != result[later].country and are_apart(result[earlier], result[later])
+    }
+  }
+
+  claim every draft in result {
+    every line in draft.lines {
+      0 < line.refund <= line.slip.withheld
+        and is_backed_by(records, line)
+        and line.slip.paid_on <= today <= deadline(draft.country, line.slip.paid_on)
+    }
+  }
+
+  // Nothing that can be claimed is left out.
+  claim every finding in review(records, today) {
+    if finding.claimable() is some(line) {
+      any draft in result {
+        draft.country == finding.company.country and draft.lines.has(line)
+      }
+    }
+  }
+
+  findings = review(records, today)
+  var drafts = List<Claim>()
+  for at, country in Country.all {
+    invariant every draft in drafts { Int(draft.country) < at }
+    invariant every draft in drafts {
+      every line in draft.lines { comes_from(findings, draft.country, line) }
+    }
+
+    lines = lines_for(findings, country)
+    if not lines.is_empty() { drafts.push(Claim { country, lines }) }
+  }
+
+  drafts
+}
+
+spec fn comes_from(findings: [Finding], country: Country, line: Line) -> Bool {
+  any finding in findings {
+    finding.company.country == country and finding.claimable() == line
+  }
+}
+
+fn lines_for(findings: [Finding], country: Country) -> List<Line> {
+  proved require each_payment_is_open_once(findings)
+  proved require every finding in findings {
+    if finding.assessment is :worked_out(line) { line.slip == finding.slip }
+  }
+
+  claim has_no_repeats(result)
+  claim every line in result { comes_from(findings, country, line) }
+  claim every finding in findings {
+    if finding.company.country == country and finding.claimable() is some(line) { result.has(line) }
+  }
+
+  var lines = List<Line>()
+  for at, finding in findings {
+    invariant has_no_repeats(lines)
+    invariant every line in lines { comes_from(findings[..at], country, line) }
+
+    if finding.company.country == country and finding.claimable() is some(line) { lines.push(line) }
+  }
+
+  lines
+}
+
+pub fn Claim.refund(self) -> Money { @lines.sum(line => line.refund) }
+
+// The last day on which the whole claim is still in time.
+pub fn Claim.file_by(self) -> time.Date {
+  @lines.map(line => deadline(@country, line.slip.paid_on)).min() else panic("a claim has lines")
+}

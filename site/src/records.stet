@@ -1,0 +1,21 @@
+// Everything that the customer has entered.
+import json { Json }
+import ./history { Event }
+import ./residence { Residence }
+import ./slips { Slip }
+import ./treaties { Country }
+
+pub data Claimant is Json { name: Text = "", tax_number: Text = "", account: Text = "" }
+pub data Company is Json { key id: Int, name: Text, country: Country }
+
+pub data Records is Json {
+  claimant: Claimant = Claimant {},
+  residences: List<Residence> = [],
+  companies: List<Company> = [],
+  events: List<Event> = [],
+  slips: List<Slip> = [],
+}
+
+pub fn Records.company(self, id: Int) -> Company? {
+  @companies.first_where(company => company.id == id)
+}

@@ -1,0 +1,78 @@
+// Decides, for every slip, whether it can be claimed today.
+import time
+import ./assessment { Assessment, Line, assess }
+import ./history { history_of, settled_count }
+import ./records { Company, Records }
+import ./slips { Slip, is_same_payment }
+import ./treaties { deadline }
+
+pub type Standing = open | repeats(Slip) | not_yet_paid | expired
+
+pub data Finding { slip: Slip, company: Company, standing: Standing, assessment: Assessment }
+
+// The line that this slip adds to its country's claim.
+pub fn Finding.claimable(self) -> Line? {
+  if @standing is :open and @assessment is :worked_out(line) and line.refund > 0 {
+    line
+  } else {
+    none
+  }
+}
+
+// The first slip that was entered for a payment is the one that counts.
+fn standing_of(records: Records, at: Int, company: Company, today: time.Date) -> Standing {
+  slip = records.slips[at]
+  if records.slips[..at].first_where(earlier => is_same_payment(earlier, slip)) is some(first) {
+    return :repeats(first)
+  }
+
+  if today < slip.paid_on { return :not_yet_paid }
+  if today > deadline(company.country, slip.paid_on) { return :expired }
+  :open
+}
+
+pub spec fn is_backed_by(records: Records, line: Line) -> Bool {
+  line.eligible
+    <= settled_count(history_of(records.events, line.slip.company), line.slip.qualifying_day)
+}
+
+pub spec fn each_payment_is_open_once(findings: [Finding]) -> Bool {
+  every later in 0..findings.size {
+    every earlier in 0..later {
+      findings[later].standing is not :open
+        or not is_same_payment(findings[earlier].slip, findings[later].slip)
+    }
+  }
+}
+
+pub fn review(records: Records, today: time.Date) -> List<Finding> {
+  claim each_payment_is_open_once(result)
+  claim every finding in result { records.company(finding.slip.company) == finding.company }
+  claim every finding in result {
+    if finding.assessment is :worked_out(line) {
+      line.slip == finding.slip and is_backed_by(records, line)
+    }
+  }
+
+  claim every finding in result {
+    if finding.standing is :open {
+      finding.slip.paid_on <= today <= deadline(finding.company.country, finding.slip.paid_on)
+    }
+  }
+
+  var findings = List<Finding>()
+  for at, slip in records.slips {
+    invariant findings.size == at and every i in 0..at { findings[i].slip == records.slips[i] }
+
+    company = records.company(slip.company) else panic("a company is removed along with its slips")
+    history = history_of(records.events, slip.company)
+    findings.push(Finding {
+      slip,
+      company,
+      standing: standing_of(records, at, company, today),
+      assessment: assess(slip, company.country, history, records.residences),
+    })
+  }
+
+  findings
+}
