@@ -24,6 +24,10 @@ pub spec fn are_apart(a: Claim, b: Claim) -> Bool {
 pub fn draft_claims(records: Records, today: time.Date) -> List<Claim> {
   // No payment is claimed twice, and no country gets two claims.
   claim every draft in result { has_no_repeats(draft.lines) }
+  claim every draft in result {
+    every filing in records.register.filings { are_apart(filing.sent, draft) }
+  }
+
   claim every later in 0..result.size {
     every earlier in 0..later {
       result[earlier].country != result[later].country and are_apart(result[earlier], result[later])

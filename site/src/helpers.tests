@@ -2,7 +2,7 @@ import time
 import ./dates { Day }
 import ./history { Event, Quantity, Trade }
 import ./lots { Ratio, SplitTerm }
-import ./records { Company, Records }
+import ./records { Claimant, Company, Records }
 import ./residence { Residence }
 import ./slips { Slip }
 import ./treaties { Country }
@@ -55,6 +55,7 @@ pub fn later_slip() -> Slip {
 pub fn records_with(slips: List<Slip>) -> Records {
   purchase = buy(100, "2020-01-06", "2020-01-08")
   Records {
+    claimant: Claimant { name: "Ada Quill", tax_number: "77-1", account: "BV12 3456" },
     residences: [Residence { ..home(:brevia, "2020-01-01"), id: 3 }],
     companies: [
       Company { id: 1, name: "Alder", country: :aldmark },

@@ -1,6 +1,7 @@
 // Everything that the customer has entered.
 import json { Json }
 import ./history { Event }
+import ./register { Register }
 import ./residence { Residence }
 import ./slips { Slip }
 import ./treaties { Country }
@@ -14,8 +15,13 @@ pub data Records is Json {
   companies: List<Company> = [],
   events: List<Event> = [],
   slips: List<Slip> = [],
+  register: Register = Register(),
 }
 
 pub fn Records.company(self, id: Int) -> Company? {
   @companies.first_where(company => company.id == id)
+}
+
+pub fn Claimant.is_complete(self) -> Bool {
+  not (@name.is_blank() or @tax_number.is_blank() or @account.is_blank())
 }

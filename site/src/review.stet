@@ -6,7 +6,7 @@ import ./records { Company, Records }
 import ./slips { Slip, is_same_payment }
 import ./treaties { deadline }
 
-pub type Standing = open | repeats(Slip) | not_yet_paid | expired
+pub type Standing = open | filed(number: Int) | repeats(Slip) | not_yet_paid | expired
 
 pub data Finding { slip: Slip, company: Company, standing: Standing, assessment: Assessment }
 
@@ -19,9 +19,13 @@ pub fn Finding.claimable(self) -> Line? {
   }
 }
 
-// The first slip that was entered for a payment is the one that counts.
+// The slip that counts for a payment is the one that was filed, or else the first that was entered.
 fn standing_of(records: Records, at: Int, company: Company, today: time.Date) -> Standing {
   slip = records.slips[at]
+  if records.register.find_payment(slip) is some((number, filed)) {
+    return if filed.id == slip.id { :filed(number) } else { :repeats(filed) }
+  }
+
   if records.slips[..at].first_where(earlier => is_same_payment(earlier, slip)) is some(first) {
     return :repeats(first)
   }
@@ -34,6 +38,12 @@ fn standing_of(records: Records, at: Int, company: Company, today: time.Date) ->
 pub spec fn is_backed_by(records: Records, line: Line) -> Bool {
   line.eligible
     <= settled_count(history_of(records.events, line.slip.company), line.slip.qualifying_day)
+}
+
+spec fn is_unfiled(records: Records, slip: Slip) -> Bool {
+  every filing in records.register.filings {
+    every line in filing.sent.lines { not is_same_payment(line.slip, slip) }
+  }
 }
 
 pub spec fn each_payment_is_open_once(findings: [Finding]) -> Bool {
@@ -57,6 +67,7 @@ pub fn review(records: Records, today: time.Date) -> List<Finding> {
   claim every finding in result {
     if finding.standing is :open {
       finding.slip.paid_on <= today <= deadline(finding.company.country, finding.slip.paid_on)
+        and is_unfiled(records, finding.slip)
     }
   }
 

@@ -1,0 +1,59 @@
+// The claims that have been sent. They're kept as they were sent, whatever is edited afterward.
+import json { Json }
+import time
+import ./claims { Claim, are_apart, has_no_repeats }
+import ./records { Claimant }
+import ./slips { Slip, is_same_payment }
+
+pub data Filing is Json { key number: Int, filed_on: time.Date, claimant: Claimant, sent: Claim }
+
+pub type Register { pub readonly filings: List<Filing> = [], last_number: Int = 0 }
+  // No payment is in a filing twice, or in two filings.
+  claim every filing in @filings { has_no_repeats(filing.sent.lines) }
+  // allow(slow-guard): one customer files some hundreds of payments at most.
+  claim every later in 0..@filings.size {
+    every earlier in 0..later { are_apart(@filings[earlier].sent, @filings[later].sent) }
+  }
+
+pub Register is Json
+
+pub fn Register.new() -> Register { Register {} }
+
+pub fn Register.add(edit self, sent: Claim, claimant: Claimant, filed_on: time.Date) -> Int {
+  proved require has_no_repeats(sent.lines)
+  proved require every filing in @filings { are_apart(filing.sent, sent) }
+  claim @filings == old @filings + [Filing { number: result, filed_on, claimant, sent }]
+
+  @last_number += 1
+  @filings.push(Filing { number: @last_number, filed_on, claimant, sent })
+  @last_number
+}
+
+// The filing's payments can be claimed again, but its number is never reused.
+pub fn Register.withdraw(edit self, number: Int) {
+  at = @filings.find_where(filing => filing.number == number) else return
+  _ = @filings.remove(at)
+}
+
+pub fn Register.filing(self, number: Int) -> Filing? {
+  @filings.first_where(filing => filing.number == number)
+}
+
+// Finds the filing that has claimed this slip's payment, and the slip by which it did.
+pub fn Register.find_payment(self, slip: Slip) -> (Int, Slip)? {
+  claim (result is none) == every filing in @filings {
+    every line in filing.sent.lines { not is_same_payment(line.slip, slip) }
+  }
+
+  for filing in @filings {
+    for line in filing.sent.lines {
+      if is_same_payment(line.slip, slip) { return (filing.number, line.slip) }
+    }
+  }
+
+  none
+}
+
+pub fn Filing.reference(self) -> Text {
+  "{@sent.country.label.first_bytes(3).upper_ascii()}-{@filed_on.year}-{@number.zero_pad(3)}"
+}
