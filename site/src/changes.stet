@@ -1,12 +1,100 @@
 // The changes that can be made to the records. A change that's refused leaves them as they were.
 import time
+import unicode
 import ./claims { Claim, draft_claims }
-import ./records { Records }
+import ./history { Event }
+import ./records { Company, Records }
+import ./residence { Residence }
+import ./slips { Slip }
 
 // `field` names the part of a form that's at fault, if there is one.
-pub table Refusal  | field: Str | message: Str {
-  claimant_missing | ""         | "Fill in your name, tax number and account first."
-  claim_changed    | ""         | "This claim has changed, or has been filed already. Please check it again."
+pub table Refusal   | field: Str   | message: Str {
+  moved_that_day    | "since"      | "Another residence begins on that day."
+  name_taken        | "name"       | "You already have a company of that name."
+  company_gone      | ""           | "That company has been removed."
+  company_filed     | ""           | "This company is in a filed claim, so it can't be changed."
+  settles_early     | "settles_on" | "A trade can't settle before it's made."
+  even_split        | "new_shares" | "A split has to change the number of shares."
+  split_that_day    | "date"       | "This company already has a split on that day."
+  paid_early        | "paid_on"    | "A dividend can't be paid before its qualifying day."
+  withheld_too_much | "withheld"   | "The tax can't be more than the gross dividend."
+  slip_filed        | ""           | "This slip is in a filed claim, so it can't be changed."
+  claimant_missing  | ""           | "Fill in your name, tax number and account first."
+  claim_changed     | ""           | "This claim has changed, or has been filed already. Please check it again."
+}
+
+// Each `save_` function replaces the entry that has the same id, or else adds one.
+fn put<T: Copy>(edit entries: List<T>, take entry: T, is_old_version: fn(T) -> Bool) {
+  if entries.find_where(is_old_version) is some(at) {
+    entries[at] = entry
+  } else {
+    entries.push(entry)
+  }
+}
+
+pub fn save_residence(edit records: Records, home: Residence) {
+  if records.residences.any(other => other.id != home.id and other.since == home.since) {
+    fail Refusal.moved_that_day
+  }
+
+  put(edit records.residences, home, other => other.id == home.id)
+  records.residences.sort_by(other => other.since)
+}
+
+// A payment is known by its company. So two companies can't share a name, and one that's in a filed
+// claim can't give its name up.
+pub fn save_company(edit records: Records, company: Company) {
+  if records.register.has_company(company.id) { fail Refusal.company_filed }
+  name = unicode.name_key(company.name)
+  if records.companies.any(
+    other => other.id != company.id and unicode.name_key(other.name) == name
+  ) {
+    fail Refusal.name_taken
+  }
+
+  put(edit records.companies, company, other => other.id == company.id)
+}
+
+pub fn remove_company(edit records: Records, id: Int) {
+  if records.register.has_company(id) { fail Refusal.company_filed }
+  records.slips.retain(slip => slip.company != id)
+  records.events.retain(event => event.company != id)
+  records.companies.retain(company => company.id != id)
+}
+
+// A sale of shares that aren't there is let through, since its purchase may be entered next.
+pub fn save_event(edit records: Records, event: Event) {
+  if records.company(event.company) is none { fail Refusal.company_gone }
+  if event.settles_on() < event.date { fail Refusal.settles_early }
+  if event.change is :split(ratio) {
+    if ratio.new_shares == ratio.old_shares { fail Refusal.even_split }
+    if records.events.any(other => repeats_split(other, event)) { fail Refusal.split_that_day }
+  }
+
+  put(edit records.events, event, other => other.id == event.id)
+}
+
+fn repeats_split(other: Event, split: Event) -> Bool {
+  other.change is :split(_)
+    and other.id != split.id
+    and other.company == split.company
+    and other.date == split.date
+}
+
+pub fn save_slip(edit records: Records, slip: Slip) {
+  if records.register.has_slip(slip.id) { fail Refusal.slip_filed }
+  if records.company(slip.company) is none { fail Refusal.company_gone }
+  if slip.paid_on < slip.qualifying_day { fail Refusal.paid_early }
+  if slip.withheld > slip.gross { fail Refusal.withheld_too_much }
+
+  // A number is kept in one spelling, so that its repeat is noticed.
+  number = unicode.upper(unicode.trim(slip.number))
+  put(edit records.slips, Slip { ..slip, number }, other => other.id == slip.id)
+}
+
+pub fn remove_slip(edit records: Records, id: Int) {
+  if records.register.has_slip(id) { fail Refusal.slip_filed }
+  records.slips.retain(slip => slip.id != id)
 }
 
 // Takes the claim as the customer saw it, since another tab or midnight may have changed it since.

@@ -1,5 +1,4 @@
-import ./helpers { day, june_slip, later_slip, records_with }
-import ./slips { Slip }
+import ./helpers { buy, day, home, june_slip, later_slip, records_with, split }
 
 const today = day("2026-03-01")
 
@@ -40,4 +39,55 @@ test "a withdrawn claim can be filed again, under a new reference" {
   draft = draft_claims(records, today)[0]
   _ = file_claim(edit records, draft, today)
   expect records.register.filings.map(filing => filing.reference()) == ["ALD-2026-002"]
+}
+
+test "a filed slip and its company are locked" {
+  var records = with_june_filed()
+  renamed = Company { id: 1, name: "Elder", country: :aldmark }
+  expect save_slip(edit records, june_slip()) fails Refusal.slip_filed
+  expect remove_slip(edit records, 10) fails Refusal.slip_filed
+  expect save_company(edit records, renamed) fails Refusal.company_filed
+  expect remove_company(edit records, 1) fails Refusal.company_filed
+  expect records == with_june_filed()
+}
+
+test "a company goes with its own trades and slips" {
+  var records = records_with([june_slip(), Slip { ..later_slip(), company: 2 }])
+  remove_company(edit records, 1)
+  expect records.slips.map(slip => slip.id) == [11] and records.events.map(event => event.id) == [5]
+  expect save_slip(edit records, june_slip()) fails Refusal.company_gone
+}
+
+test "a slip that's saved again keeps its place, and its number has one spelling" {
+  var records = records_with([june_slip(), later_slip()])
+  save_slip(edit records, Slip { ..june_slip(), number: " b-7 " })
+  expect records.slips.map(slip => slip.number) == ["B-7", "A-2"]
+}
+
+test "entries that contradict themselves or each other are refused" {
+  var records = records_with([])
+  expect save_residence(edit records, home(:dunmoor, "2020-01-01")) fails Refusal.moved_that_day
+  expect save_company(edit records, Company {
+    id: 9,
+    name: "ALDER",
+    country: :brevia,
+  }) fails Refusal.name_taken
+
+  expect save_event(edit records, buy(1, "2025-01-06", "2025-01-05")) fails Refusal.settles_early
+  expect save_event(edit records, split(2, 2, "2025-01-06")) fails Refusal.even_split
+  save_event(edit records, split(2, 1, "2025-01-06"))
+  expect save_event(edit records, Event {
+    ..split(2, 1, "2025-01-06"),
+    id: 9,
+  }) fails Refusal.split_that_day
+
+  expect save_slip(edit records, Slip {
+    ..june_slip(),
+    paid_on: day("2025-06-01"),
+  }) fails Refusal.paid_early
+
+  expect save_slip(edit records, Slip {
+    ..june_slip(),
+    withheld: 1000.01,
+  }) fails Refusal.withheld_too_much
 }

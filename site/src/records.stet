@@ -16,7 +16,7 @@ pub data Records is Json {
   events: List<Event> = [],
   slips: List<Slip> = [],
   register: Register = Register(),
-}
+} where slips.all(slip => companies.any(company => company.id == slip.company))
 
 pub fn Records.company(self, id: Int) -> Company? {
   @companies.first_where(company => company.id == id)

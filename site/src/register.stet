@@ -39,6 +39,14 @@ pub fn Register.filing(self, number: Int) -> Filing? {
   @filings.first_where(filing => filing.number == number)
 }
 
+pub fn Register.has_slip(self, id: Int) -> Bool {
+  @filings.any(filing => filing.sent.lines.any(line => line.slip.id == id))
+}
+
+pub fn Register.has_company(self, id: Int) -> Bool {
+  @filings.any(filing => filing.sent.lines.any(line => line.slip.company == id))
+}
+
 // Finds the filing that has claimed this slip's payment, and the slip by which it did.
 pub fn Register.find_payment(self, slip: Slip) -> (Int, Slip)? {
   claim (result is none) == every filing in @filings {

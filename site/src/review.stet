@@ -75,7 +75,7 @@ pub fn review(records: Records, today: time.Date) -> List<Finding> {
   for at, slip in records.slips {
     invariant findings.size == at and every i in 0..at { findings[i].slip == records.slips[i] }
 
-    company = records.company(slip.company) else panic("a company is removed along with its slips")
+    company = records.company(slip.company) else panic("every slip has a company")
     history = history_of(records.events, slip.company)
     findings.push(Finding {
       slip,
