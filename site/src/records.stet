@@ -17,7 +17,7 @@ pub data Records is Json {
   slips: List<Slip> = [],
   register: Register = Register(),
   is_example: Bool = false,
-} where slips.all(slip => companies.any(company => company.id == slip.company))
+}
 
 pub fn Records.company(self, id: Int) -> Company? {
   @companies.first_where(company => company.id == id)
