@@ -1,0 +1,29 @@
+import icons { Icon }
+import router
+
+pub view Layout(children: view()) {
+  <div class="shell side">
+    <header>
+      <a class="brand" href="/"><Icon name={icons.landmark}/>"Dividend Tax Reclaim"</a>
+      <nav>
+        <NavLink href="/treaties" section="treaties"><Icon name={icons.scale}/>"Treaties"</NavLink>
+      </nav>
+    </header>
+    <main class="flow">children()</main>
+  </div>
+}
+
+view NavLink(section: Str, children: view(), ...a) {
+  <a aria-current={if (router.segments().first() else "") == section { "page" }} ...>
+    children()
+  </a>
+}
+
+// A screen's title, a sentence about it, and its buttons.
+pub view Heading(title: Str, about: Str, children: view()) {
+  <title>"{title} · Dividend Tax Reclaim"</title>
+  <header class="screen-only">
+    <hgroup><h1>{title}</h1><p>{about}</p></hgroup>
+    children()
+  </header>
+}
