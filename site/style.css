@@ -18,6 +18,13 @@ h2 { font-size: 1.25rem; }
 
 .flagged { display: inline-flex; align-items: center; gap: 0.5em; }
 
+.card { background: var(--card); }
+.columns > .card { align-content: start; }
+
+dialog.entry { width: 34rem; }
+.entry-buttons { display: inline-flex; }
+.fields { display: grid; grid-template-columns: repeat(auto-fit, minmax(12rem, 1fr)); gap: 1rem; align-items: start; }
+
 @media print {
   body { background: none; }
   .screen-only { display: none; }

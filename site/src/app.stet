@@ -1,4 +1,5 @@
 import calls { CallError }
+import ./claimant_screen
 import ./layout { Heading, Layout }
 import ./treaties_screen
 

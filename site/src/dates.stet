@@ -1,6 +1,6 @@
 import time
 
-// The bounds catch a year that was typed as 24, which would make any share look old enough.
+// The bounds catch a mistyped year, which could make any share look old enough.
 pub type Day = time.Date where 1900 <= it.year <= 2199, "Enter a year from 1900 to 2199."
 
 // The invented markets close at weekends, and have no holidays.

@@ -36,3 +36,10 @@ pub view Flag(country: Country) {
 pub view CountryName(country: Country) {
   <span class="flagged"><Flag country={country}/>{country.label}</span>
 }
+
+pub view CountryOptions() {
+  <option value="">"Choose a country"</option>
+  for country in Country.all {
+    <option value={country.name}>{country.label}</option>
+  }
+}

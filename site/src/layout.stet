@@ -1,15 +1,18 @@
 import icons { Icon }
 import router
+import widgets/toasts
 
 pub view Layout(children: view()) {
   <div class="shell side">
     <header>
       <a class="brand" href="/"><Icon name={icons.landmark}/>"Dividend Tax Reclaim"</a>
       <nav>
+        <NavLink href="/you" section="you"><Icon name={icons.user_round}/>"You"</NavLink>
         <NavLink href="/treaties" section="treaties"><Icon name={icons.scale}/>"Treaties"</NavLink>
       </nav>
     </header>
     <main class="flow">children()</main>
+    <toasts.ToastList/>
   </div>
 }
 

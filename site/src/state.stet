@@ -1,15 +1,24 @@
 // The page's state: the saved records, today's date, and what follows from the two.
+import calls
 import locale
 import storage
 import time
+import widgets/toasts
 import ./backup { read_records }
+import ./changes { Refusal }
 import ./example { example_records }
+import ./records { Records }
 import ./residence { residence_on }
 
 pub var today = local_today()
 
-live saved =
-  storage.slot("records", example_records(@today), from_text: read_records, area: :unsent)
+live saved = storage.slot(
+  "records",
+  example_records(@today),
+  from_text: read_records,
+  area: :unsent,
+  on.outside_change: offer_undo.stop(),
+)
 
 pub live records = @saved.value
 pub live home = residence_on(@records.residences, @today)?.country
@@ -25,4 +34,26 @@ task follow_the_date {
     await sleep(1m)
     @today = local_today()
   }
+}
+
+// A refusal is shown at its field, or else in the page's notice.
+pub fn change(make_change: pure fn(edit Records) fails Refusal) {
+  @saved.change(make_change) catch refusal {
+    fail calls.invalid(refusal.message, field: refusal.field)
+  }
+
+  // Undo puts back all the records, so it mustn't outlive the next change.
+  offer_undo.stop()
+}
+
+pub fn change_with_undo(news: Str, make_change: pure fn(edit Records) fails Refusal) {
+  before = copy @records
+  change(make_change)
+  offer_undo(news, before)
+}
+
+action offer_undo(news: Text, before: Records) {
+  restart if running
+
+  if await toasts.show_with_button(news, "Undo") { @saved.set(before) }
 }

@@ -1,0 +1,35 @@
+// The parts that every form and every row of entries share.
+import icons { Icon }
+import unicode
+import widgets/dialog
+
+pub type Filled = Text where not unicode.trim(it).is_empty(), "Fill this in."
+
+// A form takes its entry's id as it opens, so sending it twice can't add two entries.
+pub fn new_id() -> Int { Random.below(1 << 50) }
+
+// A stray click outside doesn't close it, since that would lose what has been typed.
+pub view EntryDialog(title: Str, on.close, children: view()) {
+  <dialog.AlertDialog aria-label={title} class="entry" on.close={on.close()}>
+    <h2>{title}</h2>
+    children()
+  </dialog.AlertDialog>
+}
+
+pub view SaveOrCancel(on.cancel) {
+  <footer>
+    <button type="button" on.click={on.cancel()}>"Cancel"</button>
+    <button class="primary">"Save"</button>
+  </footer>
+}
+
+pub view EditOrRemove(what: Str, on.change, on.remove) {
+  <span class="entry-buttons">
+    <button class="ghost icon small" aria-label="Edit {what}" on.click={on.change()}>
+      <Icon name={icons.pencil}/>
+    </button>
+    <button class="ghost icon small" aria-label="Remove {what}" on.click={on.remove()}>
+      <Icon name={icons.trash}/>
+    </button>
+  </span>
+}
