@@ -19,10 +19,12 @@ h2 { font-size: 1.25rem; }
 .flagged { display: inline-flex; align-items: center; gap: 0.5em; }
 
 .card { background: var(--card); }
+.card-top { display: flex; justify-content: space-between; align-items: start; gap: 1rem; }
 .columns > .card { align-content: start; }
 
 dialog.entry { width: 34rem; }
 .entry-buttons { display: inline-flex; }
+.locked { display: inline-flex; padding: 0.4rem; }
 .fields { display: grid; grid-template-columns: repeat(auto-fit, minmax(12rem, 1fr)); gap: 1rem; align-items: start; }
 
 @media print {

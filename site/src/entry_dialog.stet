@@ -33,3 +33,11 @@ pub view EditOrRemove(what: Str, on.change, on.remove) {
     </button>
   </span>
 }
+
+pub view Locked() {
+  reason = "Locked, since it's in a filed claim"
+
+  <span class="locked muted" role="img" aria-label={reason} title={reason}>
+    <Icon name={icons.lock}/>
+  </span>
+}

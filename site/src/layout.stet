@@ -8,6 +8,7 @@ pub view Layout(children: view()) {
       <a class="brand" href="/"><Icon name={icons.landmark}/>"Dividend Tax Reclaim"</a>
       <nav>
         <NavLink href="/you" section="you"><Icon name={icons.user_round}/>"You"</NavLink>
+        <NavLink href="/shares" section="shares"><Icon name={icons.layers}/>"Shares"</NavLink>
         <NavLink href="/treaties" section="treaties"><Icon name={icons.scale}/>"Treaties"</NavLink>
       </nav>
     </header>

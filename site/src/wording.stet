@@ -1,0 +1,12 @@
+// How figures and problems are put into words, wherever they're shown.
+import locale
+import ./history { Event }
+
+pub fn describe_fault(fault: Event) -> Text {
+  date = locale.date(fault.date)
+  if fault.change is :sale(_) {
+    "The sale of {date} is for more shares than you held. Is a purchase or a split missing?"
+  } else {
+    "The entry of {date} gives you more shares than any company has."
+  }
+}
