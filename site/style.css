@@ -14,7 +14,7 @@
 
 body { background: var(--paper); }
 h1 { font-size: 2rem; }
-h2 { font-size: 1.25rem; }
+h2 { font-family: var(--font-heading); font-size: 1.35rem; }
 
 .flagged { display: inline-flex; align-items: center; gap: 0.5em; }
 

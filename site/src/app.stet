@@ -2,6 +2,7 @@ import calls { CallError }
 import ./claimant_screen
 import ./layout { Heading, Layout }
 import ./shares_screen
+import ./slips_screen
 import ./treaties_screen
 
 view NotFound(error: CallError) at else in Layout {

@@ -100,6 +100,7 @@ view ResidenceForm(id: Int, on.close) {
   }
 
   <EntryDialog title="Place of residence" on.close={on.close()}>
+    // allow(unchecked-edit): the dialog has one entry, and its untouched fields follow that.
     <form on.submit={save(form)}>
       <div class="fields">
         <label>

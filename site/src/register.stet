@@ -1,6 +1,7 @@
 // The claims that have been sent. They're kept as they were sent, whatever is edited afterward.
 import json { Json }
 import time
+import ./assessment { Line }
 import ./claims { Claim, are_apart, has_no_repeats }
 import ./records { Claimant }
 import ./slips { Slip, is_same_payment }
@@ -39,9 +40,15 @@ pub fn Register.filing(self, number: Int) -> Filing? {
   @filings.first_where(filing => filing.number == number)
 }
 
-pub fn Register.has_slip(self, id: Int) -> Bool {
-  @filings.any(filing => filing.sent.lines.any(line => line.slip.id == id))
+pub fn Register.line_for(self, slip_id: Int) -> Line? {
+  for filing in @filings {
+    if filing.sent.lines.first_where(line => line.slip.id == slip_id) is some(line) { return line }
+  }
+
+  none
 }
+
+pub fn Register.has_slip(self, id: Int) -> Bool { @line_for(id) is not none }
 
 pub fn Register.has_company(self, id: Int) -> Bool {
   @filings.any(filing => filing.sent.lines.any(line => line.slip.company == id))

@@ -34,6 +34,7 @@ pub view CompanyForm(id: Int, on.save, on.close) {
   }
 
   <EntryDialog title="Company" on.close={on.close()}>
+    // allow(unchecked-edit): the dialog has one entry, and its untouched fields follow that.
     <form on.submit={save(form)}>
       <div class="fields">
         <label>"Company name" <input name="name" value={@saved?.name}/></label>
@@ -69,11 +70,13 @@ pub view EventForm(id: Int, kind: EventKind, company: Company, on.close) {
 
   <EntryDialog title="{kind.label} of {company.name}" on.close={on.close()}>
     if kind == :split {
+      // allow(unchecked-edit): the dialog has one entry, and its untouched fields follow that.
       <form on.submit={save_split(form)}>
         <SplitFields saved={@saved}/>
         <SaveOrCancel on.cancel={on.close()}/>
       </form>
     } else {
+      // allow(unchecked-edit): the dialog has one entry, and its untouched fields follow that.
       <form on.submit={save_trade(form)}>
         <TradeFields key={id} saved={@saved} market={company.country}/>
         <SaveOrCancel on.cancel={on.close()}/>
@@ -121,7 +124,10 @@ view TradeFields(saved: Event?, market: Country) {
     "Number of shares" <input name="shares" inputmode="numeric" value={@trade?.shares}/>
   </label>
   <div class="fields">
-    <label>"Trade date" <input name="date" type="date" value={edit @traded_on}/></label>
+    <label>
+      "Trade date"
+      <input name="date" type="date" value={saved?.date} on.input={@traded_on = value}/>
+    </label>
     <label>
       "Settlement date (optional)" <input name="settles_on" type="date" value={@unusual_day}/>
     </label>

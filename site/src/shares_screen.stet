@@ -61,7 +61,7 @@ view CompanyCard(company: Company, on.change) {
     )
   }
 
-  <section class="card stack">
+  <article class="card stack">
     <header class="card-top">
       <hgroup>
         <h2>{company.name}</h2>
@@ -86,7 +86,7 @@ view CompanyCard(company: Company, on.change) {
     if @editing is some((id, kind)) {
       <EventForm id={id} kind={kind} company={company} on.close={@editing = none}/>
     }
-  </section>
+  </article>
 }
 
 data EventRow {

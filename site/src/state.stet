@@ -9,6 +9,7 @@ import ./changes { Refusal }
 import ./example { example_records }
 import ./records { Records }
 import ./residence { residence_on }
+import ./review { review }
 
 pub var today = local_today()
 
@@ -21,6 +22,7 @@ live saved = storage.slot(
 )
 
 pub live records = @saved.value
+pub live findings = review(@records, @today)
 pub live home = residence_on(@records.residences, @today)?.country
 
 fn local_today() -> time.Date {

@@ -1,6 +1,12 @@
 // How figures and problems are put into words, wherever they're shown.
 import locale
 import ./history { Event }
+import ./slips { Money }
+import ./treaties { Country }
+
+pub fn figure(amount: Money) -> Text { locale.number(amount, decimals: 2) }
+
+pub fn money(amount: Money, country: Country) -> Text { "{figure(amount)} {country.currency}" }
 
 pub fn describe_fault(fault: Event) -> Text {
   date = locale.date(fault.date)

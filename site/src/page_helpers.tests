@@ -1,0 +1,22 @@
+import test_tabs { BrowserTab }
+
+// Enters a slip for the example's Halden Alpine Rail, unless another company is named. That holding
+// has been 900 shares since October 2026.
+pub fn add_slip(
+  tab: BrowserTab,
+  company: Str = "Halden Alpine Rail (ALK)",
+  qualifying_day: Str = "2027-02-01",
+  paid_on: Str = "2027-02-10",
+  shares: Str = "900",
+  withheld: Str = "350",
+) {
+  tab.click("Add a slip")
+  tab.type("Paid by", company)
+  tab.type("Slip number", "new-1")
+  tab.type("Shares on the slip", shares)
+  tab.type("Qualifying day (record date)", qualifying_day)
+  tab.type("Payment date", paid_on)
+  tab.type("Gross dividend", "1000")
+  tab.type("Tax withheld", withheld)
+  tab.click("Save")
+}

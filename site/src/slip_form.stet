@@ -1,0 +1,58 @@
+import ./changes
+import ./dates { Day }
+import ./entry_dialog { EntryDialog, Filled, SaveOrCancel }
+import ./history { Quantity }
+import ./slips { Amount, Slip }
+import ./state
+
+pub view SlipForm(id: Int, on.close) {
+  live saved = state.records.slips.first_where(slip => slip.id == id)
+
+  fn save(
+    company: Int,
+    number: Filled,
+    qualifying_day: Day,
+    paid_on: Day,
+    shares: Quantity,
+    gross: Amount,
+    withheld: Amount,
+  ) {
+    slip = Slip { id, company, number, qualifying_day, paid_on, shares, gross, withheld }
+    state.change(it => changes.save_slip(edit it, slip))
+    on.close()
+  }
+
+  <EntryDialog title="Payment slip" on.close={on.close()}>
+    // allow(unchecked-edit): the dialog has one entry, and its untouched fields follow that.
+    <form on.submit={save(form)}>
+      <label>
+        "Paid by"
+        <select name="company" value={@saved?.company}>
+          <option value="">"Choose a company"</option>
+          for company in state.records.companies {
+            <option value={company.id}>"{company.name} ({company.country.currency})"</option>
+          }
+        </select>
+      </label>
+      <div class="fields">
+        <label>"Slip number" <input name="number" value={@saved?.number}/></label>
+        <label>
+          "Shares on the slip" <input name="shares" inputmode="numeric" value={@saved?.shares}/>
+        </label>
+        <label>
+          "Qualifying day (record date)"
+          <input name="qualifying_day" type="date" value={@saved?.qualifying_day}/>
+        </label>
+        <label>"Payment date" <input name="paid_on" type="date" value={@saved?.paid_on}/></label>
+        <label>
+          "Gross dividend" <input name="gross" inputmode="decimal" value={@saved?.gross}/>
+        </label>
+        <label>
+          "Tax withheld" <input name="withheld" inputmode="decimal" value={@saved?.withheld}/>
+        </label>
+      </div>
+      <small class="muted">"Give both amounts as totals, in the company's currency."</small>
+      <SaveOrCancel on.cancel={on.close()}/>
+    </form>
+  </EntryDialog>
+}
