@@ -2,6 +2,7 @@ import calls { CallError }
 import ./claimant_screen
 import ./layout { Heading, Layout }
 import ./shares_screen
+import ./slip_screen
 import ./slips_screen
 import ./treaties_screen
 

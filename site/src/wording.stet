@@ -8,6 +8,10 @@ pub fn figure(amount: Money) -> Text { locale.number(amount, decimals: 2) }
 
 pub fn money(amount: Money, country: Country) -> Text { "{figure(amount)} {country.currency}" }
 
+pub fn shares(count: Int) -> Text {
+  if count == 1 { "1 share" } else { "{locale.number(count)} shares" }
+}
+
 pub fn describe_fault(fault: Event) -> Text {
   date = locale.date(fault.date)
   if fault.change is :sale(_) {

@@ -1,0 +1,118 @@
+// Explains a finding to the customer, one check at a time.
+import locale
+import ./assessment { Line, Obstacle, excess_tax }
+import ./review { Finding }
+import ./treaties { Country, deadline }
+import ./wording { describe_fault, shares }
+
+pub type Outcome = passed | caution | failed
+
+pub data Check { key title: Text, outcome: Outcome, detail: Text }
+
+fn Check.new(title: Str, outcome: Outcome, detail: Str) -> Check {
+  Check { title, outcome, detail }
+}
+
+pub fn checks_of(finding: Finding) -> List<Check> {
+  source = finding.company.country
+  rest: List<Check> = match finding.assessment {
+    :blocked(obstacle) => [obstacle_check(obstacle, source)]
+    :worked_out(line) => [
+      treaty_check(line, source),
+      holding_check(line),
+      period_check(line, source),
+      tax_check(line, source),
+    ]
+  }
+
+  // A duplicate is set aside before its time limit is looked at.
+  if finding.standing is :repeats(_) { return [repeat_check(finding)] + rest }
+  [repeat_check(finding), time_check(finding)] + rest
+}
+
+fn repeat_check(finding: Finding) -> Check {
+  title = "Claimed only once"
+  match finding.standing {
+    :filed(_) => Check(title, :passed, "It's in a filed claim, and can't go in another.")
+    :repeats(first) => Check(
+      title,
+      :failed,
+      "It shares a number or a date with slip {first.number}, which counts in its place.",
+    )
+    else => Check(title, :passed, "No earlier slip or filed claim has this payment.")
+  }
+}
+
+fn time_check(finding: Finding) -> Check {
+  title = "Time limit"
+  last_day = locale.date(deadline(finding.company.country, finding.slip.paid_on))
+  match finding.standing {
+    :expired => Check(title, :failed, "The last day to claim it was {last_day}.")
+    :not_yet_paid => Check(
+      title,
+      :failed,
+      "It can't be claimed until it's paid, on {locale.date(finding.slip.paid_on)}.",
+    )
+    else => Check(title, :passed, "The last day to claim it is {last_day}.")
+  }
+}
+
+fn obstacle_check(obstacle: Obstacle, source: Country) -> Check {
+  match obstacle {
+    :no_residence => Check("Treaty", :failed, "You haven't said where you lived when it was paid.")
+    :domestic =>
+      Check("Treaty", :failed, "You lived in {source.label}, so this wasn't foreign tax.")
+    :no_treaty(home) => Check(
+      "Treaty",
+      :failed,
+      "You lived in {home.label}, which has no treaty with {source.label}.",
+    )
+    :broken_history(fault) => Check("Settled holding", :failed, describe_fault(fault))
+  }
+}
+
+fn treaty_check(line: Line, source: Country) -> Check {
+  Check(
+    "Treaty",
+    :passed,
+    "You lived in {line.residence.label}, so {source.label} may keep {line.rate}%.",
+  )
+}
+
+fn holding_check(line: Line) -> Check {
+  title = "Settled holding"
+  held = "You held {shares(line.held)} on the qualifying day"
+  if line.held == line.slip.shares { return Check(title, :passed, "{held}, as the slip says.") }
+  outcome: Outcome = if line.held == 0 { :failed } else { :caution }
+  Check(title, outcome, "{held}, but the slip says {locale.number(line.slip.shares)}.")
+}
+
+fn period_check(line: Line, source: Country) -> Check {
+  title = "Holding period"
+  period = "{source.label}'s {source.holding_days} days"
+  if line.held == 0 {
+    return Check(title, :failed, "No shares had been held for {period}.")
+  }
+
+  if line.too_recent() == 0 {
+    return Check(title, :passed, "{shares(line.eligible)} had been held for {period}.")
+  }
+
+  outcome: Outcome = if line.eligible == 0 { :failed } else { :caution }
+  Check(title, outcome, "{shares(line.too_recent())} had been held for less than {period}.")
+}
+
+fn tax_check(line: Line, source: Country) -> Check {
+  title = "Tax withheld"
+  if excess_tax(line.slip, line.rate) == 0 {
+    Check(title, :failed, "No more than the treaty's {line.rate}% was withheld.")
+  } else if excess_tax(line.slip, source.usual_rate) > 0 {
+    Check(
+      title,
+      :caution,
+      "More than {source.label}'s usual {source.usual_rate}% was withheld. Check the amounts.",
+    )
+  } else {
+    Check(title, :passed, "More than the treaty's {line.rate}% was withheld.")
+  }
+}

@@ -1,0 +1,118 @@
+// One slip, with its checks and its working.
+import icons { Icon }
+import locale
+import ./assessment { Line, excess_tax, treaty_tax }
+import ./checks { Check, checks_of }
+import ./layout { Heading, Layout }
+import ./review { Finding }
+import ./slip_form { SlipForm }
+import ./state
+import ./treaties { Country }
+import ./verdict { verdict_of }
+import ./wording { money, shares }
+
+view SlipScreen(id: Int) at "/slips/{id}" in Layout {
+  if state.findings.first_where(finding => finding.slip.id == id) is some(finding) {
+    // A filed slip shows the working that was sent.
+    assessment = if state.records.register.line_for(id) is some(line) {
+      :worked_out(line)
+    } else {
+      finding.assessment
+    }
+    <SlipReport key={id} finding={Finding { ..finding, assessment }}/>
+  } else {
+    <Heading title="No such slip" about="It may have been removed.">
+      <a class="button" href="/slips">"All slips"</a>
+    </Heading>
+  }
+}
+
+view SlipReport(finding: Finding) {
+  var is_editing = false
+  (slip, company, verdict) = (finding.slip, finding.company, verdict_of(finding))
+
+  <Heading
+    title="Slip {slip.number}"
+    about="{company.name} paid this on {locale.date(slip.paid_on)}, to its holders of {locale.date(slip.qualifying_day)}."
+  >
+    <a class="button ghost" href="/slips">"All slips"</a>
+    if verdict != :filed {
+      <button on.click={@is_editing = true}><Icon name={icons.pencil}/>"Edit"</button>
+    }
+  </Heading>
+  <div class="columns">
+    <article class="card stack">
+      <header class="card-top">
+        <h2>"Checks"</h2><span class="badge verdict {verdict.tone}">{verdict.label}</span>
+      </header>
+      <ul class="checks">
+        for step in checks_of(finding) { <CheckItem step={step}/> }
+      </ul>
+    </article>
+    if finding.assessment is :worked_out(line) {
+      <article class="card stack">
+        <Working
+          line={line}
+          source={company.country}
+          counts={finding.standing is :open | :filed(_)}
+        />
+        if line.held > 0 { <Lots line={line} source={company.country}/> }
+      </article>
+    }
+  </div>
+  if @is_editing { <SlipForm id={slip.id} on.close={@is_editing = false}/> }
+}
+
+view CheckItem(step: Check) {
+  <li class="check-{step.outcome.name}">
+    <span class="mark" role="img" aria-label={step.outcome.name}>
+      match step.outcome {
+        :passed => <Icon name={icons.circle_check}/>
+        :caution => <Icon name={icons.triangle_alert}/>
+        :failed => <Icon name={icons.circle_x}/>
+      }
+    </span>
+    <div><strong>{step.title}</strong><p class="muted">{step.detail}</p></div>
+  </li>
+}
+
+view Working(line: Line, source: Country, counts: Bool) {
+  slip = line.slip
+
+  <h2>"Working"</h2>
+  <dl class="working">
+    <div><dt>"Tax withheld"</dt><dd>{money(slip.withheld, source)}</dd></div>
+    <div>
+      <dt>"Less {line.rate}% of {money(slip.gross, source)}"</dt>
+      <dd>{money(treaty_tax(slip, line.rate), source)}</dd>
+    </div>
+    <div><dt>"Excess tax"</dt><dd>{money(excess_tax(slip, line.rate), source)}</dd></div>
+    <div>
+      <dt>"Eligible shares"</dt>
+      <dd>"{locale.number(line.eligible)} of {locale.number(slip.shares)}"</dd>
+    </div>
+    <div class="result" class.void={not counts}>
+      <dt>
+        if counts { "Refund" } else { "Refund, if it could be claimed" }
+      </dt>
+      <dd>{money(line.refund, source)}</dd>
+    </div>
+  </dl>
+}
+
+view Lots(line: Line, source: Country) {
+  <h3>"Held on the qualifying day"</h3>
+  <ul class="list lots">
+    for at, lot in line.lots if lot.shares > 0 key at {
+      days = lot.days_held(line.slip.qualifying_day)
+      <li>
+        <div>"{shares(lot.shares)} since {locale.date(lot.held_since)}"</div>
+        if days >= source.holding_days {
+          <span class="badge success">"{locale.number(days)} days"</span>
+        } else {
+          <span class="badge warning">"{days} of {source.holding_days} days"</span>
+        }
+      </li>
+    }
+  </ul>
+}

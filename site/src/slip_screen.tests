@@ -1,0 +1,51 @@
+import test_tabs { css, open_tab }
+import ./page_helpers { add_slip }
+
+with test_tabs
+
+const problems = css(".check-caution p, .check-failed p")
+
+test "a slip with recent shares shows its working and its lots" {
+  tab = open_tab("/slips")
+  tab.click("DV-103")
+  expect tab.texts(css(".working dd"))
+    == ["945.00 ALK", "405.00 ALK", "540.00 ALK", "400 of 600", "360.00 ALK"]
+  expect tab.texts(css(".lots .badge")) == ["537 days", "26 of 45 days"]
+  expect tab.texts(problems) == ["200 shares had been held for less than Aldmark's 45 days."]
+}
+
+test "shares that split three weeks before a dividend keep their dates" {
+  tab = open_tab("/slips/105")
+  expect tab.texts(css(".lots div"))
+    == ["800 shares since Jan 3, 2024", "400 shares since May 28, 2025"]
+  expect tab.texts(css(".check-passed p")) == [
+    "No earlier slip or filed claim has this payment.",
+    "The last day to claim it is Dec 31, 2029.",
+    "You lived in Fjellund, so Aldmark may keep 15%.",
+    "You held 1,200 shares on the qualifying day, as the slip says.",
+    "1,200 shares had been held for Aldmark's 45 days.",
+    "More than the treaty's 15% was withheld.",
+  ]
+}
+
+test "each of the example's problems is explained" {
+  (id, problem) = each(
+    (201, "The last day to claim it was Oct 9, 2026."),
+    (204, "You held 600 shares on the qualifying day, but the slip says 900."),
+    (206, "It shares a number or a date with slip DV-205, which counts in its place."),
+    (302, "You lived in Fjellund, which has no treaty with Esteria."),
+  )
+  expect open_tab("/slips/{id}").texts(problems) == [problem]
+}
+
+test "a slip for no shares, or with a suspect tax, can be corrected where it's shown" {
+  tab = open_tab("/slips")
+  add_slip(tab, qualifying_day: "2024-01-02", paid_on: "2024-01-10", withheld: "530")
+  tab.click("NEW-1")
+  expect tab.texts(css(".verdict")) == ["Shares not held"]
+  expect tab.texts(problems).has("More than Aldmark's usual 35% was withheld. Check the amounts.")
+  tab.click("Edit")
+  tab.type("Qualifying day (record date)", "2024-01-03")
+  tab.click("Save")
+  expect tab.texts(css(".verdict")) == ["Held too briefly"]
+}
