@@ -1,6 +1,7 @@
 import icons { Icon }
 import router
 import widgets/toasts
+import widgets/tooltips
 
 pub view Layout(children: view()) {
   <div class="shell side">
@@ -15,6 +16,7 @@ pub view Layout(children: view()) {
     </header>
     <main class="flow">children()</main>
     <toasts.ToastList/>
+    <tooltips.Tooltips/>
   </div>
 }
 

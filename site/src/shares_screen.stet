@@ -8,6 +8,7 @@ import ./changes
 import ./entry_dialog { EditOrRemove, Locked, new_id }
 import ./flags { Flag }
 import ./history { Change, Event, balances, history_of }
+import ./holding_chart { HoldingChart }
 import ./layout { Heading, Layout }
 import ./records { Company }
 import ./share_forms { CompanyForm, EventForm, EventKind, kind_of }
@@ -75,6 +76,7 @@ view CompanyCard(company: Company, on.change) {
         <EditOrRemove what={company.name} on.change={on.change()} on.remove={remove(company.id)}/>
       }
     </header>
+    if not @events.is_empty() { <HoldingChart company={company}/> }
     <EventTable events={@events} on.change={@editing = value}/>
     <div class="row">
       for kind in EventKind.all {

@@ -3,6 +3,7 @@ import icons { Icon }
 import locale
 import ./assessment { Line, excess_tax, treaty_tax }
 import ./checks { Check, checks_of }
+import ./holding_chart { HoldingChart }
 import ./layout { Heading, Layout }
 import ./review { Finding }
 import ./slip_form { SlipForm }
@@ -60,6 +61,12 @@ view SlipReport(finding: Finding) {
       </article>
     }
   </div>
+  <article class="card stack">
+    <header class="card-top">
+      <h2>"Your holding"</h2><a href="/shares?company={company.id}">"See the trades"</a>
+    </header>
+    <HoldingChart company={company} current_slip={slip.id}/>
+  </article>
   if @is_editing { <SlipForm id={slip.id} on.close={@is_editing = false}/> }
 }
 
