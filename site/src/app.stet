@@ -1,5 +1,7 @@
 import calls { CallError }
+import ./claim_screen
 import ./claimant_screen
+import ./claims_screen
 import ./layout { Heading, Layout }
 import ./shares_screen
 import ./slip_screen

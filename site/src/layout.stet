@@ -11,6 +11,7 @@ pub view Layout(children: view()) {
         <NavLink href="/you" section="you"><Icon name={icons.user_round}/>"You"</NavLink>
         <NavLink href="/shares" section="shares"><Icon name={icons.layers}/>"Shares"</NavLink>
         <NavLink href="/slips" section="slips"><Icon name={icons.receipt_text}/>"Slips"</NavLink>
+        <NavLink href="/claims" section="claims"><Icon name={icons.stamp}/>"Claims"</NavLink>
         <NavLink href="/treaties" section="treaties"><Icon name={icons.scale}/>"Treaties"</NavLink>
       </nav>
     </header>

@@ -6,6 +6,7 @@ import time
 import widgets/toasts
 import ./backup { read_records }
 import ./changes { Refusal }
+import ./claims { draft_claims }
 import ./example { example_records }
 import ./records { Records }
 import ./residence { residence_on }
@@ -23,6 +24,7 @@ live saved = storage.slot(
 
 pub live records = @saved.value
 pub live findings = review(@records, @today)
+pub live drafts = draft_claims(@records, @today)
 pub live home = residence_on(@records.residences, @today)?.country
 
 fn local_today() -> time.Date {

@@ -1,0 +1,62 @@
+import json
+import test_tabs { css, open_tab }
+import ./helpers { day, june_slip, records_with }
+import ./slips { Slip }
+
+with test_tabs
+
+test "the claims are listed with the most urgent first" {
+  tab = open_tab("/claims")
+  expect tab.texts(css(".amount")) == ["492.00 CVN", "287.50 DMP", "1,272.00 ALK", "450.00 ESL"]
+  expect tab.texts(css(".payments")) == ["3 payments", "2 payments", "3 payments", "1 payment"]
+  expect tab.texts(css(".due")) == [
+    "32 days left to send",
+    "Send by Sep 25, 2027",
+    "Send by Dec 31, 2027",
+    "Send by May 7, 2028",
+  ]
+}
+
+test "a claim has the claimant, the totals and a row for each payment" {
+  tab = open_tab("/claims/aldmark")
+  expect tab.texts(css(".boxes dd")) == [
+    "Marit Osgood",
+    "FJ 4471 0923",
+    "FJ62 0400 1187 5530",
+    "7,260.00 ALK",
+    "2,541.00 ALK",
+    "1,272.00 ALK",
+  ]
+  expect tab.texts(css("tbody strong")) == ["336.00", "360.00", "576.00"]
+  expect tab.texts(css("tbody tr:nth-of-type(2) > *")) == [
+    "Halden Alpine Rail Slip DV-103",
+    "Jun 23, 2025 Paid Jul 2, 2025",
+    "400 of 600 600 held, 200 too briefly",
+    "15% Brevia",
+    "2,700.00",
+    "945.00",
+    "360.00",
+  ]
+}
+
+test "the spreadsheet has the schedule, without the expired slip or the duplicate" {
+  tab = open_tab("/claims/corvane")
+  tab.click("Schedule as CSV")
+  expect tab.downloads()[0].text().lines()[1..] == [
+    "DV-202,Corbel Marine,2025-03-24,2025-04-02,Brevia,10,900,900,0,900,CVN,1080.00,324.00,216.00",
+    "DV-204,Corbel Marine,2025-09-29,2025-10-08,Brevia,10,900,600,0,600,CVN,1125.00,337.50,150.00",
+    "DV-205,Corbel Marine,2026-09-28,2026-10-07,Fjellund,15,600,600,0,600,CVN,840.00,252.00,126.00",
+  ]
+}
+
+test "a long schedule is shown whole" {
+  many = List.filled_by(120, at => {
+    date = day("2025-01-01").plus_days(at) else panic("that's a date")
+    Slip { ..june_slip(), id: 100 + at, number: "{at}", qualifying_day: date, paid_on: date }
+  })
+
+  tab = open_tab("/claims/aldmark")
+  tab.store(:unsent, "records", json.encode(records_with(many)))
+  expect tab.count(css("tbody strong")) == 120
+    and tab.texts(css(".claimed dd")) == ["24,000.00 ALK"]
+}

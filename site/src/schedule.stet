@@ -1,0 +1,62 @@
+// A claim's supporting schedule, which the printed form and the spreadsheet both draw on.
+import csv
+import fields
+import time
+import ./assessment { Line }
+import ./claims { Claim }
+import ./records { Records }
+import ./slips { Money }
+
+pub data ScheduleRow {
+  slip: Text,
+  company: Text,
+  qualifying_day: time.Date,
+  paid_on: time.Date,
+  residence: Text,
+  treaty_rate: Int,
+  shares_on_slip: Int,
+  shares_held: Int,
+  held_too_briefly: Int,
+  eligible_shares: Int,
+  currency: Text,
+  gross: Money,
+  withheld: Money,
+  refund: Money,
+}
+
+pub ScheduleRow is csv.Csv, fields.Fields
+
+pub fn schedule_of(sent: Claim, records: Records) -> List<ScheduleRow> {
+  claim result.size == sent.lines.size
+  claim result.sum(row => row.refund) == sent.lines.sum(line => line.refund)
+
+  var rows = sent.lines.map(line => row_for(line, sent, records))
+  rows.sort_by(row => row.paid_on)
+  rows
+}
+
+fn row_for(line: Line, sent: Claim, records: Records) -> ScheduleRow {
+  ScheduleRow {
+    slip: line.slip.number,
+    company: records.company(line.slip.company)?.name else "Unknown company",
+    qualifying_day: line.slip.qualifying_day,
+    paid_on: line.slip.paid_on,
+    residence: line.residence.label,
+    treaty_rate: line.rate,
+    shares_on_slip: line.slip.shares,
+    shares_held: line.held,
+    held_too_briefly: line.too_recent(),
+    eligible_shares: line.eligible,
+    currency: sent.country.currency,
+    gross: line.slip.gross,
+    withheld: line.slip.withheld,
+    refund: line.refund,
+  }
+}
+
+pub fn schedule_csv(rows: [ScheduleRow]) -> Text {
+  var sheet = csv.Writer.for_people(',')
+  sheet.write_header<ScheduleRow>()
+  for row in rows { sheet.write_record(row) }
+  sheet.take_text()
+}
