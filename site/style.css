@@ -8,6 +8,7 @@
   --paper: light-dark(#faf7f0, #171614);
   --tint: light-dark(#e2f0e8, #17332a);
   --eligible: light-dark(#1c8564, #45bd95);
+  --filed: light-dark(#2f5fa8, #7ea9ee);
   --too-recent: light-dark(#d9931a, #e8ad45);
   --unsupported: light-dark(#c2452f, #ef7c66);
 }

@@ -1,17 +1,39 @@
 import browser
 import icons { Icon }
 import locale
+import router
+import widgets/dialog
+import ./changes
 import ./claim_form { ClaimForm }
 import ./claims { Claim }
 import ./layout { Heading, Layout }
+import ./register { Filing }
+import ./review { still_agrees }
 import ./schedule { schedule_csv, schedule_of }
 import ./state
 import ./treaties { Country }
+import ./wording { money }
 
 view DraftClaim(country: Country) at "/claims/{country}" in Layout {
+  fn file(seen: Claim) {
+    question = "Have you sent this claim for {money(seen.refund(), seen.country)}?"
+    detail = "Its slips will be locked, and left out of every later claim."
+    if not await dialog.confirm(question, detail, accept: "Yes, it's sent") { return }
+    today = state.today
+    number = state.change(it => changes.file_claim(edit it, seen, today))
+    router.replace("/claims/filed/{number}")
+  }
+
   if state.drafts.first_where(draft => draft.country == country) is some(draft) {
     <Heading title="Claim to {country.label}" about="Send it by {locale.date(draft.file_by())}.">
       <PrintOrDownload sent={draft}/>
+      <button
+        class="primary"
+        disabled={not state.records.claimant.is_complete()}
+        on.click={await file(draft)}
+      >
+        <Icon name={icons.stamp}/>"Mark as filed"
+      </button>
     </Heading>
     if not state.records.claimant.is_complete() {
       <p class="alert warning screen-only">
@@ -27,6 +49,43 @@ view DraftClaim(country: Country) at "/claims/{country}" in Layout {
       <a class="button" href="/claims">"All claims"</a>
     </Heading>
   }
+}
+
+view FiledClaim(number: Int) at "/claims/filed/{number}" in Layout {
+  if state.records.register.filing(number) is some(filing) {
+    <Heading
+      title="Claim to {filing.sent.country.label}"
+      about="This is your copy, as it was sent."
+    >
+      <PrintOrDownload sent={filing.sent}/>
+      <button on.click={await withdraw(filing)}>"Withdraw"</button>
+    </Heading>
+    if not still_agrees(filing, state.findings) {
+      <p class="alert warning screen-only">
+        "Your records have changed since you filed this, and now give other figures. " "To correct it, withdraw it and file again."
+      </p>
+    }
+    <ClaimForm sent={filing.sent} claimant={filing.claimant}>
+      <p class="stamp">
+        <b>"Filed"</b><span>{locale.date(filing.filed_on)}</span><span>{filing.reference()}</span>
+      </p>
+    </ClaimForm>
+  } else {
+    <Heading title="No such claim" about="It may have been withdrawn.">
+      <a class="button" href="/claims">"All claims"</a>
+    </Heading>
+  }
+}
+
+fn withdraw(filing: Filing) {
+  question = "Withdraw claim {filing.reference()}?"
+  detail = "Its payments can then be claimed again. So only do this if you never sent it, or the tax office has returned it unpaid."
+  if not await dialog.confirm(question, detail, accept: "Withdraw it", is_destructive: true) {
+    return
+  }
+
+  state.change(it => it.register.withdraw(filing.number))
+  router.replace("/claims")
 }
 
 view PrintOrDownload(sent: Claim) {

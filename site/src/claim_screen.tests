@@ -1,6 +1,7 @@
 import json
 import test_tabs { css, open_tab }
 import ./helpers { day, june_slip, records_with }
+import ./page_helpers { add_slip, file_shown_claim }
 import ./slips { Slip }
 
 with test_tabs
@@ -59,4 +60,50 @@ test "a long schedule is shown whole" {
   tab.store(:unsent, "records", json.encode(records_with(many)))
   expect tab.count(css("tbody strong")) == 120
     and tab.texts(css(".claimed dd")) == ["24,000.00 ALK"]
+}
+
+test "filing locks a claim's slips, and the next claim has only the new ones" {
+  tab = open_tab("/claims/aldmark")
+  file_shown_claim(tab)
+  expect tab.texts(css(".stamp span")) == ["Mar 1, 2027", "ALD-2027-001"]
+  tab.click("Slips")
+  expect tab.count(css(".locked")) == 3
+  add_slip(tab)
+  tab.click("Claims")
+  expect tab.texts(css(".amount")).last() == "200.00 ALK"
+  expect tab.texts(css(".filings li"))
+    == ["ALD-2027-001 Sent to Aldmark on Mar 1, 2027 1,272.00 ALK"]
+}
+
+test "two tabs that file one claim at once file it only once" {
+  (tab, other) = (open_tab("/claims/aldmark"), open_tab("/claims/aldmark"))
+  tab.click("Mark as filed")
+  file_shown_claim(other)
+  tab.click("Yes, it's sent")
+  expect tab.screen().contains("This claim has changed, or has been filed already.")
+  other.click("Claims")
+  expect other.count(css(".filings li")) == 1
+}
+
+test "a filed claim stays as it was sent, warns of later corrections, and can be withdrawn" {
+  tab = open_tab("/claims/aldmark")
+  file_shown_claim(tab)
+  expect tab.count(css(".alert.warning")) == 0
+  tab.click("Shares")
+  tab.click("Remove split of Jun 1, 2026")
+  tab.back()
+  expect tab.texts(css(".claimed dd")) == ["1,272.00 ALK"] and tab.count(css(".alert.warning")) == 1
+  tab.click("Withdraw")
+  tab.click("Withdraw it")
+  expect tab.texts(css(".amount")).has("984.00 ALK") and tab.count(css(".filings li")) == 0
+}
+
+test "nothing is filed if the question is declined, or a detail is missing" {
+  tab = open_tab("/claims/aldmark")
+  tab.click("Mark as filed")
+  tab.press("escape")
+  tab.click("You")
+  tab.type("Tax number", "")
+  tab.back()
+  expect tab.is_disabled("Mark as filed") and tab.is_visible("Fill in your details")
 }

@@ -4,13 +4,31 @@ import ./claims { Claim }
 import ./flags { CountryName }
 import ./layout { Heading, Layout }
 import ./state
-import ./wording { figure }
+import ./wording { figure, money }
 
 const warning_days = 90
 
 view Claims() at "/claims" in Layout {
   <Heading title="Claims" about="Each country gets one claim. Open it to print, sign and send."/>
   <DraftCards/>
+  if not state.records.register.filings.is_empty() { <FiledClaims/> }
+}
+
+view FiledClaims() {
+  <section>
+    <h2>"Already filed"</h2>
+    <ul class="list filings">
+      for filing in state.records.register.filings.reversed() {
+        <li>
+          <div>
+            <a href="/claims/filed/{filing.number}">{filing.reference()}</a>
+            <small>"Sent to {filing.sent.country.label} on {locale.date(filing.filed_on)}"</small>
+          </div>
+          {money(filing.sent.refund(), filing.sent.country)}
+        </li>
+      }
+    </ul>
+  </section>
 }
 
 pub view DraftCards() {

@@ -20,3 +20,8 @@ pub fn add_slip(
   tab.type("Tax withheld", withheld)
   tab.click("Save")
 }
+
+pub fn file_shown_claim(tab: BrowserTab) {
+  tab.click("Mark as filed")
+  tab.click("Yes, it's sent")
+}

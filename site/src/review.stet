@@ -3,6 +3,7 @@ import time
 import ./assessment { Assessment, Line, assess }
 import ./history { history_of, settled_count }
 import ./records { Company, Records }
+import ./register { Filing }
 import ./slips { Slip, is_same_payment }
 import ./treaties { deadline }
 
@@ -86,4 +87,13 @@ pub fn review(records: Records, today: time.Date) -> List<Finding> {
   }
 
   findings
+}
+
+// Trades and residences can be corrected after a filing, which may then no longer match them.
+pub fn still_agrees(filing: Filing, findings: [Finding]) -> Bool {
+  filing.sent.lines.all(sent => {
+    finding = findings.first_where(it => it.slip.id == sent.slip.id)
+    finding?.assessment is some(:worked_out(now))
+      and (now.residence, now.eligible, now.refund) == (sent.residence, sent.eligible, sent.refund)
+  })
 }

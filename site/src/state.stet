@@ -41,13 +41,14 @@ task follow_the_date {
 }
 
 // A refusal is shown at its field, or else in the page's notice.
-pub fn change(make_change: pure fn(edit Records) fails Refusal) {
-  @saved.change(make_change) catch refusal {
+pub fn change<R: Owned>(make_change: pure fn(edit Records) -> R fails Refusal) -> R {
+  outcome = @saved.change(make_change) catch refusal {
     fail calls.invalid(refusal.message, field: refusal.field)
   }
 
   // Undo puts back all the records, so it mustn't outlive the next change.
   offer_undo.stop()
+  outcome
 }
 
 pub fn change_with_undo(news: Str, make_change: pure fn(edit Records) fails Refusal) {
