@@ -3,6 +3,7 @@ import ./claim_screen
 import ./claimant_screen
 import ./claims_screen
 import ./layout { Heading, Layout }
+import ./overview_screen
 import ./shares_screen
 import ./slip_screen
 import ./slips_screen

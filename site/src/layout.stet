@@ -9,6 +9,7 @@ pub view Layout(children: view()) {
     <header>
       <a class="brand" href="/"><Icon name={icons.landmark}/>"Dividend Tax Reclaim"</a>
       <nav>
+        <NavLink href="/" section=""><Icon name={icons.gauge}/>"Overview"</NavLink>
         <NavLink href="/you" section="you"><Icon name={icons.user_round}/>"You"</NavLink>
         <NavLink href="/shares" section="shares"><Icon name={icons.layers}/>"Shares"</NavLink>
         <NavLink href="/slips" section="slips"><Icon name={icons.receipt_text}/>"Slips"</NavLink>

@@ -1,0 +1,39 @@
+import test_tabs { css, open_tab }
+import ./page_helpers { file_shown_claim }
+
+with test_tabs
+
+// In FJK, an ALK is worth 2.2, a CVN 1.6, a DMP 2.5 and an ESL 0.8.
+const withheld =
+  "Your dividends had 9,574.15 FJK of tax withheld, at the bank's guide exchange rates."
+
+test "the overview accounts for all the tax, and counts a duplicate's only once" {
+  tab = open_tab("/")
+  expect tab.texts(css("h1")) == ["You can reclaim about 4,664.35 FJK"] and tab.is_visible(withheld)
+  expect tab.texts(css(".legend div")) == [
+    "Ready to claim 4,664.35",
+    "Owed under a treaty 3,396.60",
+    "No treaty applies 680.40",
+    "Held too briefly 396.00",
+    "Not backed by your records 120.00",
+    "Expired 316.80",
+  ]
+  expect tab.texts(css(".concerns .badge"))
+    == ["Ready in part", "Expired", "Ready in part", "Duplicate", "No treaty"]
+}
+
+test "the bar is drawn to scale" {
+  tab = open_tab("/")
+  share =
+    tab.bounding_box(css(".bar .fate-reclaimable")).width / tab.bounding_box(css(".bar")).width
+  expect 0.475 < share < 0.488  // It's 48.7%, less its part of the gaps.
+}
+
+test "filing moves a claim's refund, and leaves the total as it was" {
+  tab = open_tab("/claims/aldmark")
+  file_shown_claim(tab)
+  tab.click("Overview")
+  expect tab.texts(css(".legend div"))[..2]
+    == ["Ready to claim 1,865.95", "Already claimed 2,798.40"]
+  expect tab.is_visible(withheld)
+}
