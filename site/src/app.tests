@@ -1,7 +1,55 @@
 import test_tabs { css, open_tab }
+import ./page_helpers { add_slip }
 
 with test_tabs
 
 test "an unknown address says so" {
   expect open_tab("/nowhere").texts(css("h1")) == ["Nothing here"]
+}
+
+test "a new customer goes from empty screens to a claim" {
+  tab = open_tab("/")
+  tab.click("Start my own")
+  tab.click("Replace everything")
+  for screen in ["Claims", "Slips", "Shares", "You"] {
+    tab.click(screen)
+    expect tab.count(css(".empty")) == 1
+  }
+
+  tab.click("Add a residence")
+  tab.type("Country", "Dunmoor")
+  tab.type("Resident since", "2020-01-01")
+  tab.click("Save")
+  tab.click("Shares")
+  tab.click("Add a company")
+  tab.type("Company name", "Alder")
+  tab.type("Based in", "Aldmark")
+  tab.click("Save")
+  tab.click("Add a purchase")
+  tab.type("Number of shares", "80")
+  tab.type("Trade date", "2026-06-01")
+  tab.double_click("Save")
+  tab.click("Slips")
+  add_slip(tab, company: "Alder (ALK)", shares: "100")
+  tab.reload()
+
+  // Of the 350 withheld, 250 is beyond the treaty's 10%, and 80 of the 100 shares were held.
+  tab.click("Overview")
+  expect tab.texts(css(".amount")) == ["200.00 ALK"]
+  expect tab.texts(css("h1")) == ["You can reclaim about 176.00 DMP"]
+}
+
+test "every screen fits a phone" {
+  set_time_limit(120s)
+  tab = open_tab("/")
+  tab.resize(375, 800)
+  for address in ["/", "/you", "/shares", "/slips", "/slips/103", "/claims/aldmark", "/treaties"] {
+    tab.visit(address)
+    expect not tab.overflows_horizontally(css("html"))
+  }
+}
+
+test "random use doesn't break the page" {
+  set_time_limit(120s)
+  open_tab(each("/you", "/shares", "/slips", "/claims/aldmark")).run_random_steps(80)
 }

@@ -8,6 +8,7 @@ import ./layout { Heading, Layout }
 import ./residence { Residence }
 import ./state
 import ./treaties { Country }
+import ./whole_records { RecordsCard }
 
 view AboutYou() at "/you" in Layout {
   <Heading title="About you" about="What you enter is saved as you go, and stays in this browser."/>
@@ -15,6 +16,7 @@ view AboutYou() at "/you" in Layout {
     <Details/>
     <Residences/>
   </div>
+  <RecordsCard/>
 }
 
 view Details() {

@@ -3,6 +3,7 @@ import router
 import widgets/dialog
 import widgets/toasts
 import widgets/tooltips
+import ./whole_records { RecordsNotice }
 
 pub view Layout(children: view()) {
   <div class="shell side">
@@ -16,8 +17,14 @@ pub view Layout(children: view()) {
         <NavLink href="/claims" section="claims"><Icon name={icons.stamp}/>"Claims"</NavLink>
         <NavLink href="/treaties" section="treaties"><Icon name={icons.scale}/>"Treaties"</NavLink>
       </nav>
+      <small class="muted wide-only">
+        "The countries and treaties are invented. This isn't tax advice."
+      </small>
     </header>
-    <main class="flow">children()</main>
+    <main class="flow">
+      <RecordsNotice/>
+      children()
+    </main>
     <dialog.ConfirmDialog/>
     <toasts.ToastList/>
     <tooltips.Tooltips/>

@@ -9,8 +9,9 @@ import ./treaties { Country }
 pub data Claimant is Json { name: Text = "", tax_number: Text = "", account: Text = "" }
 pub data Company is Json { key id: Int, name: Text, country: Country }
 
+// `claimant` has no default, so that some other program's JSON isn't read as empty records.
 pub data Records is Json {
-  claimant: Claimant = Claimant {},
+  claimant: Claimant,
   residences: List<Residence> = [],
   companies: List<Company> = [],
   events: List<Event> = [],
@@ -18,6 +19,8 @@ pub data Records is Json {
   register: Register = Register(),
   is_example: Bool = false,
 }
+
+pub fn Records.empty() -> Records { Records { claimant: Claimant {} } }
 
 pub fn Records.company(self, id: Int) -> Company? {
   @companies.first_where(company => company.id == id)

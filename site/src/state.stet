@@ -23,6 +23,7 @@ live saved = storage.slot(
 )
 
 pub live records = @saved.value
+pub live is_unreadable = @saved.is_unreadable
 pub live findings = review(@records, @today)
 pub live drafts = draft_claims(@records, @today)
 pub live home = residence_on(@records.residences, @today)?.country
@@ -55,6 +56,12 @@ pub fn change_with_undo(news: Str, make_change: pure fn(edit Records) fails Refu
   before = copy @records
   change(make_change)
   offer_undo(news, before)
+}
+
+pub fn replace_all(replacement: Records) {
+  before = copy @records
+  @saved.set(replacement)
+  offer_undo("Your records were replaced.", before)
 }
 
 action offer_undo(news: Text, before: Records) {
