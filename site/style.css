@@ -5,7 +5,7 @@
 :root {
   --radius: 6px;
   --font-heading: "Iowan Old Style", "Palatino Linotype", Charter, Georgia, serif;
-  --paper: light-dark(#faf7f0, #171614);
+  --background: light-dark(#faf7f0, #171614);
   --tint: light-dark(#e2f0e8, #17332a);
   --eligible: light-dark(#1c8564, #45bd95);
   --filed: light-dark(#2f5fa8, #7ea9ee);
@@ -13,14 +13,15 @@
   --unsupported: light-dark(#c2452f, #ef7c66);
 }
 
-body { background: var(--paper); }
 h1 { font-size: 2rem; }
 h2 { font-family: var(--font-heading); font-size: 1.35rem; }
 
-.flagged { display: inline-flex; align-items: center; gap: 0.5em; }
+.flagged { display: inline-flex; align-items: center; gap: 0.5em; vertical-align: top; }
+.small-print { white-space: normal; }
+main > header { margin-top: 0.5rem; }
 
 .card { background: var(--card); }
-.card-top { display: flex; justify-content: space-between; align-items: start; gap: 1rem; }
+.card-top { display: flex; flex-wrap: nowrap; margin: 0; justify-content: space-between; align-items: start; gap: 1rem; }
 .columns > .card { align-content: start; }
 
 dialog.entry { width: 34rem; }

@@ -8,7 +8,7 @@ import ./treaties { Country }
 pub table Fate   | label: Str {
   reclaimable    | "Ready to claim"
   filed          | "Already claimed"
-  agreed         | "Owed under a treaty"
+  agreed         | "Kept at the treaty rate"
   outside_treaty | "No treaty applies"
   too_recent     | "Held too briefly"
   unsupported    | "Not backed by your records"

@@ -1,4 +1,5 @@
 .form-sheet {
+  --background: var(--card);
   padding: clamp(1rem, 4vw, 2.75rem);
   border-top: 6px solid var(--primary);
   background: var(--card);

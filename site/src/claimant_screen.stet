@@ -2,7 +2,7 @@ import icons { Icon }
 import locale
 import ./changes
 import ./dates { Day }
-import ./entry_dialog { EditOrRemove, EntryDialog, SaveOrCancel, new_id }
+import ./entry_dialog { EditOrRemove, EntryDialog, Field, SaveOrCancel, new_id }
 import ./flags { CountryName, CountryOptions }
 import ./layout { Heading, Layout }
 import ./residence { Residence }
@@ -105,10 +105,12 @@ view ResidenceForm(id: Int, on.close) {
     // allow(unchecked-edit): the dialog has one entry, and its untouched fields follow that.
     <form on.submit={save(form)}>
       <div class="fields">
-        <label>
-          "Country" <select name="country" value={@saved?.country.name}><CountryOptions/></select>
-        </label>
-        <label>"Resident since" <input name="since" type="date" value={@saved?.since}/></label>
+        <Field label="Country">
+          <select name="country" value={@saved?.country.name}><CountryOptions/></select>
+        </Field>
+        <Field label="Resident since">
+          <input name="since" type="date" value={@saved?.since}/>
+        </Field>
       </div>
       <SaveOrCancel on.cancel={on.close()}/>
     </form>

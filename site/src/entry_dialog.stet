@@ -3,7 +3,7 @@ import icons { Icon }
 import unicode
 import widgets/dialog
 
-pub type Filled = Text where not unicode.trim(it).is_empty(), "Fill this in."
+pub type Filled = Text where not unicode.trim(it).is_empty(), "This is required."
 
 // A form takes its entry's id as it opens, so sending it twice can't add two entries.
 pub fn new_id() -> Int { Random.below(1 << 50) }
@@ -14,6 +14,11 @@ pub view EntryDialog(title: Str, on.close, children: view()) {
     <h2>{title}</h2>
     children()
   </dialog.AlertDialog>
+}
+
+// A field's message appears after its label, so the two share a box in the form's grid.
+pub view Field(label: Str, children: view()) {
+  <div><label>{label} children()</label></div>
 }
 
 pub view SaveOrCancel(on.cancel) {

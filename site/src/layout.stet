@@ -17,7 +17,7 @@ pub view Layout(children: view()) {
         <NavLink href="/claims" section="claims"><Icon name={icons.stamp}/>"Claims"</NavLink>
         <NavLink href="/treaties" section="treaties"><Icon name={icons.scale}/>"Treaties"</NavLink>
       </nav>
-      <small class="muted wide-only">
+      <small class="small-print muted wide-only">
         "The countries and treaties are invented. This isn't tax advice."
       </small>
     </header>

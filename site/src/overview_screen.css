@@ -27,6 +27,8 @@ h1 em { color: #8fe8c0; font-style: normal; font-weight: 600; }
 .legend dt { font-size: 0.8rem; }
 .legend dd { margin: 0; font-size: 1.05rem; font-variant-numeric: tabular-nums; }
 
+.concerns div, .concerns small { white-space: normal; }
+
 .steps { display: grid; grid-template-columns: repeat(auto-fit, minmax(14rem, 1fr)); gap: 1rem; }
 .step { display: grid; justify-items: start; align-content: start; gap: 0.5rem; color: inherit; text-decoration: none; }
 .step:hover { border-color: var(--primary); }

@@ -32,7 +32,7 @@ view Summary() {
         <h1>"You can reclaim about "<em>{money(amount_of(@portions, :reclaimable), @home)}</em></h1>
       }
       <p>
-        "Your dividends had {money(@withheld, @home)} of tax withheld, at the bank's guide exchange rates."
+        "Your dividends had {money(@withheld, @home)} of tax withheld. " "That's in {@home.label}'s currency, at the bank's guide rates."
       </p>
     </hgroup>
     <Breakdown portions={@portions.filter(portion => portion.amount > 0)}/>

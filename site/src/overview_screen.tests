@@ -4,15 +4,15 @@ import ./page_helpers { file_shown_claim }
 with test_tabs
 
 // In FJK, an ALK is worth 2.2, a CVN 1.6, a DMP 2.5 and an ESL 0.8.
-const withheld =
-  "Your dividends had 9,574.15 FJK of tax withheld, at the bank's guide exchange rates."
+const withheld = "Your dividends had 9,574.15 FJK of tax withheld. "
+  + "That's in Fjellund's currency, at the bank's guide rates."
 
 test "the overview accounts for all the tax, and counts a duplicate's only once" {
   tab = open_tab("/")
   expect tab.texts(css("h1")) == ["You can reclaim about 4,664.35 FJK"] and tab.is_visible(withheld)
   expect tab.texts(css(".legend div")) == [
     "Ready to claim 4,664.35",
-    "Owed under a treaty 3,396.60",
+    "Kept at the treaty rate 3,396.60",
     "No treaty applies 680.40",
     "Held too briefly 396.00",
     "Not backed by your records 120.00",

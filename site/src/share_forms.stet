@@ -3,7 +3,7 @@ import locale
 import unicode
 import ./changes
 import ./dates { Day }
-import ./entry_dialog { EntryDialog, Filled, SaveOrCancel }
+import ./entry_dialog { EntryDialog, Field, Filled, SaveOrCancel }
 import ./flags { CountryOptions }
 import ./history { Change, Event, Quantity, Trade }
 import ./lots { Ratio, SplitTerm }
@@ -37,10 +37,10 @@ pub view CompanyForm(id: Int, on.save, on.close) {
     // allow(unchecked-edit): the dialog has one entry, and its untouched fields follow that.
     <form on.submit={save(form)}>
       <div class="fields">
-        <label>"Company name" <input name="name" value={@saved?.name}/></label>
-        <label>
-          "Based in" <select name="country" value={@saved?.country.name}><CountryOptions/></select>
-        </label>
+        <Field label="Company name"><input name="name" value={@saved?.name}/></Field>
+        <Field label="Based in">
+          <select name="country" value={@saved?.country.name}><CountryOptions/></select>
+        </Field>
       </div>
       <SaveOrCancel on.cancel={on.close()}/>
     </form>
@@ -63,7 +63,7 @@ pub view EventForm(id: Int, kind: EventKind, company: Company, on.close) {
   fn save_trade(date: Day, shares: Quantity, settles_on: Day?) {
     settlement = settles_on
       else Day.of(usual_settlement(company.country, date))
-      else fail calls.invalid("Fill this in.", field: "settles_on")
+      else fail calls.invalid("This is required.", field: "settles_on")
     trade = Trade { shares, settles_on: settlement }
     save(date, if kind == :sale { :sale(trade) } else { :purchase(trade) })
   }
@@ -92,14 +92,12 @@ view SplitFields(saved: Event?) {
     "First day of trading after the split" <input name="date" type="date" value={saved?.date}/>
   </label>
   <div class="fields">
-    <label>
-      "Every (old shares)"
+    <Field label="Every (old shares)">
       <input name="old_shares" inputmode="numeric" value={@ratio?.old_shares else 1}/>
-    </label>
-    <label>
-      "Became (new shares)"
+    </Field>
+    <Field label="Became (new shares)">
       <input name="new_shares" inputmode="numeric" value={@ratio?.new_shares else 2}/>
-    </label>
+    </Field>
   </div>
   <small class="muted">"The new shares count as held for as long as the old ones were."</small>
 }
@@ -124,13 +122,12 @@ view TradeFields(saved: Event?, market: Country) {
     "Number of shares" <input name="shares" inputmode="numeric" value={@trade?.shares}/>
   </label>
   <div class="fields">
-    <label>
-      "Trade date"
+    <Field label="Trade date">
       <input name="date" type="date" value={saved?.date} on.input={@traded_on = value}/>
-    </label>
-    <label>
-      "Settlement date (optional)" <input name="settles_on" type="date" value={@unusual_day}/>
-    </label>
+    </Field>
+    <Field label="Settlement date (optional)">
+      <input name="settles_on" type="date" value={@unusual_day}/>
+    </Field>
   </div>
   <small class="muted">
     if @traded_on is some(day) {

@@ -1,6 +1,6 @@
 import ./changes
 import ./dates { Day }
-import ./entry_dialog { EntryDialog, Filled, SaveOrCancel }
+import ./entry_dialog { EntryDialog, Field, Filled, SaveOrCancel }
 import ./history { Quantity }
 import ./slips { Amount, Slip }
 import ./state
@@ -35,21 +35,22 @@ pub view SlipForm(id: Int, on.close) {
         </select>
       </label>
       <div class="fields">
-        <label>"Slip number" <input name="number" value={@saved?.number}/></label>
-        <label>
-          "Shares on the slip" <input name="shares" inputmode="numeric" value={@saved?.shares}/>
-        </label>
-        <label>
-          "Qualifying day (record date)"
+        <Field label="Slip number"><input name="number" value={@saved?.number}/></Field>
+        <Field label="Shares on the slip">
+          <input name="shares" inputmode="numeric" value={@saved?.shares}/>
+        </Field>
+        <Field label="Qualifying day (record date)">
           <input name="qualifying_day" type="date" value={@saved?.qualifying_day}/>
-        </label>
-        <label>"Payment date" <input name="paid_on" type="date" value={@saved?.paid_on}/></label>
-        <label>
-          "Gross dividend" <input name="gross" inputmode="decimal" value={@saved?.gross}/>
-        </label>
-        <label>
-          "Tax withheld" <input name="withheld" inputmode="decimal" value={@saved?.withheld}/>
-        </label>
+        </Field>
+        <Field label="Payment date">
+          <input name="paid_on" type="date" value={@saved?.paid_on}/>
+        </Field>
+        <Field label="Gross dividend">
+          <input name="gross" inputmode="decimal" value={@saved?.gross}/>
+        </Field>
+        <Field label="Tax withheld">
+          <input name="withheld" inputmode="decimal" value={@saved?.withheld}/>
+        </Field>
       </div>
       <small class="muted">"Give both amounts as totals, in the company's currency."</small>
       <SaveOrCancel on.cancel={on.close()}/>

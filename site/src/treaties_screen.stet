@@ -1,9 +1,11 @@
 import fields
 import extra/data_table { column }
+import ./breakdown { estimate }
 import ./flags { CountryName }
 import ./layout { Heading, Layout }
 import ./state
 import ./treaties { Country, TimeLimit, time_limit, treaty_rate }
+import ./wording { money }
 
 data SourceRow { source: Country }
 pub SourceRow is fields.Fields
@@ -15,20 +17,21 @@ view Treaties() at "/treaties" in Layout {
     title="Treaties"
     about="The rates and rules behind every figure. All six countries are invented."
   />
-  <section>
+  <article class="card stack">
     <h2>"What each country may keep"</h2>
     <p class="muted">
-      "Find the company's country on the left, and where you lived on the day of payment along the top."
+      "Find the company's country on the left, and where you lived on the day of payment along the top. "
+      "Your rates today are in bold."
     </p>
     <Rates/>
-  </section>
-  <section>
+  </article>
+  <article class="card stack">
     <h2>"What each country requires"</h2>
     <p class="muted">
       "A holding period runs from the day that a purchase settles to the qualifying day."
     </p>
     <Conditions/>
-  </section>
+  </article>
 }
 
 view Rates() {
@@ -39,7 +42,7 @@ view Rates() {
   <data_table.Table table={@table} label="Treaty rates" cards={false} class="rates pin-first">
     view cell(row, field) {
       if Country.from_name(field) is some(home) {
-        <span class="rate" class.mine={state.home == home}>{rate_text(row.source, home)}</span>
+        <span class.mine={state.home == home}>{rate_text(row.source, home)}</span>
       } else {
         <CountryName country={row.source}/>
       }
@@ -59,6 +62,7 @@ view Conditions() {
     column("holding", "Holding period", has_data: false),
     column("settlement", "Trades settle in", has_data: false),
     column("limit", "Claim within", has_data: false),
+    column("worth", "Guide exchange rate", has_data: false),
   ]
   live table = data_table.table(sources, row => row.source.name, @columns)
 
@@ -69,6 +73,7 @@ view Conditions() {
         "rate" => "{row.source.usual_rate}%"
         "holding" => "{row.source.holding_days} days"
         "settlement" => "{Int(row.source.settlement_days).with_noun("business day", "business days")}"
+        "worth" => "1 {row.source.currency} = {money(estimate(1, row.source, :brevia), :brevia)}"
         else => "{limit_text(time_limit(row.source))}"
       }
     }
