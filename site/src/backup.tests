@@ -1,6 +1,9 @@
 import ./claims { draft_claims }
 import ./example { example_records }
 import ./helpers { day, june_slip, records_with }
+import ./history { Event }
+import ./records { Company }
+import ./residence { Residence }
 import ./slips { Slip }
 
 fn example_with_filing() -> Records {
@@ -29,4 +32,27 @@ test "a filing that was edited to claim too much, or to claim twice, isn't read"
   (text, filing) = (json.encode(records), json.encode(records.register.filings[0]))
   expect read_records(text.replace(`"refund":336.00`, `"refund":588.01`)) is none
   expect read_records(text.replace(filing, "{filing},{filing}")) is none
+}
+
+type Entry = residence(Residence) | company(Company) | event(Event) | slip(Slip) | remove_company
+
+fn enter(edit records: Records, entry: Entry) {
+  match entry {
+    :residence(home) => changes.save_residence(edit records, home)
+    :company(company) => changes.save_company(edit records, company)
+    :event(event) => changes.save_event(edit records, Event { ..event, company: 2 })
+    :slip(slip) => changes.save_slip(edit records, Slip { ..slip, company: 2 })
+    :remove_company => changes.remove_company(edit records, 3)
+  }
+}
+
+test "whatever the forms accept can be reviewed and read back" (entries: [Entry; 6]) {
+  var records = example_with_filing()
+  for entry in entries {
+    before = copy records
+    enter(edit records, entry) catch _ { expect records == before }
+  }
+
+  expect not draft_claims(records, day("2027-03-01")).any(draft => draft.refund() <= 0)
+  expect read_records(json.encode(records)) == records
 }

@@ -92,8 +92,8 @@ pub fn review(records: Records, today: time.Date) -> List<Finding> {
 // Trades and residences can be corrected after a filing, which may then no longer match them.
 pub fn still_agrees(filing: Filing, findings: [Finding]) -> Bool {
   filing.sent.lines.all(sent => {
-    finding = findings.first_where(it => it.slip.id == sent.slip.id)
-    finding?.assessment is some(:worked_out(now))
+    finding = findings.first_where(it => it.slip.id == sent.slip.id) else return false
+    finding.assessment is :worked_out(now)
       and (now.residence, now.eligible, now.refund) == (sent.residence, sent.eligible, sent.refund)
   })
 }
