@@ -30,6 +30,6 @@ dialog.entry { width: 34rem; }
 .fields { display: grid; grid-template-columns: repeat(auto-fit, minmax(12rem, 1fr)); gap: 1rem; align-items: start; }
 
 @media print {
-  body { background: none; }
-  .screen-only { display: none; }
+  :root { --background: white; color-scheme: light; }
+  .screen-only, .shell > header { display: none; }
 }

@@ -68,6 +68,11 @@ pub fn assess(
     line.eligible == min(slip.shares, old_enough(line.lots, source, slip.qualifying_day))
   }
 
+  claim if result is :worked_out(line) {
+    treaty_rate(source, line.residence) == line.rate
+      and line.refund == excess_on(slip, line.rate, line.eligible)
+  }
+
   home = residence_on(residences, slip.paid_on) else return :blocked(:no_residence)
   if home.country == source { return :blocked(:domestic) }
   rate = treaty_rate(source, home.country) else return :blocked(:no_treaty(home.country))

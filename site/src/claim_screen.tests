@@ -107,3 +107,11 @@ test "nothing is filed if the question is declined, or a detail is missing" {
   tab.back()
   expect tab.is_disabled("Mark as filed") and tab.is_visible("Fill in your details")
 }
+
+test "a printout has the form and nothing else" {
+  tab = open_tab("/claims/aldmark")
+  extras = ["Start my own", "Mark as filed", "Overview", "Dividend Tax Reclaim"]
+  expect extras.all(extra => tab.is_visible(extra))
+  tab.set_printing(true)
+  expect tab.is_visible("Signature") and not extras.any(extra => tab.is_visible(extra))
+}

@@ -21,6 +21,13 @@ pub spec fn are_apart(a: Claim, b: Claim) -> Bool {
   }
 }
 
+spec fn is_gathered(finding: Finding, drafts: [Claim]) -> Bool {
+  line = finding.claimable() else return true
+  any draft in drafts {
+    draft.country == finding.company.country and draft.lines.has(line)
+  }
+}
+
 pub fn draft_claims(records: Records, today: time.Date) -> List<Claim> {
   // No payment is claimed twice, and no country gets two claims.
   claim every draft in result { has_no_repeats(draft.lines) }
@@ -43,13 +50,7 @@ pub fn draft_claims(records: Records, today: time.Date) -> List<Claim> {
   }
 
   // Nothing that can be claimed is left out.
-  claim every finding in review(records, today) {
-    if finding.claimable() is some(line) {
-      any draft in result {
-        draft.country == finding.company.country and draft.lines.has(line)
-      }
-    }
-  }
+  claim every finding in review(records, today) { is_gathered(finding, result) }
 
   findings = review(records, today)
   var drafts = List<Claim>()
@@ -57,6 +58,10 @@ pub fn draft_claims(records: Records, today: time.Date) -> List<Claim> {
     invariant every draft in drafts { Int(draft.country) < at }
     invariant every draft in drafts {
       every line in draft.lines { comes_from(findings, draft.country, line) }
+    }
+
+    invariant every finding in findings {
+      if Int(finding.company.country) < at { is_gathered(finding, drafts) }
     }
 
     lines = lines_for(findings, country)

@@ -31,6 +31,7 @@ h1 em { color: #8fe8c0; font-style: normal; font-weight: 600; }
 
 .steps { display: grid; grid-template-columns: repeat(auto-fit, minmax(14rem, 1fr)); gap: 1rem; }
 .step { display: grid; justify-items: start; align-content: start; gap: 0.5rem; color: inherit; text-decoration: none; }
+.step h2 { margin: 0; }
 .step:hover { border-color: var(--primary); }
 
 @media (width < 40rem) {

@@ -57,6 +57,8 @@ pub spec fn each_payment_is_open_once(findings: [Finding]) -> Bool {
 }
 
 pub fn review(records: Records, today: time.Date) -> List<Finding> {
+  claim result.size == records.slips.size
+  claim every i in 0..result.size { result[i].slip == records.slips[i] }
   claim each_payment_is_open_once(result)
   claim every finding in result { records.company(finding.slip.company) == finding.company }
   claim every finding in result {
