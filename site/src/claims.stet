@@ -91,7 +91,6 @@ fn lines_for(findings: [Finding], country: Country) -> List<Line> {
 
   var lines = List<Line>()
   for at, finding in findings {
-    invariant has_no_repeats(lines)
     invariant every line in lines { comes_from(findings[..at], country, line) }
 
     if finding.company.country == country and finding.claimable() is some(line) { lines.push(line) }

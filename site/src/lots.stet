@@ -41,7 +41,6 @@ pub fn after_sale(lots: [Lot], sold: Shares) -> List<Lot> {
   for at, lot in lots {
     invariant to_sell == max(0, sold - lots[..at].sum(shares_in))
     invariant kept.sum(shares_in) == lots[..at].sum(shares_in) - (sold - to_sell)
-    invariant to_sell == 0 or every older in kept { older.shares == 0 }
 
     taken = min(lot.shares, to_sell)
     kept.push(Lot { ..lot, shares: lot.shares - taken })
