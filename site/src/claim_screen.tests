@@ -67,7 +67,8 @@ test "filing locks a claim's slips, and the next claim has only the new ones" {
   file_shown_claim(tab)
   expect tab.texts(css(".stamp span")) == ["Mar 1, 2027", "ALD-2027-001"]
   tab.click("Slips")
-  expect tab.count(css(".locked")) == 3
+  expect tab.texts(css("tr:has(.locked) > :nth-child(6)"))
+    == ["576.00 ALK", "360.00 ALK", "336.00 ALK"]
   add_slip(tab)
   tab.click("Claims")
   expect tab.texts(css(".amount")).last() == "200.00 ALK"
@@ -91,7 +92,10 @@ test "a filed claim stays as it was sent, warns of later corrections, and can be
   expect tab.count(css(".alert.warning")) == 0
   tab.click("Shares")
   tab.click("Remove split of Jun 1, 2026")
-  tab.back()
+  tab.click("You")
+  tab.type("Full name", "Marit Quill")
+  tab.visit("/claims/filed/1")
+  expect tab.texts(css(".boxes dd"))[0] == "Marit Osgood"
   expect tab.texts(css(".claimed dd")) == ["1,272.00 ALK"] and tab.count(css(".alert.warning")) == 1
   tab.click("Withdraw")
   tab.click("Withdraw it")
@@ -114,4 +118,16 @@ test "a printout has the form and nothing else" {
   expect extras.all(extra => tab.is_visible(extra))
   tab.set_printing(true)
   expect tab.is_visible("Signature") and not extras.any(extra => tab.is_visible(extra))
+}
+
+test "the last days of a claim are counted down" {
+  (paid_on, warning) = each(
+    ("2025-03-02", "1 day left to send"),
+    ("2025-03-01", "Send it today"),
+    ("2025-02-28", "32 days left to send"),
+  )
+  tab = open_tab("/slips")
+  add_slip(tab, company: "Corbel Marine (CVN)", qualifying_day: "2025-02-20", paid_on: paid_on)
+  tab.click("Claims")
+  expect tab.texts(css(".due"))[0] == warning
 }

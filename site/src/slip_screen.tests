@@ -49,3 +49,28 @@ test "a slip for no shares, or with a suspect tax, can be corrected where it's s
   tab.click("Save")
   expect tab.texts(css(".verdict")) == ["Held too briefly"]
 }
+
+test "a lot is shown as old enough on the day that it becomes so" {
+  tab = open_tab("/slips")
+  add_slip(tab, qualifying_day: "2025-07-12", paid_on: "2025-07-21", shares: "600")
+  tab.click("NEW-1")
+  expect tab.texts(css(".lots .success")) == ["556 days", "45 days"]
+}
+
+test "an expired slip's refund isn't shown as due" {
+  expect open_tab("/slips/201").texts(css(".result dt")) == ["Refund, if it could be claimed"]
+  expect open_tab("/slips/202").texts(css(".result dt")) == ["Refund"]
+}
+
+test "a slip's verdict follows a corrected residence" {
+  (field, entry, verdict) = each(
+    ("Country", "Aldmark", "Not foreign"),
+    ("Resident since", "2025-01-01", "Residence missing"),
+  )
+  tab = open_tab("/you")
+  tab.click("Edit residence from Feb 11, 2019")
+  tab.type(field, entry)
+  tab.click("Save")
+  tab.visit("/slips/101")
+  expect tab.texts(css(".verdict")) == [verdict] and tab.count(css(".working")) == 0
+}
