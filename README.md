@@ -24,7 +24,7 @@ The records stay in your browser, and **You** can save or open a backup.
   day or payment date. The filed one counts, or else the first entered. So a special dividend that's
   paid with an ordinary one, or one dividend paid into two accounts, has to be entered as one total.
 - **A holding period** runs from a purchase's settlement to the qualifying day. Days after that
-  don't count. A sale takes the oldest shares first.
+  don't count. A sale takes the shares that settled first, of those that had been bought by then.
 - **A split** comes before its day's trades, and also applies to trades that haven't yet settled.
   A fraction of a share that's left over is dropped.
 - **A slip for more shares than were held** is claimed only for those that were. After a sale of

@@ -1,7 +1,7 @@
 // Rebuilds the holding in one company, on any day, from its purchases, sales and splits.
 import json { Json }
 import ./dates { Day }
-import ./lots { Lot, Ratio, after_sale, after_split, max_shares, shares_in }
+import ./lots { Lot, Ratio, after_purchase, after_sale, after_split, max_shares, shares_in }
 
 pub type Quantity = Int
   where 1 <= it <= max_shares, "Enter a whole number from 1 to 999,999,999,999."
@@ -85,7 +85,7 @@ fn after(take held: List<Lot>, change: Change) -> List<Lot>? {
   count = held.sum(shares_in)
   match change {
     :purchase(trade) if count + trade.shares <= max_shares =>
-      held + [Lot { held_since: trade.settles_on, shares: trade.shares }]
+      after_purchase(held, Lot { held_since: trade.settles_on, shares: trade.shares })
     :sale(trade) if trade.shares <= count => after_sale(held, trade.shares)
     :split(ratio) if ratio.apply(count) <= max_shares => after_split(held, ratio)
     else => none

@@ -49,3 +49,21 @@ test "splits that pass the limit break the history, and don't overflow" {
   events = [buy(max_shares, "2025-01-06", "2025-01-08"), split(10_000, 1, "2025-02-03")]
   expect lots_on(events, "2025-06-01") == ["broken on 2025-02-03"]
 }
+
+test "a sale takes the shares that settled first, even if they were bought later" {
+  events = [
+    buy(100, "2025-01-06", "2025-01-31"), buy(100, "2025-01-07", "2025-01-09"),
+    sell(100, "2025-01-13", "2025-01-15"),
+  ]
+
+  // Nothing was held on January 20, so no share can have been held since the 9th.
+  expect lots_on(events, "2025-01-20") == ["0 since 2025-01-09"]
+  expect lots_on(events, "2025-03-03") == ["0 since 2025-01-09", "100 since 2025-01-31"]
+}
+
+test "a split's rounding makes no share older, whichever purchase was entered first" {
+  (slow, quick) = (buy(1, "2025-01-06", "2025-01-31"), buy(1, "2025-01-06", "2025-01-08"))
+  reverse_split = split(1, 2, "2025-02-03")
+  events = each([slow, quick, reverse_split], [quick, slow, reverse_split])
+  expect lots_on(events, "2025-03-03") == ["0 since 2025-01-08", "1 since 2025-01-31"]
+}

@@ -23,6 +23,13 @@ pub fn held_for(lots: [Lot], days: Int, on: Day) -> Int {
   lots.sum(lot => if lot.days_held(on) >= days { lot.shares } else { 0 })
 }
 
+// A lot's age runs from its settlement, so it can be older than one that was bought before it.
+pub fn after_purchase(take lots: List<Lot>, bought: Lot) -> List<Lot> {
+  at = lots.find_where(lot => lot.held_since > bought.held_since) else lots.size
+  lots.insert(at, bought)
+  lots
+}
+
 // Takes the oldest shares first. A lot that's sold out stays in the list, with no shares.
 pub fn after_sale(lots: [Lot], sold: Shares) -> List<Lot> {
   require sold <= lots.sum(shares_in)

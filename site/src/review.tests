@@ -49,6 +49,7 @@ fn shares_at(steps: [Step], last: Tick) -> List<Int>? {
       }
     }
 
+    shares.sort()
     for step in steps {
       if step is :sell(tick, lag, count) and tick == now and tick + lag <= last {
         if count > shares.size { return none }
