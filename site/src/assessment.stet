@@ -1,8 +1,8 @@
 // Works out the refund that one slip would earn, from the holding and the treaty.
 import json { Json }
 import ./dates { Day }
-import ./history { Event, holding_on, settled_count }
-import ./lots { Lot, held_for, shares_in }
+import ./history { Event, adds_up, aged_count, holding_on, settled_count }
+import ./lots { Lot, aged_shares, held_for, shares_in }
 import ./residence { Residence, residence_on }
 import ./slips { Money, Slip }
 import ./treaties { Country, Percent, treaty_rate }
@@ -54,6 +54,23 @@ spec fn old_enough(held: [Lot], source: Country, day: Day) -> Int {
   })
 }
 
+// The slip's shares that the trades show were held for the country's whole holding period.
+pub spec fn eligible_count(slip: Slip, source: Country, history: [Event]) -> Int {
+  day = slip.qualifying_day
+  min(slip.shares, aged_count(history, day, day.day_number() - source.holding_days))
+}
+
+// The line's counts, and the age of each share in its lots, are those that the trades give.
+pub spec fn has_true_holding(line: Line, source: Country, history: [Event]) -> Bool {
+  day = line.slip.qualifying_day
+  adds_up(history, day)
+    and line.held == settled_count(history, day)
+    and line.eligible == eligible_count(line.slip, source, history)
+    and every cutoff: Int {
+      aged_shares(line.lots, cutoff) == aged_count(history, day, cutoff)
+    }
+}
+
 pub fn assess(
   slip: Slip,
   source: Country,
@@ -61,7 +78,7 @@ pub fn assess(
   residences: [Residence],
 ) -> Assessment {
   claim if result is :worked_out(line) {
-    line.slip == slip and line.held == settled_count(history, slip.qualifying_day)
+    line.slip == slip and has_true_holding(line, source, history)
   }
 
   claim if result is :worked_out(line) {

@@ -1,7 +1,10 @@
 // Rebuilds the holding in one company, on any day, from its purchases, sales and splits.
 import json { Json }
 import ./dates { Day }
-import ./lots { Lot, Ratio, after_purchase, after_sale, after_split, max_shares, shares_in }
+import ./lots {
+  Lot, Ratio, after_purchase, after_sale, after_split, aged_shares, is_oldest_first, max_shares,
+  shares_in,
+}
 
 pub type Quantity = Int
   where 1 <= it <= max_shares, "Enter a whole number from 1 to 999,999,999,999."
@@ -40,6 +43,16 @@ pub fn history_of(events: [Event], company: Int) -> List<Event> {
     result[i - 1].date.day_number() <= result[i].date.day_number()
   }
 
+  // On one day, splits come first and sales last.
+  claim every later in 0..result.size {
+    every earlier in 0..later {
+      if result[earlier].date == result[later].date {
+        (result[later].change is not :split(_) or result[earlier].change is :split(_))
+          and (result[earlier].change is not :sale(_) or result[later].change is :sale(_))
+      }
+    }
+  }
+
   var history = events.filter(event => event.company == company)
   history.sort_by(event => (event.date.day_number(), order_in_day(event.change)))
   history
@@ -57,9 +70,61 @@ pub spec fn settled_count(history: [Event], day: Day) -> Int {
   }
 }
 
+// How many of those have been held since `cutoff`, which is a day's number, again with no lots. A
+// later purchase adds nothing, a sale takes these first, and a split only multiplies them.
+pub spec fn aged_count(history: [Event], day: Day, cutoff: Int) -> Int {
+  last = history.last() else return 0
+  before = aged_count(history[..history.size - 1], day, cutoff)
+  match last.change {
+    :purchase(trade) if trade.settles_on <= day and trade.settles_on.day_number() <= cutoff =>
+      before + trade.shares
+    :sale(trade) if trade.settles_on <= day => max(before - trade.shares, 0)
+    :split(ratio) if last.date <= day => before * ratio.new_shares / ratio.old_shares
+    else => before
+  }
+}
+
+// No settled sale is for shares that weren't there, and the count never passes the limit.
+pub spec fn adds_up(history: [Event], day: Day) -> Bool {
+  history.is_empty()
+    or (adds_up(history[..history.size - 1], day)
+      and 0 <= settled_count(history, day) <= max_shares)
+}
+
+// If every purchase is old enough then so is every share, whatever splits came afterward.
+pub proof fn splits_restart_nothing(history: [Event], day: Day, cutoff: Int) {
+  require adds_up(history, day)
+  require every event in history {
+    if event.change is :purchase(trade) and trade.settles_on <= day {
+      trade.settles_on.day_number() <= cutoff
+    }
+  }
+
+  claim aged_count(history, day, cutoff) == settled_count(history, day)
+}
+
+// Shares that count as held since `cutoff` were really there on each day in between. Counts can't
+// be compared across a split, or on a day when the history doesn't add up.
+pub proof fn aged_shares_never_left(history: [Event], day: Day, cutoff: Int, between: Day) {
+  require cutoff <= between.day_number() and between <= day and adds_up(history, between)
+  require every event in history {
+    event.change is not :split(_) or not between < event.date <= day
+  }
+
+  claim aged_count(history, day, cutoff) <= settled_count(history, between)
+}
+
 // The lots that have settled by the end of `day`.
 pub fn holding_on(history: [Event], day: Day) -> Holding {
+  claim (result is :known(_)) == adds_up(history, day)
   claim if result is :known(held) { held.sum(shares_in) == settled_count(history, day) }
+
+  // Each share is as old as the trades make it.
+  claim if result is :known(held) {
+    every cutoff: Int {
+      aged_shares(held, cutoff) == aged_count(history, day, cutoff)
+    }
+  }
 
   // Only a purchase starts a holding period.
   claim if result is :known(held) {
@@ -73,6 +138,10 @@ pub fn holding_on(history: [Event], day: Day) -> Holding {
   var held = List<Lot>()
   for at, event in history {
     invariant held.sum(shares_in) == settled_count(history[..at], day)
+    invariant is_oldest_first(held) and adds_up(history[..at], day)
+    invariant every cutoff: Int {
+      aged_shares(held, cutoff) == aged_count(history[..at], day, cutoff)
+    }
 
     if event.settles_on() > day { continue }
     held = after(held, event.change) else return :broken_at(event)

@@ -18,13 +18,29 @@ pub fn shares_in(lot: Lot) -> Int { lot.shares }
 
 pub fn Lot.days_held(self, on: Day) -> Int { time.days_between(@held_since, on) }
 
+pub spec fn is_oldest_first(lots: [Lot]) -> Bool {
+  every later in 0..lots.size {
+    every earlier in 0..later { lots[earlier].held_since <= lots[later].held_since }
+  }
+}
+
+// The shares that have been held since `cutoff`, which is a day's number, or for longer.
+pub spec fn aged_shares(lots: [Lot], cutoff: Int) -> Int {
+  lots.sum(lot => if lot.held_since.day_number() <= cutoff { lot.shares } else { 0 })
+}
+
 // Counts the shares that have been held for at least `days` by the given day.
 pub fn held_for(lots: [Lot], days: Int, on: Day) -> Int {
+  claim result == aged_shares(lots, on.day_number() - days)
+
   lots.sum(lot => if lot.days_held(on) >= days { lot.shares } else { 0 })
 }
 
 // A lot's age runs from its settlement, so it can be older than one that was bought before it.
 pub fn after_purchase(take lots: List<Lot>, bought: Lot) -> List<Lot> {
+  claim is_permutation(result, old lots + [bought])
+  claim if is_oldest_first(old lots) { is_oldest_first(result) }
+
   at = lots.find_where(lot => lot.held_since > bought.held_since) else lots.size
   lots.insert(at, bought)
   lots
@@ -42,6 +58,12 @@ pub fn after_sale(lots: [Lot], sold: Shares) -> List<Lot> {
   // A lot is only touched once every older one has gone.
   claim every i in 0..lots.size {
     every older in 0..i { result[i] == lots[i] or result[older].shares == 0 }
+  }
+
+  claim if is_oldest_first(lots) {
+    every cutoff: Int {
+      aged_shares(result, cutoff) == max(aged_shares(lots, cutoff) - sold, 0)
+    }
   }
 
   var kept = List<Lot>(), to_sell = sold
@@ -73,6 +95,13 @@ pub fn after_split(lots: [Lot], ratio: Ratio) -> List<Lot> {
     -ratio.old_shares
       < result[i].shares * ratio.old_shares - lots[i].shares * ratio.new_shares
       < ratio.old_shares
+  }
+
+  // The shares of any age split by the same ratio, and rounding never adds to them.
+  claim if is_oldest_first(lots) {
+    every cutoff: Int {
+      aged_shares(result, cutoff) == aged_shares(lots, cutoff) * ratio.new_shares / ratio.old_shares
+    }
   }
 
   var split = List<Lot>(), carry = 0
