@@ -34,14 +34,21 @@ pub fn excess_tax(slip: Slip, rate: Percent) -> Money {
   max(slip.withheld - treaty_tax(slip, rate), 0)
 }
 
+pub spec fn refund_cents(slip: Slip, rate: Percent, shares: Int) -> Int {
+  kept_cents = (slip.gross.units * rate + 99) / 100
+  max(slip.withheld.units - kept_cents, 0) * shares / slip.shares
+}
+
+// A refund never leaves the country with less than the treaty gives it.
+pub spec fn leaves_treaty_tax(slip: Slip, rate: Percent, refund: Money) -> Bool {
+  refund == 0 or (slip.withheld.units - refund.units) * 100 >= slip.gross.units * rate
+}
+
 // The part of the excess tax that falls on some of the slip's shares.
 pub fn excess_on(slip: Slip, rate: Percent, shares: Int) -> Money {
   require 0 <= shares <= slip.shares
-  spec kept_cents = (slip.gross.units * rate + 99) / 100
-  claim result.units == max(slip.withheld.units - kept_cents, 0) * shares / slip.shares
-
-  // A refund never leaves the country with less than the treaty gives it.
-  claim result == 0 or (slip.withheld.units - result.units) * 100 >= slip.gross.units * rate
+  claim result.units == refund_cents(slip, rate, shares)
+  claim leaves_treaty_tax(slip, rate, result)
 
   excess_tax(slip, rate).mul_div(shares, slip.shares, :down) else never
 }
@@ -71,6 +78,14 @@ pub spec fn has_true_holding(line: Line, source: Country, history: [Event]) -> B
     }
 }
 
+// The line has the treaty rate of the residence on the day of payment, and the refund at that rate.
+pub spec fn has_true_refund(line: Line, source: Country, residences: [Residence]) -> Bool {
+  residence_on(residences, line.slip.paid_on)?.country == line.residence
+    and treaty_rate(source, line.residence) == line.rate
+    and line.refund.units == refund_cents(line.slip, line.rate, line.eligible)
+    and leaves_treaty_tax(line.slip, line.rate, line.refund)
+}
+
 pub fn assess(
   slip: Slip,
   source: Country,
@@ -85,10 +100,7 @@ pub fn assess(
     line.eligible == min(slip.shares, old_enough(line.lots, source, slip.qualifying_day))
   }
 
-  claim if result is :worked_out(line) {
-    treaty_rate(source, line.residence) == line.rate
-      and line.refund == excess_on(slip, line.rate, line.eligible)
-  }
+  claim if result is :worked_out(line) { has_true_refund(line, source, residences) }
 
   home = residence_on(residences, slip.paid_on) else return :blocked(:no_residence)
   if home.country == source { return :blocked(:domestic) }

@@ -44,7 +44,7 @@ pub fn draft_claims(records: Records, today: time.Date) -> List<Claim> {
   claim every draft in result {
     every line in draft.lines {
       0 < line.refund <= line.slip.withheld
-        and is_backed_by(records, line)
+        and is_backed_by(records, draft.country, line)
         and line.slip.paid_on <= today <= deadline(draft.country, line.slip.paid_on)
     }
   }

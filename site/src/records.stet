@@ -23,6 +23,9 @@ pub data Records is Json {
 pub fn Records.empty() -> Records { Records { claimant: Claimant {} } }
 
 pub fn Records.company(self, id: Int) -> Company? {
+  claim (result is none) == every company in @companies { company.id != id }
+  claim if result is some(found) { found.id == id and @companies.has(found) }
+
   @companies.first_where(company => company.id == id)
 }
 

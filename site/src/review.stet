@@ -1,11 +1,11 @@
 // Decides, for every slip, whether it can be claimed today.
 import time
-import ./assessment { Assessment, Line, assess }
+import ./assessment { Assessment, Line, assess, has_true_holding, has_true_refund }
 import ./history { history_of, settled_count }
 import ./records { Company, Records }
 import ./register { Filing }
 import ./slips { Slip, is_same_payment }
-import ./treaties { deadline }
+import ./treaties { Country, deadline }
 
 pub type Standing = open | filed(number: Int) | repeats(Slip) | not_yet_paid | expired
 
@@ -36,9 +36,13 @@ fn standing_of(records: Records, at: Int, company: Company, today: time.Date) ->
   :open
 }
 
-pub spec fn is_backed_by(records: Records, line: Line) -> Bool {
-  line.eligible
-    <= settled_count(history_of(records.events, line.slip.company), line.slip.qualifying_day)
+// The slip's company is in `source`, and each of the line's figures follows from the records.
+pub spec fn is_backed_by(records: Records, source: Country, line: Line) -> Bool {
+  history = history_of(records.events, line.slip.company)
+  records.company(line.slip.company)?.country == source
+    and line.eligible <= settled_count(history, line.slip.qualifying_day)
+    and has_true_holding(line, source, history)
+    and has_true_refund(line, source, records.residences)
 }
 
 spec fn is_unfiled(records: Records, slip: Slip) -> Bool {
@@ -63,7 +67,7 @@ pub fn review(records: Records, today: time.Date) -> List<Finding> {
   claim every finding in result { records.company(finding.slip.company) == finding.company }
   claim every finding in result {
     if finding.assessment is :worked_out(line) {
-      line.slip == finding.slip and is_backed_by(records, line)
+      line.slip == finding.slip and is_backed_by(records, finding.company.country, line)
     }
   }
 

@@ -75,6 +75,15 @@ claim every source: Country {
 
 // The last day on which `source` takes a claim for a payment.
 pub fn deadline(source: Country, paid_on: Day) -> time.Date {
+  claim result > paid_on
+  claim match time_limit(source) {
+    :years_after_year_end(years) =>
+      result.year == paid_on.year + years and result.month == 12 and result.day == 31
+    :months_after_payment(months) => result.year * 12 + result.month
+        == paid_on.year * 12 + paid_on.month + months
+      and result.day == min(paid_on.day, time.month_length(result.year, result.month))
+  }
+
   last_day = match time_limit(source) {
     :months_after_payment(months) => paid_on.plus_months(months)
     :years_after_year_end(years) => time.Date.of(paid_on.year + years, 12, 31)
