@@ -86,6 +86,22 @@ pub spec fn has_true_refund(line: Line, source: Country, residences: [Residence]
     and leaves_treaty_tax(line.slip, line.rate, line.refund)
 }
 
+pub spec fn is_real_obstacle(
+  obstacle: Obstacle,
+  slip: Slip,
+  source: Country,
+  history: [Event],
+  residences: [Residence],
+) -> Bool {
+  home = residence_on(residences, slip.paid_on)?.country
+  match obstacle {
+    :no_residence => home is none
+    :domestic => home == source
+    :no_treaty(country) => home == country and treaty_rate(source, country) is none
+    :broken_history(_) => not adds_up(history, slip.qualifying_day)
+  }
+}
+
 pub fn assess(
   slip: Slip,
   source: Country,
@@ -101,6 +117,9 @@ pub fn assess(
   }
 
   claim if result is :worked_out(line) { has_true_refund(line, source, residences) }
+  claim if result is :blocked(obstacle) {
+    is_real_obstacle(obstacle, slip, source, history, residences)
+  }
 
   home = residence_on(residences, slip.paid_on) else return :blocked(:no_residence)
   if home.country == source { return :blocked(:domestic) }

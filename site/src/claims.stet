@@ -3,8 +3,8 @@ import json { Json }
 import time
 import ./assessment { Line }
 import ./records { Records }
-import ./review { Finding, each_payment_is_open_once, is_backed_by, review }
-import ./slips { Money, is_same_payment }
+import ./review { Finding, cents_due, each_payment_is_open_once, is_backed_by, is_open, review }
+import ./slips { Money, Slip, is_same_payment }
 import ./treaties { Country, deadline }
 
 pub data Claim is Json { key country: Country, lines: List<Line> } where not lines.is_empty()
@@ -25,6 +25,12 @@ spec fn is_gathered(finding: Finding, drafts: [Claim]) -> Bool {
   line = finding.claimable() else return true
   any draft in drafts {
     draft.country == finding.company.country and draft.lines.has(line)
+  }
+}
+
+spec fn is_claimed(slip: Slip, drafts: [Claim]) -> Bool {
+  any draft in drafts {
+    any line in draft.lines { line.slip == slip }
   }
 }
 
@@ -51,6 +57,21 @@ pub fn draft_claims(records: Records, today: time.Date) -> List<Claim> {
 
   // Nothing that can be claimed is left out.
   claim every finding in review(records, today) { is_gathered(finding, result) }
+
+  claim every at in 0..records.slips.size {
+    if is_open(records, at, today) and cents_due(records, records.slips[at]) > 0 {
+      is_claimed(records.slips[at], result)
+    }
+  }
+
+  // Nothing else is put in.
+  claim every draft in result {
+    every line in draft.lines {
+      any at in 0..records.slips.size {
+        records.slips[at] == line.slip and is_open(records, at, today)
+      }
+    }
+  }
 
   findings = review(records, today)
   var drafts = List<Claim>()

@@ -54,10 +54,20 @@ pub fn Register.has_company(self, id: Int) -> Bool {
   @filings.any(filing => filing.sent.lines.any(line => line.slip.company == id))
 }
 
+pub spec fn Register.was_sent_in(self, number: Int, slip: Slip) -> Bool {
+  any filing in @filings {
+    filing.number == number and any line in filing.sent.lines { line.slip == slip }
+  }
+}
+
 // Finds the filing that has claimed this slip's payment, and the slip by which it did.
 pub fn Register.find_payment(self, slip: Slip) -> (Int, Slip)? {
   claim (result is none) == every filing in @filings {
     every line in filing.sent.lines { not is_same_payment(line.slip, slip) }
+  }
+
+  claim if result is some((number, filed)) {
+    is_same_payment(filed, slip) and @was_sent_in(number, filed)
   }
 
   for filing in @filings {

@@ -1,11 +1,15 @@
 // Decides, for every slip, whether it can be claimed today.
 import time
-import ./assessment { Assessment, Line, assess, has_true_holding, has_true_refund }
-import ./history { history_of, settled_count }
+import ./assessment {
+  Assessment, Line, assess, eligible_count, has_true_holding, has_true_refund, is_real_obstacle,
+  refund_cents,
+}
+import ./history { adds_up, history_of, settled_count }
 import ./records { Company, Records }
 import ./register { Filing }
+import ./residence { residence_on }
 import ./slips { Slip, is_same_payment }
-import ./treaties { Country, deadline }
+import ./treaties { Country, deadline, treaty_rate }
 
 pub type Standing = open | filed(number: Int) | repeats(Slip) | not_yet_paid | expired
 
@@ -51,6 +55,41 @@ spec fn is_unfiled(records: Records, slip: Slip) -> Bool {
   }
 }
 
+// The slip at `at` is the first for a payment that hasn't been filed, and is in time today.
+pub spec fn is_open(records: Records, at: Int, today: time.Date) -> Bool {
+  require 0 <= at < records.slips.size
+
+  slip = records.slips[at]
+  company = records.company(slip.company) else return false
+  slip.paid_on <= today <= deadline(company.country, slip.paid_on)
+    and is_unfiled(records, slip)
+    and every earlier in 0..at { not is_same_payment(records.slips[earlier], slip) }
+}
+
+// What the records say can be reclaimed on a slip, if it's open.
+pub spec fn cents_due(records: Records, slip: Slip) -> Int {
+  company = records.company(slip.company) else return 0
+  home = residence_on(records.residences, slip.paid_on) else return 0
+  rate = treaty_rate(company.country, home.country) else return 0
+  history = history_of(records.events, slip.company)
+  if not adds_up(history, slip.qualifying_day) { return 0 }
+  refund_cents(slip, rate, eligible_count(slip, company.country, history))
+}
+
+// If a slip is set aside, the reason that's given is true.
+spec fn has_true_standing(records: Records, finding: Finding, today: time.Date) -> Bool {
+  slip = finding.slip
+  match finding.standing {
+    :open => true
+    :not_yet_paid => today < slip.paid_on
+    :expired => today > deadline(finding.company.country, slip.paid_on)
+    :repeats(other) => is_same_payment(other, slip)
+    :filed(number) => any filing in records.register.filings {
+      filing.number == number and any line in filing.sent.lines { line.slip.id == slip.id }
+    }
+  }
+}
+
 pub spec fn each_payment_is_open_once(findings: [Finding]) -> Bool {
   every later in 0..findings.size {
     every earlier in 0..later {
@@ -75,6 +114,23 @@ pub fn review(records: Records, today: time.Date) -> List<Finding> {
     if finding.standing is :open {
       finding.slip.paid_on <= today <= deadline(finding.company.country, finding.slip.paid_on)
         and is_unfiled(records, finding.slip)
+    }
+  }
+
+  // No slip is turned down that should pass, and none for a reason that's false.
+  claim every i in 0..result.size { (result[i].standing is :open) == is_open(records, i, today) }
+  claim every finding in result { has_true_standing(records, finding, today) }
+  claim every finding in result {
+    match finding.assessment {
+      :worked_out(line) => line.refund.units == cents_due(records, finding.slip)
+      :blocked(obstacle) => cents_due(records, finding.slip) == 0
+        and is_real_obstacle(
+          obstacle,
+          finding.slip,
+          finding.company.country,
+          history_of(records.events, finding.slip.company),
+          records.residences,
+        )
     }
   }
 
