@@ -4,6 +4,8 @@ import ./changes
 import ./records { Records }
 
 pub fn read_records(text: Str) -> Records? {
+  claim if result is some(records) { records.is_reviewable() }
+
   found = try json.try_decode<Records>(text)
   entered = enter_again(found) catch _ { return none }
   if entered == found { found } else { none }

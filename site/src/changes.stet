@@ -4,6 +4,7 @@ import unicode
 import ./claims { Claim, draft_claims }
 import ./history { Event }
 import ./records { Company, Records }
+import ./register { Filing }
 import ./residence { Residence }
 import ./slips { Slip }
 
@@ -23,6 +24,18 @@ pub table Refusal   | field: Str   | message: Str {
   claim_changed     | ""           | "This claim has changed, or has been filed already. Please check it again."
 }
 
+// The filings are as they were, and so are the slips and companies that they name.
+spec fn keeps_what_is_filed(before: Records, after: Records) -> Bool {
+  identical(after.register, before.register) and every filing in before.register.filings {
+    every line in filing.sent.lines {
+      (every slip in before.slips { slip != line.slip or after.slips.has(slip) })
+        and every company in before.companies {
+          company.id != line.slip.company or after.companies.has(company)
+        }
+    }
+  }
+}
+
 // Each `save_` function replaces the entry that has the same id, or else adds one.
 fn put<T: Copy>(edit entries: List<T>, take entry: T, is_old_version: fn(T) -> Bool) {
   if entries.find_where(is_old_version) is some(at) {
@@ -33,6 +46,14 @@ fn put<T: Copy>(edit entries: List<T>, take entry: T, is_old_version: fn(T) -> B
 }
 
 pub fn save_residence(edit records: Records, home: Residence) {
+  claim if fails { identical(records, old records) }
+  claim keeps_what_is_filed(old records, records)
+  claim if (old records).is_reviewable() { records.is_reviewable() }
+  claim if succeeds { records.residences.has(home) }
+  claim if succeeds {
+    every other in records.residences { other.id == home.id or other.since != home.since }
+  }
+
   if records.residences.any(other => other.id != home.id and other.since == home.since) {
     fail Refusal.moved_that_day
   }
@@ -44,6 +65,16 @@ pub fn save_residence(edit records: Records, home: Residence) {
 // A payment is known by its company. So two companies can't share a name, and one that's in a filed
 // claim can't give its name up.
 pub fn save_company(edit records: Records, company: Company) {
+  claim if fails { identical(records, old records) }
+  claim keeps_what_is_filed(old records, records)
+  claim if (old records).is_reviewable() { records.is_reviewable() }
+  claim if succeeds { records.companies.has(company) }
+  claim if succeeds {
+    every other in records.companies {
+      other.id == company.id or unicode.name_key(other.name) != unicode.name_key(company.name)
+    }
+  }
+
   if records.register.has_company(company.id) { fail Refusal.company_filed }
   name = unicode.name_key(company.name)
   if records.companies.any(
@@ -56,6 +87,10 @@ pub fn save_company(edit records: Records, company: Company) {
 }
 
 pub fn remove_company(edit records: Records, id: Int) {
+  claim if fails { identical(records, old records) }
+  claim keeps_what_is_filed(old records, records)
+  claim if (old records).is_reviewable() { records.is_reviewable() }
+
   if records.register.has_company(id) { fail Refusal.company_filed }
   records.slips.retain(slip => slip.company != id)
   records.events.retain(event => event.company != id)
@@ -64,6 +99,11 @@ pub fn remove_company(edit records: Records, id: Int) {
 
 // A sale of shares that aren't there is let through, since its purchase may be entered next.
 pub fn save_event(edit records: Records, event: Event) {
+  claim if fails { identical(records, old records) }
+  claim keeps_what_is_filed(old records, records)
+  claim if (old records).is_reviewable() { records.is_reviewable() }
+  claim if succeeds { records.events.has(event) }
+
   if records.company(event.company) is none { fail Refusal.company_gone }
   if event.settles_on() < event.date { fail Refusal.settles_early }
   if event.change is :split(ratio) {
@@ -82,6 +122,10 @@ fn repeats_split(other: Event, split: Event) -> Bool {
 }
 
 pub fn save_slip(edit records: Records, slip: Slip) {
+  claim if fails { identical(records, old records) }
+  claim keeps_what_is_filed(old records, records)
+  claim if (old records).is_reviewable() { records.is_reviewable() }
+
   if records.register.has_slip(slip.id) { fail Refusal.slip_filed }
   if records.company(slip.company) is none { fail Refusal.company_gone }
   if slip.paid_on < slip.qualifying_day { fail Refusal.paid_early }
@@ -90,9 +134,14 @@ pub fn save_slip(edit records: Records, slip: Slip) {
   // A number is kept in one spelling, so that its repeat is noticed.
   number = unicode.upper(unicode.trim(slip.number))
   put(edit records.slips, Slip { ..slip, number }, other => other.id == slip.id)
+  prove every other in old records.slips { other.id == slip.id or records.slips.has(other) }
 }
 
 pub fn remove_slip(edit records: Records, id: Int) {
+  claim if fails { identical(records, old records) }
+  claim keeps_what_is_filed(old records, records)
+  claim if (old records).is_reviewable() { records.is_reviewable() }
+
   if records.register.has_slip(id) { fail Refusal.slip_filed }
   records.slips.retain(slip => slip.id != id)
 }
@@ -100,7 +149,14 @@ pub fn remove_slip(edit records: Records, id: Int) {
 // Takes the claim as the customer saw it, since another tab or midnight may have changed it since.
 pub fn file_claim(edit records: Records, seen: Claim, today: time.Date) -> Int {
   claim if fails { identical(records, old records) }
-  claim if succeeds { draft_claims(old records, today).has(seen) }
+  claim succeeds == (records.claimant.is_complete() and draft_claims(old records, today).has(seen))
+  claim if succeeds {
+    records.register.filings
+      == old records.register.filings
+        + [Filing { number: result, filed_on: today, claimant: records.claimant, sent: seen }]
+  }
+
+  claim identical(records, Records { ..old records, register: records.register })
 
   if not records.claimant.is_complete() { fail Refusal.claimant_missing }
   if not draft_claims(records, today).has(seen) { fail Refusal.claim_changed }

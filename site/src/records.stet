@@ -29,6 +29,13 @@ pub fn Records.company(self, id: Int) -> Company? {
   @companies.first_where(company => company.id == id)
 }
 
+// The review panics on records that break this.
+pub spec fn Records.is_reviewable(self) -> Bool {
+  every slip in @slips {
+    any company in @companies { company.id == slip.company }
+  }
+}
+
 pub fn Claimant.is_complete(self) -> Bool {
   not (@name.is_blank() or @tax_number.is_blank() or @account.is_blank())
 }

@@ -32,6 +32,11 @@ pub fn Register.add(edit self, sent: Claim, claimant: Claimant, filed_on: time.D
 
 // The filing's payments can be claimed again, but its number is never reused.
 pub fn Register.withdraw(edit self, number: Int) {
+  claim every filing in old @filings { filing.number == number or @filings.has(filing) }
+  claim every filing in @filings { (old @filings).has(filing) }
+  claim @filings.size == old @filings.size - if old @filing(number) is none { 0 } else { 1 }
+  claim @last_number == old @last_number
+
   at = @filings.find_where(filing => filing.number == number) else return
   _ = @filings.remove(at)
 }
@@ -48,7 +53,13 @@ pub fn Register.line_for(self, slip_id: Int) -> Line? {
   none
 }
 
-pub fn Register.has_slip(self, id: Int) -> Bool { @line_for(id) is not none }
+pub fn Register.has_slip(self, id: Int) -> Bool {
+  claim result == any filing in @filings {
+    any line in filing.sent.lines { line.slip.id == id }
+  }
+
+  @line_for(id) is not none
+}
 
 pub fn Register.has_company(self, id: Int) -> Bool {
   @filings.any(filing => filing.sent.lines.any(line => line.slip.company == id))
