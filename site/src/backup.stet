@@ -8,7 +8,15 @@ pub fn read_records(text: Str) -> Records? {
 
   found = try json.try_decode<Records>(text)
   entered = enter_again(found) catch _ { return none }
-  if entered == found { found } else { none }
+  if entered == found and has_what_is_filed(found) { found } else { none }
+}
+
+// The forms lock these. If one had changed, its payment might not be known as filed.
+fn has_what_is_filed(records: Records) -> Bool {
+  records.register.filings.all(filing => filing.sent.lines.all(line => {
+    records.slips.has(line.slip)
+      and records.company(line.slip.company)?.country == filing.sent.country
+  }))
 }
 
 // Entering everything again holds it to the same rules as the forms, and drops any repeated id.

@@ -56,3 +56,30 @@ test "whatever the forms accept can be reviewed and read back" (entries: [Entry;
   expect not draft_claims(records, day("2027-03-01")).any(draft => draft.refund() <= 0)
   expect read_records(json.encode(records)) == records
 }
+
+test "a backup that has lost or changed what a filing locks isn't read" {
+  var records = example_with_filing()
+  match each("slip", "dates", "company", "country") {
+    "slip" => records.slips.retain(slip => slip.id != 103)
+    "dates" => records.slips[0] = Slip { ..june_slip(), id: records.slips[0].id }
+    "company" => {
+      // Under a new id, the company's payments would look as if they had never been claimed.
+      records.companies[0].id = 9
+      for edit event in records.events {
+        if event.company == 1 { event.company = 9 }
+      }
+
+      for edit slip in records.slips {
+        if slip.company == 1 { slip.company = 9 }
+      }
+    }
+    else => records.companies[0].country = :dunmoor
+  }
+
+  expect read_records(json.encode(records)) is none
+}
+
+test "a backup that would give two filings one number isn't read" {
+  text = json.encode(example_with_filing())
+  expect read_records(text.replace(`"last_number":1`, `"last_number":0`)) is none
+}

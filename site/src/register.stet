@@ -15,6 +15,12 @@ pub type Register { pub readonly filings: List<Filing> = [], last_number: Int = 
   claim every later in 0..@filings.size {
     every earlier in 0..later { are_apart(@filings[earlier].sent, @filings[later].sent) }
   }
+  // A filing is found and withdrawn by its number, so no two share one.
+  claim every filing in @filings { filing.number <= @last_number }
+  // allow(slow-guard): there are fewer filings than payments.
+  claim every later in 0..@filings.size {
+    every earlier in 0..later { @filings[earlier].number < @filings[later].number }
+  }
 
 pub Register is Json
 
@@ -33,8 +39,7 @@ pub fn Register.add(edit self, sent: Claim, claimant: Claimant, filed_on: time.D
 // The filing's payments can be claimed again, but its number is never reused.
 pub fn Register.withdraw(edit self, number: Int) {
   claim every filing in old @filings { filing.number == number or @filings.has(filing) }
-  claim every filing in @filings { (old @filings).has(filing) }
-  claim @filings.size == old @filings.size - if old @filing(number) is none { 0 } else { 1 }
+  claim every filing in @filings { filing.number != number and (old @filings).has(filing) }
   claim @last_number == old @last_number
 
   at = @filings.find_where(filing => filing.number == number) else return
