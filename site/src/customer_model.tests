@@ -1,0 +1,260 @@
+// Follows a customer who enters, corrects, waits, files and withdraws, in both the program and a
+// plain model. The model has its own copy of the treaties, and calls none of the program's rules.
+import json
+import time
+import ./assessment { Line }
+import ./backup { read_records }
+import ./changes
+import ./claims { Claim, draft_claims }
+import ./helpers { day, records_with }
+import ./history { Event }
+import ./records { Company, Records }
+import ./residence { Residence }
+import ./review { review }
+import ./share_model { Few, Lag, Step, Tick, date_of, event_for, shares_at }
+import ./slips { Money, Slip }
+import ./treaties { Country, deadline }
+import ./verdict { Verdict, verdict_of }
+
+// A row is the paying country and a column is the residence, in the order of their names.
+const no_treaty = -1
+
+const rates = [
+  [no_treaty, 15, 15, 10, 20, 15],
+  [15, no_treaty, 10, 15, 15, 5],
+  [15, 10, no_treaty, no_treaty, 20, 15],
+  [10, 15, no_treaty, no_treaty, 10, 0],
+  [20, 12, 20, 10, no_treaty, no_treaty],
+  [15, 5, 15, 0, no_treaty, no_treaty],
+]
+
+const holding_ticks = [3, 2, 4, 1, 6, 2]
+
+fn is_late(source: Country, paid: time.Date, today: time.Date) -> Bool {
+  years = today.year - paid.year
+  months_and_day = (years * 12 + today.month - paid.month, Int(today.day))
+  match source {
+    :aldmark => years > 3
+    :brevia => years > 4
+    :corvane => months_and_day > (24, Int(paid.day))
+    :dunmoor => months_and_day > (18, Int(paid.day))
+    :esteria => months_and_day > (36, Int(paid.day))
+    :fjellund => years > 5
+  }
+}
+
+// With so few of each, slips often repeat a payment or replace one another.
+type CompanyId = Int where 0 <= it <= 2
+type SlipId = Int where 0 <= it <= 5
+
+data Payment {
+  id: SlipId,
+  company: CompanyId,
+  number: SlipId,
+  tick: Tick,
+  lag: Lag,
+  shares: Few,
+  tax: Few,
+}
+
+fn slip_of(payment: Payment) -> Slip {
+  Slip {
+    id: payment.id,
+    company: payment.company,
+    number: "N{payment.number}",
+    qualifying_day: date_of(payment.tick),
+    paid_on: date_of(payment.tick + payment.lag),
+    shares: payment.shares * 3,
+    gross: 100.01,
+    withheld: Money.units(payment.tax * 900),
+  }
+}
+
+data Figures { slip: Slip, residence: Country, rate: Int, held: Int, eligible: Int, cents: Int }
+data Sheet { country: Country, rows: List<Figures> }
+
+data Model {
+  countries: [Country; 3],
+  moves: Map<Int, Country> = Map(),
+  trades: List<(CompanyId, Step)> = [],
+  payments: List<Payment> = [],
+  filed: List<Sheet> = [],
+  today: time.Date = day("2026-01-01"),
+}
+
+fn is_repeat(a: Slip, b: Slip) -> Bool {
+  if a.company != b.company { return false }
+  a.number == b.number or a.paid_on == b.paid_on or a.qualifying_day == b.qualifying_day
+}
+
+fn Model.filed_slips(self) -> List<Slip> {
+  @filed.flat_map(sheet => sheet.rows.map(row => row.slip))
+}
+
+fn Model.judge(self, at: Int) -> (Verdict, Figures?) {
+  payment = @payments[at]
+  (slip, source) = (slip_of(payment), @countries[payment.company])
+  if @filed_slips().has(slip) { return (:filed, none) }
+  earlier = @filed_slips() + @payments[..at].map(slip_of)
+  if earlier.any(other => is_repeat(other, slip)) { return (:duplicate, none) }
+  if slip.paid_on > @today { return (:not_yet_paid, none) }
+  if is_late(source, slip.paid_on, @today) { return (:expired, none) }
+
+  var home: Country? = none
+  for tick in 0..=payment.tick + payment.lag {
+    if @moves.get(tick) is some(country) { home = country }
+  }
+
+  residence = home else return (:no_residence, none)
+  if residence == source { return (:domestic, none) }
+  rate = rates[Int(source)][Int(residence)]
+  if rate == no_treaty { return (:no_treaty, none) }
+
+  steps = @trades.filter(trade => trade.0 == payment.company).map(trade => trade.1)
+  shares = shares_at(steps, payment.tick) else return (:broken_history, none)
+  if shares.is_empty() { return (:not_held, none) }
+  aged = shares.count(settled => settled + holding_ticks[Int(source)] <= payment.tick)
+  if aged == 0 { return (:too_recent, none) }
+
+  eligible = min(aged, slip.shares)
+  cents = (slip.withheld.units - (slip.gross.units * rate).ceil_div(100)) * eligible / slip.shares
+  if cents <= 0 { return (:no_excess, none) }
+  verdict: Verdict = if eligible == slip.shares { :ready } else { :in_part }
+  (verdict, Figures { slip, residence, rate, held: shares.size, eligible, cents })
+}
+
+fn Model.drafts(self) -> List<Sheet> {
+  rows = List.filled_by(@payments.size, at => @judge(at).1).filter_map(row => row)
+  Country.all
+    .map(country => Sheet {
+      country,
+      rows: rows.filter(row => @countries[row.slip.company] == country),
+    })
+    .filter(sheet => not sheet.rows.is_empty())
+}
+
+// The days on which a slip's standing turns.
+type Turn = before_payment | payment | last_day | too_late
+
+type Action =
+  | enter(Payment)
+  | remove(SlipId)
+  | trade(CompanyId, Step)
+  | move(Tick, Country)
+  | wait(SlipId, Turn)
+  | file(CompanyId)
+  | withdraw(Lag)
+
+fn act(edit records: Records, edit model: Model, action: Action) {
+  match action {
+    :enter(payment) => {
+      if model.filed_slips().any(slip => slip.id == payment.id) {
+        expect changes.save_slip(edit records, slip_of(payment)) fails changes.Refusal.slip_filed
+        return
+      }
+
+      changes.save_slip(edit records, Slip { ..slip_of(payment), number: " n{payment.number}" })
+      match model.payments.find_where(other => other.id == payment.id) {
+        some(at) => model.payments[at] = payment
+        none => model.payments.push(payment)
+      }
+    }
+    :remove(id) => if model.filed_slips().any(slip => slip.id == id) {
+      expect changes.remove_slip(edit records, id) fails changes.Refusal.slip_filed
+    } else {
+      changes.remove_slip(edit records, id)
+      model.payments.retain(payment => payment.id != id)
+    }
+    :trade(company, step) => {
+      event = Event { ..event_for(step), id: model.trades.size, company }
+      if is_bad_split(model, company, step) {
+        expect changes.save_event(edit records, event) fails changes.Refusal.even_split
+          | changes.Refusal.split_that_day
+        return
+      }
+
+      changes.save_event(edit records, event)
+      model.trades.push((company, step))
+    }
+    :move(tick, country) => {
+      changes.save_residence(edit records, Residence { id: tick, country, since: date_of(tick) })
+      model.moves[tick] = country
+    }
+    :wait(at, turn) => if model.payments.get(at) is some(payment) {
+      model.today = day_of_turn(turn, model.countries[payment.company], slip_of(payment))
+    }
+    :file(company) => {
+      country = model.countries[company]
+      draft =
+        draft_claims(records, model.today).first_where(it => it.country == country) else return
+      _ = changes.file_claim(edit records, draft, model.today)
+      model.filed += model.drafts().filter(sheet => sheet.country == country)
+    }
+    :withdraw(at) => if at < model.filed.size {
+      records.register.withdraw(records.register.filings[at].number)
+      _ = model.filed.remove(at)
+    }
+  }
+}
+
+fn is_bad_split(model: Model, company: CompanyId, step: Step) -> Bool {
+  :split(tick, after, before) = step else return false
+  after == before
+    or model.trades.any(it => it.0 == company and it.1 is :split(other, _, _) and other == tick)
+}
+
+// This only picks a day, and `is_late` judges it.
+fn day_of_turn(turn: Turn, source: Country, slip: Slip) -> time.Date {
+  match turn {
+    :before_payment => slip.paid_on.plus_days(-1) else panic("that's a date")
+    :payment => slip.paid_on
+    :last_day => deadline(source, slip.paid_on)
+    :too_late => deadline(source, slip.paid_on).plus_days(1) else panic("that's a date")
+  }
+}
+
+fn sheet_of(sent: Claim) -> Sheet {
+  Sheet { country: sent.country, rows: sent.lines.map(figures_of) }
+}
+
+fn figures_of(line: Line) -> Figures {
+  Figures {
+    slip: line.slip,
+    residence: line.residence,
+    rate: line.rate,
+    held: line.held,
+    eligible: line.eligible,
+    cents: line.refund.units,
+  }
+}
+
+test "the verdicts, drafts and filings match the model's after every action" (
+  countries: [Country; 3],
+  first_home: Country,
+  payments: [Payment; 4],
+  drawn: [Action; 24],
+) {
+  var model = Model { countries }
+  var records = Records {
+    claimant: records_with([]).claimant,
+    companies: List.filled_by(3, id => Company {
+      id,
+      name: "Company {id}",
+      country: countries[id],
+    }),
+  }
+
+  // A home, some shares and some slips come first, so that there's usually something to claim.
+  opening = [Action.move(1, first_home)]
+    + List.filled_by(3, company => Action.trade(company, :buy(0, 0, 4)))
+    + payments.map(payment => Action.enter(payment))
+  for action in opening + drawn.map(action => action) {
+    act(edit records, edit model, action)
+    expect review(records, model.today).map(verdict_of)
+      == List.filled_by(model.payments.size, at => model.judge(at).0)
+    expect draft_claims(records, model.today).map(sheet_of) == model.drafts()
+    expect records.register.filings.map(filing => sheet_of(filing.sent)) == model.filed
+  }
+
+  expect read_records(json.encode(records)) == records
+}
