@@ -1,13 +1,22 @@
 import calls { CallError }
+import widgets/dialog
+import ./changes
 import ./claim_screen
 import ./claimant_screen
 import ./claims_screen
 import ./layout { Heading, Layout }
 import ./overview_screen
+import ./register { Register }
 import ./shares_screen
 import ./slip_screen
 import ./slips_screen
+import ./state
 import ./treaties_screen
+
+// Whatever files a claim, frees its payments or forgets the filings has to ask first.
+claim before changes.file_claim(_, _, _) { dialog.confirm returned true }
+claim before Register.withdraw(_, _) { dialog.confirm returned true }
+claim before state.replace_all(_) { dialog.confirm returned true }
 
 view NotFound(error: CallError) at else in Layout {
   <Heading title="Nothing here" about={error.message}/>

@@ -120,9 +120,16 @@ fn lines_for(findings: [Finding], country: Country) -> List<Line> {
   lines
 }
 
-pub fn Claim.refund(self) -> Money { @lines.sum(line => line.refund) }
+pub fn Claim.refund(self) -> Money {
+  claim 0 <= result <= @lines.sum(line => line.slip.withheld)
+
+  @lines.sum(line => line.refund)
+}
 
 // The last day on which the whole claim is still in time.
 pub fn Claim.file_by(self) -> time.Date {
+  claim every line in @lines { result <= deadline(@country, line.slip.paid_on) }
+  claim any line in @lines { result == deadline(@country, line.slip.paid_on) }
+
   @lines.map(line => deadline(@country, line.slip.paid_on)).min() else panic("a claim has lines")
 }

@@ -6,6 +6,7 @@ import ./assessment { Line }
 import ./claims { Claim }
 import ./records { Records }
 import ./slips { Money }
+import ./treaties { Country }
 
 pub data ScheduleRow {
   slip: Text,
@@ -26,9 +27,29 @@ pub data ScheduleRow {
 
 pub ScheduleRow is csv.Csv, fields.Fields
 
+spec fn shows(row: ScheduleRow, line: Line, country: Country) -> Bool {
+  slip = line.slip
+  (row.slip, row.qualifying_day, row.paid_on) == (slip.number, slip.qualifying_day, slip.paid_on)
+    and row.residence == line.residence.label
+    and row.treaty_rate == line.rate
+    and (row.shares_on_slip, row.shares_held, row.eligible_shares)
+      == (slip.shares, line.held, line.eligible)
+    and row.held_too_briefly + line.eligible == min(slip.shares, line.held)
+    and row.currency == country.currency
+    and (row.gross, row.withheld, row.refund) == (slip.gross, slip.withheld, line.refund)
+}
+
 pub fn schedule_of(sent: Claim, records: Records) -> List<ScheduleRow> {
   claim result.size == sent.lines.size
   claim result.sum(row => row.refund) == sent.lines.sum(line => line.refund)
+  claim result.sum(row => row.refund) == sent.refund()
+  claim every line in sent.lines {
+    any row in result { shows(row, line, sent.country) }
+  }
+
+  claim every row in result {
+    any line in sent.lines { shows(row, line, sent.country) }
+  }
 
   var rows = sent.lines.map(line => row_for(line, sent, records))
   rows.sort_by(row => row.paid_on)

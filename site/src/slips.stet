@@ -25,3 +25,21 @@ pub fn is_same_payment(a: Slip, b: Slip) -> Bool {
   a.company == b.company
     and (a.qualifying_day == b.qualifying_day or a.paid_on == b.paid_on or a.number == b.number)
 }
+
+// The claims about duplicates all call `is_same_payment`, so this says what they can rely on.
+pub proof fn knows_a_payment(a: Slip, b: Slip) {
+  claim is_same_payment(a, b) == is_same_payment(b, a)
+
+  // A repeat is noticed whatever its amounts are.
+  claim if a.company == b.company and a.qualifying_day == b.qualifying_day { is_same_payment(a, b) }
+  claim if a.company == b.company and a.paid_on == b.paid_on { is_same_payment(a, b) }
+  claim if a.company == b.company and a.number == b.number { is_same_payment(a, b) }
+
+  // Neither another company's dividend nor the next one is taken for a repeat.
+  claim if a.company != b.company { not is_same_payment(a, b) }
+  claim if a.qualifying_day != b.qualifying_day
+      and a.paid_on != b.paid_on
+      and a.number != b.number {
+    not is_same_payment(a, b)
+  }
+}
