@@ -90,6 +90,12 @@ pub fn remove_company(edit records: Records, id: Int) {
   claim if fails { identical(records, old records) }
   claim keeps_what_is_filed(old records, records)
   claim if (old records).is_reviewable() { records.is_reviewable() }
+  claim fails == (old records).register.has_company(id)
+  claim if succeeds {
+    records.company(id) is none
+      and records.slips == old records.slips.filter(slip => slip.company != id)
+      and records.events == old records.events.filter(event => event.company != id)
+  }
 
   if records.register.has_company(id) { fail Refusal.company_filed }
   records.slips.retain(slip => slip.company != id)
@@ -125,6 +131,14 @@ pub fn save_slip(edit records: Records, slip: Slip) {
   claim if fails { identical(records, old records) }
   claim keeps_what_is_filed(old records, records)
   claim if (old records).is_reviewable() { records.is_reviewable() }
+  claim succeeds
+    == (not records.register.has_slip(slip.id)
+      and records.company(slip.company) is not none
+      and slip.qualifying_day <= slip.paid_on
+      and slip.withheld <= slip.gross)
+  claim if succeeds {
+    any saved in records.slips { saved == Slip { ..slip, number: saved.number } }
+  }
 
   if records.register.has_slip(slip.id) { fail Refusal.slip_filed }
   if records.company(slip.company) is none { fail Refusal.company_gone }
@@ -141,6 +155,10 @@ pub fn remove_slip(edit records: Records, id: Int) {
   claim if fails { identical(records, old records) }
   claim keeps_what_is_filed(old records, records)
   claim if (old records).is_reviewable() { records.is_reviewable() }
+  claim fails == (old records).register.has_slip(id)
+  claim if succeeds {
+    records.slips == old records.slips.filter(slip => slip.id != id)
+  }
 
   if records.register.has_slip(id) { fail Refusal.slip_filed }
   records.slips.retain(slip => slip.id != id)
