@@ -56,6 +56,7 @@ test "a company goes with its own trades and slips" {
   remove_company(edit records, 1)
   expect records.slips.map(slip => slip.id) == [11] and records.events.map(event => event.id) == [5]
   expect save_slip(edit records, june_slip()) fails Refusal.company_gone
+  expect save_event(edit records, split(2, 1, "2025-01-06")) fails Refusal.company_gone
 }
 
 test "a slip that's saved again keeps its place, and its number has one spelling" {

@@ -1,6 +1,7 @@
 import json
-import test_tabs { css, open_tab }
-import ./helpers { day, june_slip, records_with }
+import test_tabs { css, open_tab, wait }
+import ./helpers { buy, day, june_slip, records_with, split }
+import ./history { Event }
 import ./page_helpers { add_slip, file_shown_claim }
 import ./slips { Slip }
 
@@ -130,4 +131,63 @@ test "the last days of a claim are counted down" {
   add_slip(tab, company: "Corbel Marine (CVN)", qualifying_day: "2025-02-20", paid_on: paid_on)
   tab.click("Claims")
   expect tab.texts(css(".due"))[0] == warning
+}
+
+test "a claim isn't filed if one of its payments expires while the question is open" {
+  tab = open_tab("/slips")
+  add_slip(tab, company: "Corbel Marine (CVN)", qualifying_day: "2025-02-20", paid_on: "2025-03-01")
+  tab.visit("/claims/corvane")
+  expect tab.texts(css(".claimed dd")) == ["742.00 CVN"]
+  tab.click("Mark as filed")
+  wait(15h + 2m)
+  tab.click("Yes, it's sent")
+  expect tab.screen().contains("This claim has changed, or has been filed already.")
+  expect tab.texts(css(".claimed dd")) == ["492.00 CVN"] and tab.count(css(".stamp")) == 0
+}
+
+test "Undo can't take back a filing that's made in this tab or another" {
+  (tab, other) = (open_tab("/slips"), open_tab("/claims/aldmark"))
+  tab.click("Remove slip DV-403")
+  if each(true, false) {
+    tab.click("Claims")
+    tab.click(css(".draft[href='/claims/aldmark']"))
+    expect tab.is_visible("Undo")
+    file_shown_claim(tab)
+  } else {
+    expect tab.is_visible("Undo")
+    file_shown_claim(other)
+  }
+
+  expect not tab.is_visible("Undo")
+}
+
+test "a withdrawal frees only its own claim, and only once it's confirmed" {
+  tab = open_tab("/claims/aldmark")
+  file_shown_claim(tab)
+  tab.visit("/claims/dunmoor")
+  file_shown_claim(tab)
+  tab.click("Withdraw")
+  tab.press("escape")
+  expect tab.texts(css(".stamp span")) == ["Mar 1, 2027", "DUN-2027-002"]
+  tab.click("Withdraw")
+  tab.click("Withdraw it")
+  expect tab.texts(css(".filings a")) == ["ALD-2027-001"]
+  expect tab.texts(css(".amount")) == ["492.00 CVN", "287.50 DMP", "450.00 ESL"]
+}
+
+// The page runs as JavaScript, whose own numbers would lose digits in these products.
+test "the largest counts and amounts are exact to the share and the cent" {
+  most = 999_999_999_999
+  var records = records_with([
+    Slip { ..june_slip(), shares: most, gross: 999_999_999_999, withheld: 999_999_999_998.99 },
+  ])
+  records.events = [
+    buy(most, "2020-01-06", "2020-01-08"),
+    Event { ..split(9_999, 10_000, "2025-06-02"), id: 1 },
+  ]
+
+  tab = open_tab("/claims/aldmark")
+  tab.store(:unsent, "records", json.encode(records))
+  expect tab.is_visible("999,899,999,999 held")
+  expect tab.texts(css(".claimed dd")) == ["849,914,999,999.14 ALK"]
 }

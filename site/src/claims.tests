@@ -33,3 +33,9 @@ test "a slip can be claimed from the day it's paid through its deadline" {
 test "a slip with nothing to reclaim makes no claim" {
   expect drafted([Slip { ..june_slip(), withheld: 150 }]).is_empty()
 }
+
+test "a repeat of a repeat isn't claimed, even if it shares nothing with the first slip" {
+  mistyped = Slip { ..later_slip(), number: june_slip().number }
+  expect drafted([june_slip(), mistyped, Slip { ..later_slip(), id: 12 }])
+    == ["Aldmark 200.00 by 2028-12-31"]
+}

@@ -13,7 +13,7 @@ import ./residence { Residence }
 import ./review { review }
 import ./share_model { Few, Lag, Step, Tick, date_of, event_for, shares_at }
 import ./slips { Money, Slip }
-import ./treaties { Country, deadline }
+import ./treaties { Country, deadline, treaty_rate }
 import ./verdict { Verdict, verdict_of }
 
 // A row is the paying country and a column is the residence, in the order of their names.
@@ -226,6 +226,12 @@ fn figures_of(line: Line) -> Figures {
     eligible: line.eligible,
     cents: line.refund.units,
   }
+}
+
+test "every rate and holding period is the model's" {
+  (source, home) = (each(Country.all), each(Country.all))
+  expect (treaty_rate(source, home) else no_treaty) == rates[Int(source)][Int(home)]
+  expect source.holding_days == 15 * holding_ticks[Int(source)]
 }
 
 test "the verdicts, drafts and filings match the model's after every action" (

@@ -1,4 +1,6 @@
-import ./helpers { day, june_slip, records_with }
+import ./changes
+import ./claims { draft_claims }
+import ./helpers { buy, day, home, june_slip, records_with }
 import ./share_model { Few, Step, Tick, date_of, event_for, shares_at }
 
 test "a slip's figures match the model's" (drawn: [Step; 6], tick: Tick, on_slip: Few) {
@@ -16,4 +18,25 @@ test "a slip's figures match the model's" (drawn: [Step; 6], tick: Tick, on_slip
   :worked_out(line) = found else panic("the model found a holding")
   expect line.held == shares.size and line.eligible == eligible
   expect line.refund.units == 20_000 * eligible / slip.shares
+}
+
+test "a filing stops agreeing if a correction changes its residence, eligible shares or refund" {
+  today = day("2026-03-01")
+
+  // The excess is so small that 99 shares and 98 earn the same cent.
+  var records = records_with([Slip { ..june_slip(), withheld: 150.02 }])
+  records.events = [buy(99, "2020-01-06", "2020-01-08")]
+  draft = draft_claims(records, today)[0]
+  _ = changes.file_claim(edit records, draft, today)
+
+  correction = each("same rate", "same refund", "no residence", "recent shares")
+  match correction {
+    "same rate" => records.residences = [home(:corvane, "2020-01-01")]
+    "same refund" => records.events = [buy(98, "2020-01-06", "2020-01-08")]
+    "no residence" => records.residences = []
+    else => records.events.push(buy(1, "2025-05-26", "2025-05-28"))
+  }
+
+  expect still_agrees(records.register.filings[0], review(records, today))
+    == (correction == "recent shares")
 }

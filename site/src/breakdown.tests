@@ -1,0 +1,37 @@
+import ./changes
+import ./claims { draft_claims }
+import ./helpers { buy, day, june_slip, records_with, sell }
+import ./records { Records }
+import ./review { review }
+import ./slips { Slip }
+
+fn fates(records: Records, today: Str = "2026-03-01") -> List<Text> {
+  breakdown(review(records, day(today)), records.register, :aldmark)
+    .filter(portion => portion.amount != 0)
+    .map(portion => "{portion.fate.name} {portion.amount}")
+}
+
+test "a slip's tax is divided among its eligible, recent and missing shares" {
+  var records = records_with([june_slip()])
+  records.events = [buy(50, "2020-01-06", "2020-01-08"), buy(30, "2025-05-26", "2025-05-28")]
+  expect fates(records)
+    == ["reclaimable 100.00", "agreed 150.00", "too_recent 60.00", "unsupported 40.00"]
+  expect fates(records, today: "2029-01-01")
+    == ["agreed 150.00", "too_recent 60.00", "unsupported 40.00", "expired 100.00"]
+  expect fates(records, today: "2025-06-09").is_empty()
+}
+
+test "a slip with no residence, or with trades that don't add up, is unsupported" {
+  records = records_with([june_slip()])
+  expect fates(Records { ..records, residences: [] }) == ["unsupported 350.00"]
+  expect fates(Records { ..records, events: [sell(1, "2025-01-06", "2025-01-08")] })
+    == ["unsupported 350.00"]
+}
+
+test "a filed payment counts once, as it was sent, after a reissue and a correction" {
+  var records = records_with([june_slip(), Slip { ..june_slip(), id: 11 }])
+  draft = draft_claims(records, day("2026-03-01"))[0]
+  _ = changes.file_claim(edit records, draft, day("2026-03-01"))
+  records.events = []
+  expect fates(records) == ["filed 200.00", "agreed 150.00"]
+}
