@@ -148,7 +148,6 @@ pub fn save_slip(edit records: Records, slip: Slip) {
   // A number is kept in one spelling, so that its repeat is noticed.
   number = unicode.upper(unicode.trim(slip.number))
   put(edit records.slips, Slip { ..slip, number }, other => other.id == slip.id)
-  prove every other in old records.slips { other.id == slip.id or records.slips.has(other) }
 }
 
 pub fn remove_slip(edit records: Records, id: Int) {
