@@ -57,7 +57,6 @@ pub fn draft_claims(records: Records, today: time.Date) -> List<Claim> {
 
   // Nothing that can be claimed is left out.
   claim every finding in review(records, today) { is_gathered(finding, result) }
-
   claim every at in 0..records.slips.size {
     if is_open(records, at, today) and cents_due(records, records.slips[at]) > 0 {
       is_claimed(records.slips[at], result)

@@ -77,13 +77,17 @@ pub spec fn cents_due(records: Records, slip: Slip) -> Int {
 }
 
 // If a slip is set aside, the reason that's given is true.
-spec fn has_true_standing(records: Records, finding: Finding, today: time.Date) -> Bool {
+spec fn has_true_standing(records: Records, at: Int, finding: Finding, today: time.Date) -> Bool {
+  require 0 <= at < records.slips.size
+
   slip = finding.slip
   match finding.standing {
     :open => true
     :not_yet_paid => today < slip.paid_on
     :expired => today > deadline(finding.company.country, slip.paid_on)
     :repeats(other) => is_same_payment(other, slip)
+      and (records.slips[..at].has(other)
+        or (other.id != slip.id and not is_unfiled(records, slip)))
     :filed(number) => any filing in records.register.filings {
       filing.number == number and any line in filing.sent.lines { line.slip.id == slip.id }
     }
@@ -119,7 +123,7 @@ pub fn review(records: Records, today: time.Date) -> List<Finding> {
 
   // No slip is turned down that should pass, and none for a reason that's false.
   claim every i in 0..result.size { (result[i].standing is :open) == is_open(records, i, today) }
-  claim every finding in result { has_true_standing(records, finding, today) }
+  claim every i, finding in result { has_true_standing(records, i, finding, today) }
   claim every finding in result {
     match finding.assessment {
       :worked_out(line) => line.refund.units == cents_due(records, finding.slip)
