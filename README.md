@@ -23,12 +23,14 @@ The records stay in your browser, and **You** can save or open a backup.
 - **Two slips are one payment** if they have the same company, and the same slip number, qualifying
   day or payment date. The filed one counts, or else the first entered. So a special dividend that's
   paid with an ordinary one, or one dividend paid into two accounts, has to be entered as one total.
+  A slip that matches a duplicate is a duplicate too, until that one is corrected or removed.
 - **A holding period** runs from a purchase's settlement to the qualifying day. Days after that
   don't count. A sale takes the shares that settled first, of those that had been bought by then.
 - **A split** comes before its day's trades, and also applies to trades that haven't yet settled.
   A fraction of a share that's left over is dropped.
 - **A slip for more shares than were held** is claimed only for those that were. After a sale of
   shares that weren't there, that company's later slips wait until its trades are corrected.
+  A sale that merely settles before its purchase only holds up the slips that qualify in between.
 - **The treaty** is that of the residence on the day of payment. A deadline includes its last day.
   Odd cents go to the tax office.
 - **A filed claim** is dated the day that it's marked, is kept as it was then, and locks its slips
@@ -37,23 +39,36 @@ The records stay in your browser, and **You** can save or open a backup.
 
 ## The rules that it keeps
 
-The proofs cover every input, for calls that return.
+These are proved for every input, for calls that return. A rule about a claim's lines is proved of
+the ones that `review` and `draft_claims` give the page. The files are in site/src.
 
-| Proved | Only tested | Where |
+| Proved | Where the proof stops | Files |
 |-|-|-|
-| **No payment is claimed twice,** in one claim or in two, whether drafted or filed. | Which slips count as one payment, and that a company can't be entered twice under one name. | claims, register |
-| **No refund is more than the tax withheld,** or leaves a country less than its treaty rate. It's exactly the eligible shares' part of the excess, rounded down. | That the rate is for the residence on the day of payment. | assessment |
-| **Eligible shares never exceed the settled holding** on the qualifying day, as a separate plain count of the trades and splits gives it. They're from lots that were held long enough. | The order of one day's events, and when a history counts as broken. | claims, history |
-| **A split changes the count without restarting the holding period.** Each lot keeps its date, and its part of the holding to within a share. Only a purchase starts a period. | The lots that a whole history of mixed events leaves, which are compared with a share-by-share model. | lots, history |
-| **A country has at most one draft claim,** with no payment that's past its deadline or not yet made. Every slip is reviewed, and each one that the review passes is in its country's claim. | The deadlines' dates, and that the review turns down no slip that it should pass. | claims, review |
+| **No payment is claimed twice,** in one claim or in two, whether drafted or filed. One company's slips are one payment exactly when they share a number or either date. A company can't be saved under another's name. | That a slip's number is saved in one spelling is only tested. A company that's entered again under a different name isn't noticed. | claims, register, slips, changes |
+| **No refund is more than the tax withheld,** or leaves a country less than its treaty rate. It's exactly the eligible shares' part of the excess, rounded down, at the rate between the company's country and the residence on the day of payment. | The rates, holding periods and time limits are taken from the tables in treaties.stet. Tests compare those with a second copy. | assessment, review, claims |
+| **Eligible shares never exceed the settled holding** on the qualifying day. They're exactly the slip's shares that had been held long enough. Both counts, and the age of every share in a line's lots, agree with plain counts of the trades and splits that use no lots. | The plain counts take the events in the same order as the code. That order is proved too: by date, with a day's splits first and its sales last. | history, assessment, claims |
+| **A split changes the count without restarting the holding period.** The shares of any age split by the same ratio, rounded down. Shares that count as held long enough were in the settled holding on each day of the period. | That last sentence leaves out the days before a split, and any day on which the trades don't add up. | lots, history |
+| **A slip is claimed exactly when it should be:** it's the first for a payment that isn't filed, it has been paid, its deadline hasn't passed, and the records give it a refund. It's then in its country's one draft. A deadline is the day that the country's time limit gives. If a slip is set aside, the reason is true. | Which of several true reasons is given, its wording, and which trade is blamed for a broken history are only tested. | review, claims, treaties |
+| **Filing records just the claim that it's given,** and succeeds exactly when that's still a draft and the claimant's details are complete. Withdrawing frees that filing alone. Saving any entry, or removing a slip or a company, keeps the filings and the slips and companies that they lock. A refused change changes nothing. | What counts as complete, and that the page passes the claim that it showed, are only tested. So are the changes that are written in the page: editing your details, removing a trade or a residence, and Undo. | changes, register |
+| **A claim's schedule has each line's figures,** and its refunds add up to the claim's. The day to send it by is its earliest deadline. | The company's name, the rows' order and the spreadsheet's text are only tested. | schedule, claims |
+| **The page gets a yes first** whenever it files a claim, withdraws one, or replaces the records by a backup, the example or nothing. | What the question says is only tested, and a new handler that overwrote the filings itself wouldn't be covered. Claims about a page are experimental in Stet. | app |
 
-Those files are in site/src. Everything on the screen is only tested: the forms, totals, charts,
-printout, spreadsheet, Undo, backups and use from two tabs. The page tests compare what's shown
-with figures that were worked out by hand.
+**Checked at run time.** Saved records and backups are checked each time that they're read, and
+refused if they have an entry that contradicts another, a refund that's more than its tax, a payment
+that's filed twice, two filings with one number, or a filing whose slip has changed or whose company
+has gone or changed country. A filed line's figures aren't worked out again.
+
+**Only tested.** No proof says that the page never panics. Nor does one cover today's date, the
+saving of the records, or anything on the screen: the forms, verdicts, overview, charts, printout,
+spreadsheet, Undo, backups and use from two tabs. The page tests compare what's shown with figures
+that were worked out by hand. Two plain models check the rules on generated input: share_model.tests
+follows a holding share by share, and customer_model.tests follows a customer through duplicates,
+moves, deadlines, filings and withdrawals.
 
 The page only knows the filings in its own records. Starting over or opening an older backup
 forgets them, and it warns of that first. If trades or residences are corrected after a filing, the
-filed copy stays as it was sent, and says that it no longer agrees.
+filed copy stays as it was sent. It says that it no longer agrees if a line's residence, eligible
+shares or refund would now differ.
 
 ## Stet's parts
 

@@ -67,3 +67,9 @@ test "a split's rounding makes no share older, whichever purchase was entered fi
   events = each([slow, quick, reverse_split], [quick, slow, reverse_split])
   expect lots_on(events, "2025-03-03") == ["0 since 2025-01-08", "1 since 2025-01-31"]
 }
+
+test "a sale that settles before its purchase only breaks the days in between" {
+  events = [buy(100, "2025-01-06", "2025-01-10"), sell(40, "2025-01-07", "2025-01-08")]
+  expect lots_on(events, "2025-01-09") == ["broken on 2025-01-07"]
+  expect lots_on(events, "2025-01-10") == ["60 since 2025-01-10"]
+}
