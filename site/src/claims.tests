@@ -1,4 +1,4 @@
-import ./helpers { day, june_slip, later_slip, records_with }
+import ./helpers { buy, day, june_slip, later_slip, records_with, sell }
 import ./slips { Slip }
 
 fn drafted(slips: List<Slip>, today: Str = "2026-03-01") -> List<Text> {
@@ -38,4 +38,20 @@ test "a repeat of a repeat isn't claimed, even if it shares nothing with the fir
   mistyped = Slip { ..later_slip(), number: june_slip().number }
   expect drafted([june_slip(), mistyped, Slip { ..later_slip(), id: 12 }])
     == ["Aldmark 200.00 by 2028-12-31"]
+}
+
+test "shares aren't claimed if the holding was empty during their holding period" {
+  var records = records_with([june_slip()])
+  records.events = [
+    buy(100, "2025-04-07", "2025-04-30"), sell(100, "2025-04-10", "2025-04-22"),
+    buy(100, "2025-04-14", "2025-04-16"),
+  ]
+
+  // Nothing was held from April 22 to 29, and Aldmark's 45 days begin on the 18th.
+  expect draft_claims(records, day("2026-03-01")).map(draft => draft.refund()) == []
+
+  // A month later, they begin after the gap.
+  records.slips[0].qualifying_day = day("2025-07-02")
+  records.slips[0].paid_on = day("2025-07-10")
+  expect draft_claims(records, day("2026-03-01")).map(draft => draft.refund()) == [200]
 }
