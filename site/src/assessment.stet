@@ -67,12 +67,28 @@ pub spec fn eligible_count(slip: Slip, source: Country, history: [Event]) -> Int
   min(slip.shares, aged_count(history, day, day.day_number() - source.holding_days))
 }
 
+// The line's eligible shares were in the settled holding on each day of the holding period. Counts
+// can't be compared across a split.
+spec fn stayed_settled(line: Line, source: Country, history: [Event]) -> Bool {
+  day = line.slip.qualifying_day
+  every between: Day {
+    if day.day_number() - source.holding_days <= between.day_number()
+        and between <= day
+        and (every event in history {
+          event.change is not :split(_) or not between < event.date <= day
+        }) {
+      line.eligible <= max(settled_count(history, between), 0)
+    }
+  }
+}
+
 // The line's counts, and the age of each share in its lots, are those that the trades give.
 pub spec fn has_true_holding(line: Line, source: Country, history: [Event]) -> Bool {
   day = line.slip.qualifying_day
   adds_up(history, day)
     and line.held == settled_count(history, day)
     and line.eligible == eligible_count(line.slip, source, history)
+    and stayed_settled(line, source, history)
     and every cutoff: Int {
       aged_shares(line.lots, cutoff) == aged_count(history, day, cutoff)
     }

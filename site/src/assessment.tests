@@ -1,4 +1,6 @@
 import ./helpers { buy, home, june_slip, sell, split }
+import ./history { history_of }
+import ./share_model { Few, Lag, Step, Tick, date_of, event_for }
 
 fn line_for(slip: Slip, events: [Event]) -> Line {
   :worked_out(line) =
@@ -65,4 +67,39 @@ test "a slip needs a residence abroad, a treaty and a history that adds up" {
   oversold = sell(1, "2025-01-06", "2025-01-08")
   expect assess(june_slip(), :dunmoor, [], homes) == :blocked(:no_treaty(:corvane))
   expect assess(june_slip(), :aldmark, [oversold], homes) == :blocked(:broken_history(oversold))
+}
+
+// Trades that are close together often settle out of order.
+data EarlyTrade { is_sale: Bool, tick: Lag, lag: Lag, shares: Few }
+
+fn EarlyTrade.step(self) -> Step {
+  if @is_sale { :sell(@tick, @lag, @shares) } else { :buy(@tick, @lag, @shares) }
+}
+
+fn net_settled(trades: [EarlyTrade], by: Int) -> Int {
+  trades
+    .filter(trade => trade.tick + trade.lag <= by)
+    .sum(trade => if trade.is_sale { -trade.shares } else { Int(trade.shares) })
+}
+
+test "eligible shares were settled on each day of the period, even before a split" (
+  trades: [EarlyTrade; 4],
+  split_at: Tick,
+  new_shares: Few,
+  old_shares: Few,
+) {
+  steps = trades.map(trade => trade.step()) + [Step.split(split_at, new_shares, old_shares)]
+  events = history_of(steps.map(event_for), 1)
+  (before, after) =
+    (trades.filter(it => it.tick < split_at), trades.filter(it => it.tick >= split_at))
+  for tick in 3..=7 {
+    slip = Slip { ..june_slip(), qualifying_day: date_of(tick) }
+    :worked_out(line) = assess(slip, :aldmark, events, [home(:brevia, "2020-01-01")]) else continue
+    for between in tick - 3..=tick {
+      // This is the holding at `between`, counted in the shares of the qualifying day.
+      var settled = net_settled(before, between)
+      if split_at <= tick { settled = settled * new_shares / old_shares }
+      expect line.eligible <= max(settled + net_settled(after, between), 0)
+    }
+  }
 }
