@@ -30,7 +30,8 @@ The records stay in your browser, and **You** can save or open a backup.
   A fraction of a share that's left over is dropped.
 - **A slip for more shares than were held** is claimed only for those that were. After a sale of
   shares that weren't there, that company's later slips wait until its trades are corrected.
-  A sale that merely settles before its purchase only holds up the slips that qualify in between.
+  A sale that merely settles before its purchase holds up the slips whose qualifying day or
+  holding period falls in between.
 - **The treaty** is that of the residence on the day of payment. A deadline includes its last day.
   Odd cents go to the tax office.
 - **A filed claim** is dated the day that it's marked, is kept as it was then, and locks its slips
@@ -47,7 +48,7 @@ the ones that `review` and `draft_claims` give the page. The files are in site/s
 | **No payment is claimed twice,** in one claim or in two, whether drafted or filed. One company's slips are one payment exactly when they share a number or either date. A company can't be saved under another's name. | That a slip's number is saved in one spelling is only tested. A company that's entered again under a different name isn't noticed. | claims, register, slips, changes |
 | **No refund is more than the tax withheld,** or leaves a country less than its treaty rate. It's exactly the eligible shares' part of the excess, rounded down, at the rate between the company's country and the residence on the day of payment. | The rates, holding periods and time limits are taken from the tables in treaties.stet. Tests compare those with a second copy. | assessment, review, claims |
 | **Eligible shares never exceed the settled holding** on the qualifying day. They're exactly the slip's shares that had been held long enough. Both counts, and the age of every share in a line's lots, agree with plain counts of the trades and splits that use no lots. | The plain counts take the events in the same order as the code. That order is proved too: by date, with a day's splits first and its sales last. | history, assessment, claims |
-| **A split changes the count without restarting the holding period.** The shares of any age split by the same ratio, rounded down. Shares that count as held long enough were in the settled holding on each day of the period. | That last sentence leaves out the days before a split, and any day on which the trades don't add up. | lots, history |
+| **A split changes the count without restarting the holding period.** The shares of any age split by the same ratio, rounded down. Shares that count as held long enough were in the settled holding on each day of the period. | For the days before a split, that last sentence is only tested. | lots, history, assessment |
 | **A slip is claimed exactly when it should be:** it's the first for a payment that isn't filed, it has been paid, its deadline hasn't passed, and the records give it a refund. It's then in its country's one draft. A deadline is the day that the country's time limit gives. If a slip is set aside, the reason is true. | Which of several true reasons is given, its wording, and which trade is blamed for a broken history are only tested. | review, claims, treaties |
 | **Filing records just the claim that it's given,** and succeeds exactly when that's still a draft and the claimant's details are complete. Withdrawing frees that filing alone. Saving any entry, or removing a slip or a company, keeps the filings and the slips and companies that they lock. A refused change changes nothing. | What counts as complete, and that the page passes the claim that it showed, are only tested. So are the changes that are written in the page: editing your details, removing a trade or a residence, and Undo. | changes, register |
 | **A claim's schedule has each line's figures,** and its refunds add up to the claim's. The day to send it by is its earliest deadline. | The company's name, the rows' order and the spreadsheet's text are only tested. | schedule, claims |

@@ -1,7 +1,10 @@
 // Works out the refund that one slip would earn, from the holding and the treaty.
 import json { Json }
 import ./dates { Day }
-import ./history { Event, adds_up, aged_count, holding_on, settled_count }
+import ./history {
+  Event, adds_up_since, aged_count, aged_shares_never_left, fault_within, has_no_split, holding_on,
+  settled_count,
+}
 import ./lots { Lot, aged_shares, held_for, shares_in }
 import ./residence { Residence, residence_on }
 import ./slips { Money, Slip }
@@ -67,6 +70,12 @@ pub spec fn eligible_count(slip: Slip, source: Country, history: [Event]) -> Int
   min(slip.shares, aged_count(history, day, day.day_number() - source.holding_days))
 }
 
+// The trades add up on the slip's qualifying day, and throughout the holding period before it.
+pub spec fn period_adds_up(slip: Slip, source: Country, history: [Event]) -> Bool {
+  day = slip.qualifying_day
+  adds_up_since(history, day, day.day_number() - source.holding_days)
+}
+
 // The line's eligible shares were in the settled holding on each day of the holding period. Counts
 // can't be compared across a split.
 spec fn stayed_settled(line: Line, source: Country, history: [Event]) -> Bool {
@@ -74,9 +83,7 @@ spec fn stayed_settled(line: Line, source: Country, history: [Event]) -> Bool {
   every between: Day {
     if day.day_number() - source.holding_days <= between.day_number()
         and between <= day
-        and (every event in history {
-          event.change is not :split(_) or not between < event.date <= day
-        }) {
+        and has_no_split(history, between, day) {
       line.eligible <= max(settled_count(history, between), 0)
     }
   }
@@ -85,7 +92,7 @@ spec fn stayed_settled(line: Line, source: Country, history: [Event]) -> Bool {
 // The line's counts, and the age of each share in its lots, are those that the trades give.
 pub spec fn has_true_holding(line: Line, source: Country, history: [Event]) -> Bool {
   day = line.slip.qualifying_day
-  adds_up(history, day)
+  period_adds_up(line.slip, source, history)
     and line.held == settled_count(history, day)
     and line.eligible == eligible_count(line.slip, source, history)
     and stayed_settled(line, source, history)
@@ -114,7 +121,7 @@ pub spec fn is_real_obstacle(
     :no_residence => home is none
     :domestic => home == source
     :no_treaty(country) => home == country and treaty_rate(source, country) is none
-    :broken_history(_) => not adds_up(history, slip.qualifying_day)
+    :broken_history(_) => not period_adds_up(slip, source, history)
   }
 }
 
@@ -141,21 +148,31 @@ pub fn assess(
   if home.country == source { return :blocked(:domestic) }
   rate = treaty_rate(source, home.country) else return :blocked(:no_treaty(home.country))
 
-  match holding_on(history, slip.qualifying_day) {
-    :broken_at(event) => :blocked(:broken_history(event))
-    :known(held) => {
-      eligible = min(slip.shares, held_for(held, source.holding_days, slip.qualifying_day))
-      :worked_out(Line {
-        slip,
-        residence: home.country,
-        rate,
-        lots: held,
-        held: held.sum(shares_in),
-        eligible,
-        refund: excess_on(slip, rate, eligible),
-      })
-    }
+  day = slip.qualifying_day
+  if fault_within(history, day, source.holding_days) is some(event) {
+    return :blocked(:broken_history(event))
   }
+
+  spec cutoff = day.day_number() - source.holding_days
+  prove every between: Day {
+    if cutoff <= between.day_number() and between <= day and has_no_split(history, between, day) {
+      aged_count(history, day, cutoff) <= settled_count(history, between)
+    }
+  } by {
+    aged_shares_never_left(history, day, cutoff, between)
+  }
+
+  :known(held) = holding_on(history, day) else never
+  eligible = min(slip.shares, held_for(held, source.holding_days, day))
+  :worked_out(Line {
+    slip,
+    residence: home.country,
+    rate,
+    lots: held,
+    held: held.sum(shares_in),
+    eligible,
+    refund: excess_on(slip, rate, eligible),
+  })
 }
 
 // Each of a slip's shares is eligible, or too recent, or not held.

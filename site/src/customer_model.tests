@@ -11,7 +11,7 @@ import ./history { Event }
 import ./records { Company, Records }
 import ./residence { Residence }
 import ./review { review }
-import ./share_model { Few, Lag, Step, Tick, date_of, event_for, shares_at }
+import ./share_model { Few, Lag, Step, Tick, date_of, event_for, shares_after_period }
 import ./slips { Money, Slip }
 import ./treaties { Country, deadline, treaty_rate }
 import ./verdict { Verdict, verdict_of }
@@ -111,9 +111,10 @@ fn Model.judge(self, at: Int) -> (Verdict, Figures?) {
   if rate == no_treaty { return (:no_treaty, none) }
 
   steps = @trades.filter(trade => trade.0 == payment.company).map(trade => trade.1)
-  shares = shares_at(steps, payment.tick) else return (:broken_history, none)
+  period = holding_ticks[Int(source)]
+  shares = shares_after_period(steps, payment.tick, period) else return (:broken_history, none)
   if shares.is_empty() { return (:not_held, none) }
-  aged = shares.count(settled => settled + holding_ticks[Int(source)] <= payment.tick)
+  aged = shares.count(settled => settled + period <= payment.tick)
   if aged == 0 { return (:too_recent, none) }
 
   eligible = min(aged, slip.shares)

@@ -91,6 +91,23 @@ pub spec fn adds_up(history: [Event], day: Day) -> Bool {
       and 0 <= settled_count(history, day) <= max_shares)
 }
 
+// The history adds up on `day`, and on each earlier one back to `cutoff`, which is a day's number.
+pub spec fn adds_up_since(history: [Event], day: Day, cutoff: Int) -> Bool {
+  adds_up(history, day) and every between: Day {
+    if cutoff <= between.day_number() and between <= day { adds_up(history, between) }
+  }
+}
+
+proof fn only_settlement_changes_counts(history: [Event], one: Day, other: Day) {
+  require every event in history { (event.settles_on() <= one) == (event.settles_on() <= other) }
+  claim settled_count(history, one) == settled_count(history, other)
+  claim adds_up(history, one) == adds_up(history, other)
+
+  if not history.is_empty() {
+    only_settlement_changes_counts(history[..history.size - 1], one, other)
+  }
+}
+
 // If every purchase is old enough then so is every share, whatever splits came afterward.
 pub proof fn splits_restart_nothing(history: [Event], day: Day, cutoff: Int) {
   require adds_up(history, day)
@@ -103,14 +120,17 @@ pub proof fn splits_restart_nothing(history: [Event], day: Day, cutoff: Int) {
   claim aged_count(history, day, cutoff) == settled_count(history, day)
 }
 
+pub spec fn has_no_split(history: [Event], after: Day, through: Day) -> Bool {
+  every event in history {
+    event.change is not :split(_) or not after < event.date <= through
+  }
+}
+
 // Shares that count as held since `cutoff` were really there on each day in between. Counts can't
 // be compared across a split, or on a day when the history doesn't add up.
 pub proof fn aged_shares_never_left(history: [Event], day: Day, cutoff: Int, between: Day) {
   require cutoff <= between.day_number() and between <= day and adds_up(history, between)
-  require every event in history {
-    event.change is not :split(_) or not between < event.date <= day
-  }
-
+  require has_no_split(history, between, day)
   claim aged_count(history, day, cutoff) <= settled_count(history, between)
 }
 
@@ -148,6 +168,30 @@ pub fn holding_on(history: [Event], day: Day) -> Holding {
   }
 
   :known(held)
+}
+
+// Finds an event that breaks the history on `day`, or on any of the `days` before it. A sale that
+// settles ahead of its purchase only breaks it until that purchase settles.
+pub fn fault_within(history: [Event], day: Day, days: Size) -> Event? {
+  claim (result is none) == adds_up_since(history, day, day.day_number() - days)
+
+  if holding_on(history, day) is :broken_at(event) { return event }
+  var checked = day
+  for back in 1..=days {
+    invariant adds_up_since(history, day, day.day_number() - back + 1)
+    invariant adds_up(history, checked) and checked.day_number() > day.day_number() - back
+
+    date = day.plus_days(-back) else continue
+    earlier = Day.of(date) else continue
+    if history.any(event => earlier < event.settles_on() <= checked) {
+      if holding_on(history, earlier) is :broken_at(event) { return event }
+      checked = earlier
+    } else {
+      proof only_settlement_changes_counts(history, earlier, checked)
+    }
+  }
+
+  none
 }
 
 fn after(take held: List<Lot>, change: Change) -> List<Lot>? {

@@ -73,3 +73,12 @@ test "a sale that settles before its purchase only breaks the days in between" {
   expect lots_on(events, "2025-01-09") == ["broken on 2025-01-07"]
   expect lots_on(events, "2025-01-10") == ["60 since 2025-01-10"]
 }
+
+test "a fault is found on the first and last days of a period, and not outside it" {
+  events = [buy(100, "2025-01-06", "2025-01-10"), sell(40, "2025-01-07", "2025-01-09")]
+  expect fault_within(events, day("2025-01-08"), 30) is none
+  expect fault_within(events, day("2025-01-09"), 30) == events[1]
+  expect fault_within(events, day("2025-02-08"), 30) == events[1]
+  expect fault_within(events, day("2025-02-09"), 30) is none
+  expect fault_within(events, day("1900-01-01"), 30) is none
+}

@@ -2,9 +2,9 @@
 import time
 import ./assessment {
   Assessment, Line, assess, eligible_count, has_true_holding, has_true_refund, is_real_obstacle,
-  refund_cents,
+  period_adds_up, refund_cents,
 }
-import ./history { adds_up, history_of, settled_count }
+import ./history { history_of, settled_count }
 import ./records { Company, Records }
 import ./register { Filing }
 import ./residence { residence_on }
@@ -72,7 +72,7 @@ pub spec fn cents_due(records: Records, slip: Slip) -> Int {
   home = residence_on(records.residences, slip.paid_on) else return 0
   rate = treaty_rate(company.country, home.country) else return 0
   history = history_of(records.events, slip.company)
-  if not adds_up(history, slip.qualifying_day) { return 0 }
+  if not period_adds_up(slip, company.country, history) { return 0 }
   refund_cents(slip, rate, eligible_count(slip, company.country, history))
 }
 

@@ -1,7 +1,7 @@
 import ./changes
 import ./claims { draft_claims }
 import ./helpers { buy, day, home, june_slip, records_with }
-import ./share_model { Few, Step, Tick, date_of, event_for, shares_at }
+import ./share_model { Few, Step, Tick, date_of, event_for, shares_after_period }
 
 test "a slip's figures match the model's" (drawn: [Step; 6], tick: Tick, on_slip: Few) {
   steps = [Step.buy(0, 0, 4)] + drawn.map(step => step)
@@ -9,7 +9,7 @@ test "a slip's figures match the model's" (drawn: [Step; 6], tick: Tick, on_slip
   records = Records { ..records_with([slip]), events: steps.map(event_for) }
   found = review(records, day("2026-01-01"))[0].assessment
 
-  shares = shares_at(steps, tick) else {
+  shares = shares_after_period(steps, tick, 3) else {
     expect found is :blocked(:broken_history(_))
     return
   }

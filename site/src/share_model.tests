@@ -29,8 +29,14 @@ fn event_at(tick: Tick, change: history.Change) -> Event {
   Event { id: 0, company: 1, date: date_of(tick), change }
 }
 
+// Gives the shares at `last`, unless a sale had too few then or in the `ticks` before.
+pub fn shares_after_period(steps: [Step], last: Tick, ticks: Int) -> List<Int>? {
+  for tick in max(last - ticks, 0)..last { _ = try shares_at(steps, tick) }
+  shares_at(steps, last)
+}
+
 // Gives the tick at which each share settled, or none if a sale had too few.
-pub fn shares_at(steps: [Step], last: Tick) -> List<Int>? {
+fn shares_at(steps: [Step], last: Tick) -> List<Int>? {
   var shares = List<Int>()
   for now in 0..=last {
     for step in steps {

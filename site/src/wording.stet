@@ -15,7 +15,8 @@ pub fn shares(count: Int) -> Text {
 pub fn describe_fault(fault: Event) -> Text {
   date = locale.date(fault.date)
   if fault.change is :sale(_) {
-    "The sale of {date} is for more shares than you held. Is a purchase or a split missing?"
+    "The sale of {date} is for more shares than you held. "
+      + "Is a purchase or a split missing, or does a purchase settle after the sale?"
   } else {
     "The entry of {date} gives you more shares than any company has."
   }
