@@ -68,3 +68,12 @@ test "an event or a whole company can be removed" {
   tab.click("Undo")
   expect tab.texts(balance) == ["400", "600", "300"]
 }
+
+test "the usual settlement follows a corrected country" {
+  tab = open_tab("/shares?company=2")
+  expect tab.texts(settled) == ["Apr 16, 2024", "Aug 19, 2025"]
+  tab.click("Edit Corbel Marine")
+  tab.type("Based in", "Esteria")
+  tab.click("Save")
+  expect tab.texts(settled) == ["Apr 18, 2024", "Aug 21, 2025"]
+}
