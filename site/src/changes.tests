@@ -1,4 +1,6 @@
 import ./helpers { buy, day, home, june_slip, later_slip, records_with, split }
+import ./history { Change, Trade }
+import ./treaties { Country, usual_settlement }
 
 const today = day("2026-03-01")
 
@@ -91,4 +93,34 @@ test "entries that contradict themselves or each other are refused" {
     ..june_slip(),
     withheld: 1000.01,
   }) fails Refusal.withheld_too_much
+}
+
+// No country's usual day is as late as the one that's typed in.
+data TypedTrade { is_sale: Bool, days_in: u8, has_own_day: Bool }
+
+fn entered_under(country: Country, trades: [TypedTrade]) -> Records {
+  var records = records_with([june_slip()])
+  records.events.retain(event => event.company != 1)
+  save_company(edit records, Company { id: 1, name: "Alder", country })
+  for at, typed in trades {
+    date = day("2025-01-01").plus_days(typed.days_in) else panic("that's a date")
+    own_day = date.plus_days(9) else panic("that's a date")
+    settles_on = if typed.has_own_day { own_day } else { usual_settlement(country, date) }
+    trade = Trade { shares: 10, settles_on }
+    change: Change = if typed.is_sale { :sale(trade) } else { :purchase(trade) }
+    save_event(edit records, Event { id: 20 + at, company: 1, date, change })
+  }
+
+  save_event(edit records, split(2, 1, "2025-03-03"))
+  records
+}
+
+test "correcting a company's country gives the same records as entering it right at first" (
+  wrong: Country,
+  right: Country,
+  trades: [TypedTrade; 3],
+) {
+  var records = entered_under(wrong, trades)
+  save_company(edit records, Company { id: 1, name: "Alder", country: right })
+  expect records == entered_under(right, trades)
 }
