@@ -26,6 +26,8 @@ The records stay in your browser, and **You** can save or open a backup.
   A slip that matches a duplicate is a duplicate too, until that one is corrected or removed.
 - **A holding period** runs from a purchase's settlement to the qualifying day. Days after that
   don't count. A sale takes the shares that settled first, of those that had been bought by then.
+- **A trade that settles on its market's usual day** follows a correction of its date or of its
+  company's country, even if that day was typed in. Any other settlement date stays.
 - **A split** comes before its day's trades, and also applies to trades that haven't yet settled.
   A fraction of a share that's left over is dropped.
 - **A slip for more shares than were held** is claimed only for those that were. After a sale of

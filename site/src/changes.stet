@@ -2,11 +2,13 @@
 import time
 import unicode
 import ./claims { Claim, draft_claims }
-import ./history { Event }
+import ./dates { Day }
+import ./history { Event, Trade }
 import ./records { Company, Records }
 import ./register { Filing }
 import ./residence { Residence }
 import ./slips { Slip }
+import ./treaties { Country, usual_settlement }
 
 // `field` names the part of a form that's at fault, if there is one.
 pub table Refusal   | field: Str   | message: Str {
@@ -83,7 +85,25 @@ pub fn save_company(edit records: Records, company: Company) {
     fail Refusal.name_taken
   }
 
+  if records.company(company.id)?.country is some(former) {
+    for edit event in records.events {
+      if event.company == company.id { move_settlement(edit event, former, company.country) }
+    }
+  }
+
   put(edit records.companies, company, other => other.id == company.id)
+}
+
+// A trade that settled on the usual day follows its company to another market. Any other day was
+// typed in, and stays.
+fn move_settlement(edit event: Event, from: Country, to: Country) {
+  if event.settles_on() != usual_settlement(from, event.date) { return }
+  settles_on = Day.of(usual_settlement(to, event.date)) else return
+  event.change = match event.change {
+    :purchase(trade) => :purchase(Trade { ..trade, settles_on })
+    :sale(trade) => :sale(Trade { ..trade, settles_on })
+    :split(_) => return
+  }
 }
 
 pub fn remove_company(edit records: Records, id: Int) {
