@@ -77,3 +77,12 @@ test "the usual settlement follows a corrected country" {
   tab.click("Save")
   expect tab.texts(settled) == ["Apr 18, 2024", "Aug 21, 2025"]
 }
+
+test "a company can't be added again under a name that looks the same" {
+  tab = open_tab("/shares")
+  tab.click("Add a company")
+  tab.type("Company name", each("Corbel  Marine", "Corbel\u{a0}Marine", "Corbel Marine\u{200b}"))
+  tab.type("Based in", "Corvane")
+  tab.click("Save")
+  expect tab.texts(css(".field-error")) == ["You already have a company of that name."]
+}
