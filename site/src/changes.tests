@@ -1,5 +1,6 @@
 import ./helpers { buy, day, home, june_slip, later_slip, records_with, split }
 import ./history { Change, Trade }
+import ./records { Claimant }
 import ./treaties { Country, usual_settlement }
 
 const today = day("2026-03-01")
@@ -123,4 +124,47 @@ test "correcting a company's country gives the same records as entering it right
   var records = entered_under(wrong, trades)
   save_company(edit records, Company { id: 1, name: "Alder", country: right })
   expect records == entered_under(right, trades)
+}
+
+// Each of these shows as a gap or as nothing, and pasted text often has them.
+table Unseen      | text: Str {
+  space           | " "
+  tab             | "\t"
+  no_break        | "\u{a0}"
+  narrow          | "\u{202f}"
+  ideographic     | "\u{3000}"
+  soft_hyphen     | "\u{ad}"
+  zero_width      | "\u{200b}"
+  left_to_right   | "\u{200e}"
+  byte_order_mark | "\u{feff}"
+}
+
+fn unseen_text(marks: [Unseen]) -> Text { marks.map(mark => mark.text).join("") }
+
+test "a name is taken exactly when its letters are another company's" (
+  start: List<Unseen>,
+  middle: List<Unseen>,
+  end: List<Unseen>,
+) {
+  var records = records_with([])
+  save_company(edit records, Company { id: 1, name: "Café Pacific", country: :aldmark })
+  first = each("Café", "CAFE\u{301}", "Ｃａｆé", "Cafe")
+  second = each("Pacific", "Paci\u{fb01}c", "Pacific B")
+  name = unseen_text(start) + first + unseen_text(middle) + second + unseen_text(end)
+  again = Company { id: 9, name, country: :aldmark }
+  if first == "Cafe" or second == "Pacific B" {
+    expect save_company(edit records, again) succeeds
+  } else {
+    expect save_company(edit records, again) fails Refusal.name_taken
+  }
+}
+
+test "a detail that shows as nothing is missing" (marks: List<Unseen>) {
+  (whole, nothing) = (records_with([]).claimant, unseen_text(marks))
+  claimant = each(
+    Claimant { ..whole, name: nothing },
+    Claimant { ..whole, tax_number: nothing },
+    Claimant { ..whole, account: nothing },
+  )
+  expect whole.is_complete() and not claimant.is_complete()
 }
