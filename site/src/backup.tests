@@ -83,3 +83,10 @@ test "a backup that would give two filings one number isn't read" {
   text = json.encode(example_with_filing())
   expect read_records(text.replace(`"last_number":1`, `"last_number":0`)) is none
 }
+
+test "two companies can't share an id or a name, but saved ones may look alike" {
+  (id, name, is_read) = each((1, "Elder", false), (9, "ALDER", false), (9, "Al\u{ad}der", true))
+  var records = records_with([june_slip()])
+  records.companies.push(Company { id, name, country: :aldmark })
+  expect (read_records(json.encode(records)) == records) == is_read
+}

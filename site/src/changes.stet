@@ -4,6 +4,7 @@ import unicode
 import ./claims { Claim, draft_claims }
 import ./dates { Day }
 import ./history { Event, Trade }
+import ./names
 import ./records { Company, Records }
 import ./register { Filing }
 import ./residence { Residence }
@@ -73,15 +74,13 @@ pub fn save_company(edit records: Records, company: Company) {
   claim if succeeds { records.companies.has(company) }
   claim if succeeds {
     every other in records.companies {
-      other.id == company.id or unicode.name_key(other.name) != unicode.name_key(company.name)
+      other.id == company.id or names.key_of(other.name) != names.key_of(company.name)
     }
   }
 
   if records.register.has_company(company.id) { fail Refusal.company_filed }
-  name = unicode.name_key(company.name)
-  if records.companies.any(
-    other => other.id != company.id and unicode.name_key(other.name) == name
-  ) {
+  name = names.key_of(company.name)
+  if records.companies.any(other => other.id != company.id and names.key_of(other.name) == name) {
     fail Refusal.name_taken
   }
 

@@ -1,9 +1,9 @@
 // The parts that every form and every row of entries share.
 import icons { Icon }
-import unicode
 import widgets/dialog
+import ./names { looks_blank }
 
-pub type Filled = Text where not unicode.trim(it).is_empty(), "This is required."
+pub type Filled = Text where not looks_blank(it), "This is required."
 
 // A form takes its entry's id as it opens, so sending it twice can't add two entries.
 pub fn new_id() -> Int { Random.below(1 << 50) }

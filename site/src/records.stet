@@ -1,6 +1,7 @@
 // Everything that the customer has entered.
 import json { Json }
 import ./history { Event }
+import ./names { looks_blank }
 import ./register { Register }
 import ./residence { Residence }
 import ./slips { Slip }
@@ -37,5 +38,5 @@ pub spec fn Records.is_reviewable(self) -> Bool {
 }
 
 pub fn Claimant.is_complete(self) -> Bool {
-  not (@name.is_blank() or @tax_number.is_blank() or @account.is_blank())
+  not (looks_blank(@name) or looks_blank(@tax_number) or looks_blank(@account))
 }
