@@ -191,3 +191,19 @@ test "the largest counts and amounts are exact to the share and the cent" {
   expect tab.is_visible("999,899,999,999 held")
   expect tab.texts(css(".claimed dd")) == ["849,914,999,999.14 ALK"]
 }
+
+test "a withdrawal doesn't free another claim that has taken its number" {
+  (tab, other) = (open_tab("/claims/aldmark"), open_tab("/you"))
+  file_shown_claim(tab)
+  tab.click("Withdraw")
+  other.click("Load the example")
+  other.click("Replace everything")
+  other.visit("/claims/dunmoor")
+  file_shown_claim(other)
+
+  expect tab.is_visible("Withdraw claim ALD-2027-001?")
+  tab.click("Withdraw it")
+  other.click("Claims")
+  expect other.texts(css(".filings a")) == ["DUN-2027-001"]
+  expect tab.screen().contains("That claim is no longer in your records.")
+}
