@@ -198,3 +198,16 @@ pub fn file_claim(edit records: Records, seen: Claim, today: time.Date) -> Int {
   if not draft_claims(records, today).has(seen) { fail Refusal.claim_changed }
   records.register.add(seen, records.claimant, today)
 }
+
+// Takes the filing as the customer saw it, since other records may have given its number to
+// another.
+pub fn withdraw_claim(edit records: Records, seen: Filing) {
+  claim every filing in old records.register.filings {
+    records.register.filings.has(filing) == (filing != seen)
+  }
+
+  claim every filing in records.register.filings { (old records).register.filings.has(filing) }
+  claim identical(records, Records { ..old records, register: records.register })
+
+  records.register.withdraw(seen.number)
+}

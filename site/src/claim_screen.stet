@@ -84,7 +84,7 @@ fn withdraw(filing: Filing) {
     return
   }
 
-  state.change(it => it.register.withdraw(filing.number))
+  state.change(it => changes.withdraw_claim(edit it, filing))
   router.replace("/claims")
 }
 
