@@ -18,6 +18,9 @@ claim before changes.file_claim(_, _, _) { dialog.confirm returned true }
 claim before Register.withdraw(_, _) { dialog.confirm returned true }
 claim before state.replace_all(_) { dialog.confirm returned true }
 
+// A number alone might name some other filing by the time that the answer comes.
+claim never uses Register.withdraw except [changes.withdraw_claim]
+
 view NotFound(error: CallError) at else in Layout {
   <Heading title="Nothing here" about={error.message}/>
 }

@@ -25,6 +25,7 @@ pub table Refusal   | field: Str   | message: Str {
   slip_filed        | ""           | "This slip is in a filed claim, so it can't be changed."
   claimant_missing  | ""           | "Fill in your name, tax number and account first."
   claim_changed     | ""           | "This claim has changed, or has been filed already. Please check it again."
+  filing_gone       | ""           | "That claim is no longer in your records."
 }
 
 // The filings are as they were, and so are the slips and companies that they name.
@@ -202,6 +203,8 @@ pub fn file_claim(edit records: Records, seen: Claim, today: time.Date) -> Int {
 // Takes the filing as the customer saw it, since other records may have given its number to
 // another.
 pub fn withdraw_claim(edit records: Records, seen: Filing) {
+  claim succeeds == (old records).register.filings.has(seen)
+  claim if fails { identical(records, old records) }
   claim every filing in old records.register.filings {
     records.register.filings.has(filing) == (filing != seen)
   }
@@ -209,5 +212,6 @@ pub fn withdraw_claim(edit records: Records, seen: Filing) {
   claim every filing in records.register.filings { (old records).register.filings.has(filing) }
   claim identical(records, Records { ..old records, register: records.register })
 
+  if not records.register.filings.has(seen) { fail Refusal.filing_gone }
   records.register.withdraw(seen.number)
 }

@@ -192,7 +192,8 @@ fn act(edit records: Records, edit model: Model, action: Action) {
       model.filed += model.drafts().filter(sheet => sheet.country == country)
     }
     :withdraw(at) => if at < model.filed.size {
-      records.register.withdraw(records.register.filings[at].number)
+      filing = copy records.register.filings[at]
+      changes.withdraw_claim(edit records, filing)
       _ = model.filed.remove(at)
     }
   }
