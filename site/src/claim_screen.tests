@@ -1,9 +1,13 @@
 import json
 import test_tabs { css, open_tab, wait }
+import ./changes
+import ./claims { draft_claims }
 import ./helpers { buy, day, june_slip, records_with, split }
 import ./history { Event }
 import ./page_helpers { add_slip, file_shown_claim }
+import ./records { Records }
 import ./slips { Slip }
+import ./treaties { Country }
 
 with test_tabs
 
@@ -206,4 +210,32 @@ test "a withdrawal doesn't free another claim that has taken its number" {
   other.click("Claims")
   expect other.texts(css(".filings a")) == ["DUN-2027-001"]
   expect tab.screen().contains("That claim is no longer in your records.")
+}
+
+// Two payments were made on consecutive days, and filed at once.
+fn filed_long_ago(country: Country, first_paid_on: Str) -> Records {
+  slips = List.filled_by(2, at => {
+    date = day(first_paid_on).plus_days(at) else panic("that's a date")
+    Slip { ..june_slip(), id: at, number: "{at}", qualifying_day: date, paid_on: date }
+  })
+
+  var records = records_with(slips)
+  records.companies[0].country = country
+  draft = draft_claims(records, slips[1].paid_on)[0]
+  _ = changes.file_claim(edit records, draft, slips[1].paid_on)
+  records
+}
+
+test "the customer isn't told to file again what the tax office has, or what has expired" {
+  tab = open_tab("/claims/filed/1")
+  corrected = Records { ..filed_long_ago(:corvane, "2025-01-15"), events: [] }
+  tab.store(:unsent, "records", json.encode(corrected))
+  expect tab.texts(css(".alert.warning")) == [
+    "Your records have changed since you filed this, and now give other figures. "
+      + "If the tax office has it, ask them how to correct it. "
+      + "Sending a new claim as well would claim its payments twice.",
+  ]
+
+  tab.click("Withdraw")
+  expect tab.has_text(css("dialog"), "The deadline has passed for 2 payments, which can't be")
 }
