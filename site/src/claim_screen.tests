@@ -239,3 +239,19 @@ test "the customer isn't told to file again what the tax office has, or what has
   tab.click("Withdraw")
   expect tab.has_text(css("dialog"), "The deadline has passed for 2 payments, which can't be")
 }
+
+// Each of these days is the last one that's too early for some country.
+test "the question says how many payments won't come back from a withdrawal" {
+  country: Country = each(:aldmark, :corvane, :dunmoor, :esteria, :fjellund)
+  paid_on = each("2021-12-31", "2023-12-31", "2024-02-29", "2025-02-28", "2025-08-31")
+  tab = open_tab("/claims/filed/1")
+  tab.store(:unsent, "records", json.encode(filed_long_ago(country, paid_on)))
+  tab.click("Withdraw")
+  question = tab.texts(css("dialog"))[0]
+  tab.click("Withdraw it")
+  tab.visit("/claims/{country.name}")
+
+  lost = 2 - tab.count(css("tbody strong"))
+  expect question.contains("Its payments can then be claimed again.") == (lost == 0)
+  expect question.contains("has passed for {lost.with_noun("payment", "payments")},") == (lost > 0)
+}
