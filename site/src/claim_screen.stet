@@ -62,7 +62,9 @@ view FiledClaim(number: Int) at "/claims/filed/{number}" in Layout {
     </Heading>
     if not still_agrees(filing, state.findings) {
       <p class="alert warning screen-only">
-        "Your records have changed since you filed this, and now give other figures. " "To correct it, withdraw it and file again."
+        "Your records have changed since you filed this, and now give other figures. "
+        "If the tax office has it, ask them how to correct it. "
+        "Sending a new claim as well would claim its payments twice."
       </p>
     }
     <ClaimForm sent={filing.sent} claimant={filing.claimant}>
@@ -79,7 +81,14 @@ view FiledClaim(number: Int) at "/claims/filed/{number}" in Layout {
 
 fn withdraw(filing: Filing) {
   question = "Withdraw claim {filing.reference()}?"
-  detail = "Its payments can then be claimed again. So only do this if you never sent it, or the tax office has returned it unpaid."
+  expired = filing.sent.expired_count(state.today)
+  outcome: Text = if expired == 0 {
+    "Its payments can then be claimed again."
+  } else {
+    "The deadline has passed for {expired.with_noun("payment", "payments")}, which can't be claimed again."
+  }
+
+  detail = "{outcome} This copy will be erased. So only do this if you never sent it, or the tax office has returned it unpaid."
   if not await dialog.confirm(question, detail, accept: "Withdraw it", is_destructive: true) {
     return
   }

@@ -132,3 +132,10 @@ pub fn Claim.file_by(self) -> time.Date {
 
   @lines.map(line => deadline(@country, line.slip.paid_on)).min() else panic("a claim has lines")
 }
+
+// How many of the payments are past their deadline.
+pub fn Claim.expired_count(self, today: time.Date) -> Int {
+  claim (result == 0) == (today <= @file_by())
+
+  @lines.count(line => today > deadline(@country, line.slip.paid_on))
+}
