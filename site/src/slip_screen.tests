@@ -74,3 +74,17 @@ test "a slip's verdict follows a corrected residence" {
   tab.visit("/slips/101")
   expect tab.texts(css(".verdict")) == [verdict] and tab.count(css(".working")) == 0
 }
+
+test "a slip that matches only a duplicate isn't told that the duplicate counts" {
+  tab = open_tab("/slips/206")
+  tab.click("Edit")
+  tab.type("Slip number", "NEW-1")
+  tab.click("Save")
+  tab.click("Slips")
+  add_slip(tab, company: "Corbel Marine (CVN)", shares: "600", withheld: "300")
+  tab.click(css("tbody tr:first-of-type a"))
+  expect tab.texts(problems) == [
+    "It shares a number or a date with slip NEW-1, which isn't being claimed either. "
+      + "If they're different payments, correct the one that's wrong.",
+  ]
+}
