@@ -5,6 +5,7 @@ import time
 import ./assessment { Line }
 import ./backup { read_records }
 import ./changes
+import ./checks { checks_of }
 import ./claims { Claim, draft_claims }
 import ./helpers { day, records_with }
 import ./history { Event }
@@ -230,6 +231,16 @@ fn figures_of(line: Line) -> Figures {
   }
 }
 
+// A duplicate is told that another slip counts in its place exactly when that one is claimed.
+fn has_true_words_for_duplicates(records: Records, model: Model) -> Bool {
+  claimed = (model.filed + model.drafts()).flat_map(sheet => sheet.rows.map(row => row.slip))
+  findings = review(records, model.today)
+  findings.all(finding => {
+    :repeats(other) = finding.standing else return true
+    checks_of(finding)[0].detail.contains("counts in its place") == claimed.has(other)
+  })
+}
+
 test "every rate and holding period is the model's" {
   (source, home) = (each(Country.all), each(Country.all))
   expect (treaty_rate(source, home) else no_treaty) == rates[Int(source)][Int(home)]
@@ -262,6 +273,7 @@ test "the verdicts, drafts and filings match the model's after every action" (
       == List.filled_by(model.payments.size, at => model.judge(at).0)
     expect draft_claims(records, model.today).map(sheet_of) == model.drafts()
     expect records.register.filings.map(filing => sheet_of(filing.sent)) == model.filed
+    expect has_true_words_for_duplicates(records, model)
   }
 
   expect read_records(json.encode(records)) == records
