@@ -2,6 +2,7 @@
 import locale
 import ./assessment { Line, Obstacle, excess_tax }
 import ./review { Finding }
+import ./slips { Slip }
 import ./treaties { Country, deadline }
 import ./wording { describe_fault, shares }
 
@@ -13,7 +14,7 @@ fn Check.new(title: Str, outcome: Outcome, detail: Str) -> Check {
   Check { title, outcome, detail }
 }
 
-pub fn checks_of(finding: Finding) -> List<Check> {
+pub fn checks_of(finding: Finding, findings: [Finding]) -> List<Check> {
   source = finding.company.country
   rest: List<Check> = match finding.assessment {
     :blocked(obstacle) => [obstacle_check(obstacle, source)]
@@ -26,20 +27,28 @@ pub fn checks_of(finding: Finding) -> List<Check> {
   }
 
   // A duplicate is set aside before its time limit is looked at.
-  if finding.standing is :repeats(_) { return [repeat_check(finding)] + rest }
-  [repeat_check(finding), time_check(finding)] + rest
+  if finding.standing is :repeats(_) { return [repeat_check(finding, findings)] + rest }
+  [repeat_check(finding, findings), time_check(finding)] + rest
 }
 
-fn repeat_check(finding: Finding) -> Check {
+fn repeat_check(finding: Finding, findings: [Finding]) -> Check {
   title = "Claimed only once"
   match finding.standing {
     :filed(_) => Check(title, :passed, "It's in a filed claim, and can't go in another.")
     :repeats(first) => Check(
       title,
       :failed,
-      "It shares a number or a date with slip {first.number}, which counts in its place.",
+      "It shares a number or a date with slip {first.number}, which {fate_of(first, findings)}",
     )
     else => Check(title, :passed, "No earlier slip or filed claim has this payment.")
+  }
+}
+
+fn fate_of(first: Slip, findings: [Finding]) -> Str {
+  if findings.any(it => it.slip.id == first.id and (it.standing is :filed(_) or it.claimable() is not none)) {
+    "counts in its place."
+  } else {
+    "isn't being claimed either. If they're different payments, correct the one that's wrong."
   }
 }
 

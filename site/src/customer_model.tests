@@ -237,7 +237,7 @@ fn has_true_words_for_duplicates(records: Records, model: Model) -> Bool {
   findings = review(records, model.today)
   findings.all(finding => {
     :repeats(other) = finding.standing else return true
-    checks_of(finding)[0].detail.contains("counts in its place") == claimed.has(other)
+    checks_of(finding, findings)[0].detail.contains("counts in its place") == claimed.has(other)
   })
 }
 

@@ -59,12 +59,12 @@ view Breakdown(portions: List<Portion>) {
 }
 
 view Concerns() {
-  if state.findings.all(finding => main_concern(finding) is none) { return }
+  if state.findings.all(finding => main_concern(finding, state.findings) is none) { return }
   <article class="card stack">
     <h2>"What the checks found"</h2>
     <ul class="list concerns">
       for finding in state.findings key finding.slip.id {
-        concern = main_concern(finding) else continue
+        concern = main_concern(finding, state.findings) else continue
         verdict = verdict_of(finding)
         <li>
           <div>
@@ -80,9 +80,9 @@ view Concerns() {
   </article>
 }
 
-fn main_concern(finding: Finding) -> Check? {
+fn main_concern(finding: Finding, findings: [Finding]) -> Check? {
   if finding.standing is :filed(_) { return none }
-  all = checks_of(finding)
+  all = checks_of(finding, findings)
   all.first_where(it => it.outcome == :failed) else all.first_where(it => it.outcome == :caution)
 }
 

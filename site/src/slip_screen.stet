@@ -47,7 +47,7 @@ view SlipReport(finding: Finding) {
         <h2>"Checks"</h2><span class="badge verdict {verdict.tone}">{verdict.label}</span>
       </header>
       <ul class="checks">
-        for step in checks_of(finding) { <CheckItem step={step}/> }
+        for step in checks_of(finding, state.findings) { <CheckItem step={step}/> }
       </ul>
     </article>
     if finding.assessment is :worked_out(line) {
