@@ -1,5 +1,5 @@
 // Sums up a finding in a word or two.
-import ./assessment { Line }
+import ./assessment { Line, excess_tax, refund_cents }
 import ./review { Finding }
 
 pub table Verdict | label: Str            | tone: Literal {
@@ -35,6 +35,18 @@ pub fn verdict_of(finding: Finding) -> Verdict {
 }
 
 fn verdict_on_line(line: Line) -> Verdict {
+  // A slip is ready exactly when it earns something, and any other verdict gives a true reason.
+  spec is_exact = line.refund.units == refund_cents(line.slip, line.rate, line.eligible)
+  claim if is_exact { (result is :ready | :in_part) == (line.refund > 0) }
+  claim not is_exact or match result {
+    :ready => line.eligible == line.slip.shares
+    :in_part => line.eligible < line.slip.shares
+    :no_excess => excess_tax(line.slip, line.rate) == 0
+    :too_recent => line.eligible < min(line.held, line.slip.shares)
+    :not_held => line.held < line.slip.shares
+    else => false
+  }
+
   if line.held == 0 { return :not_held }
   if line.eligible == 0 { return :too_recent }
   if line.refund == 0 { return :no_excess }
