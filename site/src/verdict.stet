@@ -49,6 +49,12 @@ fn verdict_on_line(line: Line) -> Verdict {
 
   if line.held == 0 { return :not_held }
   if line.eligible == 0 { return :too_recent }
-  if line.refund == 0 { return :no_excess }
+  if excess_tax(line.slip, line.rate) == 0 { return :no_excess }
+
+  // There's an excess, but the eligible shares' part of it is less than a cent.
+  if line.refund == 0 {
+    return if line.too_recent() > 0 { :too_recent } else { :not_held }
+  }
+
   if line.eligible < line.slip.shares { :in_part } else { :ready }
 }
