@@ -45,7 +45,9 @@ fn repeat_check(finding: Finding, findings: [Finding]) -> Check {
 }
 
 fn fate_of(first: Slip, findings: [Finding]) -> Str {
-  if findings.any(it => it.slip.id == first.id and (it.standing is :filed(_) or it.claimable() is not none)) {
+  if findings.any(
+    it => it.slip.id == first.id and (it.standing is :filed(_) or it.claimable() is not none)
+  ) {
     "counts in its place."
   } else {
     "isn't being claimed either. If they're different payments, correct the one that's wrong."
