@@ -255,3 +255,13 @@ test "the question says how many payments won't come back from a withdrawal" {
   expect question.contains("Its payments can then be claimed again.") == (lost == 0)
   expect question.contains("has passed for {lost.with_noun("payment", "payments")},") == (lost > 0)
 }
+
+test "the spreadsheet is marked as UTF-8, without which Excel garbles accented names" {
+  var records = records_with([june_slip()])
+  records.companies[0].name = "Société Müller"
+  tab = open_tab("/claims/aldmark")
+  tab.store(:unsent, "records", json.encode(records))
+  tab.click("Schedule as CSV")
+  sheet = tab.downloads()[0].body
+  expect sheet.starts_with("\u{feff}slip,company,") and sheet.contains("A-1,Société Müller,")
+}
