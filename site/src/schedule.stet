@@ -79,5 +79,7 @@ pub fn schedule_csv(rows: [ScheduleRow]) -> Text {
   var sheet = csv.Writer.for_people(',')
   sheet.write_header<ScheduleRow>()
   for row in rows { sheet.write_record(row) }
-  sheet.take_text()
+
+  // Without this byte-order mark, Excel garbles any letter that isn't ASCII.
+  "\u{feff}" + sheet.take_text()
 }
