@@ -27,3 +27,14 @@ test "a pin stands at its slip's shares, even above the holding, and opens the s
   tab.click("DV-204, 900 shares: Ready in part")
   expect tab.texts(css("h1")) == ["Slip DV-204"] and tab.count(css(".current.pin-warning")) == 1
 }
+
+test "the chart's figures can be read with only a keyboard" {
+  tab = open_tab("/shares?company=4")
+  tab.press_in("The chart in figures", "enter")
+  expect tab.texts(css(".stretches li")) == [
+    "From Oct 29, 2025: 250 shares, 0 held long enough",
+    "From Nov 13, 2025: 250 shares, 250 held long enough",
+    "From Aug 5, 2026: 350 shares, 250 held long enough",
+    "From Aug 20, 2026: 350 shares, 350 held long enough",
+  ]
+}
