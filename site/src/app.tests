@@ -1,5 +1,5 @@
 import test_tabs { css, open_tab }
-import ./page_helpers { add_slip }
+import ./page_helpers { add_slip, file_shown_claim }
 
 with test_tabs
 
@@ -47,6 +47,23 @@ test "every screen fits a phone" {
     tab.visit(address)
     expect not tab.overflows_horizontally(css("html"))
   }
+}
+
+test "no screen tells something only to a mouse" {
+  tab = open_tab("/claims/aldmark")
+  file_shown_claim(tab)
+  tab.visit(
+    each("/", "/you", "/shares", "/slips", "/slips/103", "/claims", "/claims/filed/1", "/treaties")
+  )
+
+  // The browser shows a title only on hover, and the page shows a tip on focus too.
+  expect tab.count(css("[title]:not(.bar > *, .block)")) == 0
+  expect tab.count(css("[data-tip]:not(a[href], button, [tabindex='0'])")) == 0
+
+  // The two charts keep their titles, and repeat each one as text.
+  expect tab.count(css(".legend dt")) == tab.count(css(".bar > *"))
+  if tab.count(css(".block")) > 0 { tab.click("The chart in figures") }
+  expect tab.count(css(".stretches li")) == tab.count(css(".block"))
 }
 
 test "random use doesn't break the page" {
