@@ -42,7 +42,7 @@ pub view EditOrRemove(what: Str, on.change, on.remove) {
 pub view Locked() {
   reason = "Locked, since it's in a filed claim"
 
-  <span class="locked muted" role="img" aria-label={reason} title={reason}>
+  <span class="locked muted" role="img" aria-label={reason} data-tip={reason} tabindex="0">
     <Icon name={icons.lock}/>
   </span>
 }

@@ -31,3 +31,5 @@ figure { margin: 0; color: var(--muted-foreground); font-size: 0.78rem; }
 figcaption { display: flex; flex-wrap: wrap; gap: 0.25rem 1.25rem; font-size: inherit; }
 figcaption span { display: flex; align-items: center; gap: 0.4rem; }
 figcaption i:not(.dot) { width: 1rem; height: 0.75rem; }
+
+.stretches { color: var(--muted-foreground); font-size: 0.85rem; }

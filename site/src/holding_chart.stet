@@ -60,12 +60,24 @@ pub view HoldingChart(company: Company, current_slip: Int? = none) {
       <span><i class="dot"></i>"Shares on a slip, on its qualifying day"</span>
     </figcaption>
   </figure>
+  if not @stretches.is_empty() {
+    <details class="stretches">
+      <summary>"The chart in figures"</summary>
+      <ul>
+        for stretch in @stretches { <li>{describe(stretch)}</li> }
+      </ul>
+    </details>
+  }
+}
+
+fn describe(stretch: Stretch) -> Text {
+  "From {locale.date(stretch.from)}: {shares(stretch.held)}, {locale.number(stretch.old_enough)} held long enough"
 }
 
 view Block(stretch: Stretch, span: Span, top: Int) {
   <div
     class="block"
-    title="From {locale.date(stretch.from)}: {shares(stretch.held)}, {locale.number(stretch.old_enough)} held long enough"
+    title={describe(stretch)}
     style.left="{span.percent_at(stretch.from)}%"
     style.right="{100.0 - span.percent_at(stretch.until)}%"
     style.height="{percent(stretch.held, top)}%"
