@@ -54,6 +54,11 @@ pub fn save_residence(edit records: Records, home: Residence) {
   claim keeps_what_is_filed(old records, records)
   claim if (old records).is_reviewable() { records.is_reviewable() }
   claim if succeeds { records.residences.has(home) }
+  claim identical(records, Records { ..old records, residences: records.residences })
+  claim every other in old records.residences {
+    other.id == home.id or records.residences.has(other)
+  }
+
   claim if succeeds {
     every other in records.residences { other.id == home.id or other.since != home.since }
   }
@@ -129,6 +134,8 @@ pub fn save_event(edit records: Records, event: Event) {
   claim keeps_what_is_filed(old records, records)
   claim if (old records).is_reviewable() { records.is_reviewable() }
   claim if succeeds { records.events.has(event) }
+  claim identical(records, Records { ..old records, events: records.events })
+  claim every other in old records.events { other.id == event.id or records.events.has(other) }
 
   if records.company(event.company) is none { fail Refusal.company_gone }
   if event.settles_on() < event.date { fail Refusal.settles_early }
@@ -159,6 +166,9 @@ pub fn save_slip(edit records: Records, slip: Slip) {
   claim if succeeds {
     any saved in records.slips { saved == Slip { ..slip, number: saved.number } }
   }
+
+  claim identical(records, Records { ..old records, slips: records.slips })
+  claim every other in old records.slips { other.id == slip.id or records.slips.has(other) }
 
   if records.register.has_slip(slip.id) { fail Refusal.slip_filed }
   if records.company(slip.company) is none { fail Refusal.company_gone }
