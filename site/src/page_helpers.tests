@@ -5,6 +5,7 @@ import test_tabs { BrowserTab }
 pub fn add_slip(
   tab: BrowserTab,
   company: Str = "Halden Alpine Rail (ALK)",
+  number: Str = "new-1",
   qualifying_day: Str = "2027-02-01",
   paid_on: Str = "2027-02-10",
   shares: Str = "900",
@@ -12,7 +13,7 @@ pub fn add_slip(
 ) {
   tab.click("Add a slip")
   tab.type("Paid by", company)
-  tab.type("Slip number", "new-1")
+  tab.type("Slip number", number)
   tab.type("Shares on the slip", shares)
   tab.type("Qualifying day (record date)", qualifying_day)
   tab.type("Payment date", paid_on)

@@ -63,3 +63,18 @@ test "two tabs that correct one slip at once both keep their change" {
   expect other.texts(first_row)
     == ["DV-999", "Thistle & Crane", "Dec 30, 2026", "Ready", "170.00 DMP", "170.00 DMP"]
 }
+
+// Neither date matches, so only the number shows that it's a repeat.
+test "a slip is a duplicate if its number looks like another's" {
+  (number, status) = each(
+    ("NEW-1\u{200b}", "Duplicate"),
+    ("NEW\u{ad}-1", "Duplicate"),
+    ("new -\u{a0}1", "Duplicate"),
+    ("ＮＥＷ-1", "Duplicate"),
+    ("NEW-11", "Ready"),
+  )
+  tab = open_tab("/slips")
+  add_slip(tab)
+  add_slip(tab, number: number, qualifying_day: "2027-02-02", paid_on: "2027-02-11")
+  expect tab.texts(first_row)[2..4] == ["Feb 11, 2027", status]
+}
