@@ -24,7 +24,8 @@ The records stay in your browser, and **You** can save or open a backup.
   day or payment date. The filed one counts, or else the first entered. So a special dividend that's
   paid with an ordinary one, or one dividend paid into two accounts, has to be entered as one total.
   A slip that matches a duplicate is a duplicate too, until that one is corrected or removed.
-- **Two names are one company** if they differ only in case, spacing or invisible characters.
+- **Two company names or slip numbers are the same** if they differ only in case, spacing or
+  invisible characters.
 - **A holding period** runs from a purchase's settlement to the qualifying day. Days after that
   don't count. A sale takes the shares that settled first, of those that had been bought by then.
 - **A trade that settles on its market's usual day** follows a correction of its date or of its
@@ -48,7 +49,7 @@ the ones that `review` and `draft_claims` give the page. The files are in site/s
 
 | Proved | Where the proof stops | Files |
 |-|-|-|
-| **No payment is claimed twice,** in one claim or in two, whether drafted or filed. One company's slips are one payment exactly when they share a number or either date. A company can't be saved under another's name. | Which names are the same, and that a slip's number is saved trimmed and in capitals, are only tested. A company that's entered again under a different name isn't noticed. | claims, register, slips, changes |
+| **No payment is claimed twice,** in one claim or in two, whether drafted or filed. One company's slips are one payment exactly when they share a number or either date. A company can't be saved under another's name. | Which names and slip numbers count as the same is only tested. A company that's entered again under a different name isn't noticed. | claims, register, slips, changes |
 | **No refund is more than the tax withheld,** or leaves a country less than its treaty rate. It's exactly the eligible shares' part of the excess, rounded down, at the rate between the company's country and the residence on the day of payment. | The rates, holding periods and time limits are taken from the tables in treaties.stet. Tests compare those with a second copy. | assessment, review, claims |
 | **Eligible shares never exceed the settled holding** on the qualifying day. They're exactly the slip's shares that had been held long enough. Both counts, and the age of every share in a line's lots, agree with plain counts of the trades and splits that use no lots. | The plain counts take the events in the same order as the code. That order is proved too: by date, with a day's splits first and its sales last. | history, assessment, claims |
 | **A split changes the count without restarting the holding period.** The shares of any age split by the same ratio, rounded down. Shares that count as held long enough were in the settled holding on each day of the period. | For the days before a split, that last sentence is only tested. | lots, history, assessment |

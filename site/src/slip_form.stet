@@ -18,7 +18,7 @@ pub view SlipForm(id: Int, on.close) {
     withheld: Amount,
   ) {
     slip = Slip { id, company, number, qualifying_day, paid_on, shares, gross, withheld }
-    state.change(it => changes.save_slip(edit it, slip))
+    state.change(it => changes.save_typed_slip(edit it, slip))
     on.close()
   }
 
