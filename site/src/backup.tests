@@ -1,9 +1,12 @@
+import ./breakdown { amount_of, breakdown }
 import ./claims { draft_claims }
 import ./example { example_records }
 import ./helpers { day, june_slip, records_with }
 import ./history { Event }
 import ./records { Company }
 import ./residence { Residence }
+import ./review { review, still_agrees }
+import ./schedule { schedule_of }
 import ./slips { Slip }
 
 fn example_with_filing() -> Records {
@@ -89,4 +92,30 @@ test "two companies can't share an id or a name, but saved ones may look alike" 
   var records = records_with([june_slip()])
   records.companies.push(Company { id, name, country: :aldmark })
   expect (read_records(json.encode(records)) == records) == is_read
+}
+
+// An earlier version of the page saved this, so don't bring it up to date. It has every kind of
+// entry, a filing, and two companies whose names only differ by a space.
+const sample: [u8] = embed "samples/backup.json"
+
+test "a backup from an earlier version gives the same claims" {
+  records = read_records(sample.utf8_lossy()) else panic("it wasn't read")
+  (filing, today) = (records.register.filings[0], day("2027-04-01"))
+  expect filing.reference() == "ALD-2027-001" and filing.sent.refund() == 160
+  expect still_agrees(filing, review(records, today))
+  expect draft_claims(records, today).map(draft => (draft.lines[0].slip.id, draft.refund()))
+    == [(11, 160)]
+}
+
+test "a backup with one wrong digit is refused, or can be shown" {
+  digit_places = List.filled_by(sample.size, at => at).filter(at => sample[at].is_digit())
+  var damaged = concat([sample])
+  damaged[each(digit_places)] = each('0', '9', '-')
+  records = read_records(damaged.utf8_lossy()) else return
+
+  today = day("2027-04-01")
+  claims = draft_claims(records, today) + records.register.filings.map(filing => filing.sent)
+  expect claims.all(sent => schedule_of(sent, records).size == sent.lines.size)
+  portions = breakdown(review(records, today), records.register, :aldmark)
+  expect amount_of(portions, :filed) == records.register.filings[0].sent.refund()
 }
