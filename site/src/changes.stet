@@ -183,9 +183,19 @@ pub fn save_slip(edit records: Records, slip: Slip) {
 // A number that looks like another of the company's takes its spelling, and so counts as a repeat.
 // This isn't part of `save_slip`, which has to leave saved records as they are when they're read.
 pub fn save_typed_slip(edit records: Records, slip: Slip) {
+  claim if fails { identical(records, old records) }
+  claim keeps_what_is_filed(old records, records)
+  claim identical(records, Records { ..old records, slips: records.slips })
+  claim every other in old records.slips { other.id == slip.id or records.slips.has(other) }
+  claim if succeeds {
+    any saved in records.slips { saved == Slip { ..slip, number: saved.number } }
+  }
+
   typed = names.key_of(slip.number)
   twin = records.slips.first_where(
-    other => other.id != slip.id and other.company == slip.company and names.key_of(other.number) == typed
+    other => other.id != slip.id
+      and other.company == slip.company
+      and names.key_of(other.number) == typed
   )
   save_slip(edit records, Slip { ..slip, number: twin?.number else slip.number })
 }
