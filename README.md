@@ -18,6 +18,29 @@ The records stay in your browser, and **You** can save or open a backup.
     stet prove
     stet release        # writes site/dist, for a host that answers unknown paths with index.html
 
+## Open questions for the owner
+
+The first four can still end in a payment being claimed twice.
+
+1. **Should an older backup be allowed to forget a filing?** It does, after a general warning, and
+   so does starting over. The payments are then offered again, and a reference can be reused. The
+   page could keep its filings instead, or name the ones that would go.
+2. **Should matching slips of two companies be flagged?** "Alder" and "Alder AG" are two companies,
+   so a payment that's entered under both, with its trades, is claimed under both.
+3. **Should slips that are a few days apart be flagged?** A reissued slip is a new payment if its
+   number and both of its dates differ, even as "A 1" for "A-1" and by one day.
+4. **Should printing freeze a claim?** What's filed is the claim on the day that it's marked. If a
+   slip or a detail has changed since the printout, or a payment has expired, the copy isn't what
+   was posted. A claim that's posted and never marked stays on offer.
+5. **What should a sale that settles before its purchase cost?** It holds up the whole slip, as
+   below, even if some other shares were there all along. Those could be claimed instead.
+6. **Should a filing that no longer agrees be flagged elsewhere?** Only its own page says so.
+7. **Should the customer be able to download records that can't be read?** The page shows the
+   example and a warning, which goes at the next change. The browser keeps the old text under
+   "records.unread", but the page doesn't offer it.
+8. **Should the spreadsheet protect every slip number?** A spreadsheet may read one such as MAR25 as
+   a date. Preventing that puts a visible ' before each number that has a digit.
+
 ## Where the brief was silent
 
 - **Two slips are one payment** if they have the same company, and the same slip number, qualifying
