@@ -265,3 +265,14 @@ test "the spreadsheet is marked as UTF-8, without which Excel garbles accented n
   sheet = tab.downloads()[0].body
   expect sheet.starts_with("\u{feff}slip,company,") and sheet.contains("A-1,Société Müller,")
 }
+
+test "the declaration gives the country's holding period, in a draft and in the filed copy" {
+  (country, days) = each(("aldmark", 45), ("corvane", 60), ("dunmoor", 15), ("esteria", 90))
+  tab = open_tab("/claims/{country}")
+  if each(false, true) { file_shown_claim(tab) }
+  expect tab.texts(css(".form-sheet > p")) == [
+    "On each qualifying day, the eligible shares had been settled in my name for at least {days} days. "
+      + "On each day of payment, I lived in the country shown. "
+      + "I have made no other claim for these payments.",
+  ]
+}
