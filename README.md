@@ -77,7 +77,7 @@ the ones that `review` and `draft_claims` give the page. The files are in site/s
 | **Eligible shares never exceed the settled holding** on the qualifying day. They're exactly the slip's shares that had been held long enough. Both counts, and the age of every share in a line's lots, agree with plain counts of the trades and splits that use no lots. | The plain counts take the events in the same order as the code. That order is proved too: by date, with a day's splits first and its sales last. | history, assessment, claims |
 | **A split changes the count without restarting the holding period.** The shares of any age split by the same ratio, rounded down. Shares that count as held long enough were in the settled holding on each day of the period. | For the days before a split, that last sentence is only tested. | lots, history, assessment |
 | **A slip is claimed exactly when it should be:** it's the first for a payment that isn't filed, it has been paid, its deadline hasn't passed, and the records give it a refund. It's then in its country's one draft. A deadline is the day that the country's time limit gives. If a slip is set aside, the reason is true. | Which of several true reasons is given, its wording, and which trade is blamed for a broken history are only tested. | review, claims, treaties, verdict |
-| **Filing records just the claim that it's given,** and succeeds exactly when that's still a draft and the claimant's details are complete. Withdrawing frees just the filing that it's given, and is refused if that has gone. Saving any entry, or removing a slip or a company, keeps the filings and the slips and companies that they lock. Saving a slip, a trade or a residence loses no other entry. A refused change changes nothing. | What counts as complete, and that the page passes the claim that it showed, are only tested. So are the changes that are written in the page: editing your details, removing a trade or a residence, and Undo. | changes, register |
+| **Filing records just the claim that it's given,** and succeeds exactly when that's still a draft and the claimant's details are complete. Withdrawing frees just the filing that it's given, and is refused if that has gone. Saving any entry, or removing a slip or a company, keeps the filings and the slips and companies that they lock. Saving a slip, a trade or a residence loses no other entry. Removing an entry removes no other, except that a company takes its own trades and slips. A refused change changes nothing. | What counts as complete, and that the page passes the claim or the entry that it showed, are only tested. So are editing your details, and Undo. | changes, register |
 | **A claim's schedule has each line's figures,** and its refunds add up to the claim's. The day to send it by is its earliest deadline. | The company's name, the rows' order and the spreadsheet's text are only tested. | schedule, claims |
 | **The page gets a yes first** whenever it files a claim, withdraws one, or replaces the records by a backup, the example or nothing. | What the question says is only tested, and a new handler that overwrote the filings itself wouldn't be covered. Claims about a page are experimental in Stet. | app |
 

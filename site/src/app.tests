@@ -1,5 +1,10 @@
+import json
 import test_tabs { css, open_tab }
+import ./helpers { home, june_slip, records_with }
+import ./history { Event }
 import ./page_helpers { add_slip, file_shown_claim }
+import ./records { Company }
+import ./slips { Slip }
 
 with test_tabs
 
@@ -37,6 +42,41 @@ test "a new customer goes from empty screens to a claim" {
   tab.click("Overview")
   expect tab.texts(css(".amount")) == ["200.00 ALK"]
   expect tab.texts(css("h1")) == ["You can reclaim about 176.00 DMP"]
+}
+
+test "removing an entry removes no other, however alike they are" {
+  var records = records_with([june_slip(), Slip { ..june_slip(), id: 11 }])
+  records.residences.push(home(:brevia, "2021-01-01"))
+  records.companies.push(Company { id: 3, name: "Elder", country: :aldmark })
+  records.events.push(Event { ..records.events[0], id: 6 })
+  tab = open_tab("/")
+  tab.store(:unsent, "records", json.encode(records))
+
+  first_row = css("tbody tr:first-of-type [aria-label^=Remove]")
+  match each("residence", "company", "trade", "slip") {
+    "residence" => {
+      tab.click("You")
+      tab.click("Remove residence from Jan 1, 2020")
+      _ = records.residences.remove(0)
+    }
+    "company" => {
+      tab.visit("/shares?company=3")
+      tab.click("Remove Elder")
+      _ = records.companies.remove(2)
+    }
+    "trade" => {
+      tab.click("Shares")
+      tab.click(first_row)
+      _ = records.events.remove(0)
+    }
+    else => {
+      tab.click("Slips")
+      tab.click(first_row)
+      _ = records.slips.remove(0)
+    }
+  }
+
+  expect tab.stored(:unsent, "records") == json.encode(records)
 }
 
 test "every screen fits a phone" {

@@ -71,6 +71,13 @@ pub fn save_residence(edit records: Records, home: Residence) {
   records.residences.sort_by(other => other.since)
 }
 
+pub fn remove_residence(edit records: Records, id: Int) {
+  claim records.residences == old records.residences.filter(home => home.id != id)
+  claim identical(records, Records { ..old records, residences: records.residences })
+
+  records.residences.retain(home => home.id != id)
+}
+
 // A payment is known by its company. So two companies can't share a name, and one that's in a filed
 // claim can't give its name up.
 pub fn save_company(edit records: Records, company: Company) {
@@ -120,7 +127,15 @@ pub fn remove_company(edit records: Records, id: Int) {
     records.company(id) is none
       and records.slips == old records.slips.filter(slip => slip.company != id)
       and records.events == old records.events.filter(event => event.company != id)
+      and records.companies == old records.companies.filter(company => company.id != id)
   }
+
+  claim identical(records, Records {
+    ..old records,
+    companies: records.companies,
+    events: records.events,
+    slips: records.slips,
+  })
 
   if records.register.has_company(id) { fail Refusal.company_filed }
   records.slips.retain(slip => slip.company != id)
@@ -152,6 +167,13 @@ fn repeats_split(other: Event, split: Event) -> Bool {
     and other.id != split.id
     and other.company == split.company
     and other.date == split.date
+}
+
+pub fn remove_event(edit records: Records, id: Int) {
+  claim records.events == old records.events.filter(event => event.id != id)
+  claim identical(records, Records { ..old records, events: records.events })
+
+  records.events.retain(event => event.id != id)
 }
 
 pub fn save_slip(edit records: Records, slip: Slip) {
@@ -208,6 +230,8 @@ pub fn remove_slip(edit records: Records, id: Int) {
   claim if succeeds {
     records.slips == old records.slips.filter(slip => slip.id != id)
   }
+
+  claim identical(records, Records { ..old records, slips: records.slips })
 
   if records.register.has_slip(id) { fail Refusal.slip_filed }
   records.slips.retain(slip => slip.id != id)

@@ -54,7 +54,7 @@ view Residences() {
   live homes = state.records.residences
 
   fn remove(id: Int) {
-    state.change_with_undo("Residence removed.", it => it.residences.retain(home => home.id != id))
+    state.change_with_undo("Residence removed.", it => changes.remove_residence(edit it, id))
   }
 
   <section class="card stack" tabindex="-1">

@@ -116,10 +116,7 @@ view EventTable(events: List<Event>, on.change: (Int, EventKind)) {
   live table = data_table.table(@rows, row => "{row.id}", @columns)
 
   fn remove(row: EventRow) {
-    state.change_with_undo(
-      "{row.kind.label} removed.",
-      it => it.events.retain(other => other.id != row.id),
-    )
+    state.change_with_undo("{row.kind.label} removed.", it => changes.remove_event(edit it, row.id))
   }
 
   if events.get(@counts.size) is some(fault) {

@@ -86,3 +86,15 @@ test "a company can't be added again under a name that looks the same" {
   tab.click("Save")
   expect tab.texts(css(".field-error")) == ["You already have a company of that name."]
 }
+
+test "removing a trade leaves another company's trade of that day" {
+  tab = open_tab("/shares?company=2")
+  tab.click("Add a purchase")
+  tab.type("Number of shares", "50")
+  tab.type("Trade date", "2026-10-12")
+  tab.click("Save")
+  tab.click("Remove purchase of Oct 12, 2026")
+  expect tab.texts(balance) == ["900", "600"]
+  tab.click(role(:tab, "Halden Alpine Rail"))
+  expect tab.texts(balance) == ["400", "600", "1,200", "900"]
+}
