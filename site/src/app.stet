@@ -21,6 +21,15 @@ claim before state.replace_all(_) { dialog.confirm returned true }
 // A number alone might name some other filing by the time that the answer comes.
 claim never uses Register.withdraw except [changes.withdraw_claim]
 
+// No handler can go around `state.change`, which is proved to keep the filings.
+claim never uses Storage.set except [
+  state.change,
+  state.file,
+  state.withdraw,
+  state.replace_all,
+  state.offer_undo,
+]
+
 view NotFound(error: CallError) at else in Layout {
   <Heading title="Nothing here" about={error.message}/>
 }

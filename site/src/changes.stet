@@ -40,6 +40,14 @@ spec fn keeps_what_is_filed(before: Records, after: Records) -> Bool {
   }
 }
 
+// The page makes every edit and removal through this, so the claim is proved of each handler's
+// `make_change`, including one that's added later.
+pub fn change_entries(edit records: Records, make_change: pure fn(edit Records) fails Refusal) {
+  claim keeps_what_is_filed(old records, records)
+
+  make_change(edit records)
+}
+
 // Each `save_` function replaces the entry that has the same id, or else adds one.
 fn put<T: Copy>(edit entries: List<T>, take entry: T, is_old_version: fn(T) -> Bool) {
   if entries.find_where(is_old_version) is some(at) {

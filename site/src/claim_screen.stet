@@ -3,7 +3,6 @@ import icons { Icon }
 import locale
 import router
 import widgets/dialog
-import ./changes
 import ./claim_form { ClaimForm }
 import ./claims { Claim }
 import ./layout { Heading, Layout }
@@ -19,8 +18,7 @@ view DraftClaim(country: Country) at "/claims/{country}" in Layout {
     question = "Have you sent this claim for {money(seen.refund(), seen.country)}?"
     detail = "Its slips will be locked, and left out of every later claim."
     if not await dialog.confirm(question, detail, accept: "Yes, it's sent") { return }
-    today = state.today
-    number = state.change(it => changes.file_claim(edit it, seen, today))
+    number = state.file(seen)
     router.replace("/claims/filed/{number}")
   }
 
@@ -93,7 +91,7 @@ fn withdraw(filing: Filing) {
     return
   }
 
-  state.change(it => changes.withdraw_claim(edit it, filing))
+  state.withdraw(filing)
   router.replace("/claims")
 }
 

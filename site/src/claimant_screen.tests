@@ -1,4 +1,5 @@
 import test_tabs { css, open_tab }
+import ./page_helpers { file_shown_claim }
 
 with test_tabs
 
@@ -55,4 +56,15 @@ test "Undo is taken away once it would erase newer work, from this tab or anothe
   expect tab.is_visible("Undo")
   if each(true, false) { tab.type("Full name", "Ada") } else { other.type("Full name", "Ada") }
   expect tab.value("Full name") == "Ada" and not tab.is_visible("Undo")
+}
+
+test "a filing outlasts the residence that it was made under" {
+  tab = open_tab("/claims/aldmark")
+  file_shown_claim(tab)
+  tab.click("You")
+  tab.click("Remove residence from Jan 5, 2026")
+  expect tab.texts(periods) == ["From Feb 11, 2019"]
+  tab.click("Claims")
+  expect tab.texts(css(".filings a")) == ["ALD-2027-001"]
+  expect tab.texts(css(".draft strong")) == ["Corvane", "Dunmoor", "Esteria"]
 }

@@ -6,9 +6,10 @@ import time
 import widgets/toasts
 import ./backup { read_records }
 import ./changes { Refusal }
-import ./claims { draft_claims }
+import ./claims { Claim, draft_claims }
 import ./example { example_records }
 import ./records { Records }
+import ./register { Filing }
 import ./residence { residence_on }
 import ./review { review }
 
@@ -42,7 +43,7 @@ task follow_the_date {
 }
 
 // A refusal is shown at its field, or else in the page's notice.
-pub fn change<R: Owned>(make_change: pure fn(edit Records) -> R fails Refusal) -> R {
+fn save<R: Owned>(make_change: pure fn(edit Records) -> R fails Refusal) -> R {
   outcome = @saved.change(make_change) catch refusal {
     fail calls.invalid(refusal.message, field: refusal.field)
   }
@@ -51,6 +52,17 @@ pub fn change<R: Owned>(make_change: pure fn(edit Records) -> R fails Refusal) -
   offer_undo.stop()
   outcome
 }
+
+pub fn change(make_change: pure fn(edit Records) fails Refusal) {
+  save(it => changes.change_entries(edit it, make_change))
+}
+
+pub fn file(seen: Claim) -> Int {
+  filed_on = @today
+  save(it => changes.file_claim(edit it, seen, filed_on))
+}
+
+pub fn withdraw(seen: Filing) { save(it => changes.withdraw_claim(edit it, seen)) }
 
 pub fn change_with_undo(news: Str, make_change: pure fn(edit Records) fails Refusal) {
   before = copy @records
