@@ -1,4 +1,4 @@
-import test_tabs { css, open_tab }
+import test_tabs { BrowserTab, css, open_tab }
 import ./page_helpers { file_shown_claim }
 
 with test_tabs
@@ -37,4 +37,128 @@ test "the customer is told if what was saved can't be read" {
   tab = open_tab("/")
   tab.store(:unsent, "records", "damaged")
   expect tab.has_text(css(".alert.danger"), "Your saved records couldn't be read.")
+}
+
+fn file_claim_to(tab: BrowserTab, country: Str) {
+  tab.visit("/claims/{country}")
+  file_shown_claim(tab)
+}
+
+fn save_backup(tab: BrowserTab, name: Str) {
+  tab.click("You")
+  tab.click("Save a backup")
+  file = tab.downloads().last() else panic("nothing was downloaded")
+  tab.add_file(name, "application/json", file.body)
+}
+
+fn open_backup(tab: BrowserTab, name: Str) {
+  tab.click("You")
+  tab.type(css("input[type=file]"), name)
+}
+
+fn is_refused_for(tab: BrowserTab, claims: Str) -> Bool {
+  tab.is_visible(
+    "This backup lacks your filed {claims}, so it wasn't opened. To open it anyway, start over first."
+  )
+}
+
+test "a backup from before a filing only opens after starting over" {
+  tab = open_tab("/")
+  save_backup(tab, "first.json")
+  file_claim_to(tab, "aldmark")
+  save_backup(tab, "second.json")
+  filed = tab.stored(:unsent, "records")
+
+  open_backup(tab, "first.json")
+  expect is_refused_for(tab, "claim ALD-2027-001") and tab.count(css("dialog")) == 0
+  expect tab.stored(:unsent, "records") == filed
+  tab.click("Claims")
+  expect not tab.texts(css(".draft strong")).has("Aldmark")
+
+  open_backup(tab, "second.json")
+  tab.click("Replace everything")
+  expect tab.is_visible("Your records were replaced.") and tab.stored(:unsent, "records") == filed
+
+  tab.click("You")
+  tab.click("Start over")
+  expect tab.has_text(css("dialog"), "ALD-2027-001 for 1,272.00 ALK")
+  tab.click("Replace everything")
+  open_backup(tab, "first.json")
+  tab.click("Replace everything")
+  expect tab.texts(css(".draft[href='/claims/aldmark'] .amount")) == ["1,272.00 ALK"]
+}
+
+test "a backup is refused if another tab files a claim while the question is open" {
+  (tab, other) = (open_tab("/"), open_tab("/"))
+  save_backup(tab, "backup.json")
+  open_backup(tab, "backup.json")
+  file_claim_to(other, "corvane")
+  tab.click("Replace everything")
+  expect is_refused_for(tab, "claim COR-2027-001")
+  tab.click("Claims")
+  expect tab.texts(css(".filings a")) == ["COR-2027-001"]
+}
+
+test "a backup is refused for each filing that it lacks or has in another form" {
+  (tab, phone) = (open_tab("/"), open_tab("/you", browser: "phone"))
+  for country in ["aldmark", "corvane", "dunmoor"] { file_claim_to(tab, country) }
+
+  // The phone files ALD-2027-001 too, but its copy isn't the one that was sent.
+  phone.visit("/shares")
+  match each("refund", "company's name") {
+    "refund" => phone.click("Remove split of Jun 1, 2026")
+    else => {
+      phone.click("Edit Halden Alpine Rail")
+      phone.type("Company name", "Halden Rail")
+      phone.click("Save")
+    }
+  }
+
+  for country in ["aldmark", "corvane"] { file_claim_to(phone, country) }
+  save_backup(phone, "phone.json")
+  tab.add_file("phone.json", "application/json", phone.downloads()[0].body)
+  open_backup(tab, "phone.json")
+  expect is_refused_for(tab, "claims ALD-2027-001, DUN-2027-003")
+}
+
+const fresh_starts = ["Start over", "Load the example", "Start my own"]
+
+test "a fresh start names each filing that it forgets, with its amount" {
+  tab = open_tab("/")
+  for country in ["aldmark", "corvane"] { file_claim_to(tab, country) }
+  tab.click("You")
+  tab.click(each(fresh_starts))
+  expect tab.has_text(css("dialog"), "ALD-2027-001 for 1,272.00 ALK, COR-2027-002 for 492.00 CVN")
+  tab.click("Replace everything")
+  tab.click("Claims")
+  expect tab.count(css(".filings li")) == 0
+}
+
+test "a fresh start doesn't forget a filing that its question didn't name" {
+  (tab, other) = (open_tab("/you"), open_tab("/"))
+  tab.click(each(fresh_starts))
+  file_claim_to(other, "corvane")
+  tab.click("Replace everything")
+  expect tab.is_visible("You've just filed claim COR-2027-001, so nothing was changed.")
+  tab.click("Claims")
+  expect tab.texts(css(".filings a")) == ["COR-2027-001"]
+}
+
+// A tab that's frozen in the background misses the other tabs' saves.
+test "nothing forgets a filing that this tab hasn't heard of" {
+  (tab, elsewhere) = (open_tab("/"), open_tab("/", browser: "phone"))
+  file_claim_to(elsewhere, "corvane")
+  filed = elsewhere.stored(:unsent, "records")
+  save_backup(tab, "backup.json")
+
+  way = each("backup", "fresh start", "undo")
+  match way {
+    "backup" => open_backup(tab, "backup.json")
+    "fresh start" => tab.click("Start over")
+    else => tab.click("Remove residence from Jan 5, 2026")
+  }
+
+  tab.store(:unsent, "records", filed, is_heard: false)
+  tab.click(if way == "undo" { "Undo" } else { "Replace everything" })
+  expect tab.stored(:unsent, "records") == filed and tab.screen().contains("claim COR-2027-001")
 }
