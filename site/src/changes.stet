@@ -277,3 +277,19 @@ pub fn withdraw_claim(edit records: Records, seen: Filing) {
   if not records.register.filings.has(seen) { fail Refusal.filing_gone }
   records.register.withdraw(seen.number)
 }
+
+// A filing's copy takes its companies' names from the records, so those are part of what was sent.
+spec fn survives(filing: Filing, before: Records, after: Records) -> Bool {
+  after.register.filings.has(filing) and every line in filing.sent.lines {
+    after.company(line.slip.company) == before.company(line.slip.company)
+  }
+}
+
+// `given_up` has the filings that the customer has agreed to forget.
+pub fn replace_records(edit records: Records, replacement: Records, given_up: [Filing]) {
+  claim every filing in old records.register.filings {
+    given_up.has(filing) or survives(filing, old records, records)
+  }
+
+  records = replacement
+}

@@ -72,7 +72,7 @@ pub fn change_with_undo(news: Str, make_change: pure fn(edit Records) fails Refu
 
 pub fn replace_all(replacement: Records) {
   before = copy @records
-  @saved.set(replacement)
+  @saved.change(it => changes.replace_records(edit it, replacement, []))
   offer_undo("Your records were replaced.", before)
 }
 
