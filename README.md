@@ -18,13 +18,19 @@ The records stay in your browser, and **You** can save or open a backup.
     stet prove
     stet release        # writes site/dist, for a host that answers unknown paths with index.html
 
+## Guarding against a second claim
+
+- **Opening a backup never forgets a filing.** A backup is refused if it lacks a filing that's here,
+  exactly as it was sent, down to its companies' names. That's judged when it's chosen, and again at
+  the yes. The refusal changes nothing and names the missing references. Starting over first lets
+  the backup open.
+- **Starting over and loading the example forget the filings,** and their question names each one
+  with its amount. If another tab files a claim before the yes, nothing is replaced.
+- **Undo** puts back the records from before a removal or a replacement. After a backup, it takes
+  away the filings that the backup brought. It never forgets any other.
+
 ## Open questions for the owner
 
-The first four can still end in a payment being claimed twice.
-
-1. **Should an older backup be allowed to forget a filing?** It does, after a general warning, and
-   so does starting over. The payments are then offered again, and a reference can be reused. The
-   page could keep its filings instead, or name the ones that would go.
 2. **Should matching slips of two companies be flagged?** "Alder" and "Alder AG" are two companies,
    so a payment that's entered under both, with its trades, is claimed under both.
 3. **Should slips that are a few days apart be flagged?** A reissued slip is a new payment if its
@@ -79,7 +85,9 @@ the ones that `review` and `draft_claims` give the page. The files are in site/s
 | **A slip is claimed exactly when it should be:** it's the first for a payment that isn't filed, it has been paid, its deadline hasn't passed, and the records give it a refund. It's then in its country's one draft. A deadline is the day that the country's time limit gives. If a slip is set aside, the reason is true. | Which of several true reasons is given, its wording, and which trade is blamed for a broken history are only tested. | review, claims, treaties, verdict |
 | **Filing records just the claim that it's given,** and succeeds exactly when that's still a draft and the claimant's details are complete. Withdrawing frees just the filing that it's given, and is refused if that has gone. Saving any entry, or removing a slip or a company, keeps the filings and the slips and companies that they lock. Saving a slip, a trade or a residence loses no other entry. Removing an entry removes no other, except that a company takes its own trades and slips. A refused change changes nothing. | What counts as complete, and that the page passes the claim or the entry that it showed, are only tested. So are editing your details, and Undo. | changes, register |
 | **A claim's schedule has each line's figures,** and its refunds add up to the claim's. The day to send it by is its earliest deadline. | The company's name, the rows' order and the spreadsheet's text are only tested. | schedule, claims |
-| **The page gets a yes first** whenever it files a claim, withdraws one, or replaces the records by a backup, the example or nothing. | What the question says is only tested, and a new handler that overwrote the filings itself wouldn't be covered. Claims about a page are experimental in Stet. | app |
+| **No edit or removal of an entry changes a filing,** or the slips and companies that it locks. That's proved of each handler's change, and no handler can save by another way. | Filing, withdrawing, replacing the records and Undo have their own ways to save, and their own rules. | changes, state, app |
+| **Opening a backup never forgets a filing.** The records are replaced exactly when each filing is in the replacement as it was sent, or has been given up. Only starting over or loading the example gives one up, after a yes to a question about it. | The words of the question and of a refusal are only tested, and so is which filings Undo gives up. | changes, app |
+| **The page gets a yes first** whenever it files a claim, withdraws one, or replaces the records by a backup, the example or nothing. | What the question says is only tested. Claims about a page are experimental in Stet. | app |
 
 **Checked at run time.** Saved records and backups are checked each time that they're read, and
 refused if they have an entry that contradicts another, a refund that's more than its tax, a payment
@@ -93,8 +101,7 @@ that were worked out by hand. Two plain models check the rules on generated inpu
 follows a holding share by share, and customer_model.tests follows a customer through duplicates,
 moves, deadlines, filings and withdrawals.
 
-The page only knows the filings in its own records. Starting over or opening an older backup
-forgets them, and it warns of that first. If trades or residences are corrected after a filing, the
+The page only knows the filings in its own records. If trades or residences are corrected after a filing, the
 filed copy stays as it was sent. It says that it no longer agrees if a line's residence, eligible
 shares or refund would now differ.
 

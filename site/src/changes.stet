@@ -285,11 +285,32 @@ spec fn survives(filing: Filing, before: Records, after: Records) -> Bool {
   }
 }
 
+pub fn filings_lost(records: Records, replacement: Records) -> List<Filing> {
+  claim result
+    == records.register.filings.filter(filing => not survives(filing, records, replacement))
+
+  records.register.filings.filter(filing => {
+    not replacement.register.filings.has(filing)
+      or filing.sent.lines.any(
+        line => replacement.company(line.slip.company) != records.company(line.slip.company)
+      )
+  })
+}
+
+pub data WouldForget { filings: List<Filing> }
+
 // `given_up` has the filings that the customer has agreed to forget.
 pub fn replace_records(edit records: Records, replacement: Records, given_up: [Filing]) {
   claim every filing in old records.register.filings {
     given_up.has(filing) or survives(filing, old records, records)
   }
 
+  claim identical(records, if fails { old records } else { replacement })
+  claim succeeds == every filing in old records.register.filings {
+    given_up.has(filing) or survives(filing, old records, replacement)
+  }
+
+  filings = filings_lost(records, replacement).filter(filing => not given_up.has(filing))
+  if not filings.is_empty() { fail WouldForget { filings } }
   records = replacement
 }

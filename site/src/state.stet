@@ -12,6 +12,7 @@ import ./records { Records }
 import ./register { Filing }
 import ./residence { residence_on }
 import ./review { review }
+import ./wording { describe_new_filings }
 
 pub var today = local_today()
 
@@ -67,17 +68,26 @@ pub fn withdraw(seen: Filing) { save(it => changes.withdraw_claim(edit it, seen)
 pub fn change_with_undo(news: Str, make_change: pure fn(edit Records) fails Refusal) {
   before = copy @records
   change(make_change)
-  offer_undo(news, before)
+  offer_undo(news, before, [])
 }
 
-pub fn replace_all(replacement: Records) {
-  before = copy @records
-  @saved.change(it => changes.replace_records(edit it, replacement, []))
-  offer_undo("Your records were replaced.", before)
+// This is judged on the newest saved records, which may have a filing that this tab hasn't seen.
+pub fn replace_all(replacement: Records, given_up: [Filing]) {
+  before = @saved.change(it => {
+    newest = copy it
+    changes.replace_records(edit it, replacement, given_up)
+    newest
+  })
+
+  offer_undo("Your records were replaced.", before, replacement.register.filings)
 }
 
-action offer_undo(news: Text, before: Records) {
+// Undo forgets no filings but those that came with the change, as a backup's do.
+action offer_undo(news: Text, before: Records, brought: List<Filing>) {
   restart if running
 
-  if await toasts.show_with_button(news, "Undo") { @saved.set(before) }
+  if not await toasts.show_with_button(news, "Undo") { return }
+  @saved.change(it => changes.replace_records(edit it, before, brought)) catch refusal {
+    fail calls.invalid(describe_new_filings(refusal.filings))
+  }
 }

@@ -1,5 +1,6 @@
 // What can be done to the records as a whole: back them up, restore them or start over.
 import browser
+import calls { CallError }
 import icons { Icon }
 import json
 import router
@@ -7,9 +8,12 @@ import uploads
 import widgets/dialog
 import widgets/toasts
 import ./backup { read_records }
+import ./changes
 import ./example { example_records }
 import ./records { Records }
+import ./register { Filing }
 import ./state
+import ./wording { describe_new_filings, money, references }
 
 pub view RecordsCard() {
   <article class="card stack">
@@ -32,11 +36,11 @@ pub view RecordsCard() {
       </uploads.FileButton>
       <button
         class="ghost end"
-        on.click={await replace_with(example_records(state.today), "Load the example?")}
+        on.click={await start_afresh(example_records(state.today), "Load the example?")}
       >
         "Load the example"
       </button>
-      <button class="ghost danger" on.click={await replace_with(Records.empty(), "Start over?")}>
+      <button class="ghost danger" on.click={await start_afresh(Records.empty(), "Start over?")}>
         "Start over"
       </button>
     </div>
@@ -52,7 +56,7 @@ pub view RecordsNotice() {
   if state.records.is_example {
     <aside class="example-notice">
       <span>"You're looking at an example. Change anything to see what happens."</span>
-      <button class="small" on.click={await replace_with(Records.empty(), "Clear the example?")}>
+      <button class="small" on.click={await start_afresh(Records.empty(), "Clear the example?")}>
         "Start my own"
       </button>
     </aside>
@@ -63,23 +67,46 @@ action restore(file: File) {
   skip if running
 
   if await Files.read_text(file) is some(text) and read_records(text) is some(found) {
-    await replace_with(found, "Open this backup?")
+    await replace_with_backup(found)
   } else {
     toasts.show("That file isn't a backup from this page, or it's damaged.", kind: :error)
   }
 }
 
-fn replace_with(replacement: Records, question: Str) {
-  detail = "This replaces everything that's here now, including the record of any claims that you've filed."
-  if not await dialog.confirm(
-    question,
-    detail,
-    accept: "Replace everything",
-    is_destructive: true,
-  ) {
-    return
+fn replace_with_backup(backup: Records) {
+  lost = changes.filings_lost(state.records, backup)
+  if not lost.is_empty() { fail backup_lacks(lost) }
+  if not await may_replace("Open this backup?", []) { return }
+  state.replace_all(backup, []) catch refusal { fail backup_lacks(refusal.filings) }
+  router.push("/")
+}
+
+fn backup_lacks(filings: [Filing]) -> CallError {
+  calls.invalid(
+    "This backup lacks your filed {references(filings)}, so it wasn't opened. To open it anyway, start over first."
+  )
+}
+
+fn start_afresh(fresh: Records, question: Str) {
+  forgotten = copy state.records.register.filings
+  if not await may_replace(question, forgotten) { return }
+  state.replace_all(fresh, forgotten) catch refusal {
+    fail calls.invalid(describe_new_filings(refusal.filings))
   }
 
-  state.replace_all(replacement)
   router.push("/")
+}
+
+fn may_replace(question: Str, forgotten: [Filing]) -> Bool {
+  var detail = "This replaces everything that's here now."
+  if not forgotten.is_empty() {
+    named = forgotten.map(
+      filing => "{filing.reference()} for {money(filing.sent.refund(), filing.sent.country)}"
+    )
+    detail.add(
+      " It forgets that you filed {named.join(", ")}, so those payments could be claimed twice."
+    )
+  }
+
+  await dialog.confirm(question, detail, accept: "Replace everything", is_destructive: true)
 }

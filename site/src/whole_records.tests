@@ -15,6 +15,8 @@ test "a backup brings the records and their filings to another browser" {
   other.type(css("input[type=file]"), "backup.json")
   other.click("Replace everything")
   expect other.texts(css("h1")) == ["You can reclaim about 1,865.95 FJK"]
+  other.click("Undo")
+  expect other.texts(css("h1")) == ["You can reclaim about 4,664.35 FJK"]
 }
 
 test "a file that isn't a backup is refused" {

@@ -1,6 +1,7 @@
 // How figures and problems are put into words, wherever they're shown.
 import locale
 import ./history { Event }
+import ./register { Filing }
 import ./slips { Money }
 import ./treaties { Country }
 
@@ -10,6 +11,15 @@ pub fn money(amount: Money, country: Country) -> Text { "{figure(amount)} {count
 
 pub fn shares(count: Int) -> Text {
   if count == 1 { "1 share" } else { "{locale.number(count)} shares" }
+}
+
+pub fn references(filings: [Filing]) -> Text {
+  noun = if filings.size == 1 { "claim" } else { "claims" }
+  "{noun} {filings.map(filing => filing.reference()).join(", ")}"
+}
+
+pub fn describe_new_filings(filings: [Filing]) -> Text {
+  "You've just filed {references(filings)}, so nothing was changed."
 }
 
 pub fn describe_fault(fault: Event) -> Text {
