@@ -9,6 +9,7 @@ import ./checks { checks_of }
 import ./claims { Claim, draft_claims }
 import ./helpers { day, records_with }
 import ./history { Event }
+import ./lookalikes { warnings_for }
 import ./records { Company, Records }
 import ./residence { Residence }
 import ./review { review }
@@ -135,11 +136,43 @@ fn Model.drafts(self) -> List<Sheet> {
     .filter(sheet => not sheet.rows.is_empty())
 }
 
+// Pairs each drafted slip with the first other one that's claimed from its country, has its amounts
+// and was paid within a week of it.
+fn Model.warnings(self) -> List<(Slip, Slip)> {
+  var pairs = List<(Slip, Slip)>()
+  for draft in @drafts() {
+    claimed = (@filed + [draft])
+      .filter(sheet => sheet.country == draft.country)
+      .flat_map(sheet => sheet.rows.map(row => row.slip))
+    for row in draft.rows {
+      slip = row.slip
+      week = List.filled_by(15, at => slip.paid_on.plus_days(at - 7))
+      twin = @payments.map(slip_of).first_where(other => {
+        other != slip
+          and claimed.has(other)
+          and week.has(other.paid_on)
+          and (other.gross, other.withheld) == (slip.gross, slip.withheld)
+      })
+
+      if twin is some(other) { pairs.push((slip, other)) }
+    }
+  }
+
+  pairs
+}
+
+fn warnings_in(records: Records, today: time.Date) -> List<(Slip, Slip)> {
+  draft_claims(records, today)
+    .flat_map(draft => warnings_for(draft, records))
+    .map(warning => (warning.slip, warning.other))
+}
+
 // The days on which a slip's standing turns.
 type Turn = before_payment | payment | last_day | too_late
 
 type Action =
   | enter(Payment)
+  | enter_under_all(Payment)
   | remove(SlipId)
   | trade(CompanyId, Step)
   | move(Tick, Country)
@@ -160,6 +193,13 @@ fn act(edit records: Records, edit model: Model, action: Action) {
         some(at) => model.payments[at] = payment
         none => model.payments.push(payment)
       }
+    }
+    :enter_under_all(payment) => for company in 0..3 {
+      act(edit records, edit model, :enter(Payment {
+        ..payment,
+        id: (payment.id + company) % 6,
+        company,
+      }))
     }
     :remove(id) => if model.filed_slips().any(slip => slip.id == id) {
       expect changes.remove_slip(edit records, id) fails changes.Refusal.slip_filed
@@ -274,6 +314,7 @@ test "the verdicts, drafts and filings match the model's after every action" (
     expect draft_claims(records, model.today).map(sheet_of) == model.drafts()
     expect records.register.filings.map(filing => sheet_of(filing.sent)) == model.filed
     expect has_true_words_for_duplicates(records, model)
+    expect warnings_in(records, model.today) == model.warnings()
   }
 
   expect read_records(json.encode(records)) == records
