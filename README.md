@@ -28,13 +28,19 @@ The records stay in your browser, and **You** can save or open a backup.
   with its amount. If another tab files a claim before the yes, nothing is replaced.
 - **Undo** puts back the records from before a removal or a replacement. After a backup, it takes
   away the filings that the backup brought. It never forgets any other.
+- **A drafted slip is warned of** if another slip, drafted or filed to the same country, has the
+  same gross and tax withheld, and was paid at most seven days before or after it. The warning names
+  the first such slip that was entered, its company, and its reference if it's filed. It's on the
+  slip's page, on the overview and above the draft, and is never printed. It changes no amount or
+  verdict, and doesn't block filing.
+- **The warning can't notice** a repeat whose gross or tax differs by even a cent, such as one total
+  that's entered again in parts. Nor can it notice one that was paid eight or more days apart, one
+  whose company is in another country, or one of a claim that isn't in these records. Once both slips
+  are filed, it goes. Two real dividends that happen to match are warned of, and that can't be
+  dismissed.
 
 ## Open questions for the owner
 
-2. **Should matching slips of two companies be flagged?** "Alder" and "Alder AG" are two companies,
-   so a payment that's entered under both, with its trades, is claimed under both.
-3. **Should slips that are a few days apart be flagged?** A reissued slip is a new payment if its
-   number and both of its dates differ, even as "A 1" for "A-1" and by one day.
 4. **Should printing freeze a claim?** What's filed is the claim on the day that it's marked. If a
    slip or a detail has changed since the printout, or a payment has expired, the copy isn't what
    was posted. A claim that's posted and never marked stays on offer.
@@ -78,7 +84,8 @@ the ones that `review` and `draft_claims` give the page. The files are in site/s
 
 | Proved | Where the proof stops | Files |
 |-|-|-|
-| **No payment is claimed twice,** in one claim or in two, whether drafted or filed. One company's slips are one payment exactly when they share a number or either date. A company can't be saved under another's name. | Which names and slip numbers count as the same is only tested. A company that's entered again under a different name isn't noticed. | claims, register, slips, changes |
+| **No payment is claimed twice,** in one claim or in two, whether drafted or filed. One company's slips are one payment exactly when they share a number or either date. A company can't be saved under another's name. | Which names and slip numbers count as the same is only tested. A company that's entered again under a different name is another company, so its slips can only be warned of. | claims, register, slips, changes |
+| **A draft's slip gets a warning exactly when the rule above says,** and it names the first such slip. Warnings are worked out from the finished drafts, so they change no claim. | Where it's shown, its words, and the company and reference that it gives are only tested. | lookalikes |
 | **No refund is more than the tax withheld,** or leaves a country less than its treaty rate. It's exactly the eligible shares' part of the excess, rounded down, at the rate between the company's country and the residence on the day of payment. | The rates, holding periods and time limits are taken from the tables in treaties.stet. Tests compare those with a second copy. | assessment, review, claims |
 | **Eligible shares never exceed the settled holding** on the qualifying day. They're exactly the slip's shares that had been held long enough. Both counts, and the age of every share in a line's lots, agree with plain counts of the trades and splits that use no lots. | The plain counts take the events in the same order as the code. That order is proved too: by date, with a day's splits first and its sales last. | history, assessment, claims |
 | **A split changes the count without restarting the holding period.** The shares of any age split by the same ratio, rounded down. Shares that count as held long enough were in the settled holding on each day of the period. | For the days before a split, that last sentence is only tested. | lots, history, assessment |
@@ -99,7 +106,7 @@ saving of the records, or anything on the screen: the forms, verdicts, overview,
 spreadsheet, Undo, backups and use from two tabs. The page tests compare what's shown with figures
 that were worked out by hand. Two plain models check the rules on generated input: share_model.tests
 follows a holding share by share, and customer_model.tests follows a customer through duplicates,
-moves, deadlines, filings and withdrawals.
+warnings, moves, deadlines, filings and withdrawals.
 
 The page only knows the filings in its own records. If trades or residences are corrected after a filing, the
 filed copy stays as it was sent. It says that it no longer agrees if a line's residence, eligible

@@ -7,6 +7,7 @@ import ./claim_form { ClaimForm }
 import ./claims { Claim }
 import ./layout { Heading, Layout }
 import ./register { Filing }
+import ./repeat_warnings { RepeatWarnings }
 import ./review { still_agrees }
 import ./schedule { schedule_csv, schedule_of }
 import ./state
@@ -38,6 +39,7 @@ view DraftClaim(country: Country) at "/claims/{country}" in Layout {
         <span>"Part A isn't complete. " <a href="/you">"Fill in your details"</a></span>
       </p>
     }
+    <RepeatWarnings warnings={state.warnings.filter(warning => draft.has_slip(warning.slip.id))}/>
     <ClaimForm sent={draft} claimant={state.records.claimant}/>
   } else {
     <Heading

@@ -119,6 +119,8 @@ fn lines_for(findings: [Finding], country: Country) -> List<Line> {
   lines
 }
 
+pub fn Claim.has_slip(self, id: Int) -> Bool { @lines.any(line => line.slip.id == id) }
+
 pub fn Claim.refund(self) -> Money {
   claim 0 <= result <= @lines.sum(line => line.slip.withheld)
 

@@ -4,6 +4,8 @@ import ./claims { Claim }
 import ./records { Records }
 import ./slips { Slip }
 
+pub const max_days_apart = 7
+
 pub data Warning { slip: Slip, other: Slip }
 
 spec fn may_repeat(slip: Slip, other: Slip, draft: Claim, records: Records) -> Bool {
@@ -34,5 +36,32 @@ pub fn warnings_for(draft: Claim, records: Records) -> List<Warning> {
         == warning.other
   }
 
-  []
+  var warnings = List<Warning>()
+  for line in draft.lines {
+    if first_lookalike(line.slip, draft, records) is some(other) {
+      warnings.push(Warning { slip: line.slip, other })
+    }
+  }
+
+  warnings
+}
+
+fn first_lookalike(slip: Slip, draft: Claim, records: Records) -> Slip? {
+  claim result == records.slips.first_where(other => may_repeat(slip, other, draft, records))
+
+  records.slips.first_where(other => looks_alike(slip, other) and is_claimed(other, draft, records))
+}
+
+fn is_claimed(slip: Slip, draft: Claim, records: Records) -> Bool {
+  draft.has_slip(slip.id)
+    or records.register.filings.any(
+      filing => filing.sent.country == draft.country and filing.sent.has_slip(slip.id)
+    )
+}
+
+fn looks_alike(a: Slip, b: Slip) -> Bool {
+  a.id != b.id
+    and a.gross == b.gross
+    and a.withheld == b.withheld
+    and time.days_between(a.paid_on, b.paid_on).abs() <= max_days_apart
 }

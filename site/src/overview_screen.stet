@@ -2,6 +2,7 @@ import ./breakdown { Portion, amount_of, breakdown }
 import ./checks { Check, checks_of }
 import ./claims_screen { DraftCards }
 import ./layout { Layout }
+import ./repeat_warnings { RepeatWarnings }
 import ./review { Finding }
 import ./state
 import ./treaties { Country }
@@ -14,6 +15,7 @@ view Overview() at "/" in Layout {
     <FirstSteps/>
   } else {
     <Summary/>
+    <RepeatWarnings warnings={state.warnings}/>
     <DraftCards/>
     <Concerns/>
   }

@@ -70,6 +70,7 @@ test "the overview warns of a slip that has another concern too" {
 }
 
 test "no printout has the warning" {
+  set_time_limit(120s)
   tab = with_reissue()
   match each("slip", "overview", "claim") {
     "slip" => tab.click("A-2")

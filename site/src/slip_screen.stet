@@ -5,6 +5,7 @@ import ./assessment { Line, excess_tax, treaty_tax }
 import ./checks { Check, checks_of }
 import ./holding_chart { HoldingChart }
 import ./layout { Heading, Layout }
+import ./repeat_warnings { RepeatWarnings }
 import ./review { Finding }
 import ./slip_form { SlipForm }
 import ./state
@@ -41,6 +42,7 @@ view SlipReport(finding: Finding) {
       <button on.click={@is_editing = true}><Icon name={icons.pencil}/>"Edit"</button>
     }
   </Heading>
+  <RepeatWarnings warnings={state.warnings.filter(warning => warning.slip.id == slip.id)}/>
   <div class="columns">
     <article class="card stack">
       <header class="card-top">

@@ -8,6 +8,7 @@ import ./backup { read_records }
 import ./changes { Refusal }
 import ./claims { Claim, draft_claims }
 import ./example { example_records }
+import ./lookalikes { warnings_for }
 import ./records { Records }
 import ./register { Filing }
 import ./residence { residence_on }
@@ -28,6 +29,7 @@ pub live records = @saved.value
 pub live is_unreadable = @saved.is_unreadable
 pub live findings = review(@records, @today)
 pub live drafts = draft_claims(@records, @today)
+pub live warnings = @drafts.flat_map(draft => warnings_for(draft, @records))
 pub live home = residence_on(@records.residences, @today)?.country
 
 fn local_today() -> time.Date {

@@ -1,0 +1,39 @@
+import ./lookalikes { Warning, max_days_apart }
+import ./slips { Slip }
+import ./state
+
+pub view RepeatWarnings(warnings: List<Warning>) {
+  if warnings.is_empty() { return }
+  <aside class="alert warning screen-only repeat-warnings">
+    <div>
+      <strong>"A dividend may be claimed twice"</strong>
+      <ul>
+        for warning in warnings key warning.slip.id {
+          <li>
+            <a href="/slips/{warning.slip.id}">"Slip {name_of(warning.slip)}"</a>
+            " may repeat "
+            <a href="/slips/{warning.other.id}">"slip {name_of(warning.other)}"</a>
+            if reference_of(warning.other) is some(reference) {
+              ", filed in {reference}."
+            } else {
+              "."
+            }
+          </li>
+        }
+      </ul>
+      <p>
+        "The gross and the tax withheld are the same, and the payment dates are at most {max_days_apart} days apart. "
+        "If two slips are for one dividend, remove the extra one before you send its claim."
+      </p>
+    </div>
+  </aside>
+}
+
+fn name_of(slip: Slip) -> Text {
+  company = state.records.company(slip.company) else panic("every slip has a company")
+  "{slip.number} of {company.name}"
+}
+
+fn reference_of(slip: Slip) -> Text? {
+  state.records.register.filings.first_where(filing => filing.sent.has_slip(slip.id))?.reference()
+}
