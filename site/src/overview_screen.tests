@@ -37,3 +37,29 @@ test "filing moves a claim's refund, and leaves the total as it was" {
     == ["Ready to claim 1,865.95", "Already claimed 2,798.40"]
   expect tab.is_visible(withheld)
 }
+
+test "a filing that no longer agrees is flagged on the overview and under Claims, until it does again" {
+  tab = open_tab("/claims/aldmark")
+  file_shown_claim(tab)
+  tab.click("Shares")
+  tab.click("Remove split of Jun 1, 2026")
+  tab.click("Overview")
+  expect tab.texts(css(".disagreement"))
+    == ["Your records no longer agree with claim ALD-2027-001, which you filed for 1,272.00 ALK."]
+  tab.click("ALD-2027-001")
+  expect tab.address() == "/claims/filed/1"
+  tab.click("Claims")
+  expect tab.texts(css(".filings li")) == [
+    "ALD-2027-001 Sent to Aldmark on Mar 1, 2027 No longer agrees with your records 1,272.00 ALK",
+  ]
+
+  tab.click("Shares")
+  tab.click("Add a split")
+  tab.type("First day of trading after the split", "2026-06-01")
+  tab.click("Save")
+  tab.click("Overview")
+  expect tab.count(css(".disagreement")) == 0
+  tab.click("Claims")
+  expect tab.texts(css(".filings li"))
+    == ["ALD-2027-001 Sent to Aldmark on Mar 1, 2027 1,272.00 ALK"]
+}
