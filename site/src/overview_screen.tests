@@ -63,3 +63,29 @@ test "a filing that no longer agrees is flagged on the overview and under Claims
   expect tab.texts(css(".filings li"))
     == ["ALD-2027-001 Sent to Aldmark on Mar 1, 2027 1,272.00 ALK"]
 }
+
+test "every screen flags just the filings that a correction has changed" {
+  (address, entry, changed) = each(
+    ("/shares?company=1", "sale of Oct 12, 2026", ""),
+    ("/shares?company=1", "purchase of Jan 1, 2024", "ALD-2027-001"),
+    ("/shares?company=2", "sale of Aug 18, 2025", "COR-2027-002"),
+    ("/you", "residence from Jan 5, 2026", "ALD-2027-001 COR-2027-002"),
+    ("/you", "residence from Feb 11, 2019", "ALD-2027-001 COR-2027-002"),
+  )
+  tab = open_tab("/claims/aldmark")
+  file_shown_claim(tab)
+  tab.visit("/claims/corvane")
+  file_shown_claim(tab)
+  tab.visit(address)
+  tab.click("Remove {entry}")
+
+  tab.click("Overview")
+  expect tab.texts(css(".disagreement a")).join(" ") == changed
+  tab.click("Claims")
+  expect tab.texts(css(".filings li:has(.badge) a")).sorted().join(" ") == changed
+  for reference in ["ALD-2027-001", "COR-2027-002"] {
+    tab.click(reference)
+    expect tab.is_visible(css(".alert.warning")) == changed.contains(reference)
+    tab.back()
+  }
+}
