@@ -38,6 +38,9 @@ The records stay in your browser, and **You** can save or open a backup.
   whose company is in another country, or one of a claim that isn't in these records. Once both slips
   are filed, it goes. Two real dividends that happen to match are warned of, and that can't be
   dismissed.
+- **A filing that no longer agrees is flagged** on its own page, on the overview and under Claims.
+  That's when a correction of the trades or residences would change a line's residence, eligible
+  shares or refund. The filed copy stays as it was sent.
 
 ## Open questions for the owner
 
@@ -46,7 +49,6 @@ The records stay in your browser, and **You** can save or open a backup.
    was posted. A claim that's posted and never marked stays on offer.
 5. **What should a sale that settles before its purchase cost?** It holds up the whole slip, as
    below, even if some other shares were there all along. Those could be claimed instead.
-6. **Should a filing that no longer agrees be flagged elsewhere?** Only its own page says so.
 7. **Should the customer be able to download records that can't be read?** The page shows the
    example and a warning, which goes at the next change. The browser keeps the old text under
    "records.unread", but the page doesn't offer it.
@@ -107,10 +109,6 @@ spreadsheet, Undo, backups and use from two tabs. The page tests compare what's 
 that were worked out by hand. Two plain models check the rules on generated input: share_model.tests
 follows a holding share by share, and customer_model.tests follows a customer through duplicates,
 warnings, moves, deadlines, filings and withdrawals.
-
-The page only knows the filings in its own records. If trades or residences are corrected after a filing, the
-filed copy stays as it was sent. It says that it no longer agrees if a line's residence, eligible
-shares or refund would now differ.
 
 ## Stet's parts
 

@@ -8,7 +8,6 @@ import ./claims { Claim }
 import ./layout { Heading, Layout }
 import ./register { Filing }
 import ./repeat_warnings { RepeatWarnings }
-import ./review { still_agrees }
 import ./schedule { schedule_csv, schedule_of }
 import ./state
 import ./treaties { Country }
@@ -60,7 +59,7 @@ view FiledClaim(number: Int) at "/claims/filed/{number}" in Layout {
       <PrintOrDownload sent={filing.sent}/>
       <button on.click={await withdraw(filing)}>"Withdraw"</button>
     </Heading>
-    if not still_agrees(filing, state.findings) {
+    if state.disagreeing.has(filing) {
       <p class="alert warning screen-only">
         "Your records have changed since you filed this, and now give other figures. "
         "If the tax office has it, ask them how to correct it. "

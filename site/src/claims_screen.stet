@@ -23,6 +23,9 @@ view FiledClaims() {
           <div>
             <a href="/claims/filed/{filing.number}">{filing.reference()}</a>
             <small>"Sent to {filing.sent.country.label} on {locale.date(filing.filed_on)}"</small>
+            if state.disagreeing.has(filing) {
+              <span class="badge warning">"No longer agrees with your records"</span>
+            }
           </div>
           {money(filing.sent.refund(), filing.sent.country)}
         </li>

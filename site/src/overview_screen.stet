@@ -15,6 +15,7 @@ view Overview() at "/" in Layout {
     <FirstSteps/>
   } else {
     <Summary/>
+    <Disagreements/>
     <RepeatWarnings warnings={state.warnings}/>
     <DraftCards/>
     <Concerns/>
@@ -58,6 +59,18 @@ view Breakdown(portions: List<Portion>) {
       </div>
     }
   </dl>
+}
+
+view Disagreements() {
+  for filing in state.disagreeing {
+    <p class="alert warning disagreement">
+      <span>
+        "Your records no longer agree with claim "
+        <a href="/claims/filed/{filing.number}">{filing.reference()}</a>
+        ", which you filed for {money(filing.sent.refund(), filing.sent.country)}."
+      </span>
+    </p>
+  }
 }
 
 view Concerns() {

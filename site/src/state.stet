@@ -12,7 +12,7 @@ import ./lookalikes { warnings_for }
 import ./records { Records }
 import ./register { Filing }
 import ./residence { residence_on }
-import ./review { review }
+import ./review { review, still_agrees }
 import ./wording { describe_new_filings }
 
 pub var today = local_today()
@@ -30,6 +30,7 @@ pub live is_unreadable = @saved.is_unreadable
 pub live findings = review(@records, @today)
 pub live drafts = draft_claims(@records, @today)
 pub live warnings = @drafts.flat_map(draft => warnings_for(draft, @records))
+pub live disagreeing = @records.register.filings.filter(filing => not still_agrees(filing, @findings))
 pub live home = residence_on(@records.residences, @today)?.country
 
 fn local_today() -> time.Date {
