@@ -1,5 +1,5 @@
 import test_tabs { BrowserTab, css, open_tab }
-import ./page_helpers { file_shown_claim }
+import ./page_helpers { add_slip, file_shown_claim }
 
 with test_tabs
 
@@ -163,4 +163,29 @@ test "nothing forgets a filing that this tab hasn't heard of" {
   tab.store(:unsent, "records", filed, is_heard: false)
   tab.click(if way == "undo" { "Undo" } else { "Replace everything" })
   expect tab.stored(:unsent, "records") == filed and tab.screen().contains("claim COR-2027-001")
+}
+
+// Presses every button that offers records which couldn't be read.
+fn offered_texts(tab: BrowserTab) -> List<Text> {
+  earlier = tab.downloads().size
+  for label in tab.texts(css(".unread button")) { tab.click(label) }
+  tab.downloads()[earlier..].map(file => file.text())
+}
+
+test "records that can't be read are offered as they were, even after a change and a reload" {
+  tab = open_tab("/you")
+  tab.type("Full name", "Ada")
+  tab.reload()
+  expect tab.count(css(".unread")) == 0
+
+  tab.store(:unsent, "records", "damaged")
+  tab.visit("/slips")
+  expect tab.texts(css(".alert.danger")) == [
+    "Your saved records couldn't be read. You can download their text under You, even after "
+      + "you make changes. If you have a backup, open it there.",
+  ]
+  add_slip(tab, number: "A-1")
+  tab.reload()
+  tab.click("You")
+  expect offered_texts(tab) == ["damaged"]
 }
