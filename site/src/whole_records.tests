@@ -189,3 +189,35 @@ test "records that can't be read are offered as they were, even after a change a
   tab.click("You")
   expect offered_texts(tab) == ["damaged"]
 }
+
+type Mishap = damage | type_a_name | start_over | load_the_example | reload | fill_storage
+
+test "every text that couldn't be read stays on offer, whatever happens next" (
+  mishaps: [Mishap; 6],
+) {
+  tab = open_tab("/you")
+  var texts = List<Text>()
+  for at, mishap in mishaps {
+    tab.set_storage_full(mishap == :fill_storage)
+    match mishap {
+      :damage => {
+        // The page can't keep a text that's overwritten before it next saves.
+        texts.retain(text => tab.stored(:unsent, "records") != text)
+        text = "\u{feff} \{\"name\":\"Müller {at}\r\n"
+        tab.store(:unsent, "records", text)
+        texts.push(text)
+      }
+      :type_a_name | :fill_storage => tab.type("Full name", "{at}")
+      :start_over | :load_the_example => {
+        tab.click(if mishap == :start_over { "Start over" } else { "Load the example" })
+        tab.click("Replace everything")
+        expect tab.count(css(".alert.danger")) == 0
+      }
+      :reload => tab.reload()
+    }
+
+    if mishap == :fill_storage { tab.click("Overview") }
+    if tab.address() != "/you" { tab.click("You") }
+    expect offered_texts(tab) == texts
+  }
+}
