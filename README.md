@@ -41,6 +41,9 @@ The records stay in your browser, and **You** can save or open a backup.
 - **A filing that no longer agrees is flagged** on its own page, on the overview and under Claims.
   That's when a correction of the trades or residences would change a line's residence, eligible
   shares or refund. The filed copy stays as it was sent.
+- **Saved records that can't be read** are offered under You as a download, unchanged, for as long
+  as the browser keeps their text. If that has happened more than once, each text is offered. The
+  page shows the example in their place, with a warning that goes at the next change.
 
 ## Open questions for the owner
 
@@ -49,9 +52,6 @@ The records stay in your browser, and **You** can save or open a backup.
    was posted. A claim that's posted and never marked stays on offer.
 5. **What should a sale that settles before its purchase cost?** It holds up the whole slip, as
    below, even if some other shares were there all along. Those could be claimed instead.
-7. **Should the customer be able to download records that can't be read?** The page shows the
-   example and a warning, which goes at the next change. The browser keeps the old text under
-   "records.unread", but the page doesn't offer it.
 8. **Should the spreadsheet protect every slip number?** A spreadsheet may read one such as MAR25 as
    a date. Preventing that puts a visible ' before each number that has a digit.
 

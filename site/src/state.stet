@@ -46,6 +46,18 @@ task follow_the_date {
   }
 }
 
+// Text that can't be read stays under the slot's key until a save succeeds. The slot then keeps it
+// as "records.unread", and any later ones as "records.unread.2" and so on.
+pub fn unread_texts() -> List<Text> {
+  var texts = Storage.keys(:unsent).filter(name => name.starts_with("records.unread")).filter_map(name => Storage.get(:unsent, name))
+  may_be_unread = @saved.is_unreadable or @saved.has_failed
+  if may_be_unread and Storage.get(:unsent, "records") is some(text) and read_records(text) is none {
+    texts.push(text)
+  }
+
+  texts
+}
+
 // A refusal is shown at its field, or else in the page's notice.
 fn save<R: Owned>(make_change: pure fn(edit Records) -> R fails Refusal) -> R {
   outcome = @saved.change(make_change) catch refusal {

@@ -4,6 +4,7 @@ import calls { CallError }
 import icons { Icon }
 import json
 import router
+import storage
 import uploads
 import widgets/dialog
 import widgets/toasts
@@ -44,13 +45,40 @@ pub view RecordsCard() {
         "Start over"
       </button>
     </div>
+    <UnreadRecords/>
   </article>
+}
+
+view UnreadRecords() {
+  var texts = List<Text>()
+  live other_tabs = storage.watch("records", on.outside_change: @texts = state.unread_texts())
+
+  task follow_the_saves {
+    restart on state.records, state.is_unreadable
+
+    @texts = state.unread_texts()
+  }
+
+  if @texts.is_empty() { return }
+  <div class="unread stack">
+    <p class="muted">
+      "This browser has records that couldn't be read. Their text may show what you've already claimed."
+    </p>
+    <div class="row">
+      for at, text in @texts key at {
+        number = if @texts.size == 1 { "" } else { " {at + 1}" }
+        <button on.click={Files.download(File([text], "reclaim-unreadable{number}.txt"))}>
+          <Icon name={icons.download}/>"Download unreadable records{number}"
+        </button>
+      }
+    </div>
+  </div>
 }
 
 pub view RecordsNotice() {
   if state.is_unreadable {
     <p class="alert danger screen-only">
-      "Your saved records couldn't be read. If you have a backup, open it under You."
+      "Your saved records couldn't be read. You can download their text under You, even after you make changes. If you have a backup, open it there."
     </p>
   }
   if state.records.is_example {

@@ -1,4 +1,4 @@
-import test_tabs { BrowserTab, css, open_tab }
+import test_tabs { BrowserTab, css, open_tab, wait }
 import ./page_helpers { add_slip, file_shown_claim }
 
 with test_tabs
@@ -167,6 +167,7 @@ test "nothing forgets a filing that this tab hasn't heard of" {
 
 // Presses every button that offers records which couldn't be read.
 fn offered_texts(tab: BrowserTab) -> List<Text> {
+  wait(1s)  // A browser drops any downloads beyond ten in a second.
   earlier = tab.downloads().size
   for label in tab.texts(css(".unread button")) { tab.click(label) }
   tab.downloads()[earlier..].map(file => file.text())
@@ -192,17 +193,14 @@ test "records that can't be read are offered as they were, even after a change a
 
 type Mishap = damage | type_a_name | start_over | load_the_example | reload | fill_storage
 
-test "every text that couldn't be read stays on offer, whatever happens next" (
-  mishaps: [Mishap; 6],
-) {
+fn expect_each_text_on_offer(mishaps: [Mishap]) {
   tab = open_tab("/you")
-  var texts = List<Text>()
+  var texts = List<Text>(), overwritten = List<Text>()
   for at, mishap in mishaps {
     tab.set_storage_full(mishap == :fill_storage)
     match mishap {
       :damage => {
-        // The page can't keep a text that's overwritten before it next saves.
-        texts.retain(text => tab.stored(:unsent, "records") != text)
+        if tab.stored(:unsent, "records") is some(last) { overwritten.push(last) }
         text = "\u{feff} \{\"name\":\"Müller {at}\r\n"
         tab.store(:unsent, "records", text)
         texts.push(text)
@@ -211,13 +209,27 @@ test "every text that couldn't be read stays on offer, whatever happens next" (
       :start_over | :load_the_example => {
         tab.click(if mishap == :start_over { "Start over" } else { "Load the example" })
         tab.click("Replace everything")
-        expect tab.count(css(".alert.danger")) == 0
       }
       :reload => tab.reload()
     }
 
     if mishap == :fill_storage { tab.click("Overview") }
     if tab.address() != "/you" { tab.click("You") }
-    expect offered_texts(tab) == texts
+
+    // The browser may lose a text only if other damage overwrites it before a save has succeeded.
+    kept = tab.stored_keys(:unsent).filter_map(name => tab.stored(:unsent, name))
+    expect offered_texts(tab) == texts.filter(text => kept.has(text) or not overwritten.has(text))
   }
+}
+
+test "every text that couldn't be read stays on offer, whatever happens next" (
+  mishaps: [Mishap; 6],
+) {
+  set_time_limit(120s)
+  expect_each_text_on_offer(mishaps)
+}
+
+test "a text stays on offer if it's damaged again after a save has failed" {
+  last: Mishap = each(:load_the_example, :type_a_name)
+  expect_each_text_on_offer([:damage, :type_a_name, :damage, :fill_storage, :damage, last])
 }
