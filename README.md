@@ -25,7 +25,9 @@ The records stay in your browser, and **You** can save or open a backup.
   the yes. The refusal changes nothing and names the missing references. Starting over first lets
   the backup open.
 - **Starting over and loading the example forget the filings,** and their question names each one
-  with its amount. If another tab files a claim before the yes, nothing is replaced.
+  with its amount. If another tab files a claim before the yes, nothing is replaced. The page only
+  knows the filings in its own records, so forgotten payments are offered again once they're entered
+  or restored, and a reference can be reused.
 - **Undo** puts back the records from before a removal or a replacement. After a backup, it takes
   away the filings that the backup brought. It never forgets any other.
 - **A drafted slip is warned of** if another slip, drafted or filed to the same country, has the
@@ -41,19 +43,13 @@ The records stay in your browser, and **You** can save or open a backup.
 - **A filing that no longer agrees is flagged** on its own page, on the overview and under Claims.
   That's when a correction of the trades or residences would change a line's residence, eligible
   shares or refund. The filed copy stays as it was sent.
+- **Printing freezes nothing.** What's filed is the claim on the day that it's marked, so the draft's
+  screen says to mark it on the day that it's sent. If a slip or a detail has changed since the
+  printout, or a payment has expired, the copy isn't what was posted. A claim that's posted and never
+  marked stays on offer.
 - **Saved records that can't be read** are offered under You as a download, unchanged, for as long
   as the browser keeps their text. If that has happened more than once, each text is offered. The
   page shows the example in their place, with a warning that goes at the next change.
-
-## Open questions for the owner
-
-4. **Should printing freeze a claim?** What's filed is the claim on the day that it's marked. If a
-   slip or a detail has changed since the printout, or a payment has expired, the copy isn't what
-   was posted. A claim that's posted and never marked stays on offer.
-5. **What should a sale that settles before its purchase cost?** It holds up the whole slip, as
-   below, even if some other shares were there all along. Those could be claimed instead.
-8. **Should the spreadsheet protect every slip number?** A spreadsheet may read one such as MAR25 as
-   a date. Preventing that puts a visible ' before each number that has a digit.
 
 ## Where the brief was silent
 
@@ -72,12 +68,14 @@ The records stay in your browser, and **You** can save or open a backup.
 - **A slip for more shares than were held** is claimed only for those that were. After a sale of
   shares that weren't there, that company's later slips wait until its trades are corrected.
   A sale that merely settles before its purchase holds up the slips whose qualifying day or
-  holding period falls in between.
+  holding period falls in between. Each is held up whole, even if some of its shares were there all
+  along.
 - **The treaty** is that of the residence on the day of payment. A deadline includes its last day.
   Odd cents go to the tax office.
 - **A filed claim** is dated the day that it's marked, is kept as it was then, and locks its slips
   and companies. Later slips start a new claim for that country. Withdrawing it frees its payments.
 - **A claim is in its country's currency.** Only the overview converts, at fixed guide rates.
+- **The spreadsheet** doesn't protect every slip number, so one such as MAR25 may be read as a date.
 
 ## The rules that it keeps
 

@@ -33,6 +33,7 @@ view DraftClaim(country: Country) at "/claims/{country}" in Layout {
         <Icon name={icons.stamp}/>"Mark as filed"
       </button>
     </Heading>
+    <p class="muted screen-only">"Mark this claim as filed on the day that you send it."</p>
     if not state.records.claimant.is_complete() {
       <p class="alert warning screen-only">
         <span>"Part A isn't complete. " <a href="/you">"Fill in your details"</a></span>

@@ -119,7 +119,13 @@ test "nothing is filed if the question is declined, or a detail is missing" {
 
 test "a printout has the form and nothing else" {
   tab = open_tab("/claims/aldmark")
-  extras = ["Start my own", "Mark as filed", "Overview", "Dividend Tax Reclaim"]
+  extras = [
+    "Start my own",
+    "Mark as filed",
+    "Overview",
+    "Dividend Tax Reclaim",
+    "Mark this claim as filed on the day that you send it.",
+  ]
   expect extras.all(extra => tab.is_visible(extra))
   tab.set_printing(true)
   expect tab.is_visible("Signature") and not extras.any(extra => tab.is_visible(extra))
