@@ -63,13 +63,13 @@ view Breakdown(portions: List<Portion>) {
 
 view Disagreements() {
   for filing in state.disagreeing {
-    <p class="alert warning disagreement">
+    <div class="alert warning disagreement">
       <span>
         "Your records no longer agree with claim "
         <a href="/claims/filed/{filing.number}">{filing.reference()}</a>
         ", which you filed for {money(filing.sent.refund(), filing.sent.country)}."
       </span>
-    </p>
+    </div>
   }
 }
 

@@ -117,3 +117,12 @@ test "a slip under another company's name is warned of if the filed one went to 
   expect tab.texts(css(".claimed dd"))
     == [if country == "Aldmark" { "200.00 ALK" } else { "300.00 BRV" }]
 }
+
+test "a warning goes when another tab removes its slip or its company" {
+  (tab, other) = (with_reissue(), open_tab("/"))
+  expect other.count(warnings) == 2
+  (screen, entry) = each(("Slips", "slip A-1"), ("Shares", "Halden Alpine Rail"))
+  tab.click(screen)
+  tab.click("Remove {entry}")
+  expect other.count(css(".repeat-warnings")) == 0 and other.is_visible("What the checks found")
+}
