@@ -30,7 +30,10 @@ pub live is_unreadable = @saved.is_unreadable
 pub live findings = review(@records, @today)
 pub live drafts = draft_claims(@records, @today)
 pub live warnings = @drafts.flat_map(draft => warnings_for(draft, @records))
-pub live disagreeing = @records.register.filings.filter(filing => not still_agrees(filing, @findings))
+
+pub live disagreeing =
+  @records.register.filings.filter(filing => not still_agrees(filing, @findings))
+
 pub live home = residence_on(@records.residences, @today)?.country
 
 fn local_today() -> time.Date {
@@ -49,9 +52,13 @@ task follow_the_date {
 // Text that can't be read stays under the slot's key until a save succeeds. The slot then keeps it
 // as "records.unread", and any later ones as "records.unread.2" and so on.
 pub fn unread_texts() -> List<Text> {
-  var texts = Storage.keys(:unsent).filter(name => name.starts_with("records.unread")).filter_map(name => Storage.get(:unsent, name))
+  var texts = Storage.keys(:unsent)
+    .filter(name => name.starts_with("records.unread"))
+    .filter_map(name => Storage.get(:unsent, name))
   may_be_unread = @saved.is_unreadable or @saved.has_failed
-  if may_be_unread and Storage.get(:unsent, "records") is some(text) and read_records(text) is none {
+  if may_be_unread
+      and Storage.get(:unsent, "records") is some(text)
+      and read_records(text) is none {
     texts.push(text)
   }
 
