@@ -37,9 +37,9 @@ The records stay in your browser, and **You** can save or open a backup.
   verdict, and doesn't block filing.
 - **The warning can't notice** a repeat whose gross or tax differs by even a cent, such as one total
   that's entered again in parts. Nor can it notice one that was paid eight or more days apart, one
-  whose company is in another country, or one of a claim that isn't in these records. Once both slips
-  are filed, it goes. Two real dividends that happen to match are warned of, and that can't be
-  dismissed.
+  whose company is in another country, or one of a slip that's neither drafted nor filed in these
+  records. Once both slips are filed, it goes. Two real dividends that happen to match are warned
+  of, and that can't be dismissed.
 - **A filing that no longer agrees is flagged** on its own page, on the overview and under Claims.
   That's when a correction of the trades or residences would change a line's residence, eligible
   shares or refund. The filed copy stays as it was sent.
@@ -90,7 +90,7 @@ the ones that `review` and `draft_claims` give the page. The files are in site/s
 | **Eligible shares never exceed the settled holding** on the qualifying day. They're exactly the slip's shares that had been held long enough. Both counts, and the age of every share in a line's lots, agree with plain counts of the trades and splits that use no lots. | The plain counts take the events in the same order as the code. That order is proved too: by date, with a day's splits first and its sales last. | history, assessment, claims |
 | **A split changes the count without restarting the holding period.** The shares of any age split by the same ratio, rounded down. Shares that count as held long enough were in the settled holding on each day of the period. | For the days before a split, that last sentence is only tested. | lots, history, assessment |
 | **A slip is claimed exactly when it should be:** it's the first for a payment that isn't filed, it has been paid, its deadline hasn't passed, and the records give it a refund. It's then in its country's one draft. A deadline is the day that the country's time limit gives. If a slip is set aside, the reason is true. | Which of several true reasons is given, its wording, and which trade is blamed for a broken history are only tested. | review, claims, treaties, verdict |
-| **Filing records just the claim that it's given,** and succeeds exactly when that's still a draft and the claimant's details are complete. Withdrawing frees just the filing that it's given, and is refused if that has gone. Saving any entry, or removing a slip or a company, keeps the filings and the slips and companies that they lock. Saving a slip, a trade or a residence loses no other entry. Removing an entry removes no other, except that a company takes its own trades and slips. A refused change changes nothing. | What counts as complete, and that the page passes the claim or the entry that it showed, are only tested. So are editing your details, and Undo. | changes, register |
+| **Filing records just the claim that it's given,** and succeeds exactly when that's still a draft and the claimant's details are complete. Withdrawing frees just the filing that it's given, and is refused if that has gone. Saving a slip, a trade or a residence loses no other entry. Removing an entry removes no other, except that a company takes its own trades and slips. A refused change changes nothing. | What counts as complete, and that the page passes the claim or the entry that it showed, are only tested. So are editing your details, and Undo. | changes, register |
 | **A claim's schedule has each line's figures,** and its refunds add up to the claim's. The day to send it by is its earliest deadline. | The company's name, the rows' order and the spreadsheet's text are only tested. | schedule, claims |
 | **No edit or removal of an entry changes a filing,** or the slips and companies that it locks. That's proved of each handler's change, and no handler can save by another way. | Filing, withdrawing, replacing the records and Undo have their own ways to save, and their own rules. | changes, state, app |
 | **Opening a backup never forgets a filing.** The records are replaced exactly when each filing is in the replacement as it was sent, or has been given up. Only starting over or loading the example gives one up, after a yes to a question about it. | The words of the question and of a refusal are only tested, and so is which filings Undo gives up. | changes, app |
@@ -102,11 +102,12 @@ that's filed twice, two filings with one number, or a filing whose slip has chan
 has gone or changed country. A filed line's figures aren't worked out again.
 
 **Only tested.** No proof says that the page never panics. Nor does one cover today's date, the
-saving of the records, or anything on the screen: the forms, verdicts, overview, charts, printout,
-spreadsheet, Undo, backups and use from two tabs. The page tests compare what's shown with figures
-that were worked out by hand. Two plain models check the rules on generated input: share_model.tests
-follows a holding share by share, and customer_model.tests follows a customer through duplicates,
-warnings, moves, deadlines, filings and withdrawals.
+saving of the records, which filings no longer agree, or anything on the screen: the forms,
+verdicts, overview, charts, printout, spreadsheet, Undo, downloads and use from two tabs. The page
+tests compare what's shown with figures that were worked out by hand. Two plain models check the
+rules on generated input: share_model.tests follows a holding share by share, and
+customer_model.tests follows a customer through duplicates, warnings, moves, deadlines, filings and
+withdrawals.
 
 ## Stet's parts
 

@@ -55,6 +55,7 @@ fn save_backup(tab: BrowserTab, name: Str) {
 
 fn open_backup(tab: BrowserTab, name: Str) {
   tab.click("You")
+  tab.click("Open a backup")
   tab.type(css("input[type=file]"), name)
 }
 
