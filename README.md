@@ -11,12 +11,66 @@ It opens on an example customer. Change anything, or press **Start my own**, and
 3. Under **Slips**, enter each payment slip. Open one to see its checks and its working.
 4. Under **Claims**, print each claim or download its schedule, and mark it as filed once it's sent.
 
-The records stay in your browser, and **You** can save or open a backup.
+**Import a statement,** under Shares and Slips, enters many trades and slips at once. The records
+stay in your browser, and **You** can save or open a backup.
 
     stet run --watch    # serves the page, and needs Node 22.15 or later
     stet test           # some of the tests need Chromium
     stet prove
     stet release        # writes site/dist, for a host that answers unknown paths with index.html
+
+## Importing a statement
+
+A statement is comma-separated UTF-8, as a spreadsheet saves it, and the page has a sample to
+download. It has at most 5,000 rows, under a heading that names the columns in any order. Every row
+has `type`, `company`, `country` and `date`.
+
+| `type` | It also has |
+|-|-|
+| `purchase` or `sale` | `shares`, and `settled`, which if blank or missing is the market's usual day |
+| `split` | `ratio`, as in `3 for 2` (new for old) |
+| `dividend` | `slip`, `shares`, `paid`, `gross` and `withheld`. Its `date` is the qualifying day |
+
+- **Dates** look like 2027-02-01. **Numbers** are plain digits, and amounts may have a point and one
+  or two decimals. No other form is guessed at.
+- **These are ignored:** other columns, cells that a row's type doesn't use, spaces around values,
+  and the case of headings, types and countries. So is a row with nothing in the columns above, which
+  doesn't count toward the 5,000.
+- **An unknown name makes a new company,** with the spelling and the country of its first row.
+- **One bad row refuses the whole file,** and each is listed with its first fault and its number in a
+  spreadsheet. A row is bad if it can't be read, has values that the forms refuse, or gives a country
+  that isn't its company's. A row with a value beyond the heading's last cell can't be read, since a
+  comma may have cut a number in two. A file is also refused if it has no rows or too many, or if its
+  heading repeats one of the columns above or lacks one of the first four.
+- **A row that matches an entry of its company is never added.** A trade matches by type, date and
+  shares, a split by date, and a dividend by slip number. The row is "already here" if its other
+  values agree, and otherwise it "differs". Each existing trade matches only one row, exact matches
+  first and then in the file's order. A split or a dividend also matches one that an earlier row
+  added. The other rows are added in the file's order, and are then like typed entries.
+- **Nothing changes before a yes to the preview.** That names the new companies, counts what's new
+  and what's already here, lists the rows that differ, and shows each draft before and after. It
+  names each company whose trades wouldn't add up and each filing that wouldn't agree, even if that's
+  so already, and neither blocks the import. If nothing is new, there's no yes. If the records have
+  changed since it was shown, a yes imports nothing and shows a fresh preview.
+- **Undo** takes back the whole import. If another tab has changed the records since, it's refused.
+
+What an import can't tell:
+
+- **Identical trades in separate statements are taken for one.** If there really were two, put both
+  in one file or type the second in.
+- **It corrects nothing.** A row that differs leaves its entry as it was. A ratio is compared as it's
+  written, so 4 for 2 differs from 2 for 1.
+- **A trade with another date or number of shares is another trade,** so one purchase that a second
+  statement gives in parts is added again. So is an entry that you've since removed, or whose
+  company you've renamed.
+- **A dividend under another slip number is added.** It's then a duplicate or is warned of, just as
+  if it had been typed.
+
+## Large records
+
+The overview and a draft's screen show the first five warnings, with their total and a button for
+the rest. The overview does the same for its concerns. With more than five companies, Shares has a
+field that lists them by name, and finds one as you type, in place of the tabs.
 
 ## Guarding against a second claim
 
@@ -33,8 +87,8 @@ The records stay in your browser, and **You** can save or open a backup.
 - **A drafted slip is warned of** if another slip, drafted or filed to the same country, has the
   same gross and tax withheld, and was paid at most seven days before or after it. The warning names
   the first such slip that was entered, its company, and its reference if it's filed. It's on the
-  slip's page, on the overview and above the draft, and is never printed. It changes no amount or
-  verdict, and doesn't block filing.
+  slip's page, on the overview and above the draft, and is never printed. The slip's page also shows
+  "Claimed only once" as a caution. It changes no amount or verdict, and doesn't block filing.
 - **The warning can't notice** a repeat whose gross or tax differs by even a cent, such as one total
   that's entered again in parts. Nor can it notice one that was paid eight or more days apart, one
   whose company is in another country, or one of a slip that's neither drafted nor filed in these
