@@ -1,0 +1,104 @@
+// Cuts a statement's text into rows, and finds each row's cells by the heading.
+import csv
+import unicode
+
+pub const max_rows = 5000
+
+pub type Column =
+  | type
+  | company
+  | country
+  | date
+  | shares
+  | settled
+  | ratio
+  | slip
+  | paid
+  | gross
+  | withheld
+
+const columns_of_every_row: List<Column> = [:type, :company, :country, :date]
+
+// A row's `number` is the one that a spreadsheet shows beside it.
+pub data SheetRow { number: Int, content: Content }
+pub type Content = cells(Map<Column, Text>) | unreadable(reason: Text)
+
+pub data BadRow { key number: Int, reason: Text }
+
+// Why a whole file is refused.
+pub type Unusable = not_text | empty | too_long | bad_rows(List<BadRow>)
+
+// Blank rows are left out, and so are blank cells.
+pub fn rows_of(text: Str) -> List<SheetRow> {
+  claim if succeeds { 1 <= result.size <= 5000 }
+
+  var reader = csv.line_reader(',')
+  reader.max_row_bytes = Size.largest()
+  var heading: List<Column?>? = none, rows = List<SheetRow>(), number = 0
+  lines = csv.repair(text, ',', csv.Leniency { trim_around_quotes: true }).split('\n').list()
+  for at, line in lines {
+    if not reader.is_mid_row() { number += 1 }
+    var outcome = reader.add_line(line)
+    if at == lines.size - 1 and reader.is_mid_row() { outcome = reader.end() }
+    if outcome is :need_input { continue }
+    if outcome is :row and reader.row.all(is_blank) { continue }
+    columns = heading else {
+      if outcome is :invalid(kind) { fail bad_heading(number, describe(kind)) }
+      heading = columns_in(reader.row, number)
+      continue
+    }
+
+    content = if outcome is :invalid(kind) {
+      Content.unreadable(describe(kind))
+    } else {
+      content_of(reader.row, columns)
+    }
+
+    if content is :cells(cells) and cells.is_empty() { continue }
+    if rows.size == max_rows { fail Unusable.too_long }
+    rows.push(SheetRow { number, content })
+  }
+
+  if rows.is_empty() { fail Unusable.empty }
+  rows
+}
+
+fn is_blank(cell: Str) -> Bool { unicode.trim(cell).is_empty() }
+
+fn describe(kind: csv.ErrorKind) -> Str {
+  match kind {
+    :unclosed_quote => "It has a quotation mark that's never closed."
+    :bare_quote | :text_after_quote => "It has a quotation mark in the middle of a cell."
+    else => "It can't be read as comma-separated values."
+  }
+}
+
+fn bad_heading(number: Int, reason: Str) -> Unusable { :bad_rows([BadRow { number, reason }]) }
+
+fn columns_in(heading: [Text], number: Int) -> List<Column?> {
+  columns = heading.map(cell => Column.from_name(unicode.trim(cell).lower_ascii()))
+  if Column.all.first_where(column => columns.count(it => it == column) > 1) is some(repeated) {
+    fail bad_heading(number, "The heading has “{repeated.name}” more than once.")
+  }
+
+  missing = columns_of_every_row.filter(column => not columns.has(column))
+  if not missing.is_empty() {
+    names = missing.map(column => "“{column.name}”").join(", ")
+    fail bad_heading(number, "The heading lacks {names}. Are its columns separated by commas?")
+  }
+
+  columns
+}
+
+fn content_of(row: [Text], columns: [Column?]) -> Content {
+  var cells = Map<Column, Text>()
+  for at, cell in row {
+    if is_blank(cell) { continue }
+
+    // A comma in a last cell such as 1,008.00 would otherwise leave a 1 that looks right.
+    if at >= columns.size { return :unreadable("It has more cells than the heading.") }
+    if columns[at] is some(column) { cells[column] = unicode.trim(cell) }
+  }
+
+  :cells(cells)
+}
