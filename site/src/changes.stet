@@ -161,13 +161,20 @@ pub fn save_event(edit records: Records, event: Event) {
   claim every other in old records.events { other.id == event.id or records.events.has(other) }
 
   if records.company(event.company) is none { fail Refusal.company_gone }
-  if event.settles_on() < event.date { fail Refusal.settles_early }
-  if event.change is :split(ratio) {
-    if ratio.new_shares == ratio.old_shares { fail Refusal.even_split }
-    if records.events.any(other => repeats_split(other, event)) { fail Refusal.split_that_day }
+  check_event(event)
+  if event.change is :split(_) and records.events.any(other => repeats_split(other, event)) {
+    fail Refusal.split_that_day
   }
 
   put(edit records.events, event, other => other.id == event.id)
+}
+
+// The two `check_` functions refuse values that contradict each other, in a form or a statement.
+pub fn check_event(event: Event) {
+  if event.settles_on() < event.date { fail Refusal.settles_early }
+  if event.change is :split(ratio) and ratio.new_shares == ratio.old_shares {
+    fail Refusal.even_split
+  }
 }
 
 fn repeats_split(other: Event, split: Event) -> Bool {
@@ -202,13 +209,18 @@ pub fn save_slip(edit records: Records, slip: Slip) {
 
   if records.register.has_slip(slip.id) { fail Refusal.slip_filed }
   if records.company(slip.company) is none { fail Refusal.company_gone }
-  if slip.paid_on < slip.qualifying_day { fail Refusal.paid_early }
-  if slip.withheld > slip.gross { fail Refusal.withheld_too_much }
-
-  // A number is kept in one spelling, so that its repeat is noticed.
-  number = unicode.upper(unicode.trim(slip.number))
+  check_slip(slip)
+  number = tidy_number(slip.number)
   put(edit records.slips, Slip { ..slip, number }, other => other.id == slip.id)
 }
+
+pub fn check_slip(slip: Slip) {
+  if slip.paid_on < slip.qualifying_day { fail Refusal.paid_early }
+  if slip.withheld > slip.gross { fail Refusal.withheld_too_much }
+}
+
+// A number is kept in one spelling, so that its repeat is noticed.
+pub fn tidy_number(number: Str) -> Text { unicode.upper(unicode.trim(number)) }
 
 // A number that looks like another of the company's takes its spelling, and so counts as a repeat.
 // This isn't part of `save_slip`, which has to leave saved records as they are when they're read.

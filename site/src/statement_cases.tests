@@ -1,0 +1,27 @@
+// The ticket's files, for the tests of the rules and of the page.
+pub const heading = "type,company,country,date,shares,settled,ratio,slip,paid,gross,withheld"
+
+pub fn file_of(rows: [Text]) -> Text { "{heading}\n{rows.join("\n")}\n" }
+
+pub const rows_of_s: List<Text> = [
+  "purchase,Halden Alpine Rail,Aldmark,2025-05-26,200,,,,,,",
+  "Split,HALDEN ALPINE RAIL,aldmark,2026-06-01,,,2 for 1,,,,",
+  "dividend,Halden Alpine Rail,Aldmark,2026-06-22,1200,,,dv-105,2026-07-01,2880.00,1008.00",
+  "dividend,Halden Alpine Rail,Aldmark,2027-02-01,900,,,A-1,2027-02-10,1000,350",
+  `dividend,"Norn Mills, Ltd",Brevia,2027-01-11,375,,,N-1,2027-01-20,750,195`,
+  `purchase,"Norn Mills, Ltd",Brevia,2026-09-04,100,,,,,,`,
+  `purchase,"Norn Mills, Ltd",Brevia,2026-09-04,100,,,,,,`,
+  `purchase,"Norn Mills, Ltd",Brevia,2026-12-21,50,2026-12-22,,,,,`,
+  `split,"Norn Mills, Ltd",Brevia,2027-01-04,,,3 for 2,,,,`,
+]
+
+pub const faulty_rows: List<Text> = [
+  "purchase,Corbel Marine,Corvane,2027-01-04,10,,,,,,",
+  "purchase,Corbel Marine,Brevia,2027-01-04,10,,,,,,",
+  "",
+  "sale,Corbel Marine,Corvane,04/01/2027,10,,,,,,",
+  `sale,Corbel Marine,Corvane,2027-01-04,"1,000",,,,,,`,
+  "dividend,Corbel Marine,Corvane,2027-02-01,600,,,C-1,2027-02-10,100,100.01",
+  "fee,Corbel Marine,Corvane,2027-01-04,,,,,,,",
+  "split,Corbel Marine,Corvane,2027-01-04,,,1 for 1,,,,",
+]
