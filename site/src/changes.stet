@@ -26,6 +26,7 @@ pub table Refusal   | field: Str   | message: Str {
   claimant_missing  | ""           | "Fill in your name, tax number and account first."
   claim_changed     | ""           | "This claim has changed, or has been filed already. Please check it again."
   filing_gone       | ""           | "That claim is no longer in your records."
+  records_changed   | ""           | "Your records have changed since, so nothing was done."
 }
 
 // The filings are as they were, and so are the slips and companies that they name.
@@ -255,6 +256,38 @@ pub fn remove_slip(edit records: Records, id: Int) {
 
   if records.register.has_slip(id) { fail Refusal.slip_filed }
   records.slips.retain(slip => slip.id != id)
+}
+
+pub data Additions { companies: List<Company>, events: List<Event>, slips: List<Slip> }
+
+pub fn with_additions(take records: Records, added: Additions) -> Records {
+  records.companies.extend(added.companies)
+  records.events.extend(added.events)
+  records.slips.extend(added.slips)
+  records
+}
+
+// `seen` is the records that the customer's preview was worked out from. Against any others, the
+// same statement might add other entries.
+pub fn import_entries(edit records: Records, seen: Records, added: Additions) {
+  claim succeeds == (old records == seen)
+  claim if fails { identical(records, old records) }
+  claim keeps_what_is_filed(old records, records)
+  claim if succeeds {
+    records.companies == old records.companies + added.companies
+      and records.events == old records.events + added.events
+      and records.slips == old records.slips + added.slips
+  }
+
+  claim identical(records, Records {
+    ..old records,
+    companies: records.companies,
+    events: records.events,
+    slips: records.slips,
+  })
+
+  if records != seen { fail Refusal.records_changed }
+  records = with_additions(records, added)
 }
 
 // Takes the claim as the customer saw it, since another tab or midnight may have changed it since.
