@@ -26,7 +26,7 @@ pub table Refusal   | field: Str   | message: Str {
   claimant_missing  | ""           | "Fill in your name, tax number and account first."
   claim_changed     | ""           | "This claim has changed, or has been filed already. Please check it again."
   filing_gone       | ""           | "That claim is no longer in your records."
-  records_changed   | ""           | "Your records have changed since, so nothing was done."
+  records_changed   | ""           | "Your records have changed since the preview, so nothing was imported."
 }
 
 // The filings are as they were, and so are the slips and companies that they name.

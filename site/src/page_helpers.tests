@@ -1,4 +1,4 @@
-import test_tabs { BrowserTab }
+import test_tabs { BrowserTab, css }
 
 // Enters a slip for the example's Halden Alpine Rail, unless another company is named. That holding
 // has been 900 shares since October 2026.
@@ -25,4 +25,17 @@ pub fn add_slip(
 pub fn file_shown_claim(tab: BrowserTab) {
   tab.click("Mark as filed")
   tab.click("Yes, it's sent")
+}
+
+// The tab has to be under Shares or Slips.
+pub fn choose_statement(tab: BrowserTab, content: [u8]) {
+  tab.add_file("statement.csv", "text/csv", content)
+  tab.click("Import a statement")
+  tab.click("Choose a file")
+  tab.type(css("input[type=file]"), "statement.csv")
+}
+
+pub fn import_statement(tab: BrowserTab, content: [u8]) {
+  choose_statement(tab, content)
+  tab.click("Yes, import")
 }

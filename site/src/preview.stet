@@ -1,4 +1,5 @@
 // Works out what importing a statement would add, and what would follow from that.
+import fields
 import time
 import ./changes { Additions, with_additions }
 import ./claims { Claim, draft_claims }
@@ -41,6 +42,7 @@ pub fn Plan.adds_nothing(self) -> Bool { @added.events.is_empty() and @added.sli
 
 // An amount is none if the country has no draft.
 pub data DraftChange { country: Country, before: Money?, after: Money? }
+pub DraftChange is fields.Fields
 
 pub data Outlook { drafts: List<DraftChange>, broken: List<Company>, disagreeing: List<Filing> }
 

@@ -9,6 +9,7 @@ import ./entry_dialog { EditOrRemove, Locked, new_id }
 import ./flags { Flag }
 import ./history { Change, Event, balances, history_of }
 import ./holding_chart { HoldingChart }
+import ./import_dialog { ImportButton }
 import ./layout { Heading, Layout }
 import ./records { Company }
 import ./share_forms { CompanyForm, EventForm, EventKind, kind_of }
@@ -24,6 +25,7 @@ view Shares(edit company: Int = 0) at "/shares" in Layout {
     title="Shares"
     about="Your holding on any day is rebuilt from these purchases, sales and splits."
   >
+    <ImportButton/>
     <button class="primary" on.click={@editing = new_id()}>
       <Icon name={icons.plus}/>"Add a company"
     </button>

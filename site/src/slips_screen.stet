@@ -6,6 +6,7 @@ import extra/data_table { column }
 import ./changes
 import ./entry_dialog { EditOrRemove, Locked, new_id }
 import ./flags { Flag }
+import ./import_dialog { ImportButton }
 import ./layout { Heading, Layout }
 import ./register { Register }
 import ./review { Finding }
@@ -38,6 +39,7 @@ view Slips() at "/slips" in Layout {
     title="Payment slips"
     about="Each slip is checked against your holding. Open one to see the working."
   >
+    <ImportButton/>
     if @has_companies {
       <button class="primary" on.click={@editing = new_id()}>
         <Icon name={icons.plus}/>"Add a slip"

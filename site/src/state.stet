@@ -9,6 +9,7 @@ import ./changes { Refusal }
 import ./claims { Claim, draft_claims }
 import ./example { example_records }
 import ./lookalikes { warnings_for }
+import ./preview { Plan }
 import ./records { Records }
 import ./register { Filing }
 import ./residence { residence_on }
@@ -91,6 +92,16 @@ pub fn change_with_undo(news: Str, make_change: pure fn(edit Records) fails Refu
   before = copy @records
   change(make_change)
   offer_undo(news, before, [])
+}
+
+// Returns false if the newest saved records aren't the plan's, and `records` is then up to date.
+pub fn import_plan(plan: Plan) -> Bool {
+  change(it => changes.import_entries(edit it, plan.before, plan.added)) catch _ {
+    @saved.read_again()
+    return false
+  }
+
+  true
 }
 
 // This is judged on the newest saved records, which may have a filing that this tab hasn't seen.
