@@ -52,7 +52,8 @@ has `type`, `company`, `country` and `date`.
   names each company whose trades wouldn't add up and each filing that wouldn't agree, even if that's
   so already, and neither blocks the import. If nothing is new, there's no yes. If the records have
   changed since it was shown, a yes imports nothing and shows a fresh preview.
-- **Undo** takes back the whole import. If another tab has changed the records since, it's refused.
+- **Undo** takes back the whole import. It's offered until it's dismissed, or until this tab's next
+  change or reload. If another tab has changed the records since, it's refused.
 
 What an import can't tell:
 

@@ -38,6 +38,7 @@ claim never uses Storage.set except [
   state.withdraw,
   state.replace_all,
   state.offer_undo,
+  state.offer_to_undo_import,
 ]
 
 view NotFound(error: CallError) at else in Layout {

@@ -27,6 +27,7 @@ pub table Refusal   | field: Str   | message: Str {
   claim_changed     | ""           | "This claim has changed, or has been filed already. Please check it again."
   filing_gone       | ""           | "That claim is no longer in your records."
   records_changed   | ""           | "Your records have changed since the preview, so nothing was imported."
+  import_built_on   | ""           | "Your records have changed since the import, so it wasn't undone."
 }
 
 // The filings are as they were, and so are the slips and companies that they name.
@@ -288,6 +289,16 @@ pub fn import_entries(edit records: Records, seen: Records, added: Additions) {
 
   if records != seen { fail Refusal.records_changed }
   records = with_additions(records, added)
+}
+
+// A later change may rest on what was imported, as a filing of its slips does.
+pub fn undo_import(edit records: Records, before: Records, added: Additions) {
+  claim succeeds == (old records == with_additions(before, added))
+  claim identical(records, if fails { old records } else { before })
+  claim records.register == old records.register
+
+  if records != with_additions(before, added) { fail Refusal.import_built_on }
+  records = before
 }
 
 // Takes the claim as the customer saw it, since another tab or midnight may have changed it since.

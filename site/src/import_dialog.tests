@@ -1,4 +1,7 @@
-import test_tabs { BrowserTab, css, open_tab, role }
+import json
+import test_tabs { BrowserTab, css, open_tab, role, wait }
+import ./example { example_records }
+import ./helpers { day }
 import ./page_helpers { add_slip, choose_statement, file_shown_claim, import_statement }
 import ./statement_cases { faulty_rows, file_of, heading, rows_of_s }
 
@@ -217,4 +220,80 @@ test "two tabs that preview one statement import it once" {
   once = other.stored(:unsent, "records")
   tab.click("Yes, import")
   expect tab.stored(:unsent, "records") == once and tab.texts(counts) == ["0", "0", "0", "9"]
+}
+
+test "Undo takes back the whole import" {
+  tab = open_tab("/shares")
+  import_statement(tab, s)
+  expect tab.is_visible("Norn Mills, Ltd")
+  tab.click("Undo")
+  expect tab.stored(:unsent, "records") == json.encode(example_records(day("2027-03-01")))
+  expect not tab.is_visible("Norn Mills, Ltd")
+}
+
+test "Undo is refused once another tab has filed an imported slip" {
+  (tab, other) = (open_tab("/slips"), open_tab("/slips"))
+  choose_statement(tab, s)
+  add_slip(other, number: "A-1")
+  tab.click("Yes, import")
+  expect tab.texts(counts) == ["3", "1", "1", "4"]
+  tab.click("Yes, import")
+  expect tab.count(css(".row-link", text: "A-1")) == 1
+
+  other.visit("/claims/brevia")
+  wait(1m)
+  file_shown_claim(other)
+  filed = other.stored(:unsent, "records")
+  tab.click("Undo")
+  expect tab.is_visible("Your records have changed since the import, so it wasn't undone.")
+  expect tab.stored(:unsent, "records") == filed and tab.is_visible("N-1")
+  tab.click("Claims")
+  expect tab.texts(css(".filings a")) == ["BRE-2027-001"]
+}
+
+test "Undo erases no change that this tab hasn't heard of" {
+  tab = open_tab("/slips")
+  import_statement(tab, s)
+  changed = tab.stored(:unsent, "records").map(text => text.replace("Marit", "Ada"))
+  tab.store(:unsent, "records", changed, is_heard: false)
+  tab.click("Undo")
+  expect tab.stored(:unsent, "records") == changed
+}
+
+test "only the latest change can be undone" {
+  tab = open_tab("/slips")
+  tab.click("Remove slip DV-403")
+  import_statement(tab, s)
+  expect tab.count(css("button", text: "Undo")) == 1 and tab.is_visible("Statement imported.")
+  tab.click("You")
+  if each(true, false) {
+    tab.type("Full name", "Ada")
+  } else {
+    tab.click("Start over")
+    tab.click("Replace everything")
+  }
+
+  expect not tab.is_visible("Statement imported.")
+}
+
+test "an import that the browser has no room for leaves what was saved, and says so" {
+  tab = open_tab("/slips")
+  add_slip(tab)
+  before = tab.stored(:unsent, "records")
+  tab.set_storage_full(true)
+  import_statement(tab, s)
+  expect tab.is_visible("Your changes couldn't be saved on this device.")
+  expect tab.stored(:unsent, "records") == before
+  tab.reload()
+  expect tab.is_visible("NEW-1") and not tab.is_visible("N-1")
+}
+
+test "the offer to undo isn't printed on a claim" {
+  tab = open_tab("/slips")
+  import_statement(tab, s)
+  tab.click("Claims")
+  tab.click(css(".draft[href='/claims/brevia']"))
+  expect tab.is_visible("Statement imported.")
+  tab.set_printing(true)
+  expect not tab.is_visible("Statement imported.")
 }

@@ -74,6 +74,7 @@ fn save<R: Owned>(make_change: pure fn(edit Records) -> R fails Refusal) -> R {
 
   // Undo puts back all the records, so it mustn't outlive the next change.
   offer_undo.stop()
+  offer_to_undo_import.stop()
   outcome
 }
 
@@ -101,7 +102,19 @@ pub fn import_plan(plan: Plan) -> Bool {
     return false
   }
 
+  offer_to_undo_import(plan)
   true
+}
+
+// An import takes a while to look over, so this offer has no time limit. It outlasts another tab's
+// change, and then says why it's refused.
+action offer_to_undo_import(plan: Plan) {
+  restart if running
+
+  if not await toasts.show_with_button("Statement imported.", "Undo", duration: 0s) { return }
+  @saved.change(it => changes.undo_import(edit it, plan.before, plan.added)) catch refusal {
+    fail calls.invalid(refusal.message)
+  }
 }
 
 // This is judged on the newest saved records, which may have a filing that this tab hasn't seen.
@@ -112,6 +125,7 @@ pub fn replace_all(replacement: Records, given_up: [Filing]) {
     newest
   })
 
+  offer_to_undo_import.stop()
   offer_undo("Your records were replaced.", before, replacement.register.filings)
 }
 
