@@ -1,6 +1,7 @@
 import ./breakdown { Portion, amount_of, breakdown }
 import ./checks { Check, checks_of }
 import ./claims_screen { DraftCards }
+import ./first_few { RestOnRequest, shown_count }
 import ./layout { Layout }
 import ./repeat_warnings { RepeatWarnings }
 import ./review { Finding }
@@ -74,11 +75,15 @@ view Disagreements() {
 }
 
 view Concerns() {
-  if state.findings.all(finding => main_concern(finding, state.findings) is none) { return }
+  var shows_all = false
+  live concerned =
+    state.findings.filter(finding => main_concern(finding, state.findings) is not none)
+
+  if @concerned.is_empty() { return }
   <article class="card stack">
     <h2>"What the checks found"</h2>
     <ul class="list concerns">
-      for finding in state.findings key finding.slip.id {
+      for finding in @concerned[..shown_count(@concerned.size, @shows_all)] key finding.slip.id {
         concern = main_concern(finding, state.findings) else continue
         verdict = verdict_of(finding)
         <li>
@@ -92,6 +97,7 @@ view Concerns() {
         </li>
       }
     </ul>
+    <RestOnRequest total={@concerned.size} nouns="concerns" shows_all={edit @shows_all}/>
   </article>
 }
 

@@ -1,14 +1,17 @@
+import ./first_few { RestOnRequest, shown_count }
 import ./lookalikes { Warning, max_days_apart }
 import ./slips { Slip }
 import ./state
 
 pub view RepeatWarnings(warnings: List<Warning>) {
+  var shows_all = false
+
   if warnings.is_empty() { return }
   <aside class="alert warning screen-only repeat-warnings">
     <div>
       <strong>"A dividend may be claimed twice"</strong>
       <ul>
-        for warning in warnings key warning.slip.id {
+        for warning in warnings[..shown_count(warnings.size, @shows_all)] key warning.slip.id {
           <li>
             <a href="/slips/{warning.slip.id}">"Slip {name_of(warning.slip)}"</a>
             " may repeat "
@@ -21,6 +24,7 @@ pub view RepeatWarnings(warnings: List<Warning>) {
           </li>
         }
       </ul>
+      <RestOnRequest total={warnings.size} nouns="warnings" shows_all={edit @shows_all}/>
       <p>
         "The gross and the tax withheld are the same, and the payment dates are at most {max_days_apart} days apart. "
         "If two slips are for one dividend, remove the extra one before you send its claim."

@@ -65,6 +65,7 @@ test "the overview warns of a slip that has another concern too" {
   tab = with_reissue(shares: "1000")
   tab.click("Overview")
   expect tab.texts(warnings) == [of_a_1, of_a_2]
+  tab.click("Show all concerns")
   expect tab.texts(css(".concerns small")).last()
     == "You held 900 shares on the qualifying day, but the slip says 1,000."
 }
