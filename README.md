@@ -88,8 +88,8 @@ field that lists them by name, and finds one as you type, in place of the tabs.
 - **A drafted slip is warned of** if another slip, drafted or filed to the same country, has the
   same gross and tax withheld, and was paid at most seven days before or after it. The warning names
   the first such slip that was entered, its company, and its reference if it's filed. It's on the
-  slip's page, on the overview and above the draft, and is never printed. The slip's page also shows
-  "Claimed only once" as a caution. It changes no amount or verdict, and doesn't block filing.
+  slip's page, on the overview and above the draft, and the slip's "Claimed only once" is a caution.
+  Neither is ever printed. It changes no amount or verdict, and doesn't block filing.
 - **The warning can't notice** a repeat whose gross or tax differs by even a cent, such as one total
   that's entered again in parts. Nor can it notice one that was paid eight or more days apart, one
   whose company is in another country, or one of a slip that's neither drafted nor filed in these

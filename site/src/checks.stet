@@ -8,13 +8,14 @@ import ./wording { describe_fault, shares }
 
 pub type Outcome = passed | caution | failed
 
-pub data Check { key title: Text, outcome: Outcome, detail: Text }
+pub data Check { key title: Text, outcome: Outcome, detail: Text, is_printed: Bool = true }
 
 fn Check.new(title: Str, outcome: Outcome, detail: Str) -> Check {
   Check { title, outcome, detail }
 }
 
-pub fn checks_of(finding: Finding, findings: [Finding]) -> List<Check> {
+// The overview leaves out `is_warned`, since it has its own list of the warnings.
+pub fn checks_of(finding: Finding, findings: [Finding], is_warned: Bool = false) -> List<Check> {
   source = finding.company.country
   rest: List<Check> = match finding.assessment {
     :blocked(obstacle) => [obstacle_check(obstacle, source)]
@@ -26,12 +27,14 @@ pub fn checks_of(finding: Finding, findings: [Finding]) -> List<Check> {
     ]
   }
 
+  only_once = repeat_check(finding, findings, is_warned)
+
   // A duplicate is set aside before its time limit is looked at.
-  if finding.standing is :repeats(_) { return [repeat_check(finding, findings)] + rest }
-  [repeat_check(finding, findings), time_check(finding)] + rest
+  if finding.standing is :repeats(_) { return [only_once] + rest }
+  [only_once, time_check(finding)] + rest
 }
 
-fn repeat_check(finding: Finding, findings: [Finding]) -> Check {
+fn repeat_check(finding: Finding, findings: [Finding], is_warned: Bool) -> Check {
   title = "Claimed only once"
   match finding.standing {
     :filed(_) => Check(title, :passed, "It's in a filed claim, and can't go in another.")
@@ -40,6 +43,12 @@ fn repeat_check(finding: Finding, findings: [Finding]) -> Check {
       :failed,
       "It shares a number or a date with slip {first.number}, which {fate_of(first, findings)}",
     )
+    _ if is_warned => Check {
+      title,
+      outcome: :caution,
+      detail: "It may repeat another slip that's being claimed, or has been.",
+      is_printed: false,  // No printout has the warning.
+    }
     else => Check(title, :passed, "No earlier slip or filed claim has this payment.")
   }
 }

@@ -127,3 +127,16 @@ test "a warning goes when another tab removes its slip or its company" {
   tab.click("Remove {entry}")
   expect other.count(css(".repeat-warnings")) == 0 and other.is_visible("What the checks found")
 }
+
+test "a warned slip's page has a caution in place of a pass, and keeps its verdict" {
+  (paid_on, outcome) = each(("2027-02-17", "caution"), ("2027-02-18", "passed"))
+  tab = with_reissue(paid_on: paid_on)
+  tab.click("A-2")
+  expect tab.texts(css(".check-{outcome} strong")).has("Claimed only once")
+  expect tab.count(css(".check-caution")) == tab.count(warnings)
+  expect tab.texts(css(".verdict")) == ["Ready"]
+
+  // The overview's concerns are still just the example's.
+  tab.click("Overview")
+  expect tab.count(css(".concerns li")) == 5 and not tab.is_visible("Show all concerns")
+}

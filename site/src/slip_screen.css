@@ -5,6 +5,7 @@
 .check-passed .mark { color: var(--eligible); }
 .check-caution .mark { color: var(--too-recent); }
 .check-failed .mark { color: var(--unsupported); }
+@media print { .checks li.screen-only { display: none; } }
 
 .working { display: flex; flex-direction: column; gap: 0.5rem; margin: 0; font-variant-numeric: tabular-nums; }
 .working div { display: flex; justify-content: space-between; align-items: baseline; gap: 1rem; }

@@ -32,6 +32,7 @@ view SlipScreen(id: Int) at "/slips/{id}" in Layout {
 view SlipReport(finding: Finding) {
   var is_editing = false
   (slip, company, verdict) = (finding.slip, finding.company, verdict_of(finding))
+  warnings = state.warnings.filter(warning => warning.slip.id == slip.id)
 
   <Heading
     title="Slip {slip.number}"
@@ -42,14 +43,16 @@ view SlipReport(finding: Finding) {
       <button on.click={@is_editing = true}><Icon name={icons.pencil}/>"Edit"</button>
     }
   </Heading>
-  <RepeatWarnings warnings={state.warnings.filter(warning => warning.slip.id == slip.id)}/>
+  <RepeatWarnings warnings={warnings}/>
   <div class="columns">
     <article class="card stack">
       <header class="card-top">
         <h2>"Checks"</h2><span class="badge verdict {verdict.tone}">{verdict.label}</span>
       </header>
       <ul class="checks">
-        for step in checks_of(finding, state.findings) { <CheckItem step={step}/> }
+        for step in checks_of(finding, state.findings, is_warned: not warnings.is_empty()) {
+          <CheckItem step={step}/>
+        }
       </ul>
     </article>
     if finding.assessment is :worked_out(line) {
@@ -73,7 +76,7 @@ view SlipReport(finding: Finding) {
 }
 
 view CheckItem(step: Check) {
-  <li class="check-{step.outcome.name}">
+  <li class="check-{step.outcome.name}" class.screen-only={not step.is_printed}>
     <span class="mark" role="img" aria-label={step.outcome.name}>
       match step.outcome {
         :passed => <Icon name={icons.circle_check}/>
