@@ -25,6 +25,7 @@ main > header { margin-top: 0.5rem; }
 .columns > .card { align-content: start; }
 
 dialog.entry { width: 34rem; }
+#companies { flex-wrap: wrap; row-gap: 0; }
 .entry-buttons { display: inline-flex; }
 .locked { display: inline-flex; padding: 0.4rem; }
 .fields { display: grid; grid-template-columns: repeat(auto-fit, minmax(12rem, 1fr)); gap: 1rem; align-items: start; }

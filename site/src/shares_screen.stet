@@ -5,6 +5,7 @@ import time
 import extra/data_table { column }
 import widgets/tabs
 import ./changes
+import ./company_finder { CompanyFinder }
 import ./entry_dialog { EditOrRemove, Locked, new_id }
 import ./flags { Flag }
 import ./history { Change, Event, balances, history_of }
@@ -15,6 +16,8 @@ import ./records { Company }
 import ./share_forms { CompanyForm, EventForm, EventKind, kind_of }
 import ./state
 import ./wording { describe_fault }
+
+const max_tabs = 5
 
 view Shares(edit company: Int = 0) at "/shares" in Layout {
   var editing: Int? = none
@@ -30,7 +33,10 @@ view Shares(edit company: Int = 0) at "/shares" in Layout {
       <Icon name={icons.plus}/>"Add a company"
     </button>
   </Heading>
-  if @shown is some(shown) {
+  if @shown is some(shown) and @companies.size > max_tabs {
+    <CompanyFinder companies={@companies} on.pick={@company = value.id}/>
+    <CompanyCard key={shown.id} company={shown} on.change={@editing = shown.id}/>
+  } else if @shown is some(shown) {
     <tabs.Tabs
       id="companies"
       aria-label="Companies"

@@ -25,3 +25,22 @@ pub const faulty_rows: List<Text> = [
   "fee,Corbel Marine,Corvane,2027-01-04,,,,,,,",
   "split,Corbel Marine,Corvane,2027-01-04,,,1 for 1,,,,",
 ]
+
+// Each company is bought monthly for five years, and pays 1.00 a share each quarter.
+pub fn five_years_of(companies: Int) -> List<Text> {
+  var rows = List<Text>()
+  for company in 1..=companies {
+    for bought in 1..=60 {
+      month = "{2022 + (bought - 1) / 12}-{((bought - 1) % 12 + 1).zero_pad(2)}"
+      rows.push("purchase,C{company},Aldmark,{month}-01,10,,,,,,")
+      if bought % 3 != 0 { continue }
+      (shares, cents) = (10 * bought, 350 * bought)
+      withheld = "{cents / 100}.{(cents % 100).zero_pad(2)}"
+      rows.push(
+        "dividend,C{company},Aldmark,{month}-15,{shares},,,{month},{month}-25,{shares},{withheld}"
+      )
+    }
+  }
+
+  rows
+}

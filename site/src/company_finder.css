@@ -1,0 +1,1 @@
+.finder { max-width: 26rem; }
