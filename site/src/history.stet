@@ -170,12 +170,43 @@ pub fn holding_on(history: [Event], day: Day) -> Holding {
   :known(held)
 }
 
+pub type Tally = counted(held: Int, aged: Int) | broken_at(Event)
+
+// The counts that `holding_on` would give, in one pass and without its lots. It's for callers that
+// ask about many days, since a statement can bring thousands of one company's trades.
+pub fn tally_on(history: [Event], day: Day, cutoff: Int) -> Tally {
+  claim (result is :counted(_, _)) == adds_up(history, day)
+  claim if result is :counted(held, aged) {
+    held == settled_count(history, day) and aged == aged_count(history, day, cutoff)
+  }
+
+  var held = 0, aged = 0
+  for at, event in history {
+    invariant adds_up(history[..at], day) and held == settled_count(history[..at], day)
+    invariant aged == aged_count(history[..at], day, cutoff)
+
+    if event.settles_on() > day { continue }
+    match event.change {
+      :purchase(trade) => {
+        held += trade.shares
+        if trade.settles_on.day_number() <= cutoff { aged += trade.shares }
+      }
+      :sale(trade) => (held, aged) = (held - trade.shares, max(aged - trade.shares, 0))
+      :split(ratio) => (held, aged) = (ratio.apply(held), ratio.apply(aged))
+    }
+
+    if not 0 <= held <= max_shares { return :broken_at(event) }
+  }
+
+  :counted(held, aged)
+}
+
 // Finds an event that breaks the history on `day`, or on any of the `days` before it. A sale that
 // settles ahead of its purchase only breaks it until that purchase settles.
 pub fn fault_within(history: [Event], day: Day, days: Size) -> Event? {
   claim (result is none) == adds_up_since(history, day, day.day_number() - days)
 
-  if holding_on(history, day) is :broken_at(event) { return event }
+  if tally_on(history, day, 0) is :broken_at(event) { return event }
   var checked = day
   for back in 1..=days {
     invariant adds_up_since(history, day, day.day_number() - back + 1)
@@ -184,7 +215,7 @@ pub fn fault_within(history: [Event], day: Day, days: Size) -> Event? {
     date = day.plus_days(-back) else continue
     earlier = Day.of(date) else continue
     if history.any(event => earlier < event.settles_on() <= checked) {
-      if holding_on(history, earlier) is :broken_at(event) { return event }
+      if tally_on(history, earlier, 0) is :broken_at(event) { return event }
       checked = earlier
     } else {
       proof only_settlement_changes_counts(history, earlier, checked)

@@ -1,4 +1,6 @@
 import ./helpers { buy, day, sell, split }
+import ./lots { held_for }
+import ./share_model { Step, Tick, date_of, event_for }
 
 fn lots_on(events: [Event], date: Str) -> List<Text> {
   match holding_on(history_of(events, 1), day(date)) {
@@ -81,4 +83,12 @@ test "a fault is found on the first and last days of a period, and not outside i
   expect fault_within(events, day("2025-02-08"), 30) == events[1]
   expect fault_within(events, day("2025-02-09"), 30) is none
   expect fault_within(events, day("1900-01-01"), 30) is none
+}
+
+test "a tally has the lots' counts, and blames the same event" (steps: [Step; 8], tick: Tick) {
+  (history, date) = (history_of(steps.map(event_for), 1), date_of(tick))
+  expect tally_on(history, date, date.day_number() - 45) == match holding_on(history, date) {
+    :known(held) => Tally.counted(held.sum(shares_in), held_for(held, 45, date))
+    :broken_at(event) => Tally.broken_at(event)
+  }
 }

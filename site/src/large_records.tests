@@ -1,4 +1,5 @@
 import test_tabs { BrowserTab, css, open_tab, role }
+import ./helpers { day }
 import ./page_helpers { choose_statement, import_statement }
 import ./statement_cases { file_of, five_years_of }
 
@@ -58,4 +59,23 @@ test "a file of 5,001 good rows is refused, and one of 5,000 is imported" {
   tab.reload()
   choose_statement(tab, file_of(rows[..5000]))
   expect tab.texts(css(".counts dd")) == ["0", "0", "0", "5,000"]
+}
+
+test "5,000 rows of one company's daily trades don't freeze its chart" {
+  set_time_limit(120s)
+  rows = List.filled_by(5000, at => {
+    date = day("2013-01-01").plus_days(at) else panic("that's a date")
+    match at % 250 {
+      249 => "dividend,C1,Aldmark,{date},10,,,N-{at},{date},100,35"
+      else => if at % 2 == 0 { "purchase,C1,Aldmark,{date},10" } else { "sale,C1,Aldmark,{date},5" }
+    }
+  })
+
+  tab = new_customer()
+  import_statement(tab, file_of(rows))
+  expect tab.texts(css("h2")) == ["C1"] and tab.count(css(".pin")) == 20
+
+  // There are 2,500 purchases and 2,480 sales.
+  tab.click("The chart in figures")
+  expect tab.has_text(css(".stretches li:last-of-type"), ": 12,600 shares, 12,600 held long enough")
 }

@@ -1,8 +1,7 @@
 // Cuts a holding's history into stretches of time, for the chart to draw.
 import time
 import ./dates { Day }
-import ./history { Event, holding_on }
-import ./lots { held_for, shares_in }
+import ./history { Event, tally_on }
 
 // `until` is the day after a stretch's last.
 pub data Stretch { key from: time.Date, until: time.Date, held: Int, old_enough: Int }
@@ -21,13 +20,9 @@ pub fn stretches_of(history: [Event], holding_days: Int, end: time.Date) -> List
   days = turning_days.keys().filter(day => day < end).sorted()
   var stretches = List<Stretch>()
   for at, from in days {
-    :known(held) = holding_on(history, from) else continue
-    stretches.push(Stretch {
-      from,
-      until: days.get(at + 1) else end,
-      held: held.sum(shares_in),
-      old_enough: held_for(held, holding_days, from),
-    })
+    :counted(held, old_enough) =
+      tally_on(history, from, from.day_number() - holding_days) else continue
+    stretches.push(Stretch { from, until: days.get(at + 1) else end, held, old_enough })
   }
 
   stretches.filter(stretch => stretch.held > 0)

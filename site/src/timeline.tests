@@ -1,4 +1,5 @@
 import ./helpers { buy, day, sell, split }
+import ./lots
 
 test "a stretch ends at each settlement, and when shares become old enough" {
   history = [
