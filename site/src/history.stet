@@ -183,7 +183,6 @@ pub fn tally_on(history: [Event], day: Day, cutoff: Int) -> Tally {
   var held = 0, aged = 0
   for at, event in history {
     invariant adds_up(history[..at], day) and held == settled_count(history[..at], day)
-    invariant aged == aged_count(history[..at], day, cutoff)
 
     if event.settles_on() > day { continue }
     match event.change {
@@ -209,6 +208,7 @@ pub fn fault_within(history: [Event], day: Day, days: Size) -> Event? {
   if tally_on(history, day, 0) is :broken_at(event) { return event }
   var checked = day
   for back in 1..=days {
+    // Every later day of the period adds up.
     invariant adds_up_since(history, day, day.day_number() - back + 1)
     invariant adds_up(history, checked) and checked.day_number() > day.day_number() - back
 

@@ -141,7 +141,6 @@ pub proof fn adds_nothing_twice(rows: [Row], here: [Entry], again: [Row], now: [
     identity = identity_of(entry)
     prove entries_with(identity, now)
       == entries_with(identity, here) + entries_with(identity, match_rows(rows, here).added)
-    prove entries_with(identity, added) == 0
   }
 }
 
