@@ -64,6 +64,7 @@ What an import can't tell:
 - **A trade with another date or number of shares is another trade,** so one purchase that a second
   statement gives in parts is added again. So is an entry that you've since removed, or whose
   company you've renamed.
+- **If older records have two companies whose names look the same,** rows go to the first of them.
 - **A dividend under another slip number is added.** It's then a duplicate or is warned of, just as
   if it had been typed.
 
@@ -72,6 +73,10 @@ What an import can't tell:
 The overview and a draft's screen show the first five warnings, with their total and a button for
 the rest. The overview does the same for its concerns. With more than five companies, Shares has a
 field that lists them by name, and finds one as you type, in place of the tabs.
+
+A statement of 5,000 rows usually takes under a second to preview, and less to import. The slow case
+is one company with thousands of both trades and slips. With 2,500 of each, the preview took 16
+seconds, and working out the claims took 8 more at each reload or change.
 
 ## Guarding against a second claim
 
@@ -149,6 +154,8 @@ the ones that `review` and `draft_claims` give the page. The files are in site/s
 | **A claim's schedule has each line's figures,** and its refunds add up to the claim's. The day to send it by is its earliest deadline. | The company's name, the rows' order and the spreadsheet's text are only tested. | schedule, claims |
 | **No edit or removal of an entry changes a filing,** or the slips and companies that it locks. That's proved of each handler's change, and no handler can save by another way. | Filing, withdrawing, replacing the records and Undo have their own ways to save, and their own rules. | changes, state, app |
 | **Opening a backup never forgets a filing.** The records are replaced exactly when each filing is in the replacement as it was sent, or has been given up. Only starting over or loading the example gives one up, after a yes to a question about it. | The words of the question and of a refusal are only tested, and so is which filings Undo gives up. | changes, app |
+| **An import adds exactly its plan's entries, or nothing,** after those that are there, and changes no entry or filing. It succeeds exactly when the records are still those that the plan was made from. Its Undo gives those back, and succeeds exactly when the records are as the import left them. | That the preview shows that plan and waits for a yes is only tested. So is that the new entries have ids of their own, and are what the forms would have made. | changes |
+| **Just the entries that the records lack are added,** and each is one of the rows. Of the trades that match each other, the records end up with as many as they had or as the rows have, whichever is more. A split or a dividend is added once if nothing matches it, and otherwise not at all. So the same rows add nothing a second time. | Reading the file, finding each row's company, and handing the matching all the entries are only tested, so a whole second import is too. So are which of several matching rows is added, their order, and which rows are said to differ. | matching |
 | **The page gets a yes first** whenever it files a claim, withdraws one, or replaces the records by a backup, the example or nothing. | What the question says is only tested. Claims about a page are experimental in Stet. | app |
 
 **Checked at run time.** Saved records and backups are checked each time that they're read, and
@@ -158,15 +165,17 @@ has gone or changed country. A filed line's figures aren't worked out again.
 
 **Only tested.** No proof says that the page never panics. Nor does one cover today's date, the
 saving of the records, which filings no longer agree, or anything on the screen: the forms,
-verdicts, overview, charts, printout, spreadsheet, Undo, downloads and use from two tabs. The page
-tests compare what's shown with figures that were worked out by hand. Two plain models check the
-rules on generated input: share_model.tests follows a holding share by share, and
+verdicts, overview, charts, printout, spreadsheet, an import's preview, Undo, downloads and use from
+two tabs. The page tests compare what's shown with figures that were worked out by hand. Three plain
+models check the rules on generated input: share_model.tests follows a holding share by share,
 customer_model.tests follows a customer through duplicates, warnings, moves, deadlines, filings and
-withdrawals.
+withdrawals, and import_model.tests types in each statement's new rows and expects the same records
+and claims as its import gives.
 
 ## Stet's parts
 
-It uses the look, data_table for every table, dialog, toasts, tabs, tooltips, uploads and icons.
-It leaves out combobox and menus, since its lists are short enough for a plain select and a row has
-only two buttons. It leaves out extra/undo, since a history of every change would let Undo take back
-a filing unnoticed. There's no part for charts, so those are written here.
+It uses the look, data_table for every table, dialog, toasts, tabs, tooltips, uploads, icons, and
+combobox to find a company. Its forms keep a plain select, which suits some dozens of companies. It
+leaves out menus, since a row has only two buttons. It leaves out extra/undo, since a history of
+every change would let Undo take back a filing unnoticed. There's no part for charts, so those are
+written here.
