@@ -19,6 +19,26 @@ stay in your browser, and **You** can save or open a backup.
     stet prove
     stet release        # writes site/dist, for a host that answers unknown paths with index.html
 
+## Slips from several accounts
+
+A slip may name its **custody account,** in free text. Accounts are compared as slip numbers are,
+and one that looks blank is none. Trades and splits have no account, and neither have the slips of
+records that were saved before there were accounts.
+
+- **Two slips of one company are one payment** if they have the same slip number. So are two that
+  share a qualifying day or a payment date, unless both name an account and the accounts differ.
+  The filed one counts, or else the first entered. A slip that matches a duplicate is a duplicate
+  too, until that one is corrected or removed.
+- **The accounts share one holding.** Together, a company's claimed slips of one qualifying day never
+  have more eligible shares than had been held long enough on that day. Filed slips keep theirs, and
+  the others take what's left in the order that they were entered. So with 900 shares, two slips for
+  600 are claimed for 600 and 300, and the schedule says why. A slip that isn't claimed takes none.
+- **The page can't tell which account held which shares,** so recent shares count against the slip
+  that was entered last. Slips with different qualifying days are each checked against the whole
+  holding of their own day, even if they were paid together.
+- **The account is shown** on the slip's page, under Slips, in a warning, in the printed schedule and
+  in its spreadsheet's last column. A filed slip's account is locked with the rest of it.
+
 ## Importing a statement
 
 A statement is comma-separated UTF-8, as a spreadsheet saves it, and the page has a sample to
@@ -29,13 +49,13 @@ has `type`, `company`, `country` and `date`.
 |-|-|
 | `purchase` or `sale` | `shares`, and `settled`, which if blank or missing is the market's usual day |
 | `split` | `ratio`, as in `3 for 2` (new for old) |
-| `dividend` | `slip`, `shares`, `paid`, `gross` and `withheld`. Its `date` is the qualifying day |
+| `dividend` | `slip`, `shares`, `paid`, `gross` and `withheld`, and may have `account`. Its `date` is the qualifying day |
 
 - **Dates** look like 2027-02-01. **Numbers** are plain digits, and amounts may have a point and one
   or two decimals. No other form is guessed at.
 - **These are ignored:** other columns, cells that a row's type doesn't use, spaces around values,
-  and the case of headings, types and countries. So is a row with nothing in the columns above, which
-  doesn't count toward the 5,000.
+  and the case of headings, types and countries. So is a row with nothing in the columns above, or
+  with only an account, which doesn't count toward the 5,000.
 - **An unknown name makes a new company,** with the spelling and the country of its first row.
 - **One bad row refuses the whole file,** and each is listed with its first fault and its number in a
   spreadsheet. A row is bad if it can't be read, has values that the forms refuse, or gives a country
@@ -47,6 +67,8 @@ has `type`, `company`, `country` and `date`.
   values agree, and otherwise it "differs". Each existing trade matches only one row, exact matches
   first and then in the file's order. A split or a dividend also matches one that an earlier row
   added. The other rows are added in the file's order, and are then like typed entries.
+- **A dividend that names an account** differs if its slip has another or none. A row that names no
+  account is compared by its other values alone.
 - **Nothing changes before a yes to the preview.** That names the new companies, counts what's new
   and what's already here, lists the rows that differ, and shows each draft before and after. It
   names each company whose trades wouldn't add up and each filing that wouldn't agree, even if that's
@@ -92,9 +114,10 @@ seconds, and working out the claims took 8 more at each reload or change.
   away the filings that the backup brought. It never forgets any other.
 - **A drafted slip is warned of** if another slip, drafted or filed to the same country, has the
   same gross and tax withheld, and was paid at most seven days before or after it. The warning names
-  the first such slip that was entered, its company, and its reference if it's filed. It's on the
-  slip's page, on the overview and above the draft, and the slip's "Claimed only once" is a caution.
-  Neither is ever printed. It changes no amount or verdict, and doesn't block filing.
+  the first such slip that was entered, its company, its reference if it's filed, and the account of
+  each slip that has one. It's on the slip's page, on the overview and above the draft, and the
+  slip's "Claimed only once" is a caution. Neither is ever printed. It changes no amount or verdict,
+  and doesn't block filing.
 - **The warning can't notice** a repeat whose gross or tax differs by even a cent, such as one total
   that's entered again in parts. Nor can it notice one that was paid eight or more days apart, one
   whose company is in another country, or one of a slip that's neither drafted nor filed in these
@@ -113,12 +136,10 @@ seconds, and working out the claims took 8 more at each reload or change.
 
 ## Where the brief was silent
 
-- **Two slips are one payment** if they have the same company, and the same slip number, qualifying
-  day or payment date. The filed one counts, or else the first entered. So a special dividend that's
-  paid with an ordinary one, or one dividend paid into two accounts, has to be entered as one total.
-  A slip that matches a duplicate is a duplicate too, until that one is corrected or removed.
-- **Two company names or slip numbers are the same** if they differ only in case, spacing or
-  invisible characters.
+- **A special dividend that's paid with an ordinary one,** into the same account, has to be entered
+  with it as one total, since their slips would be taken for one payment.
+- **Two company names, slip numbers or accounts are the same** if they differ only in case, spacing
+  or invisible characters.
 - **A holding period** runs from a purchase's settlement to the qualifying day. Days after that
   don't count. A sale takes the shares that settled first, of those that had been bought by then.
 - **A trade that settles on its market's usual day** follows a correction of its date or of its
