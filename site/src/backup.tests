@@ -107,6 +107,14 @@ test "a backup from an earlier version gives the same claims" {
     == [(11, 160)]
 }
 
+// The page saved this just before slips had accounts, so don't bring it up to date either.
+const before_accounts: [u8] = embed "samples/before_accounts.json"
+
+test "a backup from before there were accounts has its filing, and slips with no account" {
+  records = read_records(before_accounts.utf8_lossy()) else panic("it wasn't read")
+  expect records == example_with_filing() and records.slips.all(slip => slip.account is none)
+}
+
 test "a backup with one wrong digit is refused, or can be shown" {
   digit_places = List.filled_by(sample.size, at => at).filter(at => sample[at].is_digit())
   var damaged = concat([sample])

@@ -9,7 +9,9 @@ pub fn add_slip(
   qualifying_day: Str = "2027-02-01",
   paid_on: Str = "2027-02-10",
   shares: Str = "900",
+  gross: Str = "1000",
   withheld: Str = "350",
+  account: Str = "",
 ) {
   tab.click("Add a slip")
   tab.type("Paid by", company)
@@ -17,8 +19,9 @@ pub fn add_slip(
   tab.type("Shares on the slip", shares)
   tab.type("Qualifying day (record date)", qualifying_day)
   tab.type("Payment date", paid_on)
-  tab.type("Gross dividend", "1000")
+  tab.type("Gross dividend", gross)
   tab.type("Tax withheld", withheld)
+  if not account.is_empty() { tab.type("Custody account", account) }
   tab.click("Save")
 }
 

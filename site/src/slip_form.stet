@@ -1,3 +1,4 @@
+import ./accounts { account_named }
 import ./changes
 import ./dates { Day }
 import ./entry_dialog { EntryDialog, Field, Filled, SaveOrCancel }
@@ -16,8 +17,9 @@ pub view SlipForm(id: Int, on.close) {
     shares: Quantity,
     gross: Amount,
     withheld: Amount,
+    account: Text,
   ) {
-    slip = Slip { id, company, number, qualifying_day, paid_on, shares, gross, withheld }
+    slip = Slip { id, company, number, qualifying_day, paid_on, shares, gross, withheld, account: account_named(account) }
     state.change(it => changes.save_typed_slip(edit it, slip))
     on.close()
   }
@@ -53,6 +55,8 @@ pub view SlipForm(id: Int, on.close) {
         </Field>
       </div>
       <small class="muted">"Give both amounts as totals, in the company's currency."</small>
+      <Field label="Custody account"><input name="account" value={@saved?.account}/></Field>
+      <small class="muted">"Optional. If each of your accounts gets its own slip, name the account on every one."</small>
       <SaveOrCancel on.cancel={on.close()}/>
     </form>
   </EntryDialog>

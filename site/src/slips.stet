@@ -1,4 +1,5 @@
 import json { Json }
+import ./accounts { Account }
 import ./dates { Day }
 import ./history { Quantity }
 
@@ -18,6 +19,7 @@ pub data Slip is Json {
   shares: Quantity,
   gross: Amount,
   withheld: Amount,
+  account: Account? = none,
 }
 
 // Any one match is enough, so neither a reissued slip nor a mistyped date makes a second payment.

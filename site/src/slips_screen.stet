@@ -22,6 +22,7 @@ data SlipRow {
   company: Text,
   country: Country,
   number: Text,
+  account: Text,
   paid_on: time.Date,
   withheld: Money,
   verdict: Verdict,
@@ -60,7 +61,7 @@ view Slips() at "/slips" in Layout {
 view SlipTable(on.change: Int) {
   live rows = state.findings.map(finding => row_for(finding, state.records.register))
   live columns = [
-    column("number", "Slip"),
+    column("number", "Slip", also_shows: ["account"]),
     column("company", "Company", filter: true),
     column("paid_on", "Paid"),
     column("status", "Status", filter: true),
@@ -81,7 +82,10 @@ view SlipTable(on.change: Int) {
   >
     view cell(row, field) {
       match field {
-        "number" => <a class="row-link" href="/slips/{row.id}">{row.number}</a>
+        "number" => <div>
+          <a class="row-link" href="/slips/{row.id}">{row.number}</a>
+          if not row.account.is_empty() { <small class="account">{row.account}</small> }
+        </div>
         "company" => <span class="flagged"><Flag country={row.country}/>{row.company}</span>
         "paid_on" => "{locale.date(row.paid_on)}"
         "status" => <span class="badge {row.verdict.tone}">{row.status}</span>
@@ -105,6 +109,7 @@ fn row_for(finding: Finding, register: Register) -> SlipRow {
     company: finding.company.name,
     country: finding.company.country,
     number: slip.number,
+    account: slip.account else "",
     paid_on: slip.paid_on,
     withheld: slip.withheld,
     verdict,
