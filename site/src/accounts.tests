@@ -34,3 +34,21 @@ test "an account that looks blank is none" {
   tab.reload()
   expect tab.texts(css("tbody tr > :first-child"))[0] == "N-1" and tab.count(css(".account")) == 0
 }
+
+fn schedule_sheet(tab: BrowserTab) -> List<Text> {
+  tab.click("Schedule as CSV")
+  file = tab.downloads().last() else panic("nothing was downloaded")
+  file.text().lines().map(line => "{line}")
+}
+
+test "an account is in the schedule, and in its spreadsheet's last column as plain text" {
+  (account, cell) = each(("North 1", "North 1"), (`A, "B"`, `"A, ""B"""`), ("=1+1", `"'=1+1"`))
+  tab = open_tab("/slips")
+  add_north(tab, account: account)
+  tab.visit("/claims/aldmark")
+  expect tab.texts(css("tbody tr > :first-child"))[2..]
+    == ["Halden Alpine Rail Slip DV-105", "Halden Alpine Rail Slip N-1 Account {account}"]
+  sheet = schedule_sheet(tab)
+  expect sheet[0].ends_with(",refund,account") and sheet[1].ends_with(",336.00,")
+  expect sheet[4].ends_with(",{cell}")
+}

@@ -65,7 +65,10 @@ view Schedule(rows: List<ScheduleRow>) {
   <data_table.Table table={@table} label="Supporting schedule">
     view cell(row, field) {
       match field {
-        "company" => <div>{row.company}<small>"Slip {row.slip}"</small></div>
+        "company" => <div>
+          {row.company}<small>"Slip {row.slip}"</small>
+          if not row.account.is_empty() { <small class="account">"Account {row.account}"</small> }
+        </div>
         "qualifying_day" => <div>
           {locale.date(row.qualifying_day)}<small>"Paid {locale.date(row.paid_on)}"</small>
         </div>
