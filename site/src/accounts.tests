@@ -1,10 +1,37 @@
 import test_tabs { BrowserTab, css, open_tab }
-import ./page_helpers { add_slip }
+import ./page_helpers { add_slip, file_shown_claim }
 
 with test_tabs
 
 fn add_north(tab: BrowserTab, account: Str = "North 1") {
   add_slip(tab, number: "N-1", shares: "600", gross: "600", withheld: "210", account: account)
+}
+
+fn add_south(tab: BrowserTab) {
+  add_slip(tab, number: "S-1", shares: "300", gross: "300", withheld: "105", account: "South 2")
+}
+
+fn with_both() -> BrowserTab {
+  tab = open_tab("/slips")
+  add_north(tab)
+  add_south(tab)
+  tab
+}
+
+// The verdicts and refunds of the two newest slips, in the order that they were entered.
+fn outcomes(tab: BrowserTab) -> List<Text> {
+  tab.click("Slips")
+  tab.texts(css("tbody tr:nth-of-type(-n+2) > :is(:nth-child(4), :nth-child(6))"))
+}
+
+fn aldmark_draft(tab: BrowserTab) -> List<Text> {
+  tab.click("Claims")
+  tab.texts(css(".draft[href='/claims/aldmark'] :is(.amount, .payments)"))
+}
+
+fn file_aldmark(tab: BrowserTab) {
+  tab.visit("/claims/aldmark")
+  file_shown_claim(tab)
 }
 
 fn change_slip(tab: BrowserTab, number: Str, field: Str, entry: Str) {
@@ -51,4 +78,131 @@ test "an account is in the schedule, and in its spreadsheet's last column as pla
   sheet = schedule_sheet(tab)
   expect sheet[0].ends_with(",refund,account") and sheet[1].ends_with(",336.00,")
   expect sheet[4].ends_with(",{cell}")
+}
+
+test "two accounts' slips for one dividend are both claimed, each on its own line" {
+  set_time_limit(120s)
+  tab = with_both()
+  if each(false, true) { tab.reload() }
+  expect outcomes(tab) == ["Ready", "120.00 ALK", "Ready", "60.00 ALK"]
+  expect tab.texts(css("tbody tr > :first-child"))[..2] == ["N-1 North 1", "S-1 South 2"]
+  for (number, account) in [("N-1", "North 1"), ("S-1", "South 2")] {
+    tab.click(number)
+    expect tab.has_text(css("main"), "Custody account: {account}")
+    tab.back()
+  }
+
+  expect aldmark_draft(tab) == ["1,452.00 ALK", "5 payments"]
+  tab.visit("/claims/aldmark")
+  expect tab.texts(css("tbody strong")) == ["336.00", "360.00", "576.00", "120.00", "60.00"]
+  sheet = schedule_sheet(tab)
+  expect sheet[1].starts_with("DV-101,") and sheet[1].ends_with(",336.00,")
+  expect sheet[4..] == [
+    "N-1,Halden Alpine Rail,2027-02-01,2027-02-10,Fjellund,15,600,900,0,600,ALK,600.00,210.00,120.00,North 1",
+    "S-1,Halden Alpine Rail,2027-02-01,2027-02-10,Fjellund,15,300,900,0,300,ALK,300.00,105.00,60.00,South 2",
+  ]
+
+  tab.set_printing(true)
+  expect tab.is_visible("Account North 1") and tab.is_visible("Account South 2")
+}
+
+test "they're one payment if they have one account or one number, or if either has no account" {
+  (number, field, entry) = each(
+    ("S-1", "Custody account", " north1"),
+    ("S-1", "Custody account", "   "),
+    ("N-1", "Custody account", ""),
+    ("S-1", "Slip number", "n-1"),
+  )
+  tab = with_both()
+  change_slip(tab, number, field, entry)
+  expect outcomes(tab) == ["Ready", "120.00 ALK", "Duplicate", "–"]
+  expect aldmark_draft(tab) == ["1,392.00 ALK", "4 payments"]
+}
+
+test "accounts are the same just when slip numbers would be" {
+  (one, other, is_same) = each(
+    ("North 1", "north\u{a0}1\u{200b}", true),
+    ("North 1", "ＮORTH1", true),
+    ("Yapı 1", "YAPI 1", true),
+    ("North 1", "North 01", false),
+    ("North 1", "North-1", false),
+    ("North 1", "Nörth 1", false),
+  )
+  (some(a), some(b)) = (account_named(one), account_named(other)) else panic("neither is blank")
+  expect is_same_account(a, b) == is_same
+}
+
+test "another account's slip is claimed after the first is filed, whose account is then locked" {
+  tab = open_tab("/slips")
+  add_north(tab)
+  file_aldmark(tab)
+  tab.click("Slips")
+  add_south(tab)
+  expect not tab.is_visible("Edit slip N-1")
+  tab.click("N-1")
+  expect not tab.is_visible("Edit")
+  expect aldmark_draft(tab) == ["60.00 ALK", "1 payment"]
+  expect tab.texts(css(".filings li"))
+    == ["ALD-2027-001 Sent to Aldmark on Mar 1, 2027 1,392.00 ALK"]
+
+  tab.click("ALD-2027-001")
+  expect tab.is_visible("Account North 1") and tab.count(css(".alert.warning")) == 0
+  tab.click("Withdraw")
+  tab.click("Withdraw it")
+  expect aldmark_draft(tab) == ["1,452.00 ALK", "5 payments"]
+}
+
+test "a filed slip with no account leaves nothing for an account's slip" {
+  tab = open_tab("/slips")
+  add_north(tab, account: "")
+  file_aldmark(tab)
+  tab.click("Slips")
+  add_south(tab)
+  expect outcomes(tab) == ["Filed", "120.00 ALK", "Duplicate", "–"] and aldmark_draft(tab) == []
+}
+
+test "an account can't be changed in a form that was open when another tab filed its slip" {
+  (tab, other) = (with_both(), open_tab("/"))
+  tab.click("Edit slip N-1")
+  tab.type("Custody account", "West 3")
+  file_aldmark(other)
+  filed = other.stored(:unsent, "records")
+  tab.click("Save")
+  expect tab.is_visible("This slip is in a filed claim, so it can't be changed.")
+  expect tab.stored(:unsent, "records") == filed
+}
+
+fn open_backup(tab: BrowserTab, content: [u8]) {
+  tab.add_file("backup.json", "application/json", content)
+  tab.click("You")
+  tab.click("Open a backup")
+  tab.type(css("input[type=file]"), "backup.json")
+  tab.click("Replace everything")
+}
+
+const before_accounts: [u8] = embed "samples/before_accounts.json"
+
+test "records from before there were accounts open, and a new backup keeps the accounts" {
+  tab = open_tab("/")
+  if each("backup", "saved") == "backup" {
+    open_backup(tab, before_accounts)
+  } else {
+    tab.store(:unsent, "records", before_accounts.utf8_lossy())
+  }
+
+  expect aldmark_draft(tab) == []
+  expect tab.texts(css(".filings li"))
+    == ["ALD-2027-001 Sent to Aldmark on Mar 1, 2027 1,272.00 ALK"]
+  tab.click("Slips")
+  add_north(tab)
+  add_south(tab)
+  tab.click("You")
+  tab.click("Save a backup")
+  tab.click("Start over")
+  tab.click("Replace everything")
+
+  open_backup(tab, tab.downloads()[0].body)
+  expect aldmark_draft(tab) == ["180.00 ALK", "2 payments"]
+  tab.click("Slips")
+  expect tab.texts(css(".account")) == ["North 1", "South 2"]
 }

@@ -1,3 +1,4 @@
+import ./accounts { account_named }
 import ./breakdown { amount_of, breakdown }
 import ./claims { draft_claims }
 import ./example { example_records }
@@ -19,6 +20,16 @@ fn example_with_filing() -> Records {
 
 test "records read back as they were written" {
   expect read_records(json.encode(example_with_filing())) == example_with_filing()
+}
+
+test "any account reads back as it was typed" (name: Text) {
+  records = records_with([Slip { ..june_slip(), account: account_named(name) }])
+  expect read_records(json.encode(records)) == records
+}
+
+test "a backup that was edited to give a slip a blank account isn't read" {
+  text = json.encode(records_with([Slip { ..june_slip(), account: account_named("North 1") }]))
+  expect read_records(text.replace("North 1", each("", " "))) is none
 }
 
 test "slips that the forms would refuse aren't read" {

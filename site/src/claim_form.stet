@@ -58,9 +58,7 @@ view Schedule(rows: List<ScheduleRow>) {
     column("withheld", "Withheld", sortable: false),
     column("refund", "Refund", sortable: false),
   ]
-  live table = data_table.table(rows, row => "{row.company} {row.paid_on}", @columns, Query {
-    page_size: rows.size,
-  })
+  live table = data_table.table(rows, id_of, @columns, Query { page_size: rows.size })
 
   <data_table.Table table={@table} label="Supporting schedule">
     view cell(row, field) {
@@ -80,6 +78,11 @@ view Schedule(rows: List<ScheduleRow>) {
       }
     }
   </data_table.Table>
+}
+
+// A company pays each account once on a day. The name's size says where the name ends.
+fn id_of(row: ScheduleRow) -> Text {
+  "{row.paid_on} {row.company.size} {row.company} {row.account}"
 }
 
 view EligibleShares(row: ScheduleRow) {

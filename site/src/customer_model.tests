@@ -2,6 +2,7 @@
 // plain model. The model has its own copy of the treaties, and calls none of the program's rules.
 import json
 import time
+import ./accounts { account_named }
 import ./assessment { Line }
 import ./backup { read_records }
 import ./changes
@@ -49,6 +50,15 @@ fn is_late(source: Country, paid: time.Date, today: time.Date) -> Bool {
 type CompanyId = Int where 0 <= it <= 2
 type SlipId = Int where 0 <= it <= 5
 
+// Spellings with the same `identity` are one account, and 0 is none.
+table Spelling | text: Str   | identity: Int {
+  blank        | " \u{200b}" | 0
+  north        | "North 1"   | 1
+  north_again  | "north1"    | 1
+  south        | "South 2"   | 2
+  west         | "West 3"    | 3
+}
+
 data Payment {
   id: SlipId,
   company: CompanyId,
@@ -57,6 +67,7 @@ data Payment {
   lag: Lag,
   shares: Few,
   tax: Few,
+  account: Spelling,
 }
 
 fn slip_of(payment: Payment) -> Slip {
@@ -69,6 +80,7 @@ fn slip_of(payment: Payment) -> Slip {
     shares: payment.shares * 3,
     gross: 100.01,
     withheld: Money.units(payment.tax * 900),
+    account: account_named(payment.account.text),
   }
 }
 
@@ -77,6 +89,7 @@ data Sheet { country: Country, rows: List<Figures> }
 
 data Model {
   countries: [Country; 3],
+  has_accounts: Bool,
   moves: Map<Int, Country> = Map(),
   trades: List<(CompanyId, Step)> = [],
   payments: List<Payment> = [],
@@ -84,8 +97,14 @@ data Model {
   today: time.Date = day("2026-01-01"),
 }
 
+fn account_of(slip: Slip) -> Int {
+  Spelling.all.first_where(it => slip.account?.name == "{it.text}")?.identity else 0
+}
+
 fn is_repeat(a: Slip, b: Slip) -> Bool {
   if a.company != b.company { return false }
+  (one, other) = (account_of(a), account_of(b))
+  if one != 0 and other != 0 and one != other { return a.number == b.number }
   a.number == b.number or a.paid_on == b.paid_on or a.qualifying_day == b.qualifying_day
 }
 
@@ -173,6 +192,7 @@ type Turn = before_payment | payment | last_day | too_late
 type Action =
   | enter(Payment)
   | enter_under_all(Payment)
+  | enter_for_accounts(Payment, [(Spelling, Few); 3])
   | remove(SlipId)
   | trade(CompanyId, Step)
   | move(Tick, Country)
@@ -182,7 +202,8 @@ type Action =
 
 fn act(edit records: Records, edit model: Model, action: Action) {
   match action {
-    :enter(payment) => {
+    :enter(drawn) => {
+      payment = if model.has_accounts { drawn } else { Payment { ..drawn, account: :blank } }
       if model.filed_slips().any(slip => slip.id == payment.id) {
         expect changes.save_slip(edit records, slip_of(payment)) fails changes.Refusal.slip_filed
         return
@@ -199,6 +220,15 @@ fn act(edit records: Records, edit model: Model, action: Action) {
         ..payment,
         id: (payment.id + company) % 6,
         company,
+      }))
+    }
+    :enter_for_accounts(payment, parts) => for at, (account, shares) in parts {
+      act(edit records, edit model, :enter(Payment {
+        ..payment,
+        id: (payment.id + at) % 6,
+        number: (payment.number + at) % 6,
+        shares,
+        account,
       }))
     }
     :remove(id) => if model.filed_slips().any(slip => slip.id == id) {
@@ -293,7 +323,7 @@ test "the verdicts, drafts and filings match the model's after every action" (
   payments: [Payment; 4],
   drawn: [Action; 24],
 ) {
-  var model = Model { countries }
+  var model = Model { countries, has_accounts: each(false, true) }
   var records = Records {
     claimant: records_with([]).claimant,
     companies: List.filled_by(3, id => Company {

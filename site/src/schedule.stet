@@ -31,7 +31,7 @@ pub ScheduleRow is csv.Csv, fields.Fields
 spec fn shows(row: ScheduleRow, line: Line, country: Country) -> Bool {
   slip = line.slip
   (row.slip, row.qualifying_day, row.paid_on) == (slip.number, slip.qualifying_day, slip.paid_on)
-    and row.account == (slip.account else "")
+    and row.account == (slip.account?.name else "")
     and row.residence == line.residence.label
     and row.treaty_rate == line.rate
     and (row.shares_on_slip, row.shares_held, row.eligible_shares)
@@ -74,7 +74,7 @@ fn row_for(line: Line, sent: Claim, records: Records) -> ScheduleRow {
     gross: line.slip.gross,
     withheld: line.slip.withheld,
     refund: line.refund,
-    account: line.slip.account else "",
+    account: line.slip.account?.name else "",
   }
 }
 

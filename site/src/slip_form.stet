@@ -1,3 +1,4 @@
+import unicode
 import ./accounts { account_named }
 import ./changes
 import ./dates { Day }
@@ -19,7 +20,18 @@ pub view SlipForm(id: Int, on.close) {
     withheld: Amount,
     account: Text,
   ) {
-    slip = Slip { id, company, number, qualifying_day, paid_on, shares, gross, withheld, account: account_named(account) }
+    slip = Slip {
+      id,
+      company,
+      number,
+      qualifying_day,
+      paid_on,
+      shares,
+      gross,
+      withheld,
+      account: account_named(unicode.trim(account)),
+    }
+
     state.change(it => changes.save_typed_slip(edit it, slip))
     on.close()
   }
@@ -55,8 +67,10 @@ pub view SlipForm(id: Int, on.close) {
         </Field>
       </div>
       <small class="muted">"Give both amounts as totals, in the company's currency."</small>
-      <Field label="Custody account"><input name="account" value={@saved?.account}/></Field>
-      <small class="muted">"Optional. If each of your accounts gets its own slip, name the account on every one."</small>
+      <Field label="Custody account"><input name="account" value={@saved?.account?.name}/></Field>
+      <small class="muted">
+        "Optional. If each of your accounts gets its own slip, name the account on every one."
+      </small>
       <SaveOrCancel on.cancel={on.close()}/>
     </form>
   </EntryDialog>

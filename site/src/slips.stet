@@ -1,7 +1,9 @@
 import json { Json }
-import ./accounts { Account }
+import unicode
+import ./accounts { Account, is_same_account }
 import ./dates { Day }
 import ./history { Quantity }
+import ./names
 
 pub type Money = Decimal(2)
 
@@ -23,9 +25,16 @@ pub data Slip is Json {
 }
 
 // Any one match is enough, so neither a reissued slip nor a mistyped date makes a second payment.
+// But each account is paid on the same dates, so those don't join the slips of two accounts.
 pub fn is_same_payment(a: Slip, b: Slip) -> Bool {
   a.company == b.company
-    and (a.qualifying_day == b.qualifying_day or a.paid_on == b.paid_on or a.number == b.number)
+    and (a.number == b.number
+      or ((a.qualifying_day == b.qualifying_day or a.paid_on == b.paid_on)
+        and not name_two_accounts(a, b)))
+}
+
+fn name_two_accounts(a: Slip, b: Slip) -> Bool {
+  a.account is some(one) and b.account is some(other) and not is_same_account(one, other)
 }
 
 // The claims about duplicates all call `is_same_payment`, so this says what they can rely on.
@@ -33,11 +42,24 @@ pub proof fn knows_a_payment(a: Slip, b: Slip) {
   claim is_same_payment(a, b) == is_same_payment(b, a)
 
   // A repeat is noticed whatever its amounts are.
-  claim if a.company == b.company and a.qualifying_day == b.qualifying_day { is_same_payment(a, b) }
-  claim if a.company == b.company and a.paid_on == b.paid_on { is_same_payment(a, b) }
+  spec may_be_one_account = match (a.account, b.account) {
+    (some(one), some(other)) =>
+      names.key_of(unicode.upper(one.name)) == names.key_of(unicode.upper(other.name))
+    else => true
+  }
+
+  claim if may_be_one_account and a.company == b.company and a.qualifying_day == b.qualifying_day {
+    is_same_payment(a, b)
+  }
+
+  claim if may_be_one_account and a.company == b.company and a.paid_on == b.paid_on {
+    is_same_payment(a, b)
+  }
+
   claim if a.company == b.company and a.number == b.number { is_same_payment(a, b) }
 
-  // Neither another company's dividend nor the next one is taken for a repeat.
+  // Another company's dividend, another account's or the next one isn't taken for a repeat.
+  claim if not may_be_one_account and a.number != b.number { not is_same_payment(a, b) }
   claim if a.company != b.company { not is_same_payment(a, b) }
   claim if a.qualifying_day != b.qualifying_day
       and a.paid_on != b.paid_on

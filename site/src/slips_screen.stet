@@ -109,7 +109,7 @@ fn row_for(finding: Finding, register: Register) -> SlipRow {
     company: finding.company.name,
     country: finding.company.country,
     number: slip.number,
-    account: slip.account else "",
+    account: slip.account?.name else "",
     paid_on: slip.paid_on,
     withheld: slip.withheld,
     verdict,
