@@ -10,18 +10,21 @@ import ./residence { Residence, residence_on }
 import ./slips { Money, Slip }
 import ./treaties { Country, Percent, treaty_rate }
 
-// One line of a claim's schedule. `lots` and `held` are as they were on the qualifying day.
+// One line of a claim's schedule. `lots` and `held` are as they were on the qualifying day, and
+// `taken` is how many of those shares other accounts' slips had claimed.
 pub type Line {
   pub readonly slip: Slip,
   pub readonly residence: Country,
   pub readonly rate: Percent,
   pub readonly lots: List<Lot>,
   pub readonly held: Int,
+  pub readonly taken: Int = 0,
   pub readonly eligible: Int,
   pub readonly refund: Money,
 }
   claim 0 <= @refund <= @slip.withheld
   claim 0 <= @eligible <= @held and @eligible <= @slip.shares
+  claim 0 <= @taken and (@eligible == 0 or @eligible <= @held - @taken)
 
 pub Line is Json
 
@@ -64,10 +67,11 @@ spec fn old_enough(held: [Lot], source: Country, day: Day) -> Int {
   })
 }
 
-// The slip's shares that the trades show were held for the country's whole holding period.
-pub spec fn eligible_count(slip: Slip, source: Country, history: [Event]) -> Int {
+// The slip's shares that the trades show were held for the country's whole holding period, once
+// other accounts' slips have had theirs.
+pub spec fn eligible_count(slip: Slip, source: Country, history: [Event], taken: Int) -> Int {
   day = slip.qualifying_day
-  min(slip.shares, aged_count(history, day, day.day_number() - source.holding_days))
+  min(slip.shares, max(aged_count(history, day, day.day_number() - source.holding_days) - taken, 0))
 }
 
 // The trades add up on the slip's qualifying day, and throughout the holding period before it.
@@ -94,7 +98,7 @@ pub spec fn has_true_holding(line: Line, source: Country, history: [Event]) -> B
   day = line.slip.qualifying_day
   period_adds_up(line.slip, source, history)
     and line.held == settled_count(history, day)
-    and line.eligible == eligible_count(line.slip, source, history)
+    and line.eligible == eligible_count(line.slip, source, history, line.taken)
     and stayed_settled(line, source, history)
     and every cutoff: Int {
       aged_shares(line.lots, cutoff) == aged_count(history, day, cutoff)
@@ -130,13 +134,16 @@ pub fn assess(
   source: Country,
   history: [Event],
   residences: [Residence],
+  taken: Int = 0,
 ) -> Assessment {
+  require taken >= 0
   claim if result is :worked_out(line) {
-    line.slip == slip and has_true_holding(line, source, history)
+    line.slip == slip and line.taken == taken and has_true_holding(line, source, history)
   }
 
   claim if result is :worked_out(line) {
-    line.eligible == min(slip.shares, old_enough(line.lots, source, slip.qualifying_day))
+    line.eligible
+      == min(slip.shares, max(old_enough(line.lots, source, slip.qualifying_day) - taken, 0))
   }
 
   claim if result is :worked_out(line) { has_true_refund(line, source, residences) }
@@ -163,18 +170,22 @@ pub fn assess(
   }
 
   :known(held) = holding_on(history, day) else never
-  eligible = min(slip.shares, held_for(held, source.holding_days, day))
+  eligible = min(slip.shares, max(held_for(held, source.holding_days, day) - taken, 0))
   :worked_out(Line {
     slip,
     residence: home.country,
     rate,
     lots: held,
     held: held.sum(shares_in),
+    taken,
     eligible,
     refund: excess_on(slip, rate, eligible),
   })
 }
 
+// The shares that are left for this slip. A corrected holding may be less than what's been filed.
+pub fn Line.available(self) -> Int { max(@held - @taken, 0) }
+
 // Each of a slip's shares is eligible, or too recent, or not held.
-pub fn Line.too_recent(self) -> Int { min(@slip.shares, @held) - @eligible }
-pub fn Line.not_held(self) -> Int { max(@slip.shares - @held, 0) }
+pub fn Line.too_recent(self) -> Int { min(@slip.shares, @available()) - @eligible }
+pub fn Line.not_held(self) -> Int { max(@slip.shares - @available(), 0) }

@@ -2,7 +2,7 @@
 import locale
 import ./assessment { Line, Obstacle, excess_tax }
 import ./review { Finding }
-import ./slips { Slip }
+import ./slips { Slip, share_a_holding }
 import ./treaties { Country, deadline }
 import ./wording { describe_fault, shares }
 
@@ -21,7 +21,7 @@ pub fn checks_of(finding: Finding, findings: [Finding], is_warned: Bool = false)
     :blocked(obstacle) => [obstacle_check(obstacle, source)]
     :worked_out(line) => [
       treaty_check(line, source),
-      holding_check(line),
+      holding_check(line, findings),
       period_check(line, source),
       tax_check(line, source),
     ]
@@ -99,12 +99,34 @@ fn treaty_check(line: Line, source: Country) -> Check {
   )
 }
 
-fn holding_check(line: Line) -> Check {
+fn holding_check(line: Line, findings: [Finding]) -> Check {
   title = "Settled holding"
   held = "You held {shares(line.held)} on the qualifying day"
+  on_slip = locale.number(line.slip.shares)
+  outcome: Outcome = if line.available() == 0 { :failed } else { :caution }
+  if line.taken > 0 and line.not_held() > 0 {
+    return Check(
+      title,
+      outcome,
+      "{held}, but other accounts' slips claim {locale.number(line.taken)}, and this one says {on_slip}.",
+    )
+  }
+
   if line.held == line.slip.shares { return Check(title, :passed, "{held}, as the slip says.") }
-  outcome: Outcome = if line.held == 0 { :failed } else { :caution }
-  Check(title, outcome, "{held}, but the slip says {locale.number(line.slip.shares)}.")
+  if line.slip.account is not none and line.held == shares_in_all_accounts(line.slip, findings) {
+    return Check(title, :passed, "{held}, as your accounts' slips say between them.")
+  }
+
+  Check(title, outcome, "{held}, but the slip says {on_slip}.")
+}
+
+fn shares_in_all_accounts(slip: Slip, findings: [Finding]) -> Int {
+  slip.shares
+    + findings.sum(it => if share_a_holding(it.slip, slip) and it.standing is not :repeats(_) {
+      Int(it.slip.shares)
+    } else {
+      0
+    })
 }
 
 fn period_check(line: Line, source: Country) -> Check {
@@ -114,12 +136,22 @@ fn period_check(line: Line, source: Country) -> Check {
     return Check(title, :failed, "No shares had been held for {period}.")
   }
 
+  if line.available() == 0 {
+    return Check(title, :failed, "No shares are left for this slip.")
+  }
+
   if line.too_recent() == 0 {
     return Check(title, :passed, "{shares(line.eligible)} had been held for {period}.")
   }
 
   outcome: Outcome = if line.eligible == 0 { :failed } else { :caution }
-  Check(title, outcome, "{shares(line.too_recent())} had been held for less than {period}.")
+  older = if line.taken > 0 {
+    " Other accounts' slips claim {shares(line.taken)} ahead of this one."
+  } else {
+    ""
+  }
+
+  Check(title, outcome, "{shares(line.too_recent())} had been held for less than {period}.{older}")
 }
 
 fn tax_check(line: Line, source: Country) -> Check {

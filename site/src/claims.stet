@@ -3,7 +3,9 @@ import json { Json }
 import time
 import ./assessment { Line }
 import ./records { Records }
-import ./review { Finding, cents_due, each_payment_is_open_once, is_backed_by, is_open, review }
+import ./review {
+  Finding, cents_due, each_payment_is_open_once, is_backed_by, is_open, review, shares_taken,
+}
 import ./slips { Money, Slip, is_same_payment }
 import ./treaties { Country, deadline }
 
@@ -58,7 +60,8 @@ pub fn draft_claims(records: Records, today: time.Date) -> List<Claim> {
   // Nothing that can be claimed is left out.
   claim every finding in review(records, today) { is_gathered(finding, result) }
   claim every at in 0..records.slips.size {
-    if is_open(records, at, today) and cents_due(records, records.slips[at]) > 0 {
+    taken = shares_taken(records.slips[at], records.register, review(records, today)[..at])
+    if is_open(records, at, today) and cents_due(records, records.slips[at], taken) > 0 {
       is_claimed(records.slips[at], result)
     }
   }

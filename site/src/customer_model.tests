@@ -13,7 +13,7 @@ import ./history { Event }
 import ./lookalikes { warnings_for }
 import ./records { Company, Records }
 import ./residence { Residence }
-import ./review { review }
+import ./review { review, still_agrees }
 import ./share_model { Few, Lag, Step, Tick, date_of, event_for, shares_after_period }
 import ./slips { Money, Slip }
 import ./treaties { Country, deadline, treaty_rate }
@@ -112,7 +112,7 @@ fn Model.filed_slips(self) -> List<Slip> {
   @filed.flat_map(sheet => sheet.rows.map(row => row.slip))
 }
 
-fn Model.judge(self, at: Int) -> (Verdict, Figures?) {
+fn Model.judge(self, at: Int, drafted: [Figures]) -> (Verdict, Figures?) {
   payment = @payments[at]
   (slip, source) = (slip_of(payment), @countries[payment.company])
   if @filed_slips().has(slip) { return (:filed, none) }
@@ -134,8 +134,19 @@ fn Model.judge(self, at: Int) -> (Verdict, Figures?) {
   steps = @trades.filter(trade => trade.0 == payment.company).map(trade => trade.1)
   period = holding_ticks[Int(source)]
   shares = shares_after_period(steps, payment.tick, period) else return (:broken_history, none)
-  if shares.is_empty() { return (:not_held, none) }
-  aged = shares.count(settled => settled + period <= payment.tick)
+
+  // Each share is claimed once for a day, and the other accounts' slips have had the oldest.
+  var left = shares.sorted()
+  for row in @filed.flat_map(sheet => sheet.rows) + drafted {
+    if (row.slip.company, row.slip.qualifying_day) != (slip.company, slip.qualifying_day) {
+      continue
+    }
+
+    left.remove_range(0, min(row.eligible, left.size))
+  }
+
+  if left.is_empty() { return (:not_held, none) }
+  aged = left.count(settled => settled + period <= payment.tick)
   if aged == 0 { return (:too_recent, none) }
 
   eligible = min(aged, slip.shares)
@@ -145,8 +156,19 @@ fn Model.judge(self, at: Int) -> (Verdict, Figures?) {
   (verdict, Figures { slip, residence, rate, held: shares.size, eligible, cents })
 }
 
+fn Model.judge_all(self) -> (List<Verdict>, List<Figures>) {
+  var verdicts = List<Verdict>(), drafted = List<Figures>()
+  for at in 0..@payments.size {
+    (verdict, figures) = @judge(at, drafted)
+    verdicts.push(verdict)
+    if figures is some(row) { drafted.push(row) }
+  }
+
+  (verdicts, drafted)
+}
+
 fn Model.drafts(self) -> List<Sheet> {
-  rows = List.filled_by(@payments.size, at => @judge(at).1).filter_map(row => row)
+  rows = @judge_all().1
   Country.all
     .map(country => Sheet {
       country,
@@ -259,7 +281,9 @@ fn act(edit records: Records, edit model: Model, action: Action) {
       country = model.countries[company]
       draft =
         draft_claims(records, model.today).first_where(it => it.country == country) else return
-      _ = changes.file_claim(edit records, draft, model.today)
+      number = changes.file_claim(edit records, draft, model.today)
+      filing = records.register.filing(number) else panic("it was just filed")
+      expect still_agrees(filing, review(records, model.today))
       model.filed += model.drafts().filter(sheet => sheet.country == country)
     }
     :withdraw(at) => if at < model.filed.size {
@@ -339,8 +363,7 @@ test "the verdicts, drafts and filings match the model's after every action" (
     + payments.map(payment => Action.enter(payment))
   for action in opening + drawn.map(action => action) {
     act(edit records, edit model, action)
-    expect review(records, model.today).map(verdict_of)
-      == List.filled_by(model.payments.size, at => model.judge(at).0)
+    expect review(records, model.today).map(verdict_of) == model.judge_all().0
     expect draft_claims(records, model.today).map(sheet_of) == model.drafts()
     expect records.register.filings.map(filing => sheet_of(filing.sent)) == model.filed
     expect has_true_words_for_duplicates(records, model)

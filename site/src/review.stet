@@ -6,9 +6,9 @@ import ./assessment {
 }
 import ./history { history_of, settled_count }
 import ./records { Company, Records }
-import ./register { Filing }
+import ./register { Filing, Register }
 import ./residence { residence_on }
-import ./slips { Slip, is_same_payment }
+import ./slips { Slip, is_same_payment, share_a_holding }
 import ./treaties { Country, deadline, treaty_rate }
 
 pub type Standing = open | filed(number: Int) | repeats(Slip) | not_yet_paid | expired
@@ -40,6 +40,26 @@ fn standing_of(records: Records, at: Int, company: Company, today: time.Date) ->
   :open
 }
 
+// Other accounts' slips that are filed, or are drafted and were entered earlier, have first call on
+// the holding. Otherwise each slip could claim all of it.
+pub fn shares_taken(slip: Slip, register: Register, earlier: [Finding]) -> Int {
+  if slip.account is none { return 0 }
+  filed = register.filings.sum(
+    filing => filing.sent.lines.sum(line => if share_a_holding(line.slip, slip) {
+      line.eligible
+    } else {
+      0
+    })
+  )
+  drafted = earlier.sum(finding => if share_a_holding(finding.slip, slip) {
+    finding.claimable()?.eligible else 0
+  } else {
+    0
+  })
+
+  filed + drafted
+}
+
 // The slip's company is in `source`, and each of the line's figures follows from the records.
 pub spec fn is_backed_by(records: Records, source: Country, line: Line) -> Bool {
   history = history_of(records.events, line.slip.company)
@@ -67,13 +87,13 @@ pub spec fn is_open(records: Records, at: Int, today: time.Date) -> Bool {
 }
 
 // What the records say can be reclaimed on a slip, if it's open.
-pub spec fn cents_due(records: Records, slip: Slip) -> Int {
+pub spec fn cents_due(records: Records, slip: Slip, taken: Int) -> Int {
   company = records.company(slip.company) else return 0
   home = residence_on(records.residences, slip.paid_on) else return 0
   rate = treaty_rate(company.country, home.country) else return 0
   history = history_of(records.events, slip.company)
   if not period_adds_up(slip, company.country, history) { return 0 }
-  refund_cents(slip, rate, eligible_count(slip, company.country, history))
+  refund_cents(slip, rate, eligible_count(slip, company.country, history, taken))
 }
 
 // If a slip is set aside, the reason that's given is true.
@@ -124,10 +144,12 @@ pub fn review(records: Records, today: time.Date) -> List<Finding> {
   // No slip is turned down that should pass, and none for a reason that's false.
   claim every i in 0..result.size { (result[i].standing is :open) == is_open(records, i, today) }
   claim every i, finding in result { has_true_standing(records, i, finding, today) }
-  claim every finding in result {
+  claim every i, finding in result {
+    taken = shares_taken(finding.slip, records.register, result[..i])
     match finding.assessment {
-      :worked_out(line) => line.refund.units == cents_due(records, finding.slip)
-      :blocked(obstacle) => cents_due(records, finding.slip) == 0
+      :worked_out(line) =>
+        line.taken == taken and line.refund.units == cents_due(records, finding.slip, taken)
+      :blocked(obstacle) => cents_due(records, finding.slip, taken) == 0
         and is_real_obstacle(
           obstacle,
           finding.slip,
@@ -144,11 +166,12 @@ pub fn review(records: Records, today: time.Date) -> List<Finding> {
 
     company = records.company(slip.company) else panic("every slip has a company")
     history = history_of(records.events, slip.company)
+    taken = shares_taken(slip, records.register, findings)
     findings.push(Finding {
       slip,
       company,
       standing: standing_of(records, at, company, today),
-      assessment: assess(slip, company.country, history, records.residences),
+      assessment: assess(slip, company.country, history, records.residences, taken: taken),
     })
   }
 

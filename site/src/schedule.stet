@@ -36,7 +36,7 @@ spec fn shows(row: ScheduleRow, line: Line, country: Country) -> Bool {
     and row.treaty_rate == line.rate
     and (row.shares_on_slip, row.shares_held, row.eligible_shares)
       == (slip.shares, line.held, line.eligible)
-    and row.held_too_briefly + line.eligible == min(slip.shares, line.held)
+    and row.held_too_briefly + line.eligible == min(slip.shares, max(line.held - line.taken, 0))
     and row.currency == country.currency
     and (row.gross, row.withheld, row.refund) == (slip.gross, slip.withheld, line.refund)
 }

@@ -37,6 +37,11 @@ fn name_two_accounts(a: Slip, b: Slip) -> Bool {
   a.account is some(one) and b.account is some(other) and not is_same_account(one, other)
 }
 
+// Trades have no account, so the payments of one qualifying day all rest on the same shares.
+pub fn share_a_holding(a: Slip, b: Slip) -> Bool {
+  a.company == b.company and a.qualifying_day == b.qualifying_day and not is_same_payment(a, b)
+}
+
 // The claims about duplicates all call `is_same_payment`, so this says what they can rely on.
 pub proof fn knows_a_payment(a: Slip, b: Slip) {
   claim is_same_payment(a, b) == is_same_payment(b, a)

@@ -42,12 +42,12 @@ fn verdict_on_line(line: Line) -> Verdict {
     :ready => line.eligible == line.slip.shares
     :in_part => line.eligible < line.slip.shares
     :no_excess => excess_tax(line.slip, line.rate) == 0
-    :too_recent => line.eligible < min(line.held, line.slip.shares)
-    :not_held => line.held < line.slip.shares
+    :too_recent => line.eligible < min(line.available(), line.slip.shares)
+    :not_held => line.available() < line.slip.shares
     else => false
   }
 
-  if line.held == 0 { return :not_held }
+  if line.available() == 0 { return :not_held }
   if line.eligible == 0 { return :too_recent }
   if excess_tax(line.slip, line.rate) == 0 { return :no_excess }
 

@@ -1,0 +1,166 @@
+// Several accounts' slips of one qualifying day can't claim more shares than were held.
+import test_tabs { css, open_tab }
+import ./accounts { account_named }
+import ./changes
+import ./claims { draft_claims }
+import ./helpers { buy, day, june_slip, records_with }
+import ./history { Quantity }
+import ./page_helpers { add_slip, file_shown_claim }
+import ./records { Records }
+import ./review { review, still_agrees }
+import ./slips { Slip }
+import ./verdict { Verdict, verdict_of }
+
+const today = day("2026-03-01")
+
+// The holding is 100 shares.
+fn slip_in(account: Int, shares: Quantity) -> Slip {
+  Slip {
+    ..june_slip(),
+    id: account,
+    number: "N-{account}",
+    shares,
+    account: account_named("Account {account}"),
+  }
+}
+
+fn drafted_shares(records: Records) -> List<Int> {
+  draft_claims(records, today).flat_map(draft => draft.lines.map(line => line.eligible))
+}
+
+fn file(edit records: Records) {
+  draft = draft_claims(records, today)[0]
+  _ = changes.file_claim(edit records, draft, today)
+}
+
+fn agreeing(records: Records) -> List<Bool> {
+  records.register.filings.map(filing => still_agrees(filing, review(records, today)))
+}
+
+test "the slips take the holding in the order that they were entered" {
+  records = records_with([slip_in(1, 60), slip_in(2, 60), slip_in(3, 1)])
+  expect drafted_shares(records) == [60, 40]
+  expect review(records, today).map(verdict_of)
+    == [Verdict.ready, Verdict.in_part, Verdict.not_held]
+}
+
+test "shares that were held too briefly aren't made up for by claiming the older ones twice" {
+  var records = records_with([slip_in(1, 50), slip_in(2, 30), slip_in(3, 20)])
+  records.events = [buy(70, "2020-01-06", "2020-01-08"), buy(30, "2025-05-26", "2025-05-28")]
+  expect drafted_shares(records) == [50, 20]
+  expect review(records, today).map(verdict_of)
+    == [Verdict.ready, Verdict.in_part, Verdict.too_recent]
+}
+
+test "a slip that isn't claimed takes no shares" {
+  idle = each(
+    Slip { ..slip_in(2, 60), withheld: 150 },
+    Slip { ..slip_in(2, 60), paid_on: day("2026-03-02") },
+    Slip { ..slip_in(2, 60), number: "N-1" },
+  )
+  expect drafted_shares(records_with([slip_in(1, 10), idle, slip_in(3, 90)])) == [10, 90]
+}
+
+test "a slip of another qualifying day has that day's whole holding" {
+  other = Slip { ..slip_in(2, 100), qualifying_day: day("2025-06-03") }
+  expect drafted_shares(records_with([slip_in(1, 100), other])) == [100, 100]
+}
+
+test "a filed slip keeps its shares, even from one that was entered before it" {
+  var records = records_with([Slip { ..slip_in(1, 60), withheld: 150 }, slip_in(2, 60)])
+  file(edit records)
+  changes.save_slip(edit records, slip_in(1, 60))
+  expect drafted_shares(records) == [40] and agreeing(records) == [true]
+}
+
+test "filings that share a holding agree, until a correction leaves too few shares for both" {
+  var records = records_with([slip_in(1, 60)])
+  file(edit records)
+  changes.save_slip(edit records, slip_in(2, 60))
+  file(edit records)
+  expect agreeing(records) == [true, true]
+
+  if each("withdraw", "correct") == "withdraw" {
+    first = copy records.register.filings[0]
+    changes.withdraw_claim(edit records, first)
+    expect drafted_shares(records) == [60] and agreeing(records) == [true]
+  } else {
+    records.events = [buy(99, "2020-01-06", "2020-01-08")]
+    changes.save_slip(edit records, slip_in(3, 1))
+    expect drafted_shares(records) == [] and agreeing(records) == [false, false]
+  }
+}
+
+const problems = css(".check-caution p, .check-failed p")
+
+test "slips that add up to the holding raise no concern" with test_tabs {
+  tab = open_tab("/slips")
+  add_slip(tab, number: "N-1", shares: "600", gross: "600", withheld: "210", account: "North 1")
+  tab.click("N-1")
+  expect tab.texts(problems)
+    == ["You held 900 shares on the qualifying day, but the slip says 600."]
+  tab.back()
+  add_slip(tab, number: "S-1", shares: "300", gross: "300", withheld: "105", account: "South 2")
+  tab.click(each("N-1", "S-1"))
+  expect tab.count(problems) == 0
+  expect tab.is_visible(
+    "You held 900 shares on the qualifying day, as your accounts' slips say between them."
+  )
+}
+
+test "a slip that's cut short says why, and so does its schedule" with test_tabs {
+  tab = open_tab("/slips")
+  add_slip(tab, number: "N-1", shares: "700", gross: "700", withheld: "245", account: "North 1")
+  add_slip(tab, number: "S-1", shares: "300", gross: "300", withheld: "105", account: "South 2")
+  tab.click("S-1")
+  expect tab.texts(css(".verdict")) == ["Ready in part"]
+  expect tab.texts(problems) == [
+    "You held 900 shares on the qualifying day, but other accounts' slips claim 700, and this one says 300.",
+  ]
+
+  tab.visit("/claims/aldmark")
+  if each(false, true) { file_shown_claim(tab) }
+  expect tab.texts(css("tbody tr > :nth-child(3)"))[3..]
+    == ["700 of 700 900 held", "200 of 300 900 held 100 claimed on other slips"]
+  expect tab.texts(css(".claimed dd")) == ["1,452.00 ALK"]
+}
+
+test "a whole dividend that's entered again under another account earns nothing" with test_tabs {
+  tab = open_tab("/slips")
+  add_slip(tab, number: "N-1", account: "North 1")
+  if each(false, true) {
+    tab.visit("/claims/aldmark")
+    file_shown_claim(tab)
+    tab.click("Slips")
+  }
+
+  add_slip(tab, number: "S-1", account: "South 2")
+  tab.click("S-1")
+  expect tab.texts(css(".verdict")) == ["Shares not held"]
+  expect tab.texts(problems) == [
+    "You held 900 shares on the qualifying day, but other accounts' slips claim 900, and this one says 900.",
+    "No shares are left for this slip.",
+  ]
+}
+
+test "a slip that's left the recent shares is told who has the older ones" with test_tabs {
+  // On this day, 400 of the 600 shares had been held long enough.
+  tab = open_tab("/slips")
+  for (number, account) in [("N-1", "North 1"), ("S-1", "South 2")] {
+    add_slip(
+      tab,
+      number: number,
+      qualifying_day: "2025-07-01",
+      paid_on: "2025-07-10",
+      shares: "300",
+      account: account,
+    )
+  }
+
+  tab.click("S-1")
+  expect tab.texts(css(".working dd"))[3..] == ["100 of 300", "66.66 ALK"]
+  expect tab.texts(problems) == [
+    "It may repeat another slip that's being claimed, or has been.",
+    "200 shares had been held for less than Aldmark's 45 days. Other accounts' slips claim 300 shares ahead of this one.",
+  ]
+}
