@@ -1,6 +1,6 @@
 import ./first_few { RestOnRequest, shown_count }
 import ./lookalikes { Warning, max_days_apart }
-import ./slips { Slip }
+import ./slips { Slip, share_a_holding }
 import ./state
 
 pub view RepeatWarnings(warnings: List<Warning>) {
@@ -28,6 +28,9 @@ pub view RepeatWarnings(warnings: List<Warning>) {
       <p>
         "The gross and the tax withheld are the same, and the payment dates are at most {max_days_apart} days apart. "
         "If two slips are for one dividend, remove the extra one before you send its claim."
+        if warnings.any(warning => share_a_holding(warning.slip, warning.other)) {
+          " But keep both if each of their accounts really was paid."
+        }
       </p>
     </div>
   </aside>
@@ -35,7 +38,8 @@ pub view RepeatWarnings(warnings: List<Warning>) {
 
 fn name_of(slip: Slip) -> Text {
   company = state.records.company(slip.company) else panic("every slip has a company")
-  "{slip.number} of {company.name}"
+  in_account = slip.account.map(account => " (account {account})") else ""
+  "{slip.number} of {company.name}{in_account}"
 }
 
 fn reference_of(slip: Slip) -> Text? {

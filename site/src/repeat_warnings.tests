@@ -140,3 +140,37 @@ test "a warned slip's page has a caution in place of a pass, and keeps its verdi
   tab.click("Overview")
   expect tab.count(css(".concerns li")) == 5 and not tab.is_visible("Show all concerns")
 }
+
+test "like slips of two accounts are both claimed, and their warnings name the accounts" {
+  tab = open_tab("/slips")
+  for (number, account) in [("N-1", "North 1"), ("S-1", "South 2")] {
+    add_slip(tab, number: number, shares: "450", gross: "450", withheld: "157.50", account: account)
+  }
+
+  north = "N-1 of Halden Alpine Rail (account North 1)"
+  south = "S-1 of Halden Alpine Rail (account South 2)"
+  both = ["Slip {north} may repeat slip {south}.", "Slip {south} may repeat slip {north}."]
+  for at, number in ["N-1", "S-1"] {
+    tab.click(number)
+    expect tab.texts(warnings) == [both[at]] and tab.texts(css(".verdict")) == ["Ready"]
+    expect tab.texts(css(".result dd")) == ["90.00 ALK"]
+    tab.back()
+  }
+
+  tab.click("Overview")
+  expect tab.texts(warnings) == both
+  tab.visit("/claims/aldmark")
+  expect tab.texts(warnings) == both and tab.texts(css(".claimed dd")) == ["1,452.00 ALK"]
+  expect tab.screen().contains("keep both")
+}
+
+test "a warning names the one account that there is" {
+  tab = with_reissue()
+  tab.click("Edit slip A-2")
+  tab.type("Custody account", "South 2")
+  tab.click("Save")
+  tab.click("A-1")
+  expect tab.texts(warnings)
+    == ["Slip A-1 of Halden Alpine Rail may repeat {a_2} (account South 2)."]
+  expect not tab.screen().contains("keep both")
+}
