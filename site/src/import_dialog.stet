@@ -11,13 +11,14 @@ import ./preview { Plan, plan_import }
 import ./sheet { Unusable, max_rows }
 import ./state
 
+// `withheld` stays last, so that a comma in it gives a bad row, and not part of an account.
 const sample = """
-  type,company,country,date,shares,settled,ratio,slip,paid,gross,withheld
-  purchase,"Sample Mills, Ltd",Aldmark,2026-01-05,100,,,,,,
-  purchase,"Sample Mills, Ltd",Aldmark,2026-02-02,50,2026-02-05,,,,,
-  split,"Sample Mills, Ltd",Aldmark,2026-04-01,,,3 for 2,,,,
-  sale,"Sample Mills, Ltd",Aldmark,2026-05-04,25,,,,,,
-  dividend,"Sample Mills, Ltd",Aldmark,2026-06-15,200,,,S-1,2026-06-25,250.00,87.50
+  type,company,country,date,shares,settled,ratio,slip,account,paid,gross,withheld
+  purchase,"Sample Mills, Ltd",Aldmark,2026-01-05,100,,,,,,,
+  purchase,"Sample Mills, Ltd",Aldmark,2026-02-02,50,2026-02-05,,,,,,
+  split,"Sample Mills, Ltd",Aldmark,2026-04-01,,,3 for 2,,,,,
+  sale,"Sample Mills, Ltd",Aldmark,2026-05-04,25,,,,,,,
+  dividend,"Sample Mills, Ltd",Aldmark,2026-06-15,200,,,S-1,Main 1,2026-06-25,250.00,87.50
 
   """
 
@@ -113,7 +114,7 @@ view Format() {
     <li>"A split has a "<b>"ratio"</b>", as in 3 for 2."</li>
     <li>
       "A dividend has "<b>"slip, shares, paid, gross"</b>" and "<b>"withheld"</b>
-      ". Its date is the qualifying day."
+      ", and may have "<b>"account"</b>". Its date is the qualifying day."
     </li>
   </ul>
 }

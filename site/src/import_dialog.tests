@@ -174,11 +174,63 @@ test "the sample can be imported, even into empty records" {
   tab.click("Download a sample")
   tab.click("Cancel")
   choose_statement(tab, tab.downloads()[0].body)
-  expect tab.downloads()[0].text().starts_with("{heading}\n")
+  expect tab.downloads()[0].text().starts_with("{heading.replace("slip", "slip,account")}\n")
   expect tab.texts(counts) == ["3", "1", "1", "0"] and tab.count(cautions) == 0
   expect tab.is_visible("There's no draft claim, before or after.")
   tab.click("Yes, import")
-  expect tab.is_visible("S-1")
+  expect tab.is_visible("S-1") and tab.texts(css(".account")) == ["Main 1"]
+}
+
+const north_row = "dividend,Halden Alpine Rail,Aldmark,2027-02-01,600,N-1,2027-02-10,600,210"
+const south_row = "dividend,Halden Alpine Rail,Aldmark,2027-02-01,300,S-1,2027-02-10,300,105"
+const dividend_heading = "type,company,country,date,shares,slip,paid,gross,withheld"
+const without_accounts = "{dividend_heading}\n{north_row}\n{south_row}\n"
+
+const two_accounts = "{dividend_heading},Account\n{north_row},North 1\n{south_row},South 2\n"
+
+test "two accounts' rows are imported once, and are already here without their accounts too" {
+  tab = open_tab("/slips")
+  choose_statement(tab, two_accounts)
+  expect tab.texts(counts) == ["0", "0", "2", "0"]
+  expect tab.texts(drafts)[0] == "Aldmark 1,272.00 ALK 1,452.00 ALK"
+  tab.click("Yes, import")
+  expect tab.texts(css(".account")) == ["North 1", "South 2"]
+
+  choose_statement(
+    tab,
+    each(two_accounts, without_accounts, two_accounts.replace("South 2", "SOUTH2")),
+  )
+  expect tab.texts(counts) == ["0", "0", "0", "2"] and tab.count(css(".differences")) == 0
+}
+
+test "a row differs if it names an account that its slip lacks, and only then gives the accounts" {
+  (first, second, difference) = each(
+    (
+      two_accounts,
+      two_accounts.replace("South 2", "West 3"),
+      "Account: West 3 in this row, but South 2 is kept.",
+    ),
+    (
+      two_accounts.replace("South 2", ""),
+      two_accounts,
+      "Account: South 2 in this row, but none is kept.",
+    ),
+    (
+      two_accounts,
+      without_accounts.replace(",105", ",104"),
+      "Withheld: 104.00 in this row, but 105.00 is kept.",
+    ),
+    (
+      two_accounts,
+      two_accounts.replace("105,South 2", "104,south2"),
+      "Withheld: 104.00 in this row, but 105.00 is kept.",
+    ),
+  )
+  tab = open_tab("/slips")
+  import_statement(tab, first)
+  choose_statement(tab, second)
+  expect tab.texts(css(".differences li")) == ["Row 3: Halden Alpine Rail, slip S-1. {difference}"]
+  expect tab.texts(counts) == ["0", "0", "0", "1"] and not tab.is_visible("Yes, import")
 }
 
 const stale = "Your records have changed since the preview, so nothing was imported. "

@@ -1,5 +1,6 @@
 // Imports generated statements, beside a plain model that compares rows and types in the new ones.
 import json
+import ./accounts { account_named }
 import ./backup { read_records }
 import ./changes
 import ./claims { draft_claims }
@@ -10,16 +11,25 @@ import ./lots { Ratio }
 import ./preview { plan_import }
 import ./records { Company, Records }
 import ./slips { Money, Slip }
-import ./statement_cases { file_of }
+import ./statement_cases { file_of, heading }
 import ./treaties { Country }
 
 // With so few values, rows often match.
 type Bit = Int where 0 <= it <= 1
+type AccountId = Int where 0 <= it <= 2
 type Kind = purchase | sale | split | dividend
 
 // `size` is a trade's shares or a slip's number, and `detail` stands for the row's other values.
-// `is_shouted` changes only the spelling.
-data Line { kind: Kind, company: Bit, month: Bit, size: Bit, detail: Bit, is_shouted: Bool }
+// `is_shouted` changes only the spelling. Every row has an `account`, where 0 is none.
+data Line {
+  kind: Kind,
+  company: Bit,
+  month: Bit,
+  size: Bit,
+  detail: Bit,
+  account: AccountId,
+  is_shouted: Bool,
+}
 
 // The records begin with the first of these, and without the second.
 const companies: List<(Text, Country)> = [("Alder", :aldmark), ("Norn, Ltd", :brevia)]
@@ -29,6 +39,7 @@ fn Line.date(self, days_later: Int) -> Day { day("2025-0{2 + @month}-0{3 + days_
 
 fn Line.name(self) -> Text { @spell(companies[@company].0) }
 fn Line.number(self) -> Text { @spell("n{@size}") }
+fn Line.account_name(self) -> Text { @spell(["", "North", "South"][@account]) }
 
 fn Line.spell(self, word: Str) -> Text {
   if @is_shouted { "{word.upper_ascii()}\u{200b}" } else { word }
@@ -41,7 +52,7 @@ fn Line.text(self) -> Text {
     :dividend => "10,,,{@number()},{@date(1)},100,{30 + @detail}"
   }
 
-  "{@kind.name},\"{@name()}\",{companies[@company].1.label},{@date(0)},{rest}"
+  "{@account_name()},{@kind.name},\"{@name()}\",{companies[@company].1.label},{@date(0)},{rest}"
 }
 
 fn Line.matches(self, other: Line) -> Bool {
@@ -53,6 +64,7 @@ fn Line.matches(self, other: Line) -> Bool {
 }
 
 fn Line.equals(self, other: Line) -> Bool {
+  if @kind == :dividend and @account != 0 and @account != other.account { return false }
   @matches(other) and @month == other.month and @detail == other.detail
 }
 
@@ -102,6 +114,7 @@ fn type_in(edit records: Records, line: Line) {
         shares: 10,
         gross: 100,
         withheld: Money.units(3000 + 100 * line.detail),
+        account: account_named(line.account_name()),
       })
 
       return
@@ -133,7 +146,7 @@ test "an import is the same as typing in its new rows, and a second one adds not
   today = day("2027-03-01")
   var imported = records_with([]), typed = records_with([]), here = List<Line>()
   for file in files {
-    text = file_of(file.map(line => line.text()))
+    text = "account,{heading}\n{file.map(line => line.text()).join("\n")}"
     fates = List.filled_by(file.size, at => fate_of(file, at, here))
     for at, line in file {
       if fates[at] != :new { continue }

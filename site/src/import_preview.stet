@@ -3,7 +3,7 @@ import locale
 import extra/data_table { column }
 import ./flags { CountryName }
 import ./history { Event }
-import ./matching { Difference }
+import ./matching { Difference, names_another_account }
 import ./preview { DraftChange, Outlook, Plan }
 import ./records { Company }
 import ./slips { Money, Slip }
@@ -79,8 +79,14 @@ fn describe(difference: Difference, companies: Map<Int, Text>) -> Text {
     }
   }
 
+  if (difference.row.entry, difference.kept) is (:slip(given), :slip(slip)) and names_another_account(given, slip) {
+    text.add(" Account: {account_of(given)} in this row, but {account_of(slip)} is kept.")
+  }
+
   text
 }
+
+fn account_of(slip: Slip) -> Text { slip.account?.name else "none" }
 
 fn subject_of(entry: Entry) -> (Int, Text) {
   match entry {
@@ -96,7 +102,7 @@ fn subject_of(entry: Entry) -> (Int, Text) {
   }
 }
 
-// The values in which a row can differ from the entry that it matches.
+// The values in which a row can differ from the entry that it matches, apart from the account.
 fn values_of(entry: Entry) -> List<(Text, Text)> {
   match entry {
     :slip(slip) => [

@@ -1,6 +1,8 @@
 // Statements overlap, so this decides which of their rows are new.
+import ./accounts { is_same_account }
 import ./dates { Day }
 import ./names
+import ./slips { Slip }
 import ./statement { Entry, Row }
 
 // A row matches the entries that have its identity.
@@ -24,15 +26,22 @@ fn identity_of(entry: Entry) -> Identity {
 // Two trades can be alike in every way, but a split or a dividend only happens once.
 fn Identity.can_repeat(self) -> Bool { self is :purchase(_, _, _) | :sale(_, _, _) }
 
-// Whether two entries of one identity have the same other values.
-fn agree(a: Entry, b: Entry) -> Bool {
-  match (a, b) {
+// Whether a row's entry has the same other values as one of its identity that's kept.
+fn agree(kept: Entry, in_row: Entry) -> Bool {
+  match (kept, in_row) {
     (:event(one), :event(other)) => one.change == other.change
     (:slip(one), :slip(other)) => (one.qualifying_day, one.shares, one.paid_on)
         == (other.qualifying_day, other.shares, other.paid_on)
       and (one.gross, one.withheld) == (other.gross, other.withheld)
+      and not names_another_account(other, one)
     else => false
   }
+}
+
+// A row that names no account says nothing about its slip's.
+pub fn names_another_account(in_row: Slip, kept: Slip) -> Bool {
+  named = in_row.account else return false
+  not (kept.account is some(account) and is_same_account(account, named))
 }
 
 pub data Difference { row: Row, kept: Entry }

@@ -16,6 +16,7 @@ pub type Column =
   | paid
   | gross
   | withheld
+  | account
 
 const columns_of_every_row: List<Column> = [:type, :company, :country, :date]
 
@@ -54,7 +55,8 @@ pub fn rows_of(text: Str) -> List<SheetRow> {
       content_of(reader.row, columns)
     }
 
-    if content is :cells(cells) and cells.is_empty() { continue }
+    // A bank may name the account on every line, even one that has no entry.
+    if content is :cells(cells) and cells.all((column, _) => column == :account) { continue }
     if rows.size == max_rows { fail Unusable.too_long }
     rows.push(SheetRow { number, content })
   }

@@ -23,6 +23,10 @@ test "rows are numbered as in a spreadsheet, and blank ones are ignored" {
   expect summary(lines.join(end)) == ["4: type=a", "8: type=b"]
 }
 
+test "a row with only an account is ignored" {
+  expect summary("{heading},Account\n,,,,North 1\na,,,, North 1") == ["3: type=a account=North 1"]
+}
+
 test "a row that can't be read doesn't hide those after it" {
   lines = [heading, `a,5" pipe`, "b,,,,,", `"c"d`, "e,,,1,000", "f", `g,"open`, "h"]
   expect summary(lines.join("\n") + each("", "\n")) == [
@@ -44,6 +48,7 @@ test "a file with no rows is refused" {
 test "a heading is refused if it repeats a column, lacks one or can't be read" {
   (first, reason) = each(
     ("{heading},Gross, gross", "The heading has “gross” more than once."),
+    ("{heading},account,Account", "The heading has “account” more than once."),
     (
       "type,company,shares",
       "The heading lacks “country”, “date”. Are its columns separated by commas?",

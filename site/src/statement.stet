@@ -1,5 +1,6 @@
 // Reads a statement's rows as the entries that the forms would make of them.
 import time
+import ./accounts { account_named }
 import ./changes { Refusal }
 import ./dates { Day }
 import ./history { Change, Event, Quantity, Trade }
@@ -107,6 +108,7 @@ fn Cells.slip(self, id: Int, company: Company, qualifying_day: Day) -> Slip {
     paid_on: @day(:paid),
     gross: @amount(:gross),
     withheld: @amount(:withheld),
+    account: account_named(@texts.get(:account) else ""),
   }
 
   changes.check_slip(slip)
