@@ -2,10 +2,12 @@
 import json { Json }
 import time
 import ./assessment { Line }
+import ./dates { Day }
 import ./records { Records }
 import ./review {
-  Finding, cents_due, each_payment_is_open_once, is_backed_by, is_open, review, shares_taken,
+  Finding, cents_due, each_payment_is_open_once, is_backed_by, is_open, review, claimed_before,
 }
+import ./shared_holding { claimable_on, eligible_on, fit_the_holding, stays_within_the_holding }
 import ./slips { Money, Slip, is_same_payment }
 import ./treaties { Country, deadline }
 
@@ -57,10 +59,18 @@ pub fn draft_claims(records: Records, today: time.Date) -> List<Claim> {
     }
   }
 
+  // However many accounts' slips there are, drafted or filed, no share is claimed twice for a day.
+  claim every draft in result { fit_the_holding(records, draft.country, draft.lines) }
+
+  // A slip with no account has the whole holding to itself.
+  claim every draft in result {
+    every line in draft.lines { line.slip.account is not none or line.taken == 0 }
+  }
+
   // Nothing that can be claimed is left out.
   claim every finding in review(records, today) { is_gathered(finding, result) }
   claim every at in 0..records.slips.size {
-    taken = shares_taken(records.slips[at], records.register, review(records, today)[..at])
+    taken = claimed_before(records.slips[at], records.register, review(records, today)[..at])
     if is_open(records, at, today) and cents_due(records, records.slips[at], taken) > 0 {
       is_claimed(records.slips[at], result)
     }
@@ -87,7 +97,10 @@ pub fn draft_claims(records: Records, today: time.Date) -> List<Claim> {
       if Int(finding.company.country) < at { is_gathered(finding, drafts) }
     }
 
+    invariant every draft in drafts { fit_the_holding(records, draft.country, draft.lines) }
+
     lines = lines_for(findings, country)
+    proof stays_within_the_holding(records, today, findings, country, lines)
     if not lines.is_empty() { drafts.push(Claim { country, lines }) }
   }
 
@@ -107,6 +120,12 @@ fn lines_for(findings: [Finding], country: Country) -> List<Line> {
   }
 
   claim has_no_repeats(result)
+  claim every company: Int {
+    every day: Day {
+      eligible_on(result, company, day) <= claimable_on(findings, company, day)
+    }
+  }
+
   claim every line in result { comes_from(findings, country, line) }
   claim every finding in findings {
     if finding.company.country == country and finding.claimable() is some(line) { result.has(line) }
@@ -115,6 +134,11 @@ fn lines_for(findings: [Finding], country: Country) -> List<Line> {
   var lines = List<Line>()
   for at, finding in findings {
     invariant every line in lines { comes_from(findings[..at], country, line) }
+    invariant every company: Int {
+      every day: Day {
+        eligible_on(lines, company, day) <= claimable_on(findings[..at], company, day)
+      }
+    }
 
     if finding.company.country == country and finding.claimable() is some(line) { lines.push(line) }
   }

@@ -79,7 +79,8 @@ fn describe(difference: Difference, companies: Map<Int, Text>) -> Text {
     }
   }
 
-  if (difference.row.entry, difference.kept) is (:slip(given), :slip(slip)) and names_another_account(given, slip) {
+  if (difference.row.entry, difference.kept) is (:slip(given), :slip(slip))
+      and names_another_account(given, slip) {
     text.add(" Account: {account_of(given)} in this row, but {account_of(slip)} is kept.")
   }
 

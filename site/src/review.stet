@@ -40,9 +40,24 @@ fn standing_of(records: Records, at: Int, company: Company, today: time.Date) ->
   :open
 }
 
+// The eligible shares of the other payments that have this slip's company and qualifying day, if
+// they're filed or are drafted before it.
+pub spec fn claimed_before(slip: Slip, register: Register, earlier: [Finding]) -> Int {
+  register.filings.sum(
+    filing => filing.sent.lines.sum(line => part_of(slip, line.slip, line.eligible))
+  ) + earlier.sum(finding => part_of(slip, finding.slip, finding.claimable()?.eligible else 0))
+}
+
+spec fn part_of(slip: Slip, other: Slip, eligible: Int) -> Int {
+  is_same_day = other.company == slip.company and other.qualifying_day == slip.qualifying_day
+  if is_same_day and not is_same_payment(other, slip) { eligible } else { 0 }
+}
+
 // Other accounts' slips that are filed, or are drafted and were entered earlier, have first call on
 // the holding. Otherwise each slip could claim all of it.
-pub fn shares_taken(slip: Slip, register: Register, earlier: [Finding]) -> Int {
+fn shares_taken(slip: Slip, register: Register, earlier: [Finding]) -> Int {
+  claim result == claimed_before(slip, register, earlier)
+
   if slip.account is none { return 0 }
   filed = register.filings.sum(
     filing => filing.sent.lines.sum(line => if share_a_holding(line.slip, slip) {
@@ -141,11 +156,15 @@ pub fn review(records: Records, today: time.Date) -> List<Finding> {
     }
   }
 
+  claim every finding in result {
+    if finding.slip.account is none and finding.assessment is :worked_out(line) { line.taken == 0 }
+  }
+
   // No slip is turned down that should pass, and none for a reason that's false.
   claim every i in 0..result.size { (result[i].standing is :open) == is_open(records, i, today) }
   claim every i, finding in result { has_true_standing(records, i, finding, today) }
   claim every i, finding in result {
-    taken = shares_taken(finding.slip, records.register, result[..i])
+    taken = claimed_before(finding.slip, records.register, result[..i])
     match finding.assessment {
       :worked_out(line) =>
         line.taken == taken and line.refund.units == cents_due(records, finding.slip, taken)
