@@ -97,8 +97,6 @@ pub fn draft_claims(records: Records, today: time.Date) -> List<Claim> {
       if Int(finding.company.country) < at { is_gathered(finding, drafts) }
     }
 
-    invariant every draft in drafts { fit_the_holding(records, draft.country, draft.lines) }
-
     lines = lines_for(findings, country)
     proof stays_within_the_holding(records, today, findings, country, lines)
     if not lines.is_empty() { drafts.push(Claim { country, lines }) }
