@@ -90,6 +90,7 @@ pub fn match_rows(rows: [Row], here: [Entry]) -> Matches {
   var inexact = List<Row>(), already_here = 0
   for done, row in rows {
     invariant inexact.size + already_here == done
+    invariant every other in inexact { rows.has(other) }
     invariant every other: Identity {
       exact = rows_with(other, rows[..done]) - rows_with(other, inexact)
       0 <= exact
@@ -115,6 +116,10 @@ pub fn match_rows(rows: [Row], here: [Entry]) -> Matches {
   spec after_exact = free
   for done, row in inexact {
     invariant added.size + already_here + differences.size == rows.size - inexact.size + done
+    invariant every entry in added {
+      any other in rows { other.entry == entry }
+    }
+
     invariant every other: Identity {
       (count, had) = (meant_by(other, inexact[..done]), left_in(after_exact, other))
       entries_with(other, added) == max(count - had, 0)
