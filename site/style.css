@@ -18,6 +18,7 @@ h2 { font-family: var(--font-heading); font-size: 1.35rem; }
 
 .flagged { display: inline-flex; align-items: center; gap: 0.5em; vertical-align: top; }
 .account { display: block; max-width: 14rem; color: var(--muted-foreground); white-space: normal; overflow-wrap: anywhere; }
+.custody, .repeat-warnings li { overflow-wrap: anywhere; }
 .small-print { white-space: normal; }
 main > header { margin-top: 0.5rem; }
 

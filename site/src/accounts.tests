@@ -206,3 +206,19 @@ test "records from before there were accounts open, and a new backup keeps the a
   tab.click("Slips")
   expect tab.texts(css(".account")) == ["North 1", "South 2"]
 }
+
+test "a long account fits a phone, wherever it's shown" {
+  set_time_limit(120s)
+  tab = open_tab("/slips")
+  for number in ["N-1", "S-1"] {
+    add_slip(tab, number: number, shares: "450", account: "{"0".repeat(80)}{number}")
+  }
+
+  tab.resize(375, 800)
+  tab.click("N-1")
+  expect not tab.overflows_horizontally(css("html"))
+  for address in ["/", "/slips", "/claims/aldmark"] {
+    tab.visit(address)
+    expect not tab.overflows_horizontally(css("html"))
+  }
+}

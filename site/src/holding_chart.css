@@ -26,7 +26,7 @@ figure { margin: 0; color: var(--muted-foreground); font-size: 0.78rem; }
 .dot { width: 1rem; height: 1rem; border: 2px solid var(--card); border-radius: 50%; background: var(--pin, var(--muted-foreground)); }
 .pin .dot { position: absolute; translate: calc(-50% - 0.5px) -50%; transition: scale 0.15s; }
 .pin .dot:hover { scale: 1.3; }
-.current .dot { box-shadow: 0 0 0 3px var(--pin, var(--muted-foreground)); }
+.current .dot { z-index: 1; box-shadow: 0 0 0 3px var(--pin, var(--muted-foreground)); }
 
 figcaption { display: flex; flex-wrap: wrap; gap: 0.25rem 1.25rem; font-size: inherit; }
 figcaption span { display: flex; align-items: center; gap: 0.4rem; }

@@ -79,3 +79,23 @@ test "5,000 rows of one company's daily trades don't freeze its chart" {
   tab.click("The chart in figures")
   expect tab.has_text(css(".stretches li:last-of-type"), ": 12,600 shares, 12,600 held long enough")
 }
+
+test "5,000 rows with two accounts' slips for each dividend are imported" {
+  set_time_limit(120s)
+  var rows = List<Text>()
+  for company in 1..=200 {
+    rows.push("purchase,C{company},Aldmark,2025-01-06,100")
+    for month in 1..=12 {
+      date = "2026-{month.zero_pad(2)}-15"
+      rows.push("dividend,C{company},Aldmark,{date},70,N-{month},{date},70,24.50,North 1")
+      rows.push("dividend,C{company},Aldmark,{date},40,S-{month},{date},40,14,South 2")
+    }
+  }
+
+  // Each dividend is claimed for 70 shares and 30, at 0.20 a share.
+  tab = new_customer()
+  heading = "type,company,country,date,shares,slip,paid,gross,withheld,account"
+  import_statement(tab, "{heading}\n{rows.join("\n")}")
+  tab.click("Overview")
+  expect tab.texts(css(".draft .amount")) == ["48,000.00 ALK"]
+}

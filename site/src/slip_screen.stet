@@ -33,17 +33,17 @@ view SlipReport(finding: Finding) {
   var is_editing = false
   (slip, company, verdict) = (finding.slip, finding.company, verdict_of(finding))
   warnings = state.warnings.filter(warning => warning.slip.id == slip.id)
-  paid_into = slip.account.map(account => " Custody account: {account}") else ""
 
   <Heading
     title="Slip {slip.number}"
-    about="{company.name} paid this on {locale.date(slip.paid_on)}, to its holders of {locale.date(slip.qualifying_day)}.{paid_into}"
+    about="{company.name} paid this on {locale.date(slip.paid_on)}, to its holders of {locale.date(slip.qualifying_day)}."
   >
     <a class="button ghost" href="/slips">"All slips"</a>
     if verdict != :filed {
       <button on.click={@is_editing = true}><Icon name={icons.pencil}/>"Edit"</button>
     }
   </Heading>
+  if slip.account is some(account) { <p class="custody">"Custody account: "<strong>{account.name}</strong></p> }
   <RepeatWarnings warnings={warnings}/>
   <div class="columns">
     <article class="card stack">
