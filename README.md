@@ -32,7 +32,8 @@ records that were saved before there were accounts.
 - **The accounts share one holding.** Together, a company's claimed slips of one qualifying day never
   have more eligible shares than had been held long enough on that day. Filed slips keep theirs, and
   the others take what's left in the order that they were entered. So with 900 shares, two slips for
-  600 are claimed for 600 and 300, and the schedule says why. A slip that isn't claimed takes none.
+  600 are claimed for 600 and 300, and the second's page and the printed schedule say why. A slip
+  that isn't claimed takes none. If the day's slips add up to the holding, each passes that check.
 - **The page can't tell which account held which shares,** so recent shares count against the slip
   that was entered last. Slips with different qualifying days are each checked against the whole
   holding of their own day, even if they were paid together.
@@ -98,7 +99,8 @@ field that lists them by name, and finds one as you type, in place of the tabs.
 
 A statement of 5,000 rows usually takes under a second to preview, and less to import. The slow case
 is one company with thousands of both trades and slips. With 2,500 of each, the preview took 16
-seconds, and working out the claims took 8 more at each reload or change.
+seconds, and working out the claims took 8 more at each reload or change. Accounts add about a
+second to the import of 5,000 slips, or some five seconds if they're all for one dividend.
 
 ## Guarding against a second claim
 
@@ -125,7 +127,8 @@ seconds, and working out the claims took 8 more at each reload or change.
   of, and that can't be dismissed.
 - **A filing that no longer agrees is flagged** on its own page, on the overview and under Claims.
   That's when a correction of the trades or residences would change a line's residence, eligible
-  shares or refund. The filed copy stays as it was sent.
+  shares or refund, or when a line was cut short by another account's slip that's no longer claimed.
+  The filed copy stays as it was sent.
 - **Printing freezes nothing.** What's filed is the claim on the day that it's marked, so the draft's
   screen says to mark it on the day that it's sent. If a slip or a detail has changed since the
   printout, or a payment has expired, the copy isn't what was posted. A claim that's posted and never
@@ -156,7 +159,8 @@ seconds, and working out the claims took 8 more at each reload or change.
 - **A filed claim** is dated the day that it's marked, is kept as it was then, and locks its slips
   and companies. Later slips start a new claim for that country. Withdrawing it frees its payments.
 - **A claim is in its country's currency.** Only the overview converts, at fixed guide rates.
-- **The spreadsheet** doesn't protect every slip number, so one such as MAR25 may be read as a date.
+- **The spreadsheet** doesn't protect every slip number or account, so one such as MAR25 may be read
+  as a date.
 
 ## The rules that it keeps
 
@@ -165,14 +169,15 @@ the ones that `review` and `draft_claims` give the page. The files are in site/s
 
 | Proved | Where the proof stops | Files |
 |-|-|-|
-| **No payment is claimed twice,** in one claim or in two, whether drafted or filed. One company's slips are one payment exactly when they share a number or either date. A company can't be saved under another's name. | Which names and slip numbers count as the same is only tested. A company that's entered again under a different name is another company, so its slips can only be warned of. | claims, register, slips, changes |
-| **A draft's slip gets a warning exactly when the rule above says,** and it names the first such slip. Warnings are worked out from the finished drafts, so they change no claim. | Where it's shown, its words, and the company and reference that it gives are only tested. | lookalikes |
+| **No payment is claimed twice,** in one claim or in two, whether drafted or filed. One company's slips are one payment exactly when they share a number, or share either date and don't name two different accounts. A company can't be saved under another's name. | Which names, slip numbers and accounts count as the same is only tested. A company that's entered again under a different name is another company, so its slips can only be warned of. A slip that's entered again under another number and account is another payment, so it's only limited by the holding, and warned of. | claims, register, slips, accounts, changes |
+| **A draft's slip gets a warning exactly when the rule above says,** and it names the first such slip. Warnings are worked out from the finished drafts, so they change no claim. | Where it's shown, its words, and the company, accounts and reference that it gives are only tested. | lookalikes |
 | **No refund is more than the tax withheld,** or leaves a country less than its treaty rate. It's exactly the eligible shares' part of the excess, rounded down, at the rate between the company's country and the residence on the day of payment. | The rates, holding periods and time limits are taken from the tables in treaties.stet. Tests compare those with a second copy. | assessment, review, claims |
-| **Eligible shares never exceed the settled holding** on the qualifying day. They're exactly the slip's shares that had been held long enough. Both counts, and the age of every share in a line's lots, agree with plain counts of the trades and splits that use no lots. | The plain counts take the events in the same order as the code. That order is proved too: by date, with a day's splits first and its sales last. | history, assessment, claims |
+| **Eligible shares never exceed the settled holding** on the qualifying day. A line's are exactly the slip's shares that had been held long enough, once the other accounts' filed and earlier drafted slips of that day have had theirs. A slip with no account yields to none. Both counts, and the age of every share in a line's lots, agree with plain counts of the trades and splits that use no lots. | The plain counts take the events in the same order as the code. That order is proved too: by date, with a day's splits first and its sales last. | history, assessment, review, claims |
+| **Several accounts never claim a share twice for one day.** If a draft has a line for a company and a qualifying day, then all its lines for them and all the filed ones have no more eligible shares together than had been held long enough, or than were settled. | A correction of the trades can leave fewer shares than have been filed already. Nothing more is then drafted for that day, but that the filings are flagged is only tested. | claims, shared_holding |
 | **A split changes the count without restarting the holding period.** The shares of any age split by the same ratio, rounded down. Shares that count as held long enough were in the settled holding on each day of the period. | For the days before a split, that last sentence is only tested. | lots, history, assessment |
 | **A slip is claimed exactly when it should be:** it's the first for a payment that isn't filed, it has been paid, its deadline hasn't passed, and the records give it a refund. It's then in its country's one draft. A deadline is the day that the country's time limit gives. If a slip is set aside, the reason is true. | Which of several true reasons is given, its wording, and which trade is blamed for a broken history are only tested. | review, claims, treaties, verdict |
 | **Filing records just the claim that it's given,** and succeeds exactly when that's still a draft and the claimant's details are complete. Withdrawing frees just the filing that it's given, and is refused if that has gone. Saving a slip, a trade or a residence loses no other entry. Removing an entry removes no other, except that a company takes its own trades and slips. A refused change changes nothing. | What counts as complete, and that the page passes the claim or the entry that it showed, are only tested. So are editing your details, and Undo. | changes, register |
-| **A claim's schedule has each line's figures,** and its refunds add up to the claim's. The day to send it by is its earliest deadline. | The company's name, the rows' order and the spreadsheet's text are only tested. | schedule, claims |
+| **A claim's schedule has each line's figures and account,** and its refunds add up to the claim's. The day to send it by is its earliest deadline. | The company's name, the rows' order and the spreadsheet's text are only tested. | schedule, claims |
 | **No edit or removal of an entry changes a filing,** or the slips and companies that it locks. That's proved of each handler's change, and no handler can save by another way. | Filing, withdrawing, replacing the records and Undo have their own ways to save, and their own rules. | changes, state, app |
 | **Opening a backup never forgets a filing.** The records are replaced exactly when each filing is in the replacement as it was sent, or has been given up. Only starting over or loading the example gives one up, after a yes to a question about it. | The words of the question and of a refusal are only tested, and so is which filings Undo gives up. | changes, app |
 | **An import adds exactly its plan's entries, or nothing,** after those that are there, and changes no entry or filing. It succeeds exactly when the records are still those that the plan was made from. Its Undo gives those back, and succeeds exactly when the records are as the import left them. | That the preview shows that plan and waits for a yes is only tested. So is that the new entries have ids of their own, and are what the forms would have made. | changes |
@@ -189,9 +194,9 @@ saving of the records, which filings no longer agree, or anything on the screen:
 verdicts, overview, charts, printout, spreadsheet, an import's preview, Undo, downloads and use from
 two tabs. The page tests compare what's shown with figures that were worked out by hand. Three plain
 models check the rules on generated input: share_model.tests follows a holding share by share,
-customer_model.tests follows a customer through duplicates, warnings, moves, deadlines, filings and
-withdrawals, and import_model.tests types in each statement's new rows and expects the same records
-and claims as its import gives.
+customer_model.tests follows a customer through duplicates, accounts, warnings, moves, deadlines,
+filings and withdrawals, and import_model.tests types in each statement's new rows and expects the
+same records and claims as its import gives.
 
 ## Stet's parts
 
