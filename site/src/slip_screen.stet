@@ -43,7 +43,9 @@ view SlipReport(finding: Finding) {
       <button on.click={@is_editing = true}><Icon name={icons.pencil}/>"Edit"</button>
     }
   </Heading>
-  if slip.account is some(account) { <p class="custody">"Custody account: "<strong>{account.name}</strong></p> }
+  if slip.account is some(account) {
+    <p class="custody">"Custody account: "<strong>{account.name}</strong></p>
+  }
   <RepeatWarnings warnings={warnings}/>
   <div class="columns">
     <article class="card stack">
