@@ -164,24 +164,31 @@ second to the import of 5,000 slips, or some five seconds if they're all for one
 
 ## The rules that it keeps
 
-These are proved for every input, for calls that return. A rule about a claim's lines is proved of
-the ones that `review` and `draft_claims` give the page. The files are in site/src.
+Each rule in the table is proved for every input, as far as its second column says. The files are in
+site/src. Three limits apply to many of them:
+
+- **The page only knows the records that it has.** No proof says that they get saved. If the browser
+  has no room for a filing, a notice says so, and after a reload its payments are offered again. One
+  claim on ten years of weekly purchases in six companies is enough for that (see REVIEWS.md).
+- **A claim's figures are proved while it's a draft.** Once it's filed they stay as they were sent,
+  even if you then correct the trades. That it's then flagged is only tested.
+- **Which spellings count as the same** company name, slip number or account is only tested.
 
 | Proved | Where the proof stops | Files |
 |-|-|-|
-| **No payment is claimed twice,** in one claim or in two, whether drafted or filed. One company's slips are one payment exactly when they share a number, or share either date and don't name two different accounts. A company can't be saved under another's name. | Which names, slip numbers and accounts count as the same is only tested. A company that's entered again under a different name is another company, so its slips can only be warned of. A slip that's entered again under another number and account is another payment, so it's only limited by the holding, and warned of. | claims, register, slips, accounts, changes |
-| **A draft's slip gets a warning exactly when the rule above says,** and it names the first such slip. Warnings are worked out from the finished drafts, so they change no claim. | Where it's shown, its words, and the company, accounts and reference that it gives are only tested. | lookalikes |
+| **No payment is claimed twice,** in one claim or in two, whether drafted or filed. One company's slips are one payment exactly when they share a number, or share either date and don't name two different accounts. A company can't be saved under another's name. | A dividend that's entered again under another company name counts as another payment. So does one with a new number and another account, or a new number and new dates. It can then be claimed a second time, and is only warned of if its amounts match and it was paid within seven days. | claims, register, slips, accounts, changes |
+| **A drafted slip is warned of** exactly when another that's drafted or filed to its country has the same gross and tax, and was paid within seven days of it. The warning names the first such slip, and changes no claim. | Where it's shown, its words, and the company, accounts and reference that it gives are only tested. | lookalikes |
 | **No refund is more than the tax withheld,** or leaves a country less than its treaty rate. It's exactly the eligible shares' part of the excess, rounded down, at the rate between the company's country and the residence on the day of payment. | The rates, holding periods and time limits are taken from the tables in treaties.stet. Tests compare those with a second copy. | assessment, review, claims |
-| **Eligible shares never exceed the settled holding** on the qualifying day. A line's are exactly the slip's shares that had been held long enough, once the other accounts' filed and earlier drafted slips of that day have had theirs. A slip with no account yields to none. Both counts, and the age of every share in a line's lots, agree with plain counts of the trades and splits that use no lots. | The plain counts take the events in the same order as the code. That order is proved too: by date, with a day's splits first and its sales last. | history, assessment, review, claims |
-| **Several accounts never claim a share twice for one day.** If a draft has a line for a company and a qualifying day, then all its lines for them and all the filed ones have no more eligible shares together than had been held long enough, or than were settled. | A correction of the trades can leave fewer shares than have been filed already. Nothing more is then drafted for that day, but that the filings are flagged is only tested. | claims, shared_holding |
-| **A split changes the count without restarting the holding period.** The shares of any age split by the same ratio, rounded down. Shares that count as held long enough were in the settled holding on each day of the period. | For the days before a split, that last sentence is only tested. | lots, history, assessment |
-| **A slip is claimed exactly when it should be:** it's the first for a payment that isn't filed, it has been paid, its deadline hasn't passed, and the records give it a refund. It's then in its country's one draft. A deadline is the day that the country's time limit gives. If a slip is set aside, the reason is true. | Which of several true reasons is given, its wording, and which trade is blamed for a broken history are only tested. | review, claims, treaties, verdict |
+| **Eligible shares never exceed the settled holding** on the qualifying day. A slip gets the shares that had been held long enough, up to its own number. If it names an account, the other accounts' filed and earlier drafted slips of that day get theirs first. The holding and each share's age follow from the trades and splits, taken by date, with a day's splits first and its sales last. | The shares are counted over all accounts, so nothing says that the old ones were in this slip's account. Working out a trade's usual settlement day is only tested. | history, assessment, review, claims |
+| **Several accounts never claim a share twice for one qualifying day.** A draft never takes a company's drafted and filed shares for that day past those that had been held long enough. | Slips with different qualifying days each get the whole holding, even if they were paid together. | claims, shared_holding |
+| **A split changes the count without restarting the holding period.** The shares of any age split by the same ratio, rounded down. The settled holding was at least the eligible shares on each day of the holding period. | For the days before a split, that last sentence is only tested. | lots, history, assessment |
+| **A slip is claimed exactly when it should be:** no filed slip and no earlier one is for the same payment, it has been paid, its deadline hasn't passed, and the records give it a refund. It's then in its country's one draft. A deadline is the day that the country's time limit gives. If a slip is set aside, the reason is true. | An earlier slip blocks it even if that one isn't claimed. Which of several true reasons is given, its wording, and which trade is blamed when the trades don't add up are only tested. | review, claims, treaties, verdict |
 | **Filing records just the claim that it's given,** and succeeds exactly when that's still a draft and the claimant's details are complete. Withdrawing frees just the filing that it's given, and is refused if that has gone. Saving a slip, a trade or a residence loses no other entry. Removing an entry removes no other, except that a company takes its own trades and slips. A refused change changes nothing. | What counts as complete, and that the page passes the claim or the entry that it showed, are only tested. So are editing your details, and Undo. | changes, register |
-| **A claim's schedule has each line's figures and account,** and its refunds add up to the claim's. The day to send it by is its earliest deadline. | The company's name, the rows' order and the spreadsheet's text are only tested. | schedule, claims |
-| **No edit or removal of an entry changes a filing,** or the slips and companies that it locks. That's proved of each handler's change, and no handler can save by another way. | Filing, withdrawing, replacing the records and Undo have their own ways to save, and their own rules. | changes, state, app |
-| **Opening a backup never forgets a filing.** The records are replaced exactly when each filing is in the replacement as it was sent, or has been given up. Only starting over or loading the example gives one up, after a yes to a question about it. | The words of the question and of a refusal are only tested, and so is which filings Undo gives up. | changes, app |
-| **An import adds exactly its plan's entries, or nothing,** after those that are there, and changes no entry or filing. It succeeds exactly when the records are still those that the plan was made from. Its Undo gives those back, and succeeds exactly when the records are as the import left them. | That the preview shows that plan and waits for a yes is only tested. So is that the new entries have ids of their own, and are what the forms would have made. | changes |
-| **Just the entries that the records lack are added,** and each is one of the rows. Of the trades that match each other, the records end up with as many as they had or as the rows have, whichever is more. A split or a dividend is added once if nothing matches it, and otherwise not at all. So the same rows add nothing a second time. | Reading the file, finding each row's company, and handing the matching all the entries are only tested, so a whole second import is too. So are which of several matching rows is added, their order, and which rows are said to differ. | matching |
+| **A claim's schedule has each line's figures and account,** and its refunds add up to the claim's. The day to send it by is its earliest deadline. | The company's name, the rows' order, and turning the rows into the printout and the spreadsheet are only tested. | schedule, claims |
+| **No edit or removal of an entry changes a filing,** or the slips and companies that it locks. That's proved of every form and button that edits or removes one. | Filing, withdrawing, replacing the records and Undo are the only other ways to change the records, and have their own rules. | changes, state, app |
+| **Opening a backup never forgets a filing.** It replaces the records exactly when it has each of their filings, as it was sent. Starting over or loading the example forgets a filing only after a yes to a question about it. | The words of the question and of a refusal are only tested. So is that Undo forgets no filings but those that a backup brought. | changes, app |
+| **An import adds all of its new entries, or none,** after those that are there, and changes no entry or filing. It succeeds exactly when the records haven't changed since the preview. Its Undo gives those records back, and succeeds exactly when they're as the import left them. | That the preview shows just those entries and waits for a yes is only tested. So is that the new entries have ids of their own, and are what the forms would have made. | changes |
+| **An import adds just the rows that have no match in the records.** Of the trades that match each other, the records end up with as many as they had or as the rows have, whichever is more. A split or a dividend is added once if nothing matches it, and otherwise not at all. So the same rows add nothing a second time. | A match may be a different trade, such as the same purchase in a second account's statement. Reading the file, finding each row's company, and comparing with all of the records are only tested, so importing a whole file twice is too. So are which of several matching rows is added, their order, and which rows are said to differ. | matching |
 | **The page gets a yes first** whenever it files a claim, withdraws one, or replaces the records by a backup, the example or nothing. | What the question says is only tested. Claims about a page are experimental in Stet. | app |
 
 **Checked at run time.** Saved records and backups are checked each time that they're read, and
@@ -189,14 +196,13 @@ refused if they have an entry that contradicts another, a refund that's more tha
 that's filed twice, two filings with one number, or a filing whose slip has changed or whose company
 has gone or changed country. A filed line's figures aren't worked out again.
 
-**Only tested.** No proof says that the page never panics. Nor does one cover today's date, the
-saving of the records, which filings no longer agree, or anything on the screen: the forms,
-verdicts, overview, charts, printout, spreadsheet, an import's preview, Undo, downloads and use from
-two tabs. The page tests compare what's shown with figures that were worked out by hand. Three plain
-models check the rules on generated input: share_model.tests follows a holding share by share,
-customer_model.tests follows a customer through duplicates, accounts, warnings, moves, deadlines,
-filings and withdrawals, and import_model.tests types in each statement's new rows and expects the
-same records and claims as its import gives.
+**Only tested.** No proof says that the page never panics. Nor does one cover today's date, or
+anything on the screen: the forms, verdicts, overview, charts, printout, spreadsheet, an import's
+preview, Undo, downloads and use from two tabs. The page tests compare what's shown with figures
+that were worked out by hand. Three plain models check the rules on generated input:
+share_model.tests follows a holding share by share, customer_model.tests follows a customer through
+duplicates, accounts, warnings, moves, deadlines, filings and withdrawals, and import_model.tests
+types in each statement's new rows and expects the same records and claims as its import gives.
 
 ## Stet's parts
 
