@@ -99,3 +99,80 @@ The README allows each of these, or is silent. I saw each one, and it could cost
 9. **Should it give the other slips' whole count?** With 900 held and two accounts' slips for 600, the
    second line prints "300 of 600, 900 held, 300 claimed on other slips". The line above it claims
    600, and the slip's page says "other accounts' slips claim 600". The spreadsheet gives no reason.
+
+## January 9, 2027, a second review, at cb5b82a
+
+I tried the built page in Chromium, where the first review hadn't looked. The code is the same, so
+its three bugs and nine questions stand. Cases start from the example, with Halden's slips as above.
+
+These showed nothing wrong:
+
+- Killing the browser half a second after a filing. Storage that's blocked, or cut short. A tab that
+  was frozen, or left and reached again by Back, while another filed. A slip changed by another tab
+  while its form was open.
+- Time zones from -11 to +14 hours, and Thai, Persian and Arabic browsers. Dates typed key by key or
+  left half done, and a name typed through an input method.
+- 23 odd texts, such as formulas, control characters and letters whose capitals are longer. Each was
+  a company, a slip number and an account, through an import, a filing, the spreadsheet and a backup.
+- The largest counts, ratios and amounts, and the years 1900 and 2199. One company with 4,700 trades
+  and 216 slips, where no step took over four seconds.
+- The filters and search under Slips, the company finder, the pages of trades, a phone's width, and
+  printing a 35-character slip number.
+- 4,550 random steps in two tabs. Nothing panicked, and after each of 13 rounds both tabs and a
+  reload showed the same overview.
+
+### Bugs
+
+I found one, and it only reaches records from an early version.
+
+**1. In older records, two slip numbers that differ only in spacing are both claimed.**
+
+- Input: in the page as it was at 537ea9c, enter slip "N 1" for 900 shares, with 900 gross and 315
+  withheld. Enter "N1" with the same figures, qualifying on December 15 and paid on December 24.
+  Save a backup, and open it in today's page. Changing "N2" to "N1" in a new backup does the same.
+- Right: N1 is a Duplicate, and Aldmark's draft is 1,452.00 ALK, as it is when they're typed today.
+  The README says that such numbers are the same, and that their slips are one payment. It makes an
+  exception for older records' company names, but none for their slip numbers.
+- Seen: both are Ready, with no warning, and the claim is filed for 1,632.00 ALK. If N1's form is
+  first opened and saved with no change, it becomes a Duplicate.
+
+### For the owner to decide
+
+The README allows each of these, or is silent. I saw each one.
+
+**Work can be lost:**
+
+1. **Should the page still call the records an example once they hold the customer's own?** Import
+   a statement of your own without pressing **Start my own**. Its dividend joins Marit Osgood's
+   invented ones in one claim, at the rates of her residences, and the printout doesn't say that
+   it's an example. Every screen still offers **Start my own**, which asks "Clear the example?" and
+   "replaces everything", your entries too. Undo goes at the first letter of your name.
+2. **Is ten seconds of Undo enough for removing a company?** One click takes its trades and slips,
+   with no question. Remove Halden and then Corbel, and only Corbel can be brought back.
+3. **Should a backup say that it brings back a withdrawn filing?** File Aldmark's claim, save a
+   backup, withdraw the claim, and open the backup. The question names no filing, but ALD-2027-001
+   is filed again. Its 1,272.00 ALK is no longer offered, and no deadline is shown under Claims.
+
+**Too much can be claimed:**
+
+4. **Should the preview name the columns that it ignores?** Import 100 Aldmark shares that were
+   bought on 2026-10-13 and settled on 2026-10-20, and their slip of 1,000 gross and 350 withheld.
+   Under the heading `settled`, it earns nothing. Under `settlement date`, the form's own words, it
+   earns 200.00 ALK, on shares held for 42 of the 45 days. Likewise a column headed `Custody account`
+   is dropped, which makes the second account's slip a Duplicate.
+5. **Should a draft's screen show its slips' cautions?** A slip with 900 gross and a mistyped 900
+   withheld is Ready, for 765.00 ALK where 180.00 is due. Its own page says to check the amounts.
+   But Slips and the draft's screen say nothing, and on the overview it's the sixth concern, which
+   is hidden.
+6. **Should a payment long after its qualifying day be queried?** Mistype the year in which the
+   expired DV-201 was paid, as 2025 for 2024. It's Ready for 198.00 CVN, and passes every check.
+7. **Should an import point out the same split on the next day?** Two statements may date it
+   differently. With 100 old shares, a 2 for 1 on 2025-01-06 and 200 recent shares, a slip for 400
+   earns 40.00 ALK. Import the split again as 2025-01-07, and it's Ready for 80.00. Only the slip's
+   check of the holding hints at it.
+
+**Too little can be claimed:**
+
+8. **Should a typed settlement date outlast a wrong choice of country?** An Aldmark purchase of
+   2026-10-15 settled on the 16th. Change its company to Corvane and back, and it settles on the
+   19th. Its slip goes from Ready to "Held too briefly", and nothing says that the date moved.
