@@ -1,5 +1,5 @@
 import test_tabs { BrowserTab, css, open_tab }
-import ./page_helpers { add_slip, file_shown_claim }
+import ./page_helpers { add_slip, file_shown_claim, open_backup }
 
 with test_tabs
 
@@ -170,14 +170,6 @@ test "an account can't be changed in a form that was open when another tab filed
   tab.click("Save")
   expect tab.is_visible("This slip is in a filed claim, so it can't be changed.")
   expect tab.stored(:unsent, "records") == filed
-}
-
-fn open_backup(tab: BrowserTab, content: [u8]) {
-  tab.add_file("backup.json", "application/json", content)
-  tab.click("You")
-  tab.click("Open a backup")
-  tab.type(css("input[type=file]"), "backup.json")
-  tab.click("Replace everything")
 }
 
 const before_accounts: [u8] = embed "samples/before_accounts.json"

@@ -42,3 +42,11 @@ pub fn import_statement(tab: BrowserTab, content: [u8]) {
   choose_statement(tab, content)
   tab.click("Yes, import")
 }
+
+pub fn open_backup(tab: BrowserTab, content: [u8]) {
+  tab.add_file("backup.json", "application/json", content)
+  tab.click("You")
+  tab.click("Open a backup")
+  tab.type(css("input[type=file]"), "backup.json")
+  tab.click("Replace everything")
+}

@@ -1,0 +1,99 @@
+// A filing has to outlast a reload, or else its payments are offered again.
+import json
+import test_tabs { BrowserTab, css, open_tab }
+import ./claims { draft_claims }
+import ./helpers { day, home, records_with }
+import ./history { history_of }
+import ./lots { Lot }
+import ./page_helpers { file_shown_claim, import_statement, open_backup }
+import ./preview { plan_import }
+import ./records { Records }
+import ./statement_cases { file_of }
+
+with test_tabs
+
+const today = day("2027-03-01")
+
+fn new_saver() -> Records {
+  Records { claimant: records_with([]).claimant, residences: [home(:brevia, "2000-01-01")] }
+}
+
+// Six companies are bought every week for ten years, and pay monthly for the last five.
+fn savers_statement() -> Text {
+  var rows = List<Text>()
+  for company in 1..=6 {
+    for week in 0..520 {
+      date = day("2017-01-02").plus_days(7 * week) else panic("that's a date")
+      rows.push("purchase,C{company},Fjellund,{date},1")
+    }
+
+    for at in 0..60 {
+      month = "{2022 + at / 12}-{(at % 12 + 1).zero_pad(2)}"
+      amounts = "{100 * company},{28 * company}"
+      rows.push("dividend,C{company},Fjellund,{month}-15,200,,,{month},{month}-20,{amounts}")
+    }
+  }
+
+  file_of(rows)
+}
+
+// An earlier version saved this after the saver's filing, with every purchase on every line.
+fn savers_older_backup() -> Text {
+  records = plan_import(savers_statement(), new_saver(), 1).after()
+  lines = draft_claims(records, today)[0].lines.map(line => {
+    held = history_of(records.events, line.slip.company)
+      .filter(event => event.settles_on() <= line.slip.qualifying_day)
+      .map(event => Lot { held_since: event.settles_on(), shares: 1 })
+    json.fill(
+      `{"slip":?,"residence":"brevia","rate":5,"lots":?,"held":?,"taken":0,"eligible":200,"refund":?}`,
+      line.slip,
+      held,
+      held.size,
+      line.refund,
+    )
+  })
+
+  sent = `{"country":"fjellund","lines":[` + lines.join(",") + "]}"
+  filing = `{"number":1,"filed_on":"2027-03-01","claimant":`
+    + json.encode(records.claimant)
+    + `,"sent":`
+    + sent
+    + "}"
+  json.encode(records)
+    .replace(`"filings":[],"last_number":0`, `"filings":[` + filing + `],"last_number":1`)
+}
+
+fn expect_the_savers_filing(tab: BrowserTab) {
+  tab.click("Claims")
+  expect tab.texts(css(".filings li"))
+    == ["FJE-2027-001 Sent to Fjellund on Mar 1, 2027 28,980.00 FJK"]
+  expect tab.count(css(".draft")) == 0
+}
+
+test "a claim on ten years of weekly purchases stays filed, and later changes are saved" {
+  set_time_limit(120s)
+  tab = open_tab("/slips")
+  tab.store(:unsent, "records", json.encode(new_saver()))
+  import_statement(tab, savers_statement())
+  tab.visit("/claims/fjellund")
+  file_shown_claim(tab)
+  tab.click("You")
+  tab.paste("Full name", "B")
+  name = tab.value("Full name")
+  tab.reload()
+  expect tab.value("Full name") == name and name != "Ada Quill"
+  expect_the_savers_filing(tab)
+
+  // The older backup has this filing, as it was sent.
+  open_backup(tab, savers_older_backup())
+  expect tab.is_visible("Your records were replaced.")
+}
+
+test "an earlier version's 6 MB backup of that filing opens, and outlasts a reload" {
+  set_time_limit(120s)
+  (tab, backup) = (open_tab("/"), savers_older_backup())
+  expect backup.size > 5_800_000
+  open_backup(tab, backup)
+  tab.reload()
+  expect_the_savers_filing(tab)
+}
