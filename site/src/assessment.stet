@@ -5,18 +5,18 @@ import ./history {
   Event, adds_up_since, aged_count, aged_shares_never_left, fault_within, has_no_split, holding_on,
   settled_count,
 }
-import ./lots { Lot, aged_shares, held_for, shares_in }
+import ./lots { held_for, shares_in }
 import ./residence { Residence, residence_on }
 import ./slips { Money, Slip }
 import ./treaties { Country, Percent, treaty_rate }
 
-// One line of a claim's schedule. `lots` and `held` are as they were on the qualifying day, and
-// `taken` is how many of those shares other accounts' slips had claimed.
+// One line of a claim's schedule. `held` is the holding on the qualifying day, and `taken` is how
+// many of those shares other accounts' slips had claimed. Every filed line is saved, so it has
+// nothing that grows with the trades.
 pub type Line {
   pub readonly slip: Slip,
   pub readonly residence: Country,
   pub readonly rate: Percent,
-  pub readonly lots: List<Lot>,
   pub readonly held: Int,
   pub readonly taken: Int = 0,
   pub readonly eligible: Int,
@@ -26,7 +26,7 @@ pub type Line {
   claim 0 <= @eligible <= @held and @eligible <= @slip.shares
   claim 0 <= @taken and (@eligible == 0 or @eligible <= @held - @taken)
 
-pub Line is Json
+pub Line is Json { removed = ["lots"] }
 
 pub type Obstacle = no_residence | domestic | no_treaty(Country) | broken_history(Event)
 pub type Assessment = worked_out(Line) | blocked(Obstacle)
@@ -59,14 +59,6 @@ pub fn excess_on(slip: Slip, rate: Percent, shares: Int) -> Money {
   excess_tax(slip, rate).mul_div(shares, slip.shares, :down) else never
 }
 
-spec fn old_enough(held: [Lot], source: Country, day: Day) -> Int {
-  held.sum(lot => if lot.held_since.day_number() + source.holding_days <= day.day_number() {
-    lot.shares
-  } else {
-    0
-  })
-}
-
 // The slip's shares that the trades show were held for the country's whole holding period, once
 // other accounts' slips have had theirs.
 pub spec fn eligible_count(slip: Slip, source: Country, history: [Event], taken: Int) -> Int {
@@ -93,16 +85,13 @@ spec fn stayed_settled(line: Line, source: Country, history: [Event]) -> Bool {
   }
 }
 
-// The line's counts, and the age of each share in its lots, are those that the trades give.
+// The line's counts are those that the trades give.
 pub spec fn has_true_holding(line: Line, source: Country, history: [Event]) -> Bool {
   day = line.slip.qualifying_day
   period_adds_up(line.slip, source, history)
     and line.held == settled_count(history, day)
     and line.eligible == eligible_count(line.slip, source, history, line.taken)
     and stayed_settled(line, source, history)
-    and every cutoff: Int {
-      aged_shares(line.lots, cutoff) == aged_count(history, day, cutoff)
-    }
 }
 
 // The line has the treaty rate of the residence on the day of payment, and the refund at that rate.
@@ -141,11 +130,6 @@ pub fn assess(
     line.slip == slip and line.taken == taken and has_true_holding(line, source, history)
   }
 
-  claim if result is :worked_out(line) {
-    line.eligible
-      == min(slip.shares, max(old_enough(line.lots, source, slip.qualifying_day) - taken, 0))
-  }
-
   claim if result is :worked_out(line) { has_true_refund(line, source, residences) }
   claim if result is :blocked(obstacle) {
     is_real_obstacle(obstacle, slip, source, history, residences)
@@ -175,7 +159,6 @@ pub fn assess(
     slip,
     residence: home.country,
     rate,
-    lots: held,
     held: held.sum(shares_in),
     taken,
     eligible,

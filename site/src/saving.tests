@@ -1,6 +1,7 @@
 // A filing has to outlast a reload, or else its payments are offered again.
 import json
 import test_tabs { BrowserTab, css, open_tab }
+import ./backup { read_records }
 import ./claims { draft_claims }
 import ./helpers { day, home, records_with }
 import ./history { history_of }
@@ -37,9 +38,8 @@ fn savers_statement() -> Text {
   file_of(rows)
 }
 
-// An earlier version saved this after the saver's filing, with every purchase on every line.
-fn savers_older_backup() -> Text {
-  records = plan_import(savers_statement(), new_saver(), 1).after()
+// What an earlier version saved once the saver's claim was filed, with every purchase on each line.
+fn older_backup_of(records: Records) -> Text {
   lines = draft_claims(records, today)[0].lines.map(line => {
     held = history_of(records.events, line.slip.company)
       .filter(event => event.settles_on() <= line.slip.qualifying_day)
@@ -75,6 +75,7 @@ test "a claim on ten years of weekly purchases stays filed, and later changes ar
   tab = open_tab("/slips")
   tab.store(:unsent, "records", json.encode(new_saver()))
   import_statement(tab, savers_statement())
+  imported = read_records(tab.stored(:unsent, "records") else "") else panic("it wasn't saved")
   tab.visit("/claims/fjellund")
   file_shown_claim(tab)
   tab.click("You")
@@ -85,13 +86,14 @@ test "a claim on ten years of weekly purchases stays filed, and later changes ar
   expect_the_savers_filing(tab)
 
   // The older backup has this filing, as it was sent.
-  open_backup(tab, savers_older_backup())
+  open_backup(tab, older_backup_of(imported))
   expect tab.is_visible("Your records were replaced.")
 }
 
 test "an earlier version's 6 MB backup of that filing opens, and outlasts a reload" {
   set_time_limit(120s)
-  (tab, backup) = (open_tab("/"), savers_older_backup())
+  tab = open_tab("/")
+  backup = older_backup_of(plan_import(savers_statement(), new_saver(), 1).after())
   expect backup.size > 5_800_000
   open_backup(tab, backup)
   tab.reload()

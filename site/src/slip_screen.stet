@@ -3,11 +3,13 @@ import icons { Icon }
 import locale
 import ./assessment { Line, excess_tax, treaty_tax }
 import ./checks { Check, checks_of }
+import ./history { history_of, holding_on }
 import ./holding_chart { HoldingChart }
 import ./layout { Heading, Layout }
 import ./repeat_warnings { RepeatWarnings }
 import ./review { Finding }
 import ./slip_form { SlipForm }
+import ./slips { Slip }
 import ./state
 import ./treaties { Country }
 import ./verdict { verdict_of }
@@ -65,7 +67,15 @@ view SlipReport(finding: Finding) {
           source={company.country}
           counts={finding.standing is :open | :filed(_)}
         />
-        if line.held > 0 { <Lots line={line} source={company.country}/> }
+        if line.held > 0 {
+          <h3>"Held on the qualifying day"</h3>
+          // The trades may have been corrected since a filing, which only has their total.
+          if verdict == :filed {
+            <p class="filed-holding">"{shares(line.held)} in all, when the claim was filed."</p>
+          } else {
+            <Lots slip={slip} source={company.country}/>
+          }
+        }
       </article>
     }
   </div>
@@ -115,11 +125,14 @@ view Working(line: Line, source: Country, counts: Bool) {
   </dl>
 }
 
-view Lots(line: Line, source: Country) {
-  <h3>"Held on the qualifying day"</h3>
+view Lots(slip: Slip, source: Country) {
+  live holding = holding_on(history_of(state.records.events, slip.company), slip.qualifying_day)
+
+  :known(held) = @holding else return
+
   <ul class="list lots">
-    for at, lot in line.lots if lot.shares > 0 key at {
-      days = lot.days_held(line.slip.qualifying_day)
+    for at, lot in held if lot.shares > 0 key at {
+      days = lot.days_held(slip.qualifying_day)
       <li>
         <div>"{shares(lot.shares)} since {locale.date(lot.held_since)}"</div>
         if days >= source.holding_days {

@@ -1,5 +1,5 @@
 import test_tabs { css, open_tab }
-import ./page_helpers { add_slip }
+import ./page_helpers { add_slip, file_shown_claim }
 
 with test_tabs
 
@@ -11,6 +11,17 @@ test "a slip with recent shares shows its working and its lots" {
   expect tab.texts(css(".working dd"))
     == ["945.00 ALK", "405.00 ALK", "540.00 ALK", "400 of 600", "360.00 ALK"]
   expect tab.texts(css(".lots .badge")) == ["537 days", "26 of 45 days"]
+  expect tab.texts(problems) == ["200 shares had been held for less than Aldmark's 45 days."]
+}
+
+test "a filed slip sums up the holding that it was filed on, whatever is corrected since" {
+  tab = open_tab("/claims/aldmark")
+  file_shown_claim(tab)
+  tab.click("Shares")
+  tab.click("Remove purchase of May 26, 2025")
+  tab.visit("/slips/103")
+  expect tab.texts(css(".filed-holding, .lots")) == ["600 shares in all, when the claim was filed."]
+  expect tab.texts(css(".working dd"))[3..] == ["400 of 600", "360.00 ALK"]
   expect tab.texts(problems) == ["200 shares had been held for less than Aldmark's 45 days."]
 }
 
