@@ -334,7 +334,7 @@ test "an import that the browser has no room for leaves what was saved, and says
   before = tab.stored(:unsent, "records")
   tab.set_storage_full(true)
   import_statement(tab, s)
-  expect tab.is_visible("Your changes couldn't be saved on this device.")
+  expect tab.has_text(css(".unsaved"), "A reload will lose them")
   expect tab.stored(:unsent, "records") == before
   tab.reload()
   expect tab.is_visible("NEW-1") and not tab.is_visible("N-1")

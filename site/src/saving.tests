@@ -1,6 +1,6 @@
 // A filing has to outlast a reload, or else its payments are offered again.
 import json
-import test_tabs { BrowserTab, css, open_tab }
+import test_tabs { BrowserTab, css, open_tab, wait }
 import ./backup { read_records }
 import ./claims { draft_claims }
 import ./helpers { day, home, records_with }
@@ -98,4 +98,47 @@ test "an earlier version's 6 MB backup of that filing opens, and outlasts a relo
   open_backup(tab, backup)
   tab.reload()
   expect_the_savers_filing(tab)
+}
+
+const notice = css(".unsaved")
+
+const notice_text = "Your latest changes couldn't be saved in this browser. "
+  + "A reload will lose them, including any claim that you've marked as filed. Download a backup"
+
+fn offered_backup(tab: BrowserTab) -> Text {
+  tab.click("Download a backup")
+  tab.downloads().last()?.text() else panic("nothing was downloaded")
+}
+
+test "every screen says that a filing isn't saved, until it is" {
+  tab = open_tab("/claims/aldmark")
+  tab.set_storage_full(true)
+  file_shown_claim(tab)
+  expect tab.texts(notice) == [notice_text] and not tab.is_visible("Dismiss")
+  for screen in ["Overview", "Slips", "DV-103", "Shares", "Claims", "Treaties", "You"] {
+    tab.click(screen)
+    expect tab.texts(notice) == [notice_text]
+  }
+
+  backup = read_records(offered_backup(tab)) else panic("the backup can't be read")
+  expect backup.register.filings.map(filing => filing.reference()) == ["ALD-2027-001"]
+  tab.press("escape")
+  wait(1h)
+  expect tab.texts(notice) == [notice_text]
+
+  tab.set_storage_full(false)
+  tab.type("Full name", "Marit Quill")
+  expect tab.count(notice) == 0
+  tab.reload()
+  tab.click("Claims")
+  expect tab.texts(css(".filings a")) == ["ALD-2027-001"]
+}
+
+test "a printout doesn't say that a filing isn't saved" {
+  tab = open_tab("/claims/aldmark")
+  tab.set_storage_full(true)
+  file_shown_claim(tab)
+  expect tab.screen().contains("couldn't be saved")
+  tab.set_printing(true)
+  expect tab.is_visible("ALD-2027-001") and not tab.screen().contains("couldn't be saved")
 }
