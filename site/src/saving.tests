@@ -6,7 +6,7 @@ import ./claims { draft_claims }
 import ./helpers { day, home, records_with }
 import ./history { history_of }
 import ./lots { Lot }
-import ./page_helpers { file_shown_claim, import_statement, open_backup }
+import ./page_helpers { add_slip, file_shown_claim, import_statement, open_backup }
 import ./preview { plan_import }
 import ./records { Records }
 import ./statement_cases { file_of }
@@ -141,4 +141,73 @@ test "a printout doesn't say that a filing isn't saved" {
   expect tab.screen().contains("couldn't be saved")
   tab.set_printing(true)
   expect tab.is_visible("ALD-2027-001") and not tab.screen().contains("couldn't be saved")
+}
+
+type Deed =
+  | type_a_name
+  | enter_a_slip
+  | import_a_trade
+  | file
+  | withdraw
+  | undo_a_removal
+  | start_over
+
+// Returns false if there was nothing to do it to.
+fn attempt(tab: BrowserTab, deed: Deed, at: Int) -> Bool {
+  match deed {
+    :type_a_name => tab.type("Full name", "{at}")
+    :enter_a_slip => {
+      tab.click("Slips")
+      if tab.count(css("tbody tr")) < 12 { return false }
+      add_slip(tab, number: "N-{at}")
+    }
+    :import_a_trade => {
+      tab.click("Slips")
+      import_statement(tab, file_of(["purchase,Norn,Brevia,2026-01-05,{at + 1}"]))
+    }
+    :file => {
+      tab.click("Claims")
+      if tab.count(css(".draft")) == 0 { return false }
+      tab.click(css(".draft:first-of-type"))
+      file_shown_claim(tab)
+    }
+    :withdraw => {
+      tab.click("Claims")
+      if tab.count(css(".filings a")) == 0 { return false }
+      tab.click(css(".filings li:first-of-type a"))
+      tab.click("Withdraw")
+      tab.click("Withdraw it")
+    }
+    :undo_a_removal => {
+      if not tab.is_visible("Remove residence from Jan 5, 2026") { return false }
+      tab.click("Remove residence from Jan 5, 2026")
+      tab.click("Undo")
+    }
+    :start_over => {
+      tab.click("Start over")
+      tab.click("Replace everything")
+    }
+  }
+
+  true
+}
+
+test "the page never has records that a reload would lose without saying so, and offering them" (
+  deeds: [(Deed, Bool); 4],
+) {
+  set_time_limit(120s)
+  tab = open_tab("/you")
+  tab.type("Full name", "A")
+  for at, (deed, is_full) in deeds {
+    tab.set_storage_full(is_full)
+    has_changed = attempt(tab, deed, at)
+    is_told = tab.count(notice) == 1
+    if has_changed and not is_full { expect not is_told }
+
+    wait(1s)  // A browser drops any downloads beyond ten in a second.
+    tab.click("You")
+    tab.click("Save a backup")
+    shown = tab.downloads().last()?.text()
+    if shown != tab.stored(:unsent, "records") { expect is_told and offered_backup(tab) == shown }
+  }
 }
