@@ -334,7 +334,7 @@ test "an import that the browser has no room for leaves what was saved, and says
   before = tab.stored(:unsent, "records")
   tab.set_storage_full(true)
   import_statement(tab, s)
-  expect tab.has_text(css(".unsaved"), "A reload will lose them")
+  expect tab.has_text(css(".unsaved"), "A reload will lose your latest changes")
   expect tab.stored(:unsent, "records") == before
   tab.reload()
   expect tab.is_visible("NEW-1") and not tab.is_visible("N-1")

@@ -102,8 +102,8 @@ test "an earlier version's 6 MB backup of that filing opens, and outlasts a relo
 
 const notice = css(".unsaved")
 
-const notice_text = "Your latest changes couldn't be saved in this browser. "
-  + "A reload will lose them, including any claim that you've marked as filed. Download a backup"
+const notice_text = "Your records couldn't be saved in this browser. "
+  + "A reload will lose your latest changes, filings included. Download a backup"
 
 fn offered_backup(tab: BrowserTab) -> Text {
   tab.click("Download a backup")

@@ -23,11 +23,13 @@ live saved = storage.slot(
   example_records(@today),
   from_text: read_records,
   area: :unsent,
+  shows_notice: false,  // The layout has one that can't be dismissed.
   on.outside_change: offer_undo.stop(),
 )
 
 pub live records = @saved.value
 pub live is_unreadable = @saved.is_unreadable
+pub live is_unsaved = @saved.has_failed
 pub live findings = review(@records, @today)
 pub live drafts = draft_claims(@records, @today)
 pub live warnings = @drafts.flat_map(draft => warnings_for(draft, @records))

@@ -23,11 +23,7 @@ pub view RecordsCard() {
       <p>"Keep a backup, since it's also your record of what you've already claimed."</p>
     </hgroup>
     <div class="row">
-      <button
-        on.click={Files.download(File([json.encode(state.records)], "reclaim-{state.today}.json"))}
-      >
-        <Icon name={icons.download}/>"Save a backup"
-      </button>
+      <button on.click={download_backup()}><Icon name={icons.download}/>"Save a backup"</button>
       <uploads.FileButton
         accept=".json"
         multiple={false}
@@ -47,6 +43,10 @@ pub view RecordsCard() {
     </div>
     <UnreadRecords/>
   </article>
+}
+
+fn download_backup() {
+  Files.download(File([json.encode(state.records)], "reclaim-{state.today}.json"))
 }
 
 view UnreadRecords() {
@@ -76,6 +76,17 @@ view UnreadRecords() {
 }
 
 pub view RecordsNotice() {
+  if state.is_unsaved {
+    <div class="alert danger screen-only unsaved" role="alert">
+      <p>
+        <strong>"Your records couldn't be saved in this browser."</strong>
+        " A reload will lose your latest changes, filings included."
+      </p>
+      <button class="small" on.click={download_backup()}>
+        <Icon name={icons.download}/>"Download a backup"
+      </button>
+    </div>
+  }
   if state.is_unreadable {
     <p class="alert danger screen-only">
       "Your saved records couldn't be read. You can download their text under You, even after you make changes. If you have a backup, open it there."
