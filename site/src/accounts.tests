@@ -1,5 +1,5 @@
 import test_tabs { BrowserTab, css, open_tab }
-import ./page_helpers { add_slip, file_shown_claim, open_backup }
+import ./page_helpers { add_slip, aldmark_draft, change_slip, file_aldmark, open_backup }
 
 with test_tabs
 
@@ -22,22 +22,6 @@ fn with_both() -> BrowserTab {
 fn outcomes(tab: BrowserTab) -> List<Text> {
   tab.click("Slips")
   tab.texts(css("tbody tr:nth-of-type(-n+2) > :is(:nth-child(4), :nth-child(6))"))
-}
-
-fn aldmark_draft(tab: BrowserTab) -> List<Text> {
-  tab.click("Claims")
-  tab.texts(css(".draft[href='/claims/aldmark'] :is(.amount, .payments)"))
-}
-
-fn file_aldmark(tab: BrowserTab) {
-  tab.visit("/claims/aldmark")
-  file_shown_claim(tab)
-}
-
-fn change_slip(tab: BrowserTab, number: Str, field: Str, entry: Str) {
-  tab.click("Edit slip {number}")
-  tab.type(field, entry)
-  tab.click("Save")
 }
 
 test "a slip's account is on its page and under Slips, and outlasts a correction and a reload" {

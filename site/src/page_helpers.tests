@@ -50,3 +50,19 @@ pub fn open_backup(tab: BrowserTab, content: [u8]) {
   tab.type(css("input[type=file]"), "backup.json")
   tab.click("Replace everything")
 }
+
+pub fn aldmark_draft(tab: BrowserTab) -> List<Text> {
+  tab.click("Claims")
+  tab.texts(css(".draft[href='/claims/aldmark'] :is(.amount, .payments)"))
+}
+
+pub fn file_aldmark(tab: BrowserTab) {
+  tab.visit("/claims/aldmark")
+  file_shown_claim(tab)
+}
+
+pub fn change_slip(tab: BrowserTab, number: Str, field: Str, entry: Str) {
+  tab.click("Edit slip {number}")
+  tab.type(field, entry)
+  tab.click("Save")
+}
