@@ -7,7 +7,9 @@ import ./records { Records }
 import ./review {
   Finding, cents_due, each_payment_is_open_once, is_backed_by, is_open, review, claimed_before,
 }
-import ./shared_holding { claimable_on, eligible_on, fit_the_holding, stays_within_the_holding }
+import ./shared_holding {
+  claimable_on, eligible_on, fit_the_holding, fit_when_paid_together, stays_within_the_holding,
+}
 import ./slips { Money, Slip, is_same_payment }
 import ./treaties { Country, deadline }
 
@@ -61,6 +63,7 @@ pub fn draft_claims(records: Records, today: time.Date) -> List<Claim> {
 
   // However many accounts' slips there are, drafted or filed, no share is claimed twice for a day.
   claim every draft in result { fit_the_holding(records, draft.country, draft.lines) }
+  claim every draft in result { fit_when_paid_together(records, draft.lines) }
 
   // A slip with no account has the whole holding to itself.
   claim every draft in result {

@@ -47,6 +47,28 @@ pub spec fn fit_the_holding(records: Records, country: Country, lines: [Line]) -
   }
 }
 
+// The eligible shares of one company that were paid on one day, whatever their qualifying days.
+spec fn eligible_paid_on(lines: [Line], company: Int, day: Day) -> Int {
+  lines.sum(line => if line.slip.company == company and line.slip.paid_on == day {
+    line.eligible
+  } else {
+    0
+  })
+}
+
+// Each line and all that were paid with it, drafted or filed, claim no more shares than were held.
+pub spec fn fit_when_paid_together(records: Records, lines: [Line]) -> Bool {
+  opaque
+
+  every line in lines {
+    (company, day) = (line.slip.company, line.slip.paid_on)
+    filed =
+      records.register.filings.sum(filing => eligible_paid_on(filing.sent.lines, company, day))
+    eligible_paid_on(lines, company, day) + filed
+      <= settled_count(history_of(records.events, company), line.slip.qualifying_day)
+  }
+}
+
 // An open slip is no other's payment, so it yields to all that's claimed for its day before it.
 proof fn counts_all_before(records: Records, slip: Slip, earlier: [Finding]) {
   require every finding in earlier { not is_same_payment(finding.slip, slip) }
