@@ -33,11 +33,16 @@ fn portions_of_line(line: Line, refund_fate: Fate) -> List<Portion> {
 
 // A repeated or unpaid slip has had no tax withheld, and a filed one is counted from its filing.
 fn portions_of(finding: Finding) -> List<Portion> {
-  if finding.standing is not (:open | :expired) { return [] }
+  refund_fate: Fate = match finding.standing {
+    :open => :reclaimable
+    :expired => :expired
+    :day_in_doubt => :unsupported
+    :filed(_) | :repeats(_) | :not_yet_paid => return []
+  }
+
   amount = finding.slip.withheld
   match finding.assessment {
-    :worked_out(line) =>
-      portions_of_line(line, if finding.standing is :open { :reclaimable } else { :expired })
+    :worked_out(line) => portions_of_line(line, refund_fate)
     :blocked(:domestic | :no_treaty(_)) => [Portion { fate: :outside_treaty, amount }]
     :blocked(:no_residence | :broken_history(_)) => [Portion { fate: :unsupported, amount }]
   }

@@ -1,3 +1,4 @@
+import ./accounts { account_named }
 import ./changes
 import ./claims { draft_claims }
 import ./helpers { buy, day, june_slip, records_with, sell }
@@ -26,6 +27,20 @@ test "a slip with no residence, or with trades that don't add up, is unsupported
   expect fates(Records { ..records, residences: [] }) == ["unsupported 350.00"]
   expect fates(Records { ..records, events: [sell(1, "2025-01-06", "2025-01-08")] })
     == ["unsupported 350.00"]
+}
+
+test "a slip whose qualifying day is in doubt had its tax withheld, but none is ready to claim" {
+  north = Slip { ..june_slip(), account: account_named("North") }
+  south = Slip {
+    ..north,
+    id: 11,
+    number: "A-2",
+    qualifying_day: day("2025-06-03"),
+    account: account_named("South"),
+  }
+
+  expect fates(records_with([north, south]))
+    == ["reclaimable 200.00", "agreed 300.00", "unsupported 200.00"]
 }
 
 test "a filed payment counts once, as it was sent, after a reissue and a correction" {

@@ -30,8 +30,18 @@ pub fn checks_of(finding: Finding, findings: [Finding], is_warned: Bool = false)
   only_once = repeat_check(finding, findings, is_warned)
 
   // A duplicate is set aside before its time limit is looked at.
-  if finding.standing is :repeats(_) { return [only_once] + rest }
-  [only_once, time_check(finding)] + rest
+  if finding.standing is :repeats(_) { return [only_once] + day_checks(finding) + rest }
+  [only_once, time_check(finding)] + day_checks(finding) + rest
+}
+
+// A filed slip has been claimed, and can't be corrected.
+fn day_checks(finding: Finding) -> List<Check> {
+  if finding.standing is :filed(_) { return [] }
+  other = finding.at_odds_with else return []
+  (its_day, own_day) = (locale.date(other.qualifying_day), locale.date(finding.slip.qualifying_day))
+  detail = "Slip {other.number} was paid on the same day, but its qualifying day is {its_day}, and "
+    + "this one's is {own_day}. Correct the one that's wrong."
+  [Check("Qualifying day", :failed, detail)]
 }
 
 fn repeat_check(finding: Finding, findings: [Finding], is_warned: Bool) -> Check {

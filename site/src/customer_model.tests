@@ -120,6 +120,11 @@ fn Model.judge(self, at: Int, drafted: [Figures]) -> (Verdict, Figures?) {
   if earlier.any(other => is_repeat(other, slip)) { return (:duplicate, none) }
   if slip.paid_on > @today { return (:not_yet_paid, none) }
   if is_late(source, slip.paid_on, @today) { return (:expired, none) }
+  paid_with =
+    earlier.filter(other => (other.company, other.paid_on) == (slip.company, slip.paid_on))
+  if paid_with.any(other => other.qualifying_day != slip.qualifying_day) {
+    return (:days_differ, none)
+  }
 
   var home: Country? = none
   for tick in 0..=payment.tick + payment.lag {
@@ -215,6 +220,7 @@ type Action =
   | enter(Payment)
   | enter_under_all(Payment)
   | enter_for_accounts(Payment, [(Spelling, Few); 3])
+  | enter_with_other_day(Payment, Spelling, Lag)
   | remove(SlipId)
   | trade(CompanyId, Step)
   | move(Tick, Country)
@@ -252,6 +258,12 @@ fn act(edit records: Records, edit model: Model, action: Action) {
         shares,
         account,
       }))
+    }
+    :enter_with_other_day(payment, account, lag) => {
+      act(edit records, edit model, :enter(payment))
+      tick = Tick.of(payment.tick + payment.lag - lag) else return
+      (id, number) = ((payment.id + 1) % 6, (payment.number + 1) % 6)
+      act(edit records, edit model, :enter(Payment { ..payment, id, number, tick, lag, account }))
     }
     :remove(id) => if model.filed_slips().any(slip => slip.id == id) {
       expect changes.remove_slip(edit records, id) fails changes.Refusal.slip_filed

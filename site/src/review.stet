@@ -8,12 +8,14 @@ import ./history { history_of, settled_count }
 import ./records { Company, Records }
 import ./register { Filing, Register }
 import ./residence { residence_on }
-import ./slips { Slip, is_same_payment, share_a_holding }
+import ./slips { Slip, are_at_odds, is_same_payment, share_a_holding }
 import ./treaties { Country, deadline, treaty_rate }
 
-pub type Standing = open | filed(number: Int) | repeats(Slip) | not_yet_paid | expired
+pub type Standing = open | filed(number: Int) | repeats(Slip) | not_yet_paid | expired | day_in_doubt
 
-pub data Finding { slip: Slip, company: Company, standing: Standing, assessment: Assessment }
+// `at_odds_with` is a filed or earlier slip that has this one's payment date, but not its qualifying
+// day.
+pub data Finding { slip: Slip, company: Company, standing: Standing, at_odds_with: Slip?, assessment: Assessment }
 
 // The line that this slip adds to its country's claim.
 pub fn Finding.claimable(self) -> Line? {
@@ -24,8 +26,19 @@ pub fn Finding.claimable(self) -> Line? {
   }
 }
 
+fn first_at_odds(records: Records, at: Int) -> Slip? {
+  slip = records.slips[at]
+  for filing in records.register.filings {
+    if filing.sent.lines.first_where(line => are_at_odds(line.slip, slip)) is some(line) {
+      return line.slip
+    }
+  }
+
+  records.slips[..at].first_where(earlier => are_at_odds(earlier, slip))
+}
+
 // The slip that counts for a payment is the one that was filed, or else the first that was entered.
-fn standing_of(records: Records, at: Int, company: Company, today: time.Date) -> Standing {
+fn standing_of(records: Records, at: Int, company: Company, is_at_odds: Bool, today: time.Date) -> Standing {
   slip = records.slips[at]
   if records.register.find_payment(slip) is some((number, filed)) {
     return if filed.id == slip.id { :filed(number) } else { :repeats(filed) }
@@ -37,7 +50,7 @@ fn standing_of(records: Records, at: Int, company: Company, today: time.Date) ->
 
   if today < slip.paid_on { return :not_yet_paid }
   if today > deadline(company.country, slip.paid_on) { return :expired }
-  :open
+  if is_at_odds { :day_in_doubt } else { :open }
 }
 
 // The eligible shares of the other payments that have this slip's company and qualifying day, if
@@ -90,7 +103,28 @@ spec fn is_unfiled(records: Records, slip: Slip) -> Bool {
   }
 }
 
-// The slip at `at` is the first for a payment that hasn't been filed, and is in time today.
+// The other slip is filed, or was entered before the one at `at`.
+spec fn comes_first(records: Records, at: Int, other: Slip) -> Bool {
+  require 0 <= at < records.slips.size
+
+  records.slips[..at].has(other) or any filing in records.register.filings {
+    any line in filing.sent.lines { line.slip == other }
+  }
+}
+
+// Each filed or earlier slip of its company and payment date has its qualifying day too.
+spec fn has_agreed_day(records: Records, at: Int) -> Bool {
+  require 0 <= at < records.slips.size
+
+  slip = records.slips[at]
+  (every earlier in 0..at { not are_at_odds(records.slips[earlier], slip) })
+    and every filing in records.register.filings {
+      every line in filing.sent.lines { not are_at_odds(line.slip, slip) }
+    }
+}
+
+// The slip at `at` is the first for a payment that hasn't been filed, is in time today, and has a
+// qualifying day that's not in doubt.
 pub spec fn is_open(records: Records, at: Int, today: time.Date) -> Bool {
   require 0 <= at < records.slips.size
 
@@ -98,6 +132,7 @@ pub spec fn is_open(records: Records, at: Int, today: time.Date) -> Bool {
   company = records.company(slip.company) else return false
   slip.paid_on <= today <= deadline(company.country, slip.paid_on)
     and is_unfiled(records, slip)
+    and has_agreed_day(records, at)
     and every earlier in 0..at { not is_same_payment(records.slips[earlier], slip) }
 }
 
@@ -120,6 +155,7 @@ spec fn has_true_standing(records: Records, at: Int, finding: Finding, today: ti
     :open => true
     :not_yet_paid => today < slip.paid_on
     :expired => today > deadline(finding.company.country, slip.paid_on)
+    :day_in_doubt => finding.at_odds_with is not none
     :repeats(other) => is_same_payment(other, slip)
       and (records.slips[..at].has(other)
         or (other.id != slip.id and not is_unfiled(records, slip)))
@@ -164,6 +200,13 @@ pub fn review(records: Records, today: time.Date) -> List<Finding> {
   claim every i in 0..result.size { (result[i].standing is :open) == is_open(records, i, today) }
   claim every i, finding in result { has_true_standing(records, i, finding, today) }
   claim every i, finding in result {
+    match finding.at_odds_with {
+      some(other) => are_at_odds(other, finding.slip) and comes_first(records, i, other)
+      none => has_agreed_day(records, i)
+    }
+  }
+
+  claim every i, finding in result {
     taken = claimed_before(finding.slip, records.register, result[..i])
     match finding.assessment {
       :worked_out(line) =>
@@ -186,10 +229,12 @@ pub fn review(records: Records, today: time.Date) -> List<Finding> {
     company = records.company(slip.company) else panic("every slip has a company")
     history = history_of(records.events, slip.company)
     taken = shares_taken(slip, records.register, findings)
+    at_odds_with = first_at_odds(records, at)
     findings.push(Finding {
       slip,
       company,
-      standing: standing_of(records, at, company, today),
+      standing: standing_of(records, at, company, at_odds_with is not none, today),
+      at_odds_with,
       assessment: assess(slip, company.country, history, records.residences, taken: taken),
     })
   }

@@ -61,9 +61,20 @@ test "a slip that isn't claimed takes no shares" {
   expect drafted_shares(records_with([slip_in(1, 10), idle, slip_in(3, 90)])) == [10, 90]
 }
 
-test "a slip of another qualifying day has that day's whole holding" {
+test "a slip of another qualifying day has that day's whole holding, unless they were paid together" {
   other = Slip { ..slip_in(2, 100), qualifying_day: day("2025-06-03") }
-  expect drafted_shares(records_with([slip_in(1, 100), other])) == [100, 100]
+  expect drafted_shares(records_with([slip_in(1, 100), other])) == [100]
+  paid_later = Slip { ..other, paid_on: day("2025-06-11") }
+  expect drafted_shares(records_with([slip_in(1, 100), paid_later])) == [100, 100]
+}
+
+test "a filed slip holds up one that was entered before it and is corrected to its payment date" {
+  other_day = Slip { ..slip_in(1, 60), qualifying_day: day("2025-06-03") }
+  var records = records_with([Slip { ..other_day, paid_on: day("2026-03-02") }, slip_in(2, 60)])
+  file(edit records)
+  changes.save_slip(edit records, other_day)
+  expect review(records, today).map(verdict_of) == [Verdict.days_differ, Verdict.filed]
+  expect drafted_shares(records) == [] and agreeing(records) == [true]
 }
 
 test "a filed slip keeps its shares, even from one that was entered before it" {

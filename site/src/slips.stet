@@ -42,6 +42,11 @@ pub fn share_a_holding(a: Slip, b: Slip) -> Bool {
   a.company == b.company and a.qualifying_day == b.qualifying_day and not is_same_payment(a, b)
 }
 
+// A dividend has one qualifying day, so one of these slips is wrong. The page can't tell which.
+pub fn are_at_odds(a: Slip, b: Slip) -> Bool {
+  a.company == b.company and a.paid_on == b.paid_on and a.qualifying_day != b.qualifying_day
+}
+
 // The claims about duplicates all call `is_same_payment`, so this says what they can rely on.
 pub proof fn knows_a_payment(a: Slip, b: Slip) {
   claim is_same_payment(a, b) == is_same_payment(b, a)

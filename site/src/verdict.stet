@@ -11,6 +11,7 @@ pub table Verdict | label: Str            | tone: Literal {
   broken_history  | "Trades don't add up" | "danger"
   no_residence    | "Residence missing"   | "danger"
   duplicate       | "Duplicate"           | "danger"
+  days_differ     | "Qualifying days differ" | "danger"
   expired         | "Expired"             | "danger"
   not_yet_paid    | "Not yet paid"        | "muted"
   no_treaty       | "No treaty"           | "muted"
@@ -24,6 +25,7 @@ pub fn verdict_of(finding: Finding) -> Verdict {
     :repeats(_) => :duplicate
     :not_yet_paid => :not_yet_paid
     :expired => :expired
+    :day_in_doubt => :days_differ
     :open => match finding.assessment {
       :blocked(:no_residence) => :no_residence
       :blocked(:domestic) => :domestic
