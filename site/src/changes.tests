@@ -1,4 +1,4 @@
-import ./helpers { buy, day, home, june_slip, later_slip, records_with, split }
+import ./helpers { Unseen, unseen_text, buy, day, home, june_slip, later_slip, records_with, split }
 import ./history { Change, Trade }
 import ./records { Claimant }
 import ./treaties { Country, usual_settlement }
@@ -125,21 +125,6 @@ test "correcting a company's country gives the same records as entering it right
   save_company(edit records, Company { id: 1, name: "Alder", country: right })
   expect records == entered_under(right, trades)
 }
-
-// Each of these shows as a gap or as nothing, and pasted text often has them.
-table Unseen      | text: Str {
-  space           | " "
-  tab             | "\t"
-  no_break        | "\u{a0}"
-  narrow          | "\u{202f}"
-  ideographic     | "\u{3000}"
-  soft_hyphen     | "\u{ad}"
-  zero_width      | "\u{200b}"
-  left_to_right   | "\u{200e}"
-  byte_order_mark | "\u{feff}"
-}
-
-fn unseen_text(marks: [Unseen]) -> Text { marks.map(mark => mark.text).join("") }
 
 test "a name is taken exactly when its letters are another company's" (
   start: List<Unseen>,

@@ -65,3 +65,18 @@ pub fn records_with(slips: List<Slip>) -> Records {
     slips,
   }
 }
+
+// Each of these shows as a gap or as nothing, and pasted text often has them.
+pub table Unseen  | text: Str {
+  space           | " "
+  tab             | "\t"
+  no_break        | "\u{a0}"
+  narrow          | "\u{202f}"
+  ideographic     | "\u{3000}"
+  soft_hyphen     | "\u{ad}"
+  zero_width      | "\u{200b}"
+  left_to_right   | "\u{200e}"
+  byte_order_mark | "\u{feff}"
+}
+
+pub fn unseen_text(marks: [Unseen]) -> Text { marks.map(mark => mark.text).join("") }

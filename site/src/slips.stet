@@ -66,7 +66,7 @@ pub proof fn knows_a_payment(a: Slip, b: Slip) {
     is_same_payment(a, b)
   }
 
-  claim if a.company == b.company and a.number == b.number { is_same_payment(a, b) }
+  claim if a.company == b.company and names.key_of(a.number) == names.key_of(b.number) { is_same_payment(a, b) }
 
   // Another company's dividend, another account's or the next one isn't taken for a repeat.
   claim if not may_be_one_account and a.number != b.number { not is_same_payment(a, b) }

@@ -1,6 +1,15 @@
 // No payment is claimed twice because its slip number, account or company was spelled another way.
 import json
 import test_tabs { BrowserTab, css, open_tab }
+import ./accounts { account_named }
+import ./backup { read_records }
+import ./changes
+import ./claims { draft_claims }
+import ./helpers { Unseen, day, june_slip, later_slip, records_with, unseen_text }
+import ./preview { plan_import }
+import ./records { Company, Records }
+import ./history { Event }
+import ./slips { Slip }
 import ./page_helpers {
   add_slip, aldmark_draft, choose_statement, file_aldmark, import_statement, open_backup,
 }
@@ -74,4 +83,89 @@ test "a statement adds nothing when its company comes again in capitals" with te
   choose_statement(tab, statement_of("YAPI BANK"))
   expect tab.count(css(".new-companies li")) == 0
   expect tab.texts(css(".counts dd")) == ["0", "0", "0", "2"] and not tab.is_visible("Yes, import")
+}
+
+type Letter = i | accented_i | e | dotted_e | double_s | sigma | one
+
+table ways_to_write(letter: Letter) -> [Str; 4] {
+  :i          => ["i", "ı", "I", "İ"]
+  :accented_i => ["í", "Í", "ı\u{301}", "İ\u{301}"]
+  :e          => ["e", "E", "ｅ", "Ｅ"]
+  :dotted_e   => ["ė", "Ė", "e\u{307}", "E\u{307}"]
+  :double_s   => ["ss", "SS", "ß", "ẞ"]
+  :sigma      => ["σ", "ς", "Σ", "Ϲ"]
+  :one        => ["1", "１", "¹", "₁"]
+}
+
+type Way = Int where 0 <= it <= 3
+data Style { way: Way, gap: Unseen? }
+
+fn spell(letters: [Letter], styles: [Style]) -> Text {
+  var text = ""
+  for at, letter in letters {
+    text.add(ways_to_write(letter)[styles[at].way])
+    if styles[at].gap is some(gap) { text.add(gap.text) }
+  }
+
+  text
+}
+
+type Field = number | account | company
+type Door = form | statement | older_records
+
+// Enters the first or the second of two slips. Only `field` can show that they're one payment.
+fn enter(edit records: Records, door: Door, field: Field, text: Str, at: Int) {
+  slip = match field {
+    :number => Slip { ..[june_slip(), later_slip()][at], number: text }
+    :account => Slip {
+      ..june_slip(),
+      id: 10 + at,
+      number: "N{at}",
+      shares: 50,
+      account: account_named(text),
+    }
+    :company => Slip { ..june_slip(), id: 10 + at, company: 20 + at }
+  }
+
+  if door == :statement {
+    company: Str = if field == :company { text } else { "Alder" }
+    statement = """
+      type,company,country,date,shares,slip,paid,gross,withheld,account
+      purchase,{company},Aldmark,2020-01-06,100
+      dividend,{company},Aldmark,{slip.qualifying_day},{slip.shares},{slip.number},{slip.paid_on},1000,350,{slip.account?.name else ""}
+      """
+    records = plan_import(statement, records, 100).after()
+    return
+  }
+
+  if field == :company {
+    company = Company { id: slip.company, name: text, country: :aldmark }
+    changes.save_company(edit records, company) catch :name_taken { return }
+    records.events.push(Event { ..records.events[0], id: 30 + at, company: company.id })
+  }
+
+  if door == :form { return changes.save_typed_slip(edit records, slip) }
+  changes.save_slip(edit records, slip)
+  records = read_records(json.encode(records)) else panic("they weren't read")
+}
+
+test "a second spelling is claimed exactly when it has other letters" (
+  letters: [Letter; 3],
+  replacement: Letter?,
+  styles: [[Style; 3]; 2],
+  field: Field,
+  doors: [Door; 2],
+  files_the_first: Bool,
+) {
+  (today, others) = (day("2026-03-01"), [letters[0], replacement else letters[1], letters[2]])
+  var records = records_with([])
+  enter(edit records, doors[0], field, spell(letters, styles[0]), 0)
+  if files_the_first {
+    draft = draft_claims(records, today)[0]
+    _ = changes.file_claim(edit records, draft, today)
+  }
+
+  enter(edit records, doors[1], field, spell(others, styles[1]), 1)
+  claimed = draft_claims(records, today) + records.register.filings.map(filing => filing.sent)
+  expect claimed.sum(sent => sent.lines.size) == if letters == others { 1 } else { 2 }
 }
