@@ -4,6 +4,7 @@ import ./claims { draft_claims }
 import ./helpers { buy, day, june_slip, records_with, sell }
 import ./records { Records }
 import ./review { review }
+import ./slip_numbers { SlipNumber }
 import ./slips { Slip }
 
 fn fates(records: Records, today: Str = "2026-03-01") -> List<Text> {
@@ -34,7 +35,7 @@ test "a slip whose qualifying day is in doubt had its tax withheld, but none is 
   south = Slip {
     ..north,
     id: 11,
-    number: "A-2",
+    number: SlipNumber("A-2"),
     qualifying_day: day("2025-06-03"),
     account: account_named("South"),
   }

@@ -8,6 +8,7 @@ import ./names
 import ./records { Company, Records }
 import ./register { Filing }
 import ./residence { Residence }
+import ./slip_numbers { SlipNumber }
 import ./slips { Slip }
 import ./treaties { Country, usual_settlement }
 
@@ -212,7 +213,7 @@ pub fn save_slip(edit records: Records, slip: Slip) {
   if records.register.has_slip(slip.id) { fail Refusal.slip_filed }
   if records.company(slip.company) is none { fail Refusal.company_gone }
   check_slip(slip)
-  number = tidy_number(slip.number)
+  number = tidy_number(slip.number.spelling)
   put(edit records.slips, Slip { ..slip, number }, other => other.id == slip.id)
 }
 
@@ -221,10 +222,9 @@ pub fn check_slip(slip: Slip) {
   if slip.withheld > slip.gross { fail Refusal.withheld_too_much }
 }
 
-// A number is kept in one spelling, so that its repeat is noticed.
-pub fn tidy_number(number: Str) -> Text { unicode.upper(unicode.trim(number)) }
+pub fn tidy_number(number: Str) -> SlipNumber { SlipNumber(unicode.upper(unicode.trim(number))) }
 
-// A number that looks like another of the company's takes its spelling, and so counts as a repeat.
+// A number that's the same as another of the company's takes its spelling, so the repeat is plain.
 // This isn't part of `save_slip`, which has to leave saved records as they are when they're read.
 pub fn save_typed_slip(edit records: Records, slip: Slip) {
   claim if fails { identical(records, old records) }
@@ -235,11 +235,10 @@ pub fn save_typed_slip(edit records: Records, slip: Slip) {
     any saved in records.slips { saved == Slip { ..slip, number: saved.number } }
   }
 
-  typed = names.key_of(slip.number)
   twin = records.slips.first_where(
     other => other.id != slip.id
       and other.company == slip.company
-      and names.key_of(other.number) == typed
+      and other.number.identity == slip.number.identity
   )
   save_slip(edit records, Slip { ..slip, number: twin?.number else slip.number })
 }

@@ -13,12 +13,12 @@ fn with_june_filed() -> Records {
 }
 
 fn drafted_numbers(records: Records) -> List<Text> {
-  draft_claims(records, today).flat_map(draft => draft.lines.map(line => line.slip.number))
+  draft_claims(records, today).flat_map(draft => draft.lines.map(line => line.slip.number.spelling))
 }
 
 test "a filed payment stays out of later claims, even under a new slip" {
   var records = with_june_filed()
-  records.slips = [Slip { ..june_slip(), id: 20, number: "Reissued" }, later_slip()]
+  records.slips = [Slip { ..june_slip(), id: 20, number: SlipNumber("Reissued") }, later_slip()]
   expect drafted_numbers(records) == ["A-2"]
 }
 
@@ -64,8 +64,8 @@ test "a company goes with its own trades and slips" {
 
 test "a slip that's saved again keeps its place, and its number has one spelling" {
   var records = records_with([june_slip(), later_slip()])
-  save_slip(edit records, Slip { ..june_slip(), number: " b-7 " })
-  expect records.slips.map(slip => slip.number) == ["B-7", "A-2"]
+  save_slip(edit records, Slip { ..june_slip(), number: SlipNumber(" b-7 ") })
+  expect records.slips.map(slip => slip.number.spelling) == ["B-7", "A-2"]
 }
 
 test "entries that contradict themselves or each other are refused" {

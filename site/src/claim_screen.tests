@@ -6,6 +6,7 @@ import ./helpers { buy, day, june_slip, records_with, split }
 import ./history { Event }
 import ./page_helpers { add_slip, file_shown_claim }
 import ./records { Records }
+import ./slip_numbers { SlipNumber }
 import ./slips { Slip }
 import ./treaties { Country }
 
@@ -58,7 +59,13 @@ test "the spreadsheet has the schedule, without the expired slip or the duplicat
 test "a long schedule is shown whole" {
   many = List.filled_by(120, at => {
     date = day("2025-01-01").plus_days(at) else panic("that's a date")
-    Slip { ..june_slip(), id: 100 + at, number: "{at}", qualifying_day: date, paid_on: date }
+    Slip {
+      ..june_slip(),
+      id: 100 + at,
+      number: SlipNumber("{at}"),
+      qualifying_day: date,
+      paid_on: date,
+    }
   })
 
   tab = open_tab("/claims/aldmark")
@@ -222,7 +229,7 @@ test "a withdrawal doesn't free another claim that has taken its number" {
 fn filed_long_ago(country: Country, first_paid_on: Str) -> Records {
   slips = List.filled_by(2, at => {
     date = day(first_paid_on).plus_days(at) else panic("that's a date")
-    Slip { ..june_slip(), id: at, number: "{at}", qualifying_day: date, paid_on: date }
+    Slip { ..june_slip(), id: at, number: SlipNumber("{at}"), qualifying_day: date, paid_on: date }
   })
 
   var records = records_with(slips)

@@ -15,6 +15,7 @@ import ./records { Company, Records }
 import ./residence { Residence }
 import ./review { review, still_agrees }
 import ./share_model { Few, Lag, Step, Tick, date_of, event_for, shares_after_period }
+import ./slip_numbers { SlipNumber }
 import ./slips { Money, Slip }
 import ./treaties { Country, deadline, treaty_rate }
 import ./verdict { Verdict, verdict_of }
@@ -74,7 +75,7 @@ fn slip_of(payment: Payment) -> Slip {
   Slip {
     id: payment.id,
     company: payment.company,
-    number: "N{payment.number}",
+    number: SlipNumber("N{payment.number}"),
     qualifying_day: date_of(payment.tick),
     paid_on: date_of(payment.tick + payment.lag),
     shares: payment.shares * 3,
@@ -237,7 +238,11 @@ fn act(edit records: Records, edit model: Model, action: Action) {
         return
       }
 
-      changes.save_slip(edit records, Slip { ..slip_of(payment), number: " n{payment.number}" })
+      changes.save_slip(edit records, Slip {
+        ..slip_of(payment),
+        number: SlipNumber(" n{payment.number}"),
+      })
+
       match model.payments.find_where(other => other.id == payment.id) {
         some(at) => model.payments[at] = payment
         none => model.payments.push(payment)

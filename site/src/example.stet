@@ -5,6 +5,7 @@ import ./history { Event, Quantity, Trade }
 import ./lots { Ratio }
 import ./records { Claimant, Company, Records }
 import ./residence { Residence }
+import ./slip_numbers { SlipNumber }
 import ./slips { Money, Slip }
 import ./treaties { usual_settlement }
 
@@ -91,7 +92,7 @@ fn slip_for(
   Slip {
     id,
     company: company.id,
-    number: "DV-{id}",
+    number: SlipNumber("DV-{id}"),
     qualifying_day,
     paid_on: qualifying_day.plus_days(9) else panic("a Day is far from the calendar's end"),
     shares,

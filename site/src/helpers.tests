@@ -4,6 +4,7 @@ import ./history { Event, Quantity, Trade }
 import ./lots { Ratio, SplitTerm }
 import ./records { Claimant, Company, Records }
 import ./residence { Residence }
+import ./slip_numbers { SlipNumber }
 import ./slips { Slip }
 import ./treaties { Country }
 
@@ -32,7 +33,7 @@ pub fn june_slip() -> Slip {
   Slip {
     id: 10,
     company: 1,
-    number: "A-1",
+    number: SlipNumber("A-1"),
     qualifying_day: day("2025-06-02"),
     paid_on: day("2025-06-10"),
     shares: 100,
@@ -45,7 +46,7 @@ pub fn later_slip() -> Slip {
   Slip {
     ..june_slip(),
     id: 11,
-    number: "A-2",
+    number: SlipNumber("A-2"),
     qualifying_day: day("2025-12-01"),
     paid_on: day("2026-01-09"),
   }

@@ -10,6 +10,7 @@ import ./history { Change, Event, Trade }
 import ./lots { Ratio }
 import ./preview { plan_import }
 import ./records { Company, Records }
+import ./slip_numbers { SlipNumber }
 import ./slips { Money, Slip }
 import ./statement_cases { file_of, heading }
 import ./treaties { Country }
@@ -108,7 +109,7 @@ fn type_in(edit records: Records, line: Line) {
       changes.save_typed_slip(edit records, Slip {
         id,
         company,
-        number: line.number(),
+        number: SlipNumber(line.number()),
         qualifying_day: line.date(0),
         paid_on: line.date(1),
         shares: 10,

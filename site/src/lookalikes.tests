@@ -1,6 +1,7 @@
 import ./changes
 import ./claims { draft_claims }
 import ./helpers { day, june_slip, records_with }
+import ./slip_numbers { SlipNumber }
 
 const today = day("2026-03-01")
 
@@ -10,7 +11,7 @@ fn reissue(id: Int, days_later: Int) -> Slip {
   Slip {
     ..slip,
     id,
-    number: "R-{id}",
+    number: SlipNumber("R-{id}"),
     qualifying_day: slip.qualifying_day.plus_days(days_later) else panic("that's a date"),
     paid_on: slip.paid_on.plus_days(days_later) else panic("that's a date"),
   }
@@ -35,7 +36,7 @@ test "a slip with another gross, or one that isn't being claimed, is no cause fo
   other = each(
     Slip { ..reissue(2, 1), gross: 1000.01 },
     Slip { ..reissue(2, 1), company: 2 },
-    Slip { ..reissue(2, 1), number: "R-1" },
+    Slip { ..reissue(2, 1), number: SlipNumber("R-1") },
     Slip { ..reissue(2, 1), qualifying_day: day("2019-06-03") },
   )
   expect warned(records_with([reissue(1, 0), other])) == []

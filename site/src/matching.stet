@@ -19,7 +19,7 @@ fn identity_of(entry: Entry) -> Identity {
       :sale(trade) => :sale(event.company, event.date, trade.shares)
       :split(_) => :split(event.company, event.date)
     }
-    :slip(slip) => :dividend(slip.company, names.key_of(slip.number))
+    :slip(slip) => :dividend(slip.company, slip.number.identity)
   }
 }
 
@@ -161,8 +161,8 @@ pub proof fn adds_nothing_twice(rows: [Row], here: [Entry], again: [Row], now: [
 // The claims above all call `identity_of`, so this says what they can rely on.
 pub proof fn knows_a_match(a: Entry, b: Entry) {
   claim (identity_of(a) == identity_of(b)) == match (a, b) {
-    (:slip(one), :slip(other)) =>
-      one.company == other.company and names.key_of(one.number) == names.key_of(other.number)
+    (:slip(one), :slip(other)) => one.company == other.company
+      and names.key_of(one.number.spelling) == names.key_of(other.number.spelling)
     (:event(one), :event(other)) => one.company == other.company
       and one.date == other.date
       and match (one.change, other.change) {

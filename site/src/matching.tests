@@ -1,5 +1,6 @@
 import ./helpers { buy, day, june_slip, sell, split }
 import ./history { Event }
+import ./slip_numbers { SlipNumber }
 import ./slips { Slip }
 
 fn matches_of(file: [Entry], here: [Entry]) -> Matches {
@@ -56,8 +57,11 @@ test "a split or a dividend matches any number of rows, even if an earlier row a
 
 test "a dividend matches a number that looks the same, and is already here if any such slip agrees" {
   here: List<Entry> = [:slip(Slip { ..june_slip(), shares: 5 }), :slip(june_slip())]
-  expect matches_of([:slip(Slip { ..june_slip(), id: 99, number: "A -\u{200b}1" })], here)
-    == Matches { added: [], already_here: 1, differences: [] }
-  other = each(Slip { ..june_slip(), number: "A-2" }, Slip { ..june_slip(), company: 2 })
+  expect matches_of(
+    [:slip(Slip { ..june_slip(), id: 99, number: SlipNumber("A -\u{200b}1") })],
+    here,
+  ) == Matches { added: [], already_here: 1, differences: [] }
+  other =
+    each(Slip { ..june_slip(), number: SlipNumber("A-2") }, Slip { ..june_slip(), company: 2 })
   expect matches_of([:slip(other)], here).added == [:slip(other)]
 }

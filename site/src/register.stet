@@ -4,16 +4,17 @@ import time
 import ./assessment { Line }
 import ./claims { Claim, are_apart, has_no_repeats }
 import ./records { Claimant }
-import ./slips { Slip, is_same_payment }
+import ./slips { Slip, is_same_payment, was_same_payment }
 
 pub data Filing is Json { key number: Int, filed_on: time.Date, claimant: Claimant, sent: Claim }
 
 pub type Register { pub readonly filings: List<Filing> = [], last_number: Int = 0 }
-  // No payment is in a filing twice, or in two filings.
-  claim every filing in @filings { has_no_repeats(filing.sent.lines) }
+  // No payment is in a filing twice, or in two filings. Saved filings have to meet this too, so it
+  // goes by the older rule, and `add` holds each new filing to today's.
+  claim every filing in @filings { had_no_repeats(filing.sent.lines) }
   // allow(slow-guard): one customer files some hundreds of payments at most.
   claim every later in 0..@filings.size {
-    every earlier in 0..later { are_apart(@filings[earlier].sent, @filings[later].sent) }
+    every earlier in 0..later { were_apart(@filings[earlier].sent, @filings[later].sent) }
   }
   // A filing is found and withdrawn by its number, so no two share one.
   claim every filing in @filings { filing.number <= @last_number }
@@ -23,6 +24,18 @@ pub type Register { pub readonly filings: List<Filing> = [], last_number: Int = 
   }
 
 pub Register is Json
+
+spec fn had_no_repeats(lines: [Line]) -> Bool {
+  every later in 0..lines.size {
+    every earlier in 0..later { not was_same_payment(lines[earlier].slip, lines[later].slip) }
+  }
+}
+
+spec fn were_apart(a: Claim, b: Claim) -> Bool {
+  every one in a.lines {
+    every other in b.lines { not was_same_payment(one.slip, other.slip) }
+  }
+}
 
 pub fn Register.new() -> Register { Register {} }
 
@@ -76,7 +89,8 @@ pub spec fn Register.was_sent_in(self, number: Int, slip: Slip) -> Bool {
   }
 }
 
-// Finds the filing that has claimed this slip's payment, and the slip by which it did.
+// Finds the filing that has claimed this slip's payment, and the slip by which it did. Older
+// records may have filed it by two, and each of those then finds itself.
 pub fn Register.find_payment(self, slip: Slip) -> (Int, Slip)? {
   claim (result is none) == every filing in @filings {
     every line in filing.sent.lines { not is_same_payment(line.slip, slip) }
@@ -86,9 +100,21 @@ pub fn Register.find_payment(self, slip: Slip) -> (Int, Slip)? {
     is_same_payment(filed, slip) and @was_sent_in(number, filed)
   }
 
+  claim every filing in @filings {
+    every line in filing.sent.lines {
+      line.slip != slip or (result is some((_, filed)) and filed.id == slip.id)
+    }
+  }
+
+  @find_slip(filed => filed.id == slip.id and is_same_payment(filed, slip))
+    else @find_slip(filed => is_same_payment(filed, slip))
+}
+
+// Finds the first filed slip that matches, and its filing's number.
+pub fn Register.find_slip(self, matches: fn(Slip) -> Bool) -> (Int, Slip)? {
   for filing in @filings {
     for line in filing.sent.lines {
-      if is_same_payment(line.slip, slip) { return (filing.number, line.slip) }
+      if matches(line.slip) { return (filing.number, line.slip) }
     }
   }
 

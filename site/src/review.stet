@@ -8,14 +8,26 @@ import ./history { history_of, settled_count }
 import ./records { Company, Records }
 import ./register { Filing, Register }
 import ./residence { residence_on }
-import ./slips { Slip, are_at_odds, is_same_payment, share_a_holding }
+import ./slips { Slip, are_at_odds, is_same_payment, share_a_holding, was_same_payment }
 import ./treaties { Country, deadline, treaty_rate }
 
-pub type Standing = open | filed(number: Int) | repeats(Slip) | not_yet_paid | expired | day_in_doubt
+pub type Standing =
+  | open
+  | filed(number: Int)
+  | repeats(Slip)
+  | not_yet_paid
+  | expired
+  | day_in_doubt
 
-// `at_odds_with` is a filed or earlier slip that has this one's payment date, but not its qualifying
-// day.
-pub data Finding { slip: Slip, company: Company, standing: Standing, at_odds_with: Slip?, assessment: Assessment }
+// `at_odds_with` is a filed or earlier slip that has this one's payment date, but not its
+// qualifying day.
+pub data Finding {
+  slip: Slip,
+  company: Company,
+  standing: Standing,
+  at_odds_with: Slip?,
+  assessment: Assessment,
+}
 
 // The line that this slip adds to its country's claim.
 pub fn Finding.claimable(self) -> Line? {
@@ -28,17 +40,21 @@ pub fn Finding.claimable(self) -> Line? {
 
 fn first_at_odds(records: Records, at: Int) -> Slip? {
   slip = records.slips[at]
-  for filing in records.register.filings {
-    if filing.sent.lines.first_where(line => are_at_odds(line.slip, slip)) is some(line) {
-      return line.slip
-    }
+  if records.register.find_slip(other => are_at_odds(other, slip)) is some((_, filed)) {
+    return filed
   }
 
   records.slips[..at].first_where(earlier => are_at_odds(earlier, slip))
 }
 
 // The slip that counts for a payment is the one that was filed, or else the first that was entered.
-fn standing_of(records: Records, at: Int, company: Company, is_at_odds: Bool, today: time.Date) -> Standing {
+fn standing_of(
+  records: Records,
+  at: Int,
+  company: Company,
+  is_at_odds: Bool,
+  today: time.Date,
+) -> Standing {
   slip = records.slips[at]
   if records.register.find_payment(slip) is some((number, filed)) {
     return if filed.id == slip.id { :filed(number) } else { :repeats(filed) }
@@ -57,13 +73,24 @@ fn standing_of(records: Records, at: Int, company: Company, is_at_odds: Bool, to
 // they're filed or are drafted before it.
 pub spec fn claimed_before(slip: Slip, register: Register, earlier: [Finding]) -> Int {
   register.filings.sum(
-    filing => filing.sent.lines.sum(line => part_of(slip, line.slip, line.eligible))
-  ) + earlier.sum(finding => part_of(slip, finding.slip, finding.claimable()?.eligible else 0))
+    filing => filing.sent.lines.sum(
+      line => part_of(slip, line.slip, line.eligible, register.has_slip(slip.id))
+    )
+  )
+    + earlier.sum(
+      finding => part_of(slip, finding.slip, finding.claimable()?.eligible else 0, false)
+    )
 }
 
-spec fn part_of(slip: Slip, other: Slip, eligible: Int) -> Int {
+spec fn part_of(slip: Slip, other: Slip, eligible: Int, are_both_filed: Bool) -> Int {
   is_same_day = other.company == slip.company and other.qualifying_day == slip.qualifying_day
-  if is_same_day and not is_same_payment(other, slip) { eligible } else { 0 }
+  is_repeat = if are_both_filed {
+    was_same_payment(other, slip)
+  } else {
+    is_same_payment(other, slip)
+  }
+
+  if is_same_day and not is_repeat { eligible } else { 0 }
 }
 
 // Other accounts' slips that are filed, or are drafted and were entered earlier, have first call on
@@ -72,12 +99,15 @@ fn shares_taken(slip: Slip, register: Register, earlier: [Finding]) -> Int {
   claim result == claimed_before(slip, register, earlier)
 
   if slip.account is none { return 0 }
+  is_filed = register.has_slip(slip.id)
   filed = register.filings.sum(
-    filing => filing.sent.lines.sum(line => if share_a_holding(line.slip, slip) {
-      line.eligible
-    } else {
-      0
-    })
+    filing => filing.sent.lines.sum(
+      line => if share_a_holding(line.slip, slip, are_both_filed: is_filed) {
+        line.eligible
+      } else {
+        0
+      }
+    )
   )
   drafted = earlier.sum(finding => if share_a_holding(finding.slip, slip) {
     finding.claimable()?.eligible else 0

@@ -30,7 +30,8 @@ pub ScheduleRow is csv.Csv, fields.Fields
 
 spec fn shows(row: ScheduleRow, line: Line, country: Country) -> Bool {
   slip = line.slip
-  (row.slip, row.qualifying_day, row.paid_on) == (slip.number, slip.qualifying_day, slip.paid_on)
+  (row.slip, row.qualifying_day, row.paid_on)
+      == (slip.number.spelling, slip.qualifying_day, slip.paid_on)
     and row.account == (slip.account?.name else "")
     and row.residence == line.residence.label
     and row.treaty_rate == line.rate
@@ -60,7 +61,7 @@ pub fn schedule_of(sent: Claim, records: Records) -> List<ScheduleRow> {
 
 fn row_for(line: Line, sent: Claim, records: Records) -> ScheduleRow {
   ScheduleRow {
-    slip: line.slip.number,
+    slip: line.slip.number.spelling,
     company: records.company(line.slip.company)?.name else "Unknown company",
     qualifying_day: line.slip.qualifying_day,
     paid_on: line.slip.paid_on,

@@ -8,6 +8,7 @@ import ./history { Quantity }
 import ./page_helpers { add_slip, file_shown_claim }
 import ./records { Records }
 import ./review { review, still_agrees }
+import ./slip_numbers { SlipNumber }
 import ./slips { Slip }
 import ./verdict { Verdict, verdict_of }
 
@@ -18,7 +19,7 @@ fn slip_in(account: Int, shares: Quantity) -> Slip {
   Slip {
     ..june_slip(),
     id: account,
-    number: "N-{account}",
+    number: SlipNumber("N-{account}"),
     shares,
     account: account_named("Account {account}"),
   }
@@ -56,7 +57,7 @@ test "a slip that isn't claimed takes no shares" {
   idle = each(
     Slip { ..slip_in(2, 60), withheld: 150 },
     Slip { ..slip_in(2, 60), paid_on: day("2026-03-02") },
-    Slip { ..slip_in(2, 60), number: "N-1" },
+    Slip { ..slip_in(2, 60), number: SlipNumber("N-1") },
   )
   expect drafted_shares(records_with([slip_in(1, 10), idle, slip_in(3, 90)])) == [10, 90]
 }

@@ -4,6 +4,7 @@ import ./changes
 import ./dates { Day }
 import ./entry_dialog { EntryDialog, Field, Filled, SaveOrCancel }
 import ./history { Quantity }
+import ./slip_numbers { SlipNumber }
 import ./slips { Amount, Slip }
 import ./state
 
@@ -23,7 +24,7 @@ pub view SlipForm(id: Int, on.close) {
     slip = Slip {
       id,
       company,
-      number,
+      number: SlipNumber(number),
       qualifying_day,
       paid_on,
       shares,
@@ -49,7 +50,7 @@ pub view SlipForm(id: Int, on.close) {
         </select>
       </label>
       <div class="fields">
-        <Field label="Slip number"><input name="number" value={@saved?.number}/></Field>
+        <Field label="Slip number"><input name="number" value={@saved?.number.spelling}/></Field>
         <Field label="Shares on the slip">
           <input name="shares" inputmode="numeric" value={@saved?.shares}/>
         </Field>

@@ -1,9 +1,10 @@
 import json { Json }
 import unicode
-import ./accounts { Account, is_same_account }
+import ./accounts { Account, is_same_account, was_same_account }
 import ./dates { Day }
 import ./history { Quantity }
 import ./names
+import ./slip_numbers { SlipNumber }
 
 pub type Money = Decimal(2)
 
@@ -15,7 +16,7 @@ pub type Amount = Money
 pub data Slip is Json {
   key id: Int,
   company: Int,
-  number: Text,
+  number: SlipNumber,
   qualifying_day: Day,
   paid_on: Day,
   shares: Quantity,
@@ -28,7 +29,7 @@ pub data Slip is Json {
 // But each account is paid on the same dates, so those don't join the slips of two accounts.
 pub fn is_same_payment(a: Slip, b: Slip) -> Bool {
   a.company == b.company
-    and (a.number == b.number
+    and (a.number.identity == b.number.identity
       or ((a.qualifying_day == b.qualifying_day or a.paid_on == b.paid_on)
         and not name_two_accounts(a, b)))
 }
@@ -37,9 +38,23 @@ fn name_two_accounts(a: Slip, b: Slip) -> Bool {
   a.account is some(one) and b.account is some(other) and not is_same_account(one, other)
 }
 
+// Earlier versions told more spellings apart, and what they filed has to stay filed. This is their
+// rule, which is only for slips that have both been filed.
+pub fn was_same_payment(a: Slip, b: Slip) -> Bool {
+  claim if result { is_same_payment(a, b) }
+
+  a.company == b.company
+    and (a.number.spelling == b.number.spelling
+      or ((a.qualifying_day == b.qualifying_day or a.paid_on == b.paid_on)
+        and not (a.account is some(one)
+          and b.account is some(other)
+          and not was_same_account(one, other))))
+}
+
 // Trades have no account, so the payments of one qualifying day all rest on the same shares.
-pub fn share_a_holding(a: Slip, b: Slip) -> Bool {
-  a.company == b.company and a.qualifying_day == b.qualifying_day and not is_same_payment(a, b)
+pub fn share_a_holding(a: Slip, b: Slip, are_both_filed: Bool = false) -> Bool {
+  if a.company != b.company or a.qualifying_day != b.qualifying_day { return false }
+  if are_both_filed { not was_same_payment(a, b) } else { not is_same_payment(a, b) }
 }
 
 // A dividend has one qualifying day, so one of these slips is wrong. The page can't tell which.
@@ -50,6 +65,8 @@ pub fn are_at_odds(a: Slip, b: Slip) -> Bool {
 // The claims about duplicates all call `is_same_payment`, so this says what they can rely on.
 pub proof fn knows_a_payment(a: Slip, b: Slip) {
   claim is_same_payment(a, b) == is_same_payment(b, a)
+
+  spec has_one_number = names.key_of(a.number.spelling) == names.key_of(b.number.spelling)
 
   // A repeat is noticed whatever its amounts are.
   spec may_be_one_account = match (a.account, b.account) {
@@ -66,14 +83,12 @@ pub proof fn knows_a_payment(a: Slip, b: Slip) {
     is_same_payment(a, b)
   }
 
-  claim if a.company == b.company and names.key_of(a.number) == names.key_of(b.number) { is_same_payment(a, b) }
+  claim if a.company == b.company and has_one_number { is_same_payment(a, b) }
 
   // Another company's dividend, another account's or the next one isn't taken for a repeat.
-  claim if not may_be_one_account and a.number != b.number { not is_same_payment(a, b) }
+  claim if not may_be_one_account and not has_one_number { not is_same_payment(a, b) }
   claim if a.company != b.company { not is_same_payment(a, b) }
-  claim if a.qualifying_day != b.qualifying_day
-      and a.paid_on != b.paid_on
-      and a.number != b.number {
+  claim if a.qualifying_day != b.qualifying_day and a.paid_on != b.paid_on and not has_one_number {
     not is_same_payment(a, b)
   }
 }

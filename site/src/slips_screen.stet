@@ -108,7 +108,7 @@ fn row_for(finding: Finding, register: Register) -> SlipRow {
     id: slip.id,
     company: finding.company.name,
     country: finding.company.country,
-    number: slip.number,
+    number: slip.number.spelling,
     account: slip.account?.name else "",
     paid_on: slip.paid_on,
     withheld: slip.withheld,

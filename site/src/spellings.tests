@@ -9,6 +9,7 @@ import ./helpers { Unseen, day, june_slip, later_slip, records_with, unseen_text
 import ./preview { plan_import }
 import ./records { Company, Records }
 import ./history { Event }
+import ./slip_numbers { SlipNumber }
 import ./slips { Slip }
 import ./page_helpers {
   add_slip, aldmark_draft, choose_statement, file_aldmark, import_statement, open_backup,
@@ -85,6 +86,16 @@ test "a statement adds nothing when its company comes again in capitals" with te
   expect tab.texts(css(".counts dd")) == ["0", "0", "0", "2"] and not tab.is_visible("Yes, import")
 }
 
+test "older records' companies stay separate, and each keeps its own rows" {
+  var records = plan_import(statement_of("Yapı Bank"), records_with([]), 100).after()
+  records = plan_import(statement_of("Other").replace(",100,", ",70,"), records, 200).after()
+  older =
+    read_records(json.encode(records).replace("Other", "YAPI BANK")) else panic("they weren't read")
+  expect older.companies[2..].map(company => company.name) == ["Yapı Bank", "YAPI BANK"]
+  expect plan_import(statement_of(each("yapı bank", "YAPİ BANK")), older, 300).adds_nothing()
+  expect plan_import(statement_of("Yapi Bank").replace(",100,", ",70,"), older, 300).adds_nothing()
+}
+
 type Letter = i | accented_i | e | dotted_e | double_s | sigma | one
 
 table ways_to_write(letter: Letter) -> [Str; 4] {
@@ -116,11 +127,11 @@ type Door = form | statement | older_records
 // Enters the first or the second of two slips. Only `field` can show that they're one payment.
 fn enter(edit records: Records, door: Door, field: Field, text: Str, at: Int) {
   slip = match field {
-    :number => Slip { ..[june_slip(), later_slip()][at], number: text }
+    :number => Slip { ..[june_slip(), later_slip()][at], number: SlipNumber(text) }
     :account => Slip {
       ..june_slip(),
       id: 10 + at,
-      number: "N{at}",
+      number: SlipNumber("N{at}"),
       shares: 50,
       account: account_named(text),
     }
@@ -129,10 +140,11 @@ fn enter(edit records: Records, door: Door, field: Field, text: Str, at: Int) {
 
   if door == :statement {
     company: Str = if field == :company { text } else { "Alder" }
+    account = slip.account?.name else ""
     statement = """
       type,company,country,date,shares,slip,paid,gross,withheld,account
       purchase,{company},Aldmark,2020-01-06,100
-      dividend,{company},Aldmark,{slip.qualifying_day},{slip.shares},{slip.number},{slip.paid_on},1000,350,{slip.account?.name else ""}
+      dividend,{company},Aldmark,{slip.qualifying_day},{slip.shares},{slip.number},{slip.paid_on},1000,350,{account}
       """
     records = plan_import(statement, records, 100).after()
     return

@@ -35,9 +35,13 @@ pub fn read_statement(text: Str, records: Records, first_id: Int) -> Statement f
     + records.slips.map(it => it.id)
   var ids = Ids { next: first_id, used: Set.of(used) }
 
-  // Saved records may have two names that look alike, and the first of them is taken.
-  var known = Map<Text, Company>()
-  for company in reverse records.companies { known[names.key_of(company.name)] = company }
+  // Saved records may have two names that look alike, and the first of them is taken. But two that
+  // differ in an i each keep their rows, which would otherwise be added again to the first.
+  var known = Map<Text, Company>(), by_older_key = Map<Text, Company>()
+  for company in reverse records.companies {
+    known[names.key_of(company.name)] = company
+    by_older_key[names.older_key_of(company.name)] = company
+  }
 
   var new_companies = List<Company>(), rows = List<Row>(), bad = List<BadRow>()
   for row in rows_of(text) {
@@ -55,7 +59,7 @@ pub fn read_statement(text: Str, records: Records, first_id: Int) -> Statement f
         new_companies.push(new_company)
       }
 
-      company = known.get(name_key) else never
+      company = by_older_key.get(names.older_key_of(name)) else known.get(name_key) else never
       if company.country != country {
         fail Fault { reason: "{company.name} is in {company.country.label}, not {country.label}." }
       }

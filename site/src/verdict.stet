@@ -2,21 +2,21 @@
 import ./assessment { Line, excess_tax, refund_cents }
 import ./review { Finding }
 
-pub table Verdict | label: Str            | tone: Literal {
-  ready           | "Ready"               | "success"
-  in_part         | "Ready in part"       | "warning"
-  filed           | "Filed"               | "hue-1"
-  too_recent      | "Held too briefly"    | "warning"
-  not_held        | "Shares not held"     | "danger"
-  broken_history  | "Trades don't add up" | "danger"
-  no_residence    | "Residence missing"   | "danger"
-  duplicate       | "Duplicate"           | "danger"
+pub table Verdict | label: Str               | tone: Literal {
+  ready           | "Ready"                  | "success"
+  in_part         | "Ready in part"          | "warning"
+  filed           | "Filed"                  | "hue-1"
+  too_recent      | "Held too briefly"       | "warning"
+  not_held        | "Shares not held"        | "danger"
+  broken_history  | "Trades don't add up"    | "danger"
+  no_residence    | "Residence missing"      | "danger"
+  duplicate       | "Duplicate"              | "danger"
   days_differ     | "Qualifying days differ" | "danger"
-  expired         | "Expired"             | "danger"
-  not_yet_paid    | "Not yet paid"        | "muted"
-  no_treaty       | "No treaty"           | "muted"
-  domestic        | "Not foreign"         | "muted"
-  no_excess       | "No excess tax"       | "muted"
+  expired         | "Expired"                | "danger"
+  not_yet_paid    | "Not yet paid"           | "muted"
+  no_treaty       | "No treaty"              | "muted"
+  domestic        | "Not foreign"            | "muted"
+  no_excess       | "No excess tax"          | "muted"
 }
 
 pub fn verdict_of(finding: Finding) -> Verdict {
