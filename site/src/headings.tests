@@ -1,0 +1,54 @@
+// An import never drops a column's values without saying so.
+import test_tabs { BrowserTab, css, open_tab }
+import ./page_helpers { aldmark_draft, choose_statement, import_statement }
+
+with test_tabs
+
+const ignored = css(".ignored-columns li")
+
+const nova = """
+  type,company,country,date,shares,Settlement date,slip,paid,gross,withheld,Notes,Fee
+  purchase,Nova,Aldmark,2026-10-13,100,2026-10-20,,,,,late,
+  dividend,Nova,Aldmark,2026-12-01,100,,V-1,2026-12-10,1000,350,,
+  """
+
+fn preview_of(text: Str) -> BrowserTab {
+  tab = open_tab("/slips")
+  choose_statement(tab, text)
+  tab
+}
+
+test "a settlement date is read under the form's own words" {
+  tab = preview_of(nova.replace("Settlement date", each("Settlement date", " SETTLEMENT DATE ")))
+  expect tab.texts(css("dialog tbody tr"))[0] == "Aldmark 1,272.00 ALK 1,272.00 ALK"
+  expect tab.texts(ignored) == ["“Notes”"]
+}
+
+test "no other heading is guessed at, but the preview names it" {
+  tab = preview_of(nova.replace("Settlement date", "Value date"))
+  expect tab.texts(css("dialog tbody tr"))[0] == "Aldmark 1,272.00 ALK 1,472.00 ALK"
+  expect tab.texts(ignored) == ["“Value date”", "“Notes”"]
+}
+
+test "a heading with both names for one column is refused" {
+  (text, reason) = each(
+    (nova.replace("Fee", "settled"), "“settled” more than once, since “settlement date”"),
+    (
+      nova.replace("Notes,Fee", "Account,Custody account"),
+      "“account” more than once, since “custody account”",
+    ),
+  )
+  tab = preview_of(text)
+  expect tab.texts(css(".bad-rows li")) == ["Row 1: The heading has {reason} is the same column."]
+  expect not tab.is_visible("Yes, import")
+}
+
+test "two accounts' slips are told apart under the form's own words" {
+  tab = open_tab("/slips")
+  import_statement(tab, """
+    type,company,country,date,shares,slip,paid,gross,withheld,Custody account
+    dividend,Halden Alpine Rail,Aldmark,2027-02-01,700,N-1,2027-02-10,700,245,North 1
+    dividend,Halden Alpine Rail,Aldmark,2027-02-01,500,S-1,2027-02-10,500,175,South 2
+    """)
+  expect aldmark_draft(tab) == ["1,452.00 ALK", "5 payments"]
+}
