@@ -52,3 +52,38 @@ test "two accounts' slips are told apart under the form's own words" {
     """)
   expect aldmark_draft(tab) == ["1,452.00 ALK", "5 payments"]
 }
+
+// Some of these come close to a column that's read.
+table Extra    | heading: Str {
+  notes        | "Notes"
+  settlement   | "Settlement"
+  run_together | "settlementdate"
+  custody      | "Custody"
+  trade_date   | "Trade date"
+  blank        | " "
+}
+
+// The last row has nothing in the columns that are read.
+const rows = ["purchase,Nova,Aldmark,2026-10-13,100", "sale,Nova,Aldmark,2026-10-14,1", ",,,,"]
+
+test "the preview names each column that isn't read, exactly when it has a value" (
+  extras: [(Extra, [Bool; 3]); 3],
+) {
+  var text = "", expected = List<Text>()
+  for at, (extra, has_values) in extras {
+    text.add("{extra.heading},")
+    if not has_values.has(true) { continue }
+    expected.push(
+      if extra == :blank { "Column {at + 1}, which has no heading" } else { "“{extra.heading}”" }
+    )
+  }
+
+  text.add("type,company,country,date,shares")
+  for at, row in rows {
+    cells = extras.map(((_, has_values)) => if has_values[at] { "2026-10-20," } else { " ," })
+    text.add("\n{cells.join("")}{row}")
+  }
+
+  tab = preview_of(text)
+  expect tab.texts(ignored) == expected and tab.is_visible("Yes, import")
+}
