@@ -87,3 +87,10 @@ test "the preview names each column that isn't read, exactly when it has a value
   tab = preview_of(text)
   expect tab.texts(ignored) == expected and tab.is_visible("Yes, import")
 }
+
+test "an ignored column is named even if nothing is new" {
+  tab = open_tab("/slips")
+  import_statement(tab, nova)
+  choose_statement(tab, nova)
+  expect tab.is_visible("Nothing in this statement is new.") and tab.texts(ignored) == ["“Notes”"]
+}

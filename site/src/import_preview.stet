@@ -4,8 +4,10 @@ import extra/data_table { column }
 import ./flags { CountryName }
 import ./history { Event }
 import ./matching { Difference, names_another_account }
+import ./names { looks_blank }
 import ./preview { DraftChange, Outlook, Plan }
 import ./records { Company }
+import ./sheet { Heading }
 import ./slips { Money, Slip }
 import ./state
 import ./statement { Entry }
@@ -17,6 +19,7 @@ pub view Preview(plan: Plan) {
   splits = plan.added.events.count(event => event.change is :split(_))
 
   <Cautions outlook={@outlook}/>
+  if not plan.ignored.is_empty() { <IgnoredColumns headings={plan.ignored}/> }
   <dl class="stats counts">
     <Count label="New trades" count={plan.added.events.size - splits}/>
     <Count label="New splits" count={splits}/>
@@ -43,6 +46,19 @@ view Cautions(outlook: Outlook) {
         <li>"Your filed claim {filing.reference()} wouldn't agree with your records."</li>
       }
       for company in outlook.broken { <li>"{company.name}'s trades wouldn't add up."</li> }
+    </ul>
+  </div>
+}
+
+view IgnoredColumns(headings: List<Heading>) {
+  <div>
+    <h3>{headings.size.with_noun("column is ignored", "columns are ignored")}</h3>
+    <ul class="long ignored-columns">
+      for heading in headings {
+        <li>
+          if looks_blank(heading.text) { "Column {heading.number}, which has no heading" } else { "“{heading.text}”" }
+        </li>
+      }
     </ul>
   </div>
 }

@@ -8,7 +8,7 @@ import ./matching { Difference, match_rows }
 import ./records { Company, Records }
 import ./register { Filing }
 import ./review { Finding, review, still_agrees }
-import ./sheet { Unusable }
+import ./sheet { Heading, Unusable }
 import ./slips { Money }
 import ./statement { Entry, read_statement }
 import ./treaties { Country }
@@ -18,6 +18,7 @@ pub data Plan {
   added: Additions,
   already_here: Int,
   differences: List<Difference>,
+  ignored: List<Heading>,
 }
 
 pub fn plan_import(text: Str, before: Records, first_id: Int) -> Plan fails Unusable {
@@ -32,7 +33,13 @@ pub fn plan_import(text: Str, before: Records, first_id: Int) -> Plan fails Unus
     }
   }
 
-  Plan { before, added, already_here: matches.already_here, differences: matches.differences }
+  Plan {
+    before,
+    added,
+    already_here: matches.already_here,
+    differences: matches.differences,
+    ignored: statement.ignored,
+  }
 }
 
 pub fn Plan.after(self) -> Records { with_additions(@before, @added) }

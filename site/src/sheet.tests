@@ -1,7 +1,7 @@
 const heading = "type,company,country,date"
 
 fn summary(text: Str) -> List<Text> {
-  rows_of(text).map(row => match row.content {
+  read_sheet(text).rows.map(row => match row.content {
     :cells(cells) => "{row.number}: {cells.map((column, cell) => "{column.name}={cell}").join(" ")}"
     :unreadable(reason) => "{row.number}: {reason}"
   })
@@ -40,7 +40,7 @@ test "a row that can't be read doesn't hide those after it" {
 }
 
 test "a file with no rows is refused" {
-  expect rows_of(
+  expect read_sheet(
     each("", "\u{feff}", " \n,,\n", heading, "{heading}\r\n,,,\r\n")
   ) fails Unusable.empty
 }
@@ -55,7 +55,7 @@ test "a heading is refused if it repeats a column, lacks one or can't be read" {
     ),
     (`"type,company,country,date`, "It has a quotation mark that's never closed."),
   )
-  _ = rows_of("\n{first}\na,b,c") catch refusal {
+  _ = read_sheet("\n{first}\na,b,c") catch refusal {
     expect refusal == :bad_rows([BadRow { number: 2, reason }])
     return
   }
@@ -65,6 +65,6 @@ test "a heading is refused if it repeats a column, lacks one or can't be read" {
 
 test "5,000 rows are read, however many blank ones there are, and 5,001 are refused" {
   text = heading + "\na\n,,,".repeat(5000)
-  expect rows_of(text).size == 5000
-  expect rows_of("{text}\nb") fails Unusable.too_long
+  expect read_sheet(text).rows.size == 5000
+  expect read_sheet("{text}\nb") fails Unusable.too_long
 }

@@ -7,13 +7,13 @@ import ./history { Change, Event, Quantity, Trade }
 import ./lots { Ratio, SplitTerm }
 import ./names
 import ./records { Company, Records }
-import ./sheet { BadRow, Column, Unusable, rows_of }
+import ./sheet { BadRow, Column, Heading, Unusable, read_sheet }
 import ./slips { Amount, Money, Slip }
 import ./treaties { Country, usual_settlement }
 
 pub type Entry = event(Event) | slip(Slip)
 pub data Row { number: Int, entry: Entry }
-pub data Statement { new_companies: List<Company>, rows: List<Row> }
+pub data Statement { new_companies: List<Company>, rows: List<Row>, ignored: List<Heading> }
 
 type Kind = purchase | sale | split | dividend
 type Cells { texts: Map<Column, Text> }
@@ -43,8 +43,9 @@ pub fn read_statement(text: Str, records: Records, first_id: Int) -> Statement f
     by_older_key[names.older_key_of(company.name)] = company
   }
 
+  sheet = read_sheet(text)
   var new_companies = List<Company>(), rows = List<Row>(), bad = List<BadRow>()
-  for row in rows_of(text) {
+  for row in sheet.rows {
     {
       cells = match row.content {
         :cells(texts) => Cells { texts }
@@ -77,7 +78,7 @@ pub fn read_statement(text: Str, records: Records, first_id: Int) -> Statement f
   }
 
   if not bad.is_empty() { fail Unusable.bad_rows(bad) }
-  Statement { new_companies, rows }
+  Statement { new_companies, rows, ignored: sheet.ignored }
 }
 
 fn Cells.entry(self, id: Int, company: Company) -> Entry {
