@@ -1,11 +1,11 @@
 // Several accounts' slips of one qualifying day can't claim more shares than were held.
-import test_tabs { css, open_tab }
+import test_tabs { BrowserTab, css, open_tab }
 import ./accounts { account_named }
 import ./changes
 import ./claims { draft_claims }
 import ./helpers { buy, day, june_slip, records_with }
 import ./history { Quantity }
-import ./page_helpers { add_slip, file_shown_claim }
+import ./page_helpers { add_slip, file_shown_claim, import_statement }
 import ./records { Records }
 import ./review { review, still_agrees }
 import ./slip_numbers { SlipNumber }
@@ -133,8 +133,36 @@ test "a slip that's cut short says why, and so does its schedule" with test_tabs
   tab.visit("/claims/aldmark")
   if each(false, true) { file_shown_claim(tab) }
   expect tab.texts(css("tbody tr > :nth-child(3)"))[3..]
-    == ["700 of 700 900 held", "200 of 300 900 held 100 claimed on other slips"]
+    == ["700 of 700 900 held", "200 of 300 900 held 700 claimed on other slips"]
   expect tab.texts(css(".claimed dd")) == ["1,452.00 ALK"]
+}
+
+const eligible_cells = css("tbody tr > :nth-child(3)")
+
+// The spreadsheet's last column, with its heading.
+fn last_cells(tab: BrowserTab) -> List<Text> {
+  tab.click("Schedule as CSV")
+  file = tab.downloads().last() else panic("nothing was downloaded")
+  file.text().lines().map(line => line.cut_last(',').1 else "")
+}
+
+test "a schedule gives all that the other slips claimed, with recent shares or without"
+    with test_tabs {
+  (purchase, held) = each(
+    ("", "900 held"),
+    ("purchase,Halden Alpine Rail,Aldmark,2027-01-12,300", "1,200 held, 300 too briefly"),
+  )
+  tab = open_tab("/slips")
+  import_statement(tab, """
+    type,company,country,date,shares,slip,paid,gross,withheld,Custody account
+    dividend,Halden Alpine Rail,Aldmark,2027-02-01,700,N-1,2027-02-10,700,245,North 1
+    dividend,Halden Alpine Rail,Aldmark,2027-02-01,500,S-1,2027-02-10,500,175,South 2
+    {purchase}
+    """)
+  tab.visit("/claims/aldmark")
+  expect tab.texts(css(".claimed dd")) == ["1,452.00 ALK"]
+  expect tab.texts(eligible_cells)[4] == "200 of 500 {held} 700 claimed on other slips"
+  expect last_cells(tab) == ["claimed_on_other_slips", "0", "0", "0", "0", "700"]
 }
 
 test "a whole dividend that's entered again under another account earns nothing" with test_tabs {
