@@ -1,13 +1,15 @@
 // Several accounts' slips of one qualifying day can't claim more shares than were held.
+import json
 import test_tabs { BrowserTab, css, open_tab }
 import ./accounts { account_named }
 import ./changes
 import ./claims { draft_claims }
 import ./helpers { buy, day, june_slip, records_with }
-import ./history { Quantity }
+import ./history { Event, Quantity }
 import ./page_helpers { add_slip, file_shown_claim, import_statement }
 import ./records { Records }
 import ./review { review, still_agrees }
+import ./share_model { Few }
 import ./slip_numbers { SlipNumber }
 import ./slips { Slip }
 import ./verdict { Verdict, verdict_of }
@@ -163,6 +165,37 @@ test "a schedule gives all that the other slips claimed, with recent shares or w
   expect tab.texts(css(".claimed dd")) == ["1,452.00 ALK"]
   expect tab.texts(eligible_cells)[4] == "200 of 500 {held} 700 claimed on other slips"
   expect last_cells(tab) == ["claimed_on_other_slips", "0", "0", "0", "0", "700"]
+}
+
+test "what a line says of the other slips is the sum of the lines ahead of it" (
+  on_slips: [Few; 4],
+  aged: Few,
+  recent: Few?,
+) with test_tabs {
+  var records = records_with(List.filled_by(4, at => slip_in(at, on_slips[at])))
+  records.events = [buy(3 * aged, "2020-01-06", "2020-01-08")]
+  if recent is some(count) {
+    records.events.push(Event { ..buy(count, "2025-05-26", "2025-05-28"), id: 1 })
+  }
+
+  tab = open_tab("/claims/aldmark")
+  tab.store(:unsent, "records", json.encode(records))
+
+  var ahead = 0, in_spreadsheet: List<Text> = ["claimed_on_other_slips"]
+  for at, cell in tab.texts(eligible_cells) {
+    eligible = cell.cut(' ').0.to_int() else panic("the cell begins with the eligible shares")
+    stated = if eligible < on_slips[at] { ahead } else { 0 }
+    expect if stated > 0 {
+      cell.ends_with(" {stated} claimed on other slips")
+    } else {
+      not cell.contains("other slips")
+    }
+
+    in_spreadsheet.push("{stated}")
+    ahead += eligible
+  }
+
+  expect last_cells(tab) == in_spreadsheet
 }
 
 test "a whole dividend that's entered again under another account earns nothing" with test_tabs {
