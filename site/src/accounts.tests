@@ -52,16 +52,18 @@ fn schedule_sheet(tab: BrowserTab) -> List<Text> {
   file.text().lines().map(line => "{line}")
 }
 
-test "an account is in the schedule, and in its spreadsheet's last column as plain text" {
-  (account, cell) = each(("North 1", "North 1"), (`A, "B"`, `"A, ""B"""`), ("=1+1", `"'=1+1"`))
+test "an account is in the schedule, and in its spreadsheet as plain text" {
+  (account, last_cells) =
+    each(("North 1", "North 1,0"), (`A, "B"`, `"A, ""B""",0`), ("=1+1", `"'=1+1","0"`))
   tab = open_tab("/slips")
   add_north(tab, account: account)
   tab.visit("/claims/aldmark")
   expect tab.texts(css("tbody tr > :first-child"))[2..]
     == ["Halden Alpine Rail Slip DV-105", "Halden Alpine Rail Slip N-1 Account {account}"]
   sheet = schedule_sheet(tab)
-  expect sheet[0].ends_with(",refund,account") and sheet[1].ends_with(",336.00,")
-  expect sheet[4].ends_with(",{cell}")
+  expect sheet[0].ends_with(",refund,account,claimed_on_other_slips")
+    and sheet[1].ends_with(",336.00,,0")
+  expect sheet[4].ends_with(",{last_cells}")
 }
 
 test "two accounts' slips for one dividend are both claimed, each on its own line" {
@@ -80,10 +82,10 @@ test "two accounts' slips for one dividend are both claimed, each on its own lin
   tab.visit("/claims/aldmark")
   expect tab.texts(css("tbody strong")) == ["336.00", "360.00", "576.00", "120.00", "60.00"]
   sheet = schedule_sheet(tab)
-  expect sheet[1].starts_with("DV-101,") and sheet[1].ends_with(",336.00,")
+  expect sheet[1].starts_with("DV-101,") and sheet[1].ends_with(",336.00,,0")
   expect sheet[4..] == [
-    "N-1,Halden Alpine Rail,2027-02-01,2027-02-10,Fjellund,15,600,900,0,600,ALK,600.00,210.00,120.00,North 1",
-    "S-1,Halden Alpine Rail,2027-02-01,2027-02-10,Fjellund,15,300,900,0,300,ALK,300.00,105.00,60.00,South 2",
+    "N-1,Halden Alpine Rail,2027-02-01,2027-02-10,Fjellund,15,600,900,0,600,ALK,600.00,210.00,120.00,North 1,0",
+    "S-1,Halden Alpine Rail,2027-02-01,2027-02-10,Fjellund,15,300,900,0,300,ALK,300.00,105.00,60.00,South 2,0",
   ]
 
   tab.set_printing(true)

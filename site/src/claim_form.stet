@@ -86,16 +86,14 @@ fn id_of(row: ScheduleRow) -> Text {
 }
 
 view EligibleShares(row: ScheduleRow) {
-  elsewhere = min(row.shares_on_slip, row.shares_held) - row.held_too_briefly - row.eligible_shares
-
   <div>
     "{locale.number(row.eligible_shares)} of {locale.number(row.shares_on_slip)}"
     <small>
       "{locale.number(row.shares_held)} held"
       if row.held_too_briefly > 0 { ", {locale.number(row.held_too_briefly)} too briefly" }
     </small>
-    if elsewhere > 0 {
-      <small>"{locale.number(elsewhere)} claimed on other slips"</small>
+    if row.claimed_on_other_slips > 0 {
+      <small>"{locale.number(row.claimed_on_other_slips)} claimed on other slips"</small>
     }
   </div>
 }

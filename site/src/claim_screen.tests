@@ -50,9 +50,9 @@ test "the spreadsheet has the schedule, without the expired slip or the duplicat
   tab = open_tab("/claims/corvane")
   tab.click("Schedule as CSV")
   expect tab.downloads()[0].text().lines()[1..] == [
-    "DV-202,Corbel Marine,2025-03-24,2025-04-02,Brevia,10,900,900,0,900,CVN,1080.00,324.00,216.00,",
-    "DV-204,Corbel Marine,2025-09-29,2025-10-08,Brevia,10,900,600,0,600,CVN,1125.00,337.50,150.00,",
-    "DV-205,Corbel Marine,2026-09-28,2026-10-07,Fjellund,15,600,600,0,600,CVN,840.00,252.00,126.00,",
+    "DV-202,Corbel Marine,2025-03-24,2025-04-02,Brevia,10,900,900,0,900,CVN,1080.00,324.00,216.00,,0",
+    "DV-204,Corbel Marine,2025-09-29,2025-10-08,Brevia,10,900,600,0,600,CVN,1125.00,337.50,150.00,,0",
+    "DV-205,Corbel Marine,2026-09-28,2026-10-07,Fjellund,15,600,600,0,600,CVN,840.00,252.00,126.00,,0",
   ]
 }
 

@@ -56,7 +56,11 @@ view IgnoredColumns(headings: List<Heading>) {
     <ul class="long ignored-columns">
       for heading in headings {
         <li>
-          if looks_blank(heading.text) { "Column {heading.number}, which has no heading" } else { "“{heading.text}”" }
+          if looks_blank(heading.text) {
+            "Column {heading.number}, which has no heading"
+          } else {
+            "“{heading.text}”"
+          }
         </li>
       }
     </ul>

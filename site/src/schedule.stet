@@ -24,6 +24,7 @@ pub data ScheduleRow {
   withheld: Money,
   refund: Money,
   account: Text,
+  claimed_on_other_slips: Int,
 }
 
 pub ScheduleRow is csv.Csv, fields.Fields
@@ -38,6 +39,7 @@ spec fn shows(row: ScheduleRow, line: Line, country: Country) -> Bool {
     and (row.shares_on_slip, row.shares_held, row.eligible_shares)
       == (slip.shares, line.held, line.eligible)
     and row.held_too_briefly + line.eligible == min(slip.shares, max(line.held - line.taken, 0))
+    and row.claimed_on_other_slips == (if line.eligible == slip.shares { 0 } else { line.taken })
     and row.currency == country.currency
     and (row.gross, row.withheld, row.refund) == (slip.gross, slip.withheld, line.refund)
 }
@@ -76,6 +78,7 @@ fn row_for(line: Line, sent: Claim, records: Records) -> ScheduleRow {
     withheld: line.slip.withheld,
     refund: line.refund,
     account: line.slip.account?.name else "",
+    claimed_on_other_slips: if line.eligible < line.slip.shares { line.taken } else { 0 },
   }
 }
 
