@@ -8,7 +8,8 @@ import ./review {
   Finding, cents_due, each_payment_is_open_once, is_backed_by, is_open, review, claimed_before,
 }
 import ./shared_holding {
-  claimable_on, eligible_on, fit_the_holding, fit_when_paid_together, stays_within_the_holding,
+  claimable_on, eligible_on, fit_the_holding, fit_when_paid_together,
+  paid_together_qualify_together, stays_within_the_holding,
 }
 import ./slips { Money, Slip, is_same_payment }
 import ./treaties { Country, deadline }
@@ -102,6 +103,7 @@ pub fn draft_claims(records: Records, today: time.Date) -> List<Claim> {
 
     lines = lines_for(findings, country)
     proof stays_within_the_holding(records, today, findings, country, lines)
+    proof paid_together_qualify_together(records, today, findings, country, lines)
     if not lines.is_empty() { drafts.push(Claim { country, lines }) }
   }
 

@@ -111,7 +111,13 @@ pub fn Register.find_payment(self, slip: Slip) -> (Int, Slip)? {
 }
 
 // Finds the first filed slip that matches, and its filing's number.
-pub fn Register.find_slip(self, matches: fn(Slip) -> Bool) -> (Int, Slip)? {
+pub fn Register.find_slip(self, matches: pure fn(Slip) -> Bool) -> (Int, Slip)? {
+  claim (result is none) == every filing in @filings {
+    every line in filing.sent.lines { not matches(line.slip) }
+  }
+
+  claim if result is some((number, filed)) { matches(filed) and @was_sent_in(number, filed) }
+
   for filing in @filings {
     for line in filing.sent.lines {
       if matches(line.slip) { return (filing.number, line.slip) }

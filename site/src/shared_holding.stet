@@ -5,7 +5,7 @@ import ./dates { Day }
 import ./history { aged_count, aged_shares_never_left, history_of, settled_count }
 import ./records { Records }
 import ./review { Finding, review, claimed_before }
-import ./slips { Slip, is_same_payment }
+import ./slips { Slip, are_at_odds, is_same_payment }
 import ./treaties { Country }
 
 // The eligible shares of one company on one qualifying day, in all accounts.
@@ -157,5 +157,42 @@ pub proof fn stays_within_the_holding(
     if finding.claimable() is not none {
       leaves_no_shortfall(records, today, findings, at, findings.size)
     }
+  }
+}
+
+// Whatever was paid with a drafted slip has its qualifying day, so that day's bound covers it.
+pub proof fn paid_together_qualify_together(
+  records: Records,
+  today: time.Date,
+  findings: [Finding],
+  country: Country,
+  lines: [Line],
+) {
+  require findings == review(records, today) and fit_the_holding(records, country, lines)
+  require every line in lines {
+    any finding in findings { finding.claimable() == line }
+  }
+
+  claim fit_when_paid_together(records, lines)
+
+  prove every line in lines {
+    every other in lines { not are_at_odds(other.slip, line.slip) }
+  }
+
+  prove every line in lines {
+    every filing in records.register.filings {
+      every other in filing.sent.lines { not are_at_odds(other.slip, line.slip) }
+    }
+  }
+
+  prove every line in lines {
+    eligible_paid_on(lines, line.slip.company, line.slip.paid_on)
+      <= eligible_on(lines, line.slip.company, line.slip.qualifying_day)
+  }
+
+  prove every line in lines {
+    records.register.filings.sum(
+      filing => eligible_paid_on(filing.sent.lines, line.slip.company, line.slip.paid_on)
+    ) <= filed_on(records, line.slip.company, line.slip.qualifying_day)
   }
 }
