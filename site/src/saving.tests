@@ -6,7 +6,7 @@ import ./claims { draft_claims }
 import ./helpers { day, home, records_with }
 import ./history { history_of }
 import ./lots { Lot }
-import ./page_helpers { add_slip, file_shown_claim, import_statement, open_backup }
+import ./page_helpers { add_slip, change_slip, file_shown_claim, import_statement, open_backup }
 import ./preview { plan_import }
 import ./records { Records }
 import ./statement_cases { file_of }
@@ -132,6 +132,29 @@ test "every screen says that a filing isn't saved, until it is" {
   tab.reload()
   tab.click("Claims")
   expect tab.texts(css(".filings a")) == ["ALD-2027-001"]
+}
+
+test "a filing is still said to be unsaved after anything that doesn't save it" {
+  (tab, other) = (open_tab("/claims/aldmark"), open_tab("/you"))
+  tab.set_storage_full(true)
+  file_shown_claim(tab)
+  tab.click("Slips")
+  match each("no change", "a refused change", "another tab's save") {
+    "no change" => change_slip(tab, "DV-403", "Slip number", "DV-403")
+    "a refused change" => {
+      change_slip(tab, "DV-403", "Tax withheld", "9999")
+      tab.click("Cancel")
+    }
+    else => {
+      // Neither tab's work is erased, so this one can't save even though there's room.
+      tab.set_storage_full(false)
+      other.type("Full name", "Ada")
+      change_slip(tab, "DV-403", "Tax withheld", "170")
+    }
+  }
+
+  tab.click("Claims")
+  expect tab.texts(css(".filings a")) == ["ALD-2027-001"] and tab.texts(notice) == [notice_text]
 }
 
 test "a printout doesn't say that a filing isn't saved" {

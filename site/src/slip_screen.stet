@@ -71,7 +71,7 @@ view SlipReport(finding: Finding) {
           <h3>"Held on the qualifying day"</h3>
           // The trades may have been corrected since a filing, which only has their total.
           if verdict == :filed {
-            <p class="filed-holding">"{shares(line.held)} in all, when the claim was filed."</p>
+            <p class="filed-holding">"{shares(line.held)} in all, as your claim says."</p>
           } else {
             <Lots slip={slip} source={company.country}/>
           }

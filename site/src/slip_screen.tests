@@ -20,7 +20,7 @@ test "a filed slip sums up the holding that it was filed on, whatever is correct
   tab.click("Shares")
   tab.click("Remove purchase of May 26, 2025")
   tab.visit("/slips/103")
-  expect tab.texts(css(".filed-holding, .lots")) == ["600 shares in all, when the claim was filed."]
+  expect tab.texts(css(".filed-holding, .lots")) == ["600 shares in all, as your claim says."]
   expect tab.texts(css(".working dd"))[3..] == ["400 of 600", "360.00 ALK"]
   expect tab.texts(problems) == ["200 shares had been held for less than Aldmark's 45 days."]
 }
