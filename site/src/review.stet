@@ -142,14 +142,22 @@ spec fn comes_first(records: Records, at: Int, other: Slip) -> Bool {
   }
 }
 
+spec fn agrees_on_the_day(other: Slip, slip: Slip) -> Bool {
+  if other.company == slip.company and other.paid_on == slip.paid_on {
+    other.qualifying_day == slip.qualifying_day
+  } else {
+    true
+  }
+}
+
 // Each filed or earlier slip of its company and payment date has its qualifying day too.
 spec fn has_agreed_day(records: Records, at: Int) -> Bool {
   require 0 <= at < records.slips.size
 
   slip = records.slips[at]
-  (every earlier in 0..at { not are_at_odds(records.slips[earlier], slip) })
+  (every earlier in 0..at { agrees_on_the_day(records.slips[earlier], slip) })
     and every filing in records.register.filings {
-      every line in filing.sent.lines { not are_at_odds(line.slip, slip) }
+      every line in filing.sent.lines { agrees_on_the_day(line.slip, slip) }
     }
 }
 
@@ -231,7 +239,7 @@ pub fn review(records: Records, today: time.Date) -> List<Finding> {
   claim every i, finding in result { has_true_standing(records, i, finding, today) }
   claim every i, finding in result {
     match finding.at_odds_with {
-      some(other) => are_at_odds(other, finding.slip) and comes_first(records, i, other)
+      some(other) => not agrees_on_the_day(other, finding.slip) and comes_first(records, i, other)
       none => has_agreed_day(records, i)
     }
   }
