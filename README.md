@@ -35,10 +35,17 @@ records that were saved before there were accounts.
   600 are claimed for 600 and 300, and the second's page and the printed schedule say why. A slip
   that isn't claimed takes none. If the day's slips add up to the holding, each passes that check.
 - **The page can't tell which account held which shares,** so recent shares count against the slip
-  that was entered last. Slips with different qualifying days are each checked against the whole
-  holding of their own day, even if they were paid together.
+  that was entered last.
+- **Slips that were paid together have one qualifying day.** A slip isn't claimed while another of
+  its company, filed or entered earlier, has its payment date and another qualifying day. Its page
+  names that slip and both days, and it's among the overview's concerns. Its verdict is "Qualifying
+  days differ", unless it's also a duplicate, unpaid or expired. The overview counts its refund as
+  not backed by your records.
+- **A line with fewer eligible shares than its slip** says in the printed schedule how many shares
+  the slips ahead of it claimed in all, if they claimed any. The spreadsheet's last column,
+  `claimed_on_other_slips`, has that number, or else 0.
 - **The account is shown** on the slip's page, under Slips, in a warning, in the printed schedule and
-  in its spreadsheet's last column. A filed slip's account is locked with the rest of it.
+  in its spreadsheet. A filed slip's account is locked with the rest of it.
 
 ## Importing a statement
 
@@ -54,9 +61,12 @@ has `type`, `company`, `country` and `date`.
 
 - **Dates** look like 2027-02-01. **Numbers** are plain digits, and amounts may have a point and one
   or two decimals. No other form is guessed at.
+- **Two columns have a second name:** `settlement date` is `settled`, and `custody account` is
+  `account`. A heading with both names for one column repeats it. No other name is guessed at.
 - **These are ignored:** other columns, cells that a row's type doesn't use, spaces around values,
   and the case of headings, types and countries. So is a row with nothing in the columns above, or
-  with only an account, which doesn't count toward the 5,000.
+  with only an account, which doesn't count toward the 5,000. The preview names each ignored column
+  that has a value in it, by its place if it has no heading.
 - **An unknown name makes a new company,** with the spelling and the country of its first row.
 - **One bad row refuses the whole file,** and each is listed with its first fault and its number in a
   spreadsheet. A row is bad if it can't be read, has values that the forms refuse, or gives a country
@@ -80,14 +90,18 @@ has `type`, `company`, `country` and `date`.
 
 What an import can't tell:
 
-- **Identical trades in separate statements are taken for one.** If there really were two, put both
-  in one file or type the second in.
+- **Identical trades in separate statements are taken for one,** even if they're two accounts'. If
+  there really were two, put both in one file or type the second in.
 - **It corrects nothing.** A row that differs leaves its entry as it was. A ratio is compared as it's
   written, so 4 for 2 differs from 2 for 1.
 - **A trade with another date or number of shares is another trade,** so one purchase that a second
   statement gives in parts is added again. So is an entry that you've since removed, or whose
-  company you've renamed.
-- **If older records have two companies whose names look the same,** rows go to the first of them.
+  company you've renamed, and a split that a second statement dates a day later.
+- **A comma in a number isn't always noticed.** If the row still has no value beyond the heading's
+  last cell, `1,200` is read as 1. Nor is a file that's cut short inside its last amount.
+- **If older records have two companies whose names look the same,** they stay separate, and rows go
+  to the first of them. But two that an earlier version told apart by a Turkish ı or İ each keep
+  their own rows.
 - **A dividend under another slip number is added.** It's then a duplicate or is warned of, just as
   if it had been typed.
 
@@ -104,6 +118,15 @@ second to the import of 5,000 slips, or some five seconds if they're all for one
 
 ## Guarding against a second claim
 
+- **If a save fails,** every screen says that a reload will lose the latest changes, filings
+  included, and offers a backup that has them. That can't be dismissed, is never printed, and goes
+  once a save succeeds. Other tabs don't see those changes. If one of them saves meanwhile, this tab
+  can't save until it's reloaded, so download its backup first.
+- **A filing keeps each slip's holding as a total,** so its size doesn't depend on the trades. A
+  filed slip's page gives that total in place of its purchases. Older records lose their filings'
+  lists of purchases as they're read, and an earlier version can't read a filing that this one saved.
+- **What older records filed stays filed,** with its amounts, even a pair of slips that would now be
+  turned down for their spellings or their qualifying days. That alone doesn't flag it.
 - **Opening a backup never forgets a filing.** A backup is refused if it lacks a filing that's here,
   exactly as it was sent, down to its companies' names. That's judged when it's chosen, and again at
   the yes. The refusal changes nothing and names the missing references. Starting over first lets
@@ -140,13 +163,16 @@ second to the import of 5,000 slips, or some five seconds if they're all for one
 ## Where the brief was silent
 
 - **A special dividend that's paid with an ordinary one,** into the same account, has to be entered
-  with it as one total, since their slips would be taken for one payment.
+  with it as one total, since their slips would be taken for one payment. That can't be done once
+  the ordinary one is filed.
 - **Two company names, slip numbers or accounts are the same** if they differ only in case, spacing
-  or invisible characters.
+  or invisible characters. The letters i, ı, I and İ count as one. That goes for older records'
+  slip numbers and accounts too.
 - **A holding period** runs from a purchase's settlement to the qualifying day. Days after that
   don't count. A sale takes the shares that settled first, of those that had been bought by then.
 - **A trade that settles on its market's usual day** follows a correction of its date or of its
-  company's country, even if that day was typed in. Any other settlement date stays.
+  company's country, even if that day was typed in. Any other settlement date stays. So a wrong
+  country that's then put right can move a typed date, and nothing says so.
 - **A split** comes before its day's trades, and also applies to trades that haven't yet settled.
   A fraction of a share that's left over is dropped.
 - **A slip for more shares than were held** is claimed only for those that were. After a sale of
@@ -162,29 +188,47 @@ second to the import of 5,000 slips, or some five seconds if they're all for one
 - **The spreadsheet** doesn't protect every slip number or account, so one such as MAR25 may be read
   as a date.
 
+## Other limits
+
+- **A correct filing can be flagged** if another account's filing that cut it short is withdrawn,
+  and that slip was entered after its own. The flag goes when that slip is filed again.
+- **A slip that earns nothing uses up no shares,** so another account's slip may be claimed on older
+  shares that weren't in its account.
+- **A duplicate can block another account's slip,** as one with no account does for all that follow.
+- **A draft's screen and Slips don't show a slip's cautions,** such as a suspiciously high tax. They
+  are on its page, and the first is among the overview's concerns.
+- **A payment long after its qualifying day isn't queried,** so a mistyped year can revive an expired
+  slip.
+- **What you add to the example stays part of it.** Your dividends join its invented ones in a claim,
+  the printout doesn't say so, and **Start my own** erases them too.
+- **Removing a company asks no question,** and takes its trades and slips. Undo lasts ten seconds,
+  and only for the latest removal.
+- **A backup can bring back a filing that you've withdrawn,** without saying so. Its payments are
+  then no longer offered.
+
 ## The rules that it keeps
 
 Each rule in the table is proved for every input, as far as its second column says. The files are in
 site/src. Three limits apply to many of them:
 
 - **The page only knows the records that it has.** No proof says that they get saved. If the browser
-  has no room for a filing, a notice says so, and after a reload its payments are offered again. One
-  claim on ten years of weekly purchases in six companies is enough for that (see REVIEWS.md).
+  has no room for a filing, its payments are offered again after a reload. That every screen says so
+  until then, and that a filing takes little more room than its slips, are only tested.
 - **A claim's figures are proved while it's a draft.** Once it's filed they stay as they were sent,
   even if you then correct the trades. That it's then flagged is only tested.
 - **Which spellings count as the same** company name, slip number or account is only tested.
 
 | Proved | Where the proof stops | Files |
 |-|-|-|
-| **No payment is claimed twice,** in one claim or in two, whether drafted or filed. One company's slips are one payment exactly when they share a number, or share either date and don't name two different accounts. A company can't be saved under another's name. | A dividend that's entered again under another company name counts as another payment. So does one with a new number and another account, or a new number and new dates. It can then be claimed a second time, and is only warned of if its amounts match and it was paid within seven days. | claims, register, slips, accounts, changes |
+| **No payment is claimed twice,** in one claim or in two, whether drafted or filed. One company's slips are one payment exactly when they share a number, or share either date and don't name two different accounts. A company can't be saved under another's name. | A dividend that's entered again under another company name counts as another payment. So does one with a new number and another account, or a new number and new dates. It can then be claimed a second time, and is only warned of if its amounts match and it was paid within seven days. Filings that come from older records or a backup may repeat a payment in two spellings. | claims, register, slips, slip_numbers, accounts, changes |
 | **A drafted slip is warned of** exactly when another that's drafted or filed to its country has the same gross and tax, and was paid within seven days of it. The warning names the first such slip, and changes no claim. | Where it's shown, its words, and the company, accounts and reference that it gives are only tested. | lookalikes |
 | **No refund is more than the tax withheld,** or leaves a country less than its treaty rate. It's exactly the eligible shares' part of the excess, rounded down, at the rate between the company's country and the residence on the day of payment. | The rates, holding periods and time limits are taken from the tables in treaties.stet. Tests compare those with a second copy. | assessment, review, claims |
 | **Eligible shares never exceed the settled holding** on the qualifying day. A slip gets the shares that had been held long enough, up to its own number. If it names an account, the other accounts' filed and earlier drafted slips of that day get theirs first. The holding and each share's age follow from the trades and splits, taken by date, with a day's splits first and its sales last. | The shares are counted over all accounts, so nothing says that the old ones were in this slip's account. Working out a trade's usual settlement day is only tested. | history, assessment, review, claims |
-| **Several accounts never claim a share twice for one qualifying day.** A draft never takes a company's drafted and filed shares for that day past those that had been held long enough. | Slips with different qualifying days each get the whole holding, even if they were paid together. | claims, shared_holding |
+| **Several accounts never claim a share twice for one qualifying day.** A draft never takes a company's drafted and filed shares for that day past those that had been held long enough. Nor does it take those of slips that were paid on one day past the settled holding. | Slips that share neither date each get the whole holding. Older filings may already be past it. | claims, shared_holding |
 | **A split changes the count without restarting the holding period.** The shares of any age split by the same ratio, rounded down. The settled holding was at least the eligible shares on each day of the holding period. | For the days before a split, that last sentence is only tested. | lots, history, assessment |
-| **A slip is claimed exactly when it should be:** no filed slip and no earlier one is for the same payment, it has been paid, its deadline hasn't passed, and the records give it a refund. It's then in its country's one draft. A deadline is the day that the country's time limit gives. If a slip is set aside, the reason is true. | An earlier slip blocks it even if that one isn't claimed. Which of several true reasons is given, its wording, and which trade is blamed when the trades don't add up are only tested. | review, claims, treaties, verdict |
+| **A slip is claimed exactly when it should be:** it has been paid, its deadline hasn't passed, the records give it a refund, and no filed or earlier slip is for the same payment, or has its company and payment date but another qualifying day. It's then in its country's one draft. A deadline is the day that the country's time limit gives. If a slip is set aside, the reason is true. | An earlier slip blocks it even if that one isn't claimed. Which of several true reasons is given, its wording, and which trade is blamed when the trades don't add up are only tested. | review, claims, treaties, verdict |
 | **Filing records just the claim that it's given,** and succeeds exactly when that's still a draft and the claimant's details are complete. Withdrawing frees just the filing that it's given, and is refused if that has gone. Saving a slip, a trade or a residence loses no other entry. Removing an entry removes no other, except that a company takes its own trades and slips. A refused change changes nothing. | What counts as complete, and that the page passes the claim or the entry that it showed, are only tested. So are editing your details, and Undo. | changes, register |
-| **A claim's schedule has each line's figures and account,** and its refunds add up to the claim's. The day to send it by is its earliest deadline. | The company's name, the rows' order, and turning the rows into the printout and the spreadsheet are only tested. | schedule, claims |
+| **A claim's schedule has each line's figures and account,** and the other slips' whole count on a line that's short of its slip. Its refunds add up to the claim's. The day to send it by is its earliest deadline. | The company's name, the rows' order, and turning the rows into the printout and the spreadsheet are only tested. | schedule, claims |
 | **No edit or removal of an entry changes a filing,** or the slips and companies that it locks. That's proved of every form and button that edits or removes one. | Filing, withdrawing, replacing the records and Undo are the only other ways to change the records, and have their own rules. | changes, state, app |
 | **Opening a backup never forgets a filing.** It replaces the records exactly when it has each of their filings, as it was sent. Starting over or loading the example forgets a filing only after a yes to a question about it. | The words of the question and of a refusal are only tested. So is that Undo forgets no filings but those that a backup brought. | changes, app |
 | **An import adds all of its new entries, or none,** after those that are there, and changes no entry or filing. It succeeds exactly when the records haven't changed since the preview. Its Undo gives those records back, and succeeds exactly when they're as the import left them. | That the preview shows just those entries and waits for a yes is only tested. So is that the new entries have ids of their own, and are what the forms would have made. | changes |
@@ -194,7 +238,8 @@ site/src. Three limits apply to many of them:
 **Checked at run time.** Saved records and backups are checked each time that they're read, and
 refused if they have an entry that contradicts another, a refund that's more than its tax, a payment
 that's filed twice, two filings with one number, or a filing whose slip has changed or whose company
-has gone or changed country. A filed line's figures aren't worked out again.
+has gone or changed country. A filed line's figures aren't worked out again. So that older records
+open, that check compares filed slip numbers letter for letter, and tells accounts apart by an İ.
 
 **Only tested.** No proof says that the page never panics. Nor does one cover today's date, or
 anything on the screen: the forms, verdicts, overview, charts, printout, spreadsheet, an import's
