@@ -2,7 +2,7 @@ import ./accounts { account_named }
 import ./breakdown { amount_of, breakdown }
 import ./claims { draft_claims }
 import ./example { example_records }
-import ./helpers { day, june_slip, records_with }
+import ./helpers { day, file_first_draft, june_slip, records_with }
 import ./history { Event }
 import ./records { Company }
 import ./residence { Residence }
@@ -13,8 +13,7 @@ import ./slips { Slip }
 fn example_with_filing() -> Records {
   today = day("2027-03-01")
   var records = example_records(today)
-  draft = draft_claims(records, today)[0]
-  _ = changes.file_claim(edit records, draft, today)
+  file_first_draft(edit records, today)
   records
 }
 

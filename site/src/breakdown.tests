@@ -1,7 +1,5 @@
 import ./accounts { account_named }
-import ./changes
-import ./claims { draft_claims }
-import ./helpers { buy, day, june_slip, records_with, sell }
+import ./helpers { buy, day, file_first_draft, june_slip, records_with, sell }
 import ./records { Records }
 import ./review { review }
 import ./slip_numbers { SlipNumber }
@@ -46,8 +44,7 @@ test "a slip whose qualifying day is in doubt had its tax withheld, but none is 
 
 test "a filed payment counts once, as it was sent, after a reissue and a correction" {
   var records = records_with([june_slip(), Slip { ..june_slip(), id: 11 }])
-  draft = draft_claims(records, day("2026-03-01"))[0]
-  _ = changes.file_claim(edit records, draft, day("2026-03-01"))
+  file_first_draft(edit records, day("2026-03-01"))
   records.events = []
   expect fates(records) == ["filed 200.00", "agreed 150.00"]
 }

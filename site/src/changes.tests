@@ -1,4 +1,6 @@
-import ./helpers { Unseen, unseen_text, buy, day, home, june_slip, later_slip, records_with, split }
+import ./helpers {
+  Unseen, buy, day, file_first_draft, home, june_slip, later_slip, records_with, split, unseen_text,
+}
 import ./history { Change, Trade }
 import ./records { Claimant }
 import ./treaties { Country, usual_settlement }
@@ -7,8 +9,7 @@ const today = day("2026-03-01")
 
 fn with_june_filed() -> Records {
   var records = records_with([june_slip()])
-  draft = draft_claims(records, today)[0]
-  _ = file_claim(edit records, draft, today)
+  file_first_draft(edit records, today)
   records
 }
 
@@ -39,8 +40,7 @@ test "a claim can't be filed late, or without an account" {
 test "a withdrawn claim can be filed again, under a new reference" {
   var records = with_june_filed()
   records.register.withdraw(1)
-  draft = draft_claims(records, today)[0]
-  _ = file_claim(edit records, draft, today)
+  file_first_draft(edit records, today)
   expect records.register.filings.map(filing => filing.reference()) == ["ALD-2026-002"]
 }
 

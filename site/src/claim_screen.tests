@@ -1,8 +1,6 @@
 import json
 import test_tabs { css, open_tab, wait }
-import ./changes
-import ./claims { draft_claims }
-import ./helpers { buy, day, june_slip, records_with, split }
+import ./helpers { buy, day, file_first_draft, june_slip, records_with, split }
 import ./history { Event }
 import ./page_helpers { add_slip, file_shown_claim }
 import ./records { Records }
@@ -234,8 +232,7 @@ fn filed_long_ago(country: Country, first_paid_on: Str) -> Records {
 
   var records = records_with(slips)
   records.companies[0].country = country
-  draft = draft_claims(records, slips[1].paid_on)[0]
-  _ = changes.file_claim(edit records, draft, slips[1].paid_on)
+  file_first_draft(edit records, slips[1].paid_on)
   records
 }
 

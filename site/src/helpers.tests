@@ -1,4 +1,6 @@
 import time
+import ./changes
+import ./claims { draft_claims }
 import ./dates { Day }
 import ./history { Event, Quantity, Trade }
 import ./lots { Ratio, SplitTerm }
@@ -65,6 +67,11 @@ pub fn records_with(slips: List<Slip>) -> Records {
     events: [Event { ..purchase, id: 4 }, Event { ..purchase, id: 5, company: 2 }],
     slips,
   }
+}
+
+pub fn file_first_draft(edit records: Records, today: time.Date) {
+  draft = draft_claims(records, today)[0]
+  _ = changes.file_claim(edit records, draft, today)
 }
 
 // Each of these shows as a gap or as nothing, and pasted text often has them.

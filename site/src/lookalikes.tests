@@ -1,6 +1,6 @@
 import ./changes
 import ./claims { draft_claims }
-import ./helpers { day, june_slip, records_with }
+import ./helpers { day, file_first_draft, june_slip, records_with }
 import ./slip_numbers { SlipNumber }
 
 const today = day("2026-03-01")
@@ -45,8 +45,7 @@ test "a slip with another gross, or one that isn't being claimed, is no cause fo
 test "a warning names the first slip entered, whether that's drafted or filed" {
   var records = records_with([reissue(1, 30), reissue(2, 1)])
   records.slips[0].withheld = 150
-  draft = draft_claims(records, today)[0]
-  _ = changes.file_claim(edit records, draft, today)
+  file_first_draft(edit records, today)
   changes.save_slip(edit records, reissue(1, 7))
   changes.save_slip(edit records, reissue(3, 0))
   expect warned(records) == [(1, 2), (3, 1)]

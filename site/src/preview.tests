@@ -1,6 +1,6 @@
 import ./changes
 import ./example { example_records }
-import ./helpers { day, june_slip, records_with }
+import ./helpers { day, file_first_draft, june_slip, records_with }
 import ./statement_cases { file_of, rows_of_s }
 
 const today = day("2027-03-01")
@@ -31,7 +31,7 @@ test "a company is named if it sells too much, or if a slip waits for a purchase
 
 test "a filing is named only if the new trades would change it" {
   var records = records_with([june_slip()])
-  _ = changes.file_claim(edit records, draft_claims(records, today)[0], today)
+  file_first_draft(edit records, today)
   (date, count) = each(("2025-01-06", 1), ("2026-01-05", 0))
   plan = plan_import(file_of(["sale,Alder,Aldmark,{date},10"]), records, 0)
   expect plan.outlook(today).disagreeing.size == count

@@ -1,6 +1,4 @@
-import ./changes
-import ./claims { draft_claims }
-import ./helpers { buy, day, june_slip, later_slip, records_with }
+import ./helpers { buy, day, file_first_draft, june_slip, later_slip, records_with }
 import ./history { Event, Quantity, Trade }
 
 // A browser has about 5 MB for the records, so a filing mustn't multiply what's already in them.
@@ -17,10 +15,10 @@ test "a filing takes little more room than its slips, however many trades they r
   }
 
   (today, before) = (day("2026-03-01"), json.encode(records).size)
-  draft = draft_claims(records, today)[0]
-  _ = changes.file_claim(edit records, draft, today)
+  file_first_draft(edit records, today)
 
   // The filing has a date and the claimant, and each line has its slip and a few figures.
-  room = 200 + draft.lines.sum(line => json.encode(line.slip).size + 150)
+  lines = records.register.filings[0].sent.lines
+  room = 200 + lines.sum(line => json.encode(line.slip).size + 150)
   expect json.encode(records).size - before <= room
 }

@@ -1,6 +1,4 @@
-import ./changes
-import ./claims { draft_claims }
-import ./helpers { buy, day, home, june_slip, records_with }
+import ./helpers { buy, day, file_first_draft, home, june_slip, records_with }
 import ./share_model { Few, Step, Tick, date_of, event_for, shares_after_period }
 
 test "a slip's figures match the model's" (drawn: [Step; 6], tick: Tick, on_slip: Few) {
@@ -26,8 +24,7 @@ test "a filing stops agreeing if a correction changes its residence, eligible sh
   // The excess is so small that 99 shares and 98 earn the same cent.
   var records = records_with([Slip { ..june_slip(), withheld: 150.02 }])
   records.events = [buy(99, "2020-01-06", "2020-01-08")]
-  draft = draft_claims(records, today)[0]
-  _ = changes.file_claim(edit records, draft, today)
+  file_first_draft(edit records, today)
 
   correction = each("same rate", "same refund", "no residence", "recent shares")
   match correction {

@@ -4,7 +4,7 @@ import test_tabs { BrowserTab, css, open_tab }
 import ./accounts { account_named }
 import ./changes
 import ./claims { draft_claims }
-import ./helpers { buy, day, june_slip, records_with }
+import ./helpers { buy, day, file_first_draft, june_slip, records_with }
 import ./history { Event, Quantity }
 import ./page_helpers { add_slip, file_shown_claim, import_statement }
 import ./records { Records }
@@ -29,11 +29,6 @@ fn slip_in(account: Int, shares: Quantity) -> Slip {
 
 fn drafted_shares(records: Records) -> List<Int> {
   draft_claims(records, today).flat_map(draft => draft.lines.map(line => line.eligible))
-}
-
-fn file(edit records: Records) {
-  draft = draft_claims(records, today)[0]
-  _ = changes.file_claim(edit records, draft, today)
 }
 
 fn agreeing(records: Records) -> List<Bool> {
@@ -74,7 +69,7 @@ test "a slip of another qualifying day has that day's whole holding, unless they
 test "a filed slip holds up one that was entered before it and is corrected to its payment date" {
   other_day = Slip { ..slip_in(1, 60), qualifying_day: day("2025-06-03") }
   var records = records_with([Slip { ..other_day, paid_on: day("2026-03-02") }, slip_in(2, 60)])
-  file(edit records)
+  file_first_draft(edit records, today)
   changes.save_slip(edit records, other_day)
   expect review(records, today).map(verdict_of) == [Verdict.days_differ, Verdict.filed]
   expect drafted_shares(records) == [] and agreeing(records) == [true]
@@ -82,16 +77,16 @@ test "a filed slip holds up one that was entered before it and is corrected to i
 
 test "a filed slip keeps its shares, even from one that was entered before it" {
   var records = records_with([Slip { ..slip_in(1, 60), withheld: 150 }, slip_in(2, 60)])
-  file(edit records)
+  file_first_draft(edit records, today)
   changes.save_slip(edit records, slip_in(1, 60))
   expect drafted_shares(records) == [40] and agreeing(records) == [true]
 }
 
 test "filings that share a holding agree, until a correction leaves too few shares for both" {
   var records = records_with([slip_in(1, 60)])
-  file(edit records)
+  file_first_draft(edit records, today)
   changes.save_slip(edit records, slip_in(2, 60))
-  file(edit records)
+  file_first_draft(edit records, today)
   expect agreeing(records) == [true, true]
 
   if each("withdraw", "correct") == "withdraw" {

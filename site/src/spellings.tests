@@ -5,7 +5,7 @@ import ./accounts { account_named }
 import ./backup { read_records }
 import ./changes
 import ./claims { draft_claims }
-import ./helpers { Unseen, day, june_slip, later_slip, records_with, unseen_text }
+import ./helpers { Unseen, day, file_first_draft, june_slip, later_slip, records_with }
 import ./preview { plan_import }
 import ./records { Company, Records }
 import ./history { Event }
@@ -172,10 +172,7 @@ test "a second spelling is claimed exactly when it has other letters" (
   (today, others) = (day("2026-03-01"), [letters[0], replacement else letters[1], letters[2]])
   var records = records_with([])
   enter(edit records, doors[0], field, spell(letters, styles[0]), 0)
-  if files_the_first {
-    draft = draft_claims(records, today)[0]
-    _ = changes.file_claim(edit records, draft, today)
-  }
+  if files_the_first { file_first_draft(edit records, today) }
 
   enter(edit records, doors[1], field, spell(others, styles[1]), 1)
   claimed = draft_claims(records, today) + records.register.filings.map(filing => filing.sent)
