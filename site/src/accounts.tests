@@ -1,20 +1,15 @@
 import test_tabs { BrowserTab, css, open_tab }
-import ./page_helpers { add_slip, aldmark_draft, change_slip, file_aldmark, open_backup }
+import ./page_helpers {
+  add_slip, add_slip_for, change_slip, draft_of, file_claim_to, open_backup, save_backup,
+  schedule_sheet, withdraw_shown_claim,
+}
 
 with test_tabs
 
-fn add_north(tab: BrowserTab, account: Str = "North 1") {
-  add_slip(tab, number: "N-1", shares: "600", gross: "600", withheld: "210", account: account)
-}
-
-fn add_south(tab: BrowserTab) {
-  add_slip(tab, number: "S-1", shares: "300", gross: "300", withheld: "105", account: "South 2")
-}
-
 fn with_both() -> BrowserTab {
   tab = open_tab("/slips")
-  add_north(tab)
-  add_south(tab)
+  add_slip_for(tab, "N-1", 600, account: "North 1")
+  add_slip_for(tab, "S-1", 300, account: "South 2")
   tab
 }
 
@@ -26,7 +21,7 @@ fn outcomes(tab: BrowserTab) -> List<Text> {
 
 test "a slip's account is on its page and under Slips, and outlasts a correction and a reload" {
   tab = open_tab("/slips")
-  add_north(tab, account: " North 1 ")
+  add_slip_for(tab, "N-1", 600, account: " North 1 ")
   change_slip(tab, "N-1", "Tax withheld", "200")
   tab.reload()
   expect tab.texts(css("tbody tr > :first-child"))[..2] == ["N-1 North 1", "DV-403"]
@@ -40,23 +35,17 @@ test "a slip's account is on its page and under Slips, and outlasts a correction
 
 test "an account that looks blank is none" {
   tab = open_tab("/slips")
-  add_north(tab)
+  add_slip_for(tab, "N-1", 600, account: "North 1")
   change_slip(tab, "N-1", "Custody account", each("", "  ", "\u{200b}\u{a0}"))
   tab.reload()
   expect tab.texts(css("tbody tr > :first-child"))[0] == "N-1" and tab.count(css(".account")) == 0
-}
-
-fn schedule_sheet(tab: BrowserTab) -> List<Text> {
-  tab.click("Schedule as CSV")
-  file = tab.downloads().last() else panic("nothing was downloaded")
-  file.text().lines().map(line => "{line}")
 }
 
 test "an account is in the schedule, and in its spreadsheet as plain text" {
   (account, last_cells) =
     each(("North 1", "North 1,0"), (`A, "B"`, `"A, ""B""",0`), ("=1+1", `"'=1+1","0"`))
   tab = open_tab("/slips")
-  add_north(tab, account: account)
+  add_slip_for(tab, "N-1", 600, account: account)
   tab.visit("/claims/aldmark")
   expect tab.texts(css("tbody tr > :first-child"))[2..]
     == ["Halden Alpine Rail Slip DV-105", "Halden Alpine Rail Slip N-1 Account {account}"]
@@ -78,7 +67,7 @@ test "two accounts' slips for one dividend are both claimed, each on its own lin
     tab.back()
   }
 
-  expect aldmark_draft(tab) == ["1,452.00 ALK", "5 payments"]
+  expect draft_of(tab, "aldmark") == ["1,452.00 ALK", "5 payments"]
   tab.visit("/claims/aldmark")
   expect tab.texts(css("tbody strong")) == ["336.00", "360.00", "576.00", "120.00", "60.00"]
   sheet = schedule_sheet(tab)
@@ -102,7 +91,7 @@ test "they're one payment if they have one account or one number, or if either h
   tab = with_both()
   change_slip(tab, number, field, entry)
   expect outcomes(tab) == ["Ready", "120.00 ALK", "Duplicate", "–"]
-  expect aldmark_draft(tab) == ["1,392.00 ALK", "4 payments"]
+  expect draft_of(tab, "aldmark") == ["1,392.00 ALK", "4 payments"]
 }
 
 test "accounts are the same just when slip numbers would be" {
@@ -120,38 +109,38 @@ test "accounts are the same just when slip numbers would be" {
 
 test "another account's slip is claimed after the first is filed, whose account is then locked" {
   tab = open_tab("/slips")
-  add_north(tab)
-  file_aldmark(tab)
+  add_slip_for(tab, "N-1", 600, account: "North 1")
+  file_claim_to(tab, "aldmark")
   tab.click("Slips")
-  add_south(tab)
+  add_slip_for(tab, "S-1", 300, account: "South 2")
   expect not tab.is_visible("Edit slip N-1")
   tab.click("N-1")
   expect not tab.is_visible("Edit")
-  expect aldmark_draft(tab) == ["60.00 ALK", "1 payment"]
+  expect draft_of(tab, "aldmark") == ["60.00 ALK", "1 payment"]
   expect tab.texts(css(".filings li"))
     == ["ALD-2027-001 Sent to Aldmark on Mar 1, 2027 1,392.00 ALK"]
 
   tab.click("ALD-2027-001")
   expect tab.is_visible("Account North 1") and tab.count(css(".alert.warning")) == 0
-  tab.click("Withdraw")
-  tab.click("Withdraw it")
-  expect aldmark_draft(tab) == ["1,452.00 ALK", "5 payments"]
+  withdraw_shown_claim(tab)
+  expect draft_of(tab, "aldmark") == ["1,452.00 ALK", "5 payments"]
 }
 
 test "a filed slip with no account leaves nothing for an account's slip" {
   tab = open_tab("/slips")
-  add_north(tab, account: "")
-  file_aldmark(tab)
+  add_slip_for(tab, "N-1", 600)
+  file_claim_to(tab, "aldmark")
   tab.click("Slips")
-  add_south(tab)
-  expect outcomes(tab) == ["Filed", "120.00 ALK", "Duplicate", "–"] and aldmark_draft(tab) == []
+  add_slip_for(tab, "S-1", 300, account: "South 2")
+  expect outcomes(tab) == ["Filed", "120.00 ALK", "Duplicate", "–"]
+    and draft_of(tab, "aldmark") == []
 }
 
 test "an account can't be changed in a form that was open when another tab filed its slip" {
   (tab, other) = (with_both(), open_tab("/"))
   tab.click("Edit slip N-1")
   tab.type("Custody account", "West 3")
-  file_aldmark(other)
+  file_claim_to(other, "aldmark")
   filed = other.stored(:unsent, "records")
   tab.click("Save")
   expect tab.is_visible("This slip is in a filed claim, so it can't be changed.")
@@ -168,19 +157,18 @@ test "records from before there were accounts open, and a new backup keeps the a
     tab.store(:unsent, "records", before_accounts.utf8_lossy())
   }
 
-  expect aldmark_draft(tab) == []
+  expect draft_of(tab, "aldmark") == []
   expect tab.texts(css(".filings li"))
     == ["ALD-2027-001 Sent to Aldmark on Mar 1, 2027 1,272.00 ALK"]
   tab.click("Slips")
-  add_north(tab)
-  add_south(tab)
-  tab.click("You")
-  tab.click("Save a backup")
+  add_slip_for(tab, "N-1", 600, account: "North 1")
+  add_slip_for(tab, "S-1", 300, account: "South 2")
+  backup = save_backup(tab)
   tab.click("Start over")
   tab.click("Replace everything")
 
-  open_backup(tab, tab.downloads()[0].body)
-  expect aldmark_draft(tab) == ["180.00 ALK", "2 payments"]
+  open_backup(tab, backup)
+  expect draft_of(tab, "aldmark") == ["180.00 ALK", "2 payments"]
   tab.click("Slips")
   expect tab.texts(css(".account")) == ["North 1", "South 2"]
 }

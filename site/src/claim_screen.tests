@@ -2,7 +2,7 @@ import json
 import test_tabs { css, open_tab, wait }
 import ./helpers { buy, day, file_first_draft, june_slip, records_with, split }
 import ./history { Event }
-import ./page_helpers { add_slip, file_shown_claim }
+import ./page_helpers { add_slip, file_claim_to, file_shown_claim, withdraw_shown_claim }
 import ./records { Records }
 import ./slip_numbers { SlipNumber }
 import ./slips { Slip }
@@ -107,8 +107,7 @@ test "a filed claim stays as it was sent, warns of later corrections, and can be
   tab.visit("/claims/filed/1")
   expect tab.texts(css(".boxes dd"))[0] == "Marit Osgood"
   expect tab.texts(css(".claimed dd")) == ["1,272.00 ALK"] and tab.count(css(".alert.warning")) == 1
-  tab.click("Withdraw")
-  tab.click("Withdraw it")
+  withdraw_shown_claim(tab)
   expect tab.texts(css(".amount")).has("984.00 ALK") and tab.count(css(".filings li")) == 0
 }
 
@@ -179,13 +178,11 @@ test "Undo can't take back a filing that's made in this tab or another" {
 test "a withdrawal frees only its own claim, and only once it's confirmed" {
   tab = open_tab("/claims/aldmark")
   file_shown_claim(tab)
-  tab.visit("/claims/dunmoor")
-  file_shown_claim(tab)
+  file_claim_to(tab, "dunmoor")
   tab.click("Withdraw")
   tab.press("escape")
   expect tab.texts(css(".stamp span")) == ["Mar 1, 2027", "DUN-2027-002"]
-  tab.click("Withdraw")
-  tab.click("Withdraw it")
+  withdraw_shown_claim(tab)
   expect tab.texts(css(".filings a")) == ["ALD-2027-001"]
   expect tab.texts(css(".amount")) == ["492.00 CVN", "287.50 DMP", "450.00 ESL"]
 }
@@ -213,8 +210,7 @@ test "a withdrawal doesn't free another claim that has taken its number" {
   tab.click("Withdraw")
   other.click("Load the example")
   other.click("Replace everything")
-  other.visit("/claims/dunmoor")
-  file_shown_claim(other)
+  file_claim_to(other, "dunmoor")
 
   expect tab.is_visible("Withdraw claim ALD-2027-001?")
   tab.click("Withdraw it")

@@ -1,6 +1,6 @@
 // An import never drops a column's values without saying so.
 import test_tabs { BrowserTab, css, open_tab }
-import ./page_helpers { aldmark_draft, choose_statement, import_statement }
+import ./page_helpers { choose_statement, draft_of, import_statement }
 
 with test_tabs
 
@@ -50,7 +50,7 @@ test "two accounts' slips are told apart under the form's own words" {
     dividend,Halden Alpine Rail,Aldmark,2027-02-01,700,N-1,2027-02-10,700,245,North 1
     dividend,Halden Alpine Rail,Aldmark,2027-02-01,500,S-1,2027-02-10,500,175,South 2
     """)
-  expect aldmark_draft(tab) == ["1,452.00 ALK", "5 payments"]
+  expect draft_of(tab, "aldmark") == ["1,452.00 ALK", "5 payments"]
 }
 
 // Some of these come close to a column that's read.

@@ -2,7 +2,7 @@ import json
 import test_tabs { BrowserTab, css, open_tab, role, wait }
 import ./example { example_records }
 import ./helpers { day }
-import ./page_helpers { add_slip, choose_statement, file_shown_claim, import_statement }
+import ./page_helpers { add_slip, choose_statement, draft_of, file_shown_claim, import_statement }
 import ./statement_cases { faulty_rows, file_of, heading, rows_of_s }
 
 with test_tabs
@@ -14,11 +14,6 @@ const counts = css(".counts dd")
 const new_companies = css(".new-companies li")
 const drafts = css("dialog tbody tr")
 const cautions = css(".cautions li")
-
-fn draft_of(tab: BrowserTab, country: Str) -> List<Text> {
-  tab.click("Claims")
-  tab.texts(css(".draft[href='/claims/{country}'] .amount"))
-}
 
 test "a preview shows what a statement would add, and cancelling changes nothing" {
   tab = open_tab(each("/shares", "/slips"))
@@ -45,7 +40,8 @@ test "a yes adds what the preview showed" {
   tab.click("Slips")
   tab.click("N-1")
   expect tab.texts(css(".working dd")).has("300 of 375")
-  expect draft_of(tab, "aldmark") == ["1,472.00 ALK"] and draft_of(tab, "brevia") == ["126.00 BRV"]
+  expect draft_of(tab, "aldmark") == ["1,472.00 ALK", "4 payments"]
+  expect draft_of(tab, "brevia") == ["126.00 BRV", "1 payment"]
 }
 
 test "a statement adds nothing the second time, but a third copy of a purchase is new" {
@@ -89,7 +85,7 @@ test "rows that differ are listed with both values, and change nothing" {
   expect tab.has_text(css("tbody tr:has([href='/slips/105'])"), "1,008.00 ALK")
   entered = tab.texts(css("tbody tr")).filter(row => row.contains("A-9"))
   expect entered.size == 1 and entered[0].contains("Duplicate")
-  expect draft_of(tab, "aldmark") == ["1,272.00 ALK"]
+  expect draft_of(tab, "aldmark") == ["1,272.00 ALK", "3 payments"]
 }
 
 test "a row that differs from an earlier row gives each value that differs" {

@@ -1,5 +1,5 @@
 import test_tabs { css, open_tab }
-import ./page_helpers { file_shown_claim }
+import ./page_helpers { file_claim_to, file_shown_claim }
 
 with test_tabs
 
@@ -74,8 +74,7 @@ test "every screen flags just the filings that a correction has changed" {
   )
   tab = open_tab("/claims/aldmark")
   file_shown_claim(tab)
-  tab.visit("/claims/corvane")
-  file_shown_claim(tab)
+  file_claim_to(tab, "corvane")
   tab.visit(address)
   tab.click("Remove {entry}")
 

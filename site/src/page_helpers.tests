@@ -1,4 +1,5 @@
 import test_tabs { BrowserTab, css }
+import ./slips { Money }
 
 // Enters a slip for the example's Halden Alpine Rail, unless another company is named. That holding
 // has been 900 shares since October 2026.
@@ -25,9 +26,62 @@ pub fn add_slip(
   tab.click("Save")
 }
 
+// Enters a slip of Halden's that pays 1.00 on each of its shares, with 35% withheld.
+pub fn add_slip_for(
+  tab: BrowserTab,
+  number: Str,
+  shares: Int,
+  account: Str = "",
+  qualifying_day: Str = "2027-02-01",
+  paid_on: Str = "2027-02-10",
+) {
+  add_slip(
+    tab,
+    number: number,
+    qualifying_day: qualifying_day,
+    paid_on: paid_on,
+    shares: "{shares}",
+    gross: "{shares}",
+    withheld: "{Money.units(35 * shares)}",
+    account: account,
+  )
+}
+
+pub fn change_slip(tab: BrowserTab, number: Str, field: Str, entry: Str) {
+  tab.click("Edit slip {number}")
+  tab.type(field, entry)
+  tab.click("Save")
+}
+
+// The amount and the number of payments, or nothing if the country has no draft.
+pub fn draft_of(tab: BrowserTab, country: Str) -> List<Text> {
+  tab.click("Claims")
+  tab.texts(css(".draft[href='/claims/{country}'] :is(.amount, .payments)"))
+}
+
 pub fn file_shown_claim(tab: BrowserTab) {
   tab.click("Mark as filed")
   tab.click("Yes, it's sent")
+}
+
+pub fn file_claim_to(tab: BrowserTab, country: Str) {
+  tab.visit("/claims/{country}")
+  file_shown_claim(tab)
+}
+
+pub fn withdraw_shown_claim(tab: BrowserTab) {
+  tab.click("Withdraw")
+  tab.click("Withdraw it")
+}
+
+// The lines of the shown claim's spreadsheet, with its heading.
+pub fn schedule_sheet(tab: BrowserTab) -> List<Text> {
+  tab.click("Schedule as CSV")
+  last_download(tab).lines().map(line => "{line}")
+}
+
+pub fn last_download(tab: BrowserTab) -> Text {
+  tab.downloads().last()?.text() else panic("nothing was downloaded")
 }
 
 // The tab has to be under Shares or Slips.
@@ -43,26 +97,21 @@ pub fn import_statement(tab: BrowserTab, content: [u8]) {
   tab.click("Yes, import")
 }
 
-pub fn open_backup(tab: BrowserTab, content: [u8]) {
+pub fn save_backup(tab: BrowserTab) -> Text {
+  tab.click("You")
+  tab.click("Save a backup")
+  last_download(tab)
+}
+
+// This stops at the page's question or its refusal.
+pub fn choose_backup(tab: BrowserTab, content: [u8]) {
   tab.add_file("backup.json", "application/json", content)
   tab.click("You")
   tab.click("Open a backup")
   tab.type(css("input[type=file]"), "backup.json")
+}
+
+pub fn open_backup(tab: BrowserTab, content: [u8]) {
+  choose_backup(tab, content)
   tab.click("Replace everything")
-}
-
-pub fn aldmark_draft(tab: BrowserTab) -> List<Text> {
-  tab.click("Claims")
-  tab.texts(css(".draft[href='/claims/aldmark'] :is(.amount, .payments)"))
-}
-
-pub fn file_aldmark(tab: BrowserTab) {
-  tab.visit("/claims/aldmark")
-  file_shown_claim(tab)
-}
-
-pub fn change_slip(tab: BrowserTab, number: Str, field: Str, entry: Str) {
-  tab.click("Edit slip {number}")
-  tab.type(field, entry)
-  tab.click("Save")
 }

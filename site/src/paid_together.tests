@@ -1,33 +1,21 @@
 // Slips that were paid on one day can't each have the holding of a different qualifying day.
 import test_tabs { BrowserTab, css, open_tab }
-import ./page_helpers { add_slip, aldmark_draft, change_slip, file_aldmark, open_backup }
+import ./page_helpers { add_slip_for, change_slip, draft_of, file_claim_to, open_backup }
 
 with test_tabs
 
 const two_days = "Slip N-1 was paid on the same day, but its qualifying day is Feb 1, 2027, and "
   + "this one's is Feb 2, 2027. Correct the one that's wrong."
 
-fn add_north(tab: BrowserTab) {
-  add_slip(tab, number: "N-1", shares: "700", gross: "700", withheld: "245", account: "North 1")
-}
-
 fn add_south_a_day_late(tab: BrowserTab, account: Str = "South 2") {
-  add_slip(
-    tab,
-    number: "S-1",
-    qualifying_day: "2027-02-02",
-    shares: "500",
-    gross: "500",
-    withheld: "175",
-    account: account,
-  )
+  add_slip_for(tab, "S-1", 500, account: account, qualifying_day: "2027-02-02")
 }
 
 test "a slip that was paid with one of another qualifying day waits until that's corrected" {
   tab = open_tab("/slips")
-  add_north(tab)
+  add_slip_for(tab, "N-1", 700, account: "North 1")
   add_south_a_day_late(tab)
-  expect aldmark_draft(tab) == ["1,412.00 ALK", "4 payments"]
+  expect draft_of(tab, "aldmark") == ["1,412.00 ALK", "4 payments"]
   tab.click("Overview")
   tab.click("Show all concerns")
   expect tab.texts(css(".concerns li")).last()
@@ -40,16 +28,16 @@ test "a slip that was paid with one of another qualifying day waits until that's
   change_slip(tab, "S-1", "Qualifying day (record date)", "2027-02-01")
   tab.click("S-1")
   expect tab.texts(css(".working dd"))[3..] == ["200 of 500", "40.00 ALK"]
-  expect aldmark_draft(tab) == ["1,452.00 ALK", "5 payments"]
+  expect draft_of(tab, "aldmark") == ["1,452.00 ALK", "5 payments"]
 }
 
 test "it waits for a filed slip too" {
   tab = open_tab("/slips")
-  add_north(tab)
-  file_aldmark(tab)
+  add_slip_for(tab, "N-1", 700, account: "North 1")
+  file_claim_to(tab, "aldmark")
   tab.click("Slips")
   add_south_a_day_late(tab)
-  expect aldmark_draft(tab) == []
+  expect draft_of(tab, "aldmark") == []
   tab.click("Slips")
   tab.click("S-1")
   expect tab.texts(css(".check-failed p")) == [two_days]
@@ -57,7 +45,7 @@ test "it waits for a filed slip too" {
 
 test "in the same account it's still a duplicate, and is told of both days" {
   tab = open_tab("/slips")
-  add_north(tab)
+  add_slip_for(tab, "N-1", 700, account: "North 1")
   add_south_a_day_late(tab, account: each("North 1", ""))
   tab.click("S-1")
   expect tab.texts(css(".verdict")) == ["Duplicate"]
@@ -71,7 +59,7 @@ test "a backup that filed both still opens, with its filing as it was" {
   tab = open_tab("/")
   open_backup(tab, filed_both)
   tab.reload()
-  expect aldmark_draft(tab) == []
+  expect draft_of(tab, "aldmark") == []
   expect tab.texts(css(".filings li"))
     == ["ALD-2027-001 Sent to Aldmark on Mar 1, 2027 1,512.00 ALK"]
   tab.visit("/slips/{each(900, 901)}")

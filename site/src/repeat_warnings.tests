@@ -1,5 +1,5 @@
 import test_tabs { BrowserTab, css, open_tab }
-import ./page_helpers { add_slip, file_shown_claim }
+import ./page_helpers { add_slip, add_slip_for, file_claim_to, file_shown_claim }
 
 with test_tabs
 
@@ -95,8 +95,7 @@ test "a slip under another company's name is warned of if the filed one went to 
   )
   tab = open_tab("/slips")
   add_slip(tab, number: "A-1")
-  tab.visit("/claims/aldmark")
-  file_shown_claim(tab)
+  file_claim_to(tab, "aldmark")
   expect tab.texts(css(".claimed dd")) == ["1,472.00 ALK"]
 
   tab.click("Shares")
@@ -144,7 +143,7 @@ test "a warned slip's page has a caution in place of a pass, and keeps its verdi
 test "like slips of two accounts are both claimed, and their warnings name the accounts" {
   tab = open_tab("/slips")
   for (number, account) in [("N-1", "North 1"), ("S-1", "South 2")] {
-    add_slip(tab, number: number, shares: "450", gross: "450", withheld: "157.50", account: account)
+    add_slip_for(tab, number, 450, account: account)
   }
 
   north = "N-1 of Halden Alpine Rail (account North 1)"

@@ -6,7 +6,10 @@ import ./claims { draft_claims }
 import ./helpers { day, home, records_with }
 import ./history { history_of }
 import ./lots { Lot }
-import ./page_helpers { add_slip, change_slip, file_shown_claim, import_statement, open_backup }
+import ./page_helpers {
+  add_slip, change_slip, file_claim_to, file_shown_claim, import_statement, last_download,
+  open_backup, save_backup, withdraw_shown_claim,
+}
 import ./preview { plan_import }
 import ./records { Records }
 import ./statement_cases { file_of }
@@ -76,8 +79,7 @@ test "a claim on ten years of weekly purchases stays filed, and later changes ar
   tab.store(:unsent, "records", json.encode(new_saver()))
   import_statement(tab, savers_statement())
   imported = read_records(tab.stored(:unsent, "records") else "") else panic("it wasn't saved")
-  tab.visit("/claims/fjellund")
-  file_shown_claim(tab)
+  file_claim_to(tab, "fjellund")
   tab.click("You")
   tab.paste("Full name", "B")
   name = tab.value("Full name")
@@ -107,7 +109,7 @@ const notice_text = "Your records couldn't be saved in this browser. "
 
 fn offered_backup(tab: BrowserTab) -> Text {
   tab.click("Download a backup")
-  tab.downloads().last()?.text() else panic("nothing was downloaded")
+  last_download(tab)
 }
 
 test "every screen says that a filing isn't saved, until it is" {
@@ -198,8 +200,7 @@ fn attempt(tab: BrowserTab, deed: Deed, at: Int) -> Bool {
       tab.click("Claims")
       if tab.count(css(".filings a")) == 0 { return false }
       tab.click(css(".filings li:first-of-type a"))
-      tab.click("Withdraw")
-      tab.click("Withdraw it")
+      withdraw_shown_claim(tab)
     }
     :undo_a_removal => {
       if not tab.is_visible("Remove residence from Jan 5, 2026") { return false }
@@ -228,9 +229,7 @@ test "the page never has records that a reload would lose without saying so, and
     if has_changed and not is_full { expect not is_told }
 
     wait(1s)  // A browser drops any downloads beyond ten in a second.
-    tab.click("You")
-    tab.click("Save a backup")
-    shown = tab.downloads().last()?.text()
+    shown = save_backup(tab)
     if shown != tab.stored(:unsent, "records") { expect is_told and offered_backup(tab) == shown }
   }
 }

@@ -6,7 +6,9 @@ import ./changes
 import ./claims { draft_claims }
 import ./helpers { buy, day, file_first_draft, june_slip, records_with }
 import ./history { Event, Quantity }
-import ./page_helpers { add_slip, file_shown_claim, import_statement }
+import ./page_helpers {
+  add_slip, add_slip_for, file_claim_to, file_shown_claim, import_statement, schedule_sheet,
+}
 import ./records { Records }
 import ./review { review, still_agrees }
 import ./share_model { Few }
@@ -104,12 +106,12 @@ const problems = css(".check-caution p, .check-failed p")
 
 test "slips that add up to the holding raise no concern" with test_tabs {
   tab = open_tab("/slips")
-  add_slip(tab, number: "N-1", shares: "600", gross: "600", withheld: "210", account: "North 1")
+  add_slip_for(tab, "N-1", 600, account: "North 1")
   tab.click("N-1")
   expect tab.texts(problems)
     == ["You held 900 shares on the qualifying day, but the slip says 600."]
   tab.back()
-  add_slip(tab, number: "S-1", shares: "300", gross: "300", withheld: "105", account: "South 2")
+  add_slip_for(tab, "S-1", 300, account: "South 2")
   tab.click(each("N-1", "S-1"))
   expect tab.count(problems) == 0
   expect tab.is_visible(
@@ -119,8 +121,8 @@ test "slips that add up to the holding raise no concern" with test_tabs {
 
 test "a slip that's cut short says why, and so does its schedule" with test_tabs {
   tab = open_tab("/slips")
-  add_slip(tab, number: "N-1", shares: "700", gross: "700", withheld: "245", account: "North 1")
-  add_slip(tab, number: "S-1", shares: "300", gross: "300", withheld: "105", account: "South 2")
+  add_slip_for(tab, "N-1", 700, account: "North 1")
+  add_slip_for(tab, "S-1", 300, account: "South 2")
   tab.click("S-1")
   expect tab.texts(css(".verdict")) == ["Ready in part"]
   expect tab.texts(problems) == [
@@ -136,12 +138,7 @@ test "a slip that's cut short says why, and so does its schedule" with test_tabs
 
 const eligible_cells = css("tbody tr > :nth-child(3)")
 
-// The spreadsheet's last column, with its heading.
-fn last_cells(tab: BrowserTab) -> List<Text> {
-  tab.click("Schedule as CSV")
-  file = tab.downloads().last() else panic("nothing was downloaded")
-  file.text().lines().map(line => line.cut_last(',').1 else "")
-}
+fn last_column(sheet: [Text]) -> List<Text> { sheet.map(line => line.cut_last(',').1 else "") }
 
 test "a schedule gives all that the other slips claimed, with recent shares or without"
     with test_tabs {
@@ -159,7 +156,7 @@ test "a schedule gives all that the other slips claimed, with recent shares or w
   tab.visit("/claims/aldmark")
   expect tab.texts(css(".claimed dd")) == ["1,452.00 ALK"]
   expect tab.texts(eligible_cells)[4] == "200 of 500 {held} 700 claimed on other slips"
-  expect last_cells(tab) == ["claimed_on_other_slips", "0", "0", "0", "0", "700"]
+  expect last_column(schedule_sheet(tab)) == ["claimed_on_other_slips", "0", "0", "0", "0", "700"]
 }
 
 test "what a line says of the other slips is the sum of the lines ahead of it" (
@@ -190,15 +187,14 @@ test "what a line says of the other slips is the sum of the lines ahead of it" (
     ahead += eligible
   }
 
-  expect last_cells(tab) == in_spreadsheet
+  expect last_column(schedule_sheet(tab)) == in_spreadsheet
 }
 
 test "a whole dividend that's entered again under another account earns nothing" with test_tabs {
   tab = open_tab("/slips")
   add_slip(tab, number: "N-1", account: "North 1")
   if each(false, true) {
-    tab.visit("/claims/aldmark")
-    file_shown_claim(tab)
+    file_claim_to(tab, "aldmark")
     tab.click("Slips")
   }
 

@@ -12,28 +12,18 @@ import ./history { Event }
 import ./slip_numbers { SlipNumber }
 import ./slips { Slip }
 import ./page_helpers {
-  add_slip, aldmark_draft, choose_statement, file_aldmark, import_statement, open_backup,
-}
-
-fn add_december_slip(tab: BrowserTab, number: Str, qualifying_day: Str, paid_on: Str) {
-  tab.click("Slips")
-  add_slip(
-    tab,
-    number: number,
-    qualifying_day: qualifying_day,
-    paid_on: paid_on,
-    gross: "900",
-    withheld: "315",
-  )
+  add_slip_for, choose_statement, draft_of, file_claim_to, import_statement, open_backup,
 }
 
 test "a filed number with a dotless i is a duplicate in another spelling" with test_tabs {
-  tab = open_tab("/")
-  add_december_slip(tab, "sıra 1", "2026-12-01", "2026-12-10")
-  file_aldmark(tab)
-  add_december_slip(tab, each("sıra1", "SİRA1"), "2026-12-15", "2026-12-24")
+  tab = open_tab("/slips")
+  add_slip_for(tab, "sıra 1", 900, qualifying_day: "2026-12-01", paid_on: "2026-12-10")
+  file_claim_to(tab, "aldmark")
+  tab.click("Slips")
+  number = each("sıra1", "SİRA1")
+  add_slip_for(tab, number, 900, qualifying_day: "2026-12-15", paid_on: "2026-12-24")
   expect tab.texts(css("tbody .badge"))[1..3] == ["Duplicate", "Filed"]
-  expect aldmark_draft(tab) == []
+  expect draft_of(tab, "aldmark") == []
 }
 
 // The page saved these when it took each pair for two payments, so don't bring them up to date. The
@@ -47,7 +37,7 @@ test "older records' slips are duplicates if their numbers differ only in spacin
   tab = open_tab("/slips/901")
   tab.store(:unsent, "records", unfiled.json())
   expect tab.texts(css("h1, .verdict")) == ["Slip N1", "Duplicate"]
-  expect aldmark_draft(tab) == ["1,452.00 ALK", "4 payments"]
+  expect draft_of(tab, "aldmark") == ["1,452.00 ALK", "4 payments"]
 }
 
 test "older records that filed two spellings still open, with their filing as it was"
@@ -61,7 +51,7 @@ test "older records that filed two spellings still open, with their filing as it
   }
 
   tab.reload()
-  expect aldmark_draft(tab) == []
+  expect draft_of(tab, "aldmark") == []
   expect tab.texts(css(".filings li"))
     == ["ALD-2027-001 Sent to Aldmark on Mar 1, 2027 {amount} ALK"]
   tab.click("Slips")
@@ -79,7 +69,7 @@ fn statement_of(company: Str) -> Text {
 test "a statement adds nothing when its company comes again in capitals" with test_tabs {
   tab = open_tab("/slips")
   import_statement(tab, statement_of("Yapı Bank"))
-  expect aldmark_draft(tab) == ["1,292.00 ALK", "4 payments"]
+  expect draft_of(tab, "aldmark") == ["1,292.00 ALK", "4 payments"]
   tab.click("Slips")
   choose_statement(tab, statement_of("YAPI BANK"))
   expect tab.count(css(".new-companies li")) == 0

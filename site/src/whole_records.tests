@@ -1,19 +1,15 @@
 import test_tabs { BrowserTab, css, open_tab, wait }
-import ./page_helpers { add_slip, file_shown_claim }
+import ./page_helpers {
+  add_slip, choose_backup, draft_of, file_claim_to, file_shown_claim, open_backup, save_backup,
+}
 
 with test_tabs
 
 test "a backup brings the records and their filings to another browser" {
   tab = open_tab("/claims/aldmark")
   file_shown_claim(tab)
-  tab.click("You")
-  tab.click("Save a backup")
-
   other = open_tab("/you", browser: "phone")
-  other.add_file("backup.json", "application/json", tab.downloads()[0].text().bytes)
-  other.click("Open a backup")
-  other.type(css("input[type=file]"), "backup.json")
-  other.click("Replace everything")
+  open_backup(other, save_backup(tab))
   expect other.texts(css("h1")) == ["You can reclaim about 1,865.95 FJK"]
   other.click("Undo")
   expect other.texts(css("h1")) == ["You can reclaim about 4,664.35 FJK"]
@@ -21,8 +17,7 @@ test "a backup brings the records and their filings to another browser" {
 
 test "a file that isn't a backup is refused" {
   tab = open_tab("/you")
-  tab.add_file("other.json", "application/json", each("hello", `{"name":"other"}`).bytes)
-  tab.type(css("input[type=file]"), "other.json")
+  choose_backup(tab, each("hello", `{"name":"other"}`))
   expect tab.is_visible("That file isn't a backup from this page, or it's damaged.")
 }
 
@@ -41,24 +36,6 @@ test "the customer is told if what was saved can't be read" {
   expect tab.has_text(css(".alert.danger"), "Your saved records couldn't be read.")
 }
 
-fn file_claim_to(tab: BrowserTab, country: Str) {
-  tab.visit("/claims/{country}")
-  file_shown_claim(tab)
-}
-
-fn save_backup(tab: BrowserTab, name: Str) {
-  tab.click("You")
-  tab.click("Save a backup")
-  file = tab.downloads().last() else panic("nothing was downloaded")
-  tab.add_file(name, "application/json", file.body)
-}
-
-fn open_backup(tab: BrowserTab, name: Str) {
-  tab.click("You")
-  tab.click("Open a backup")
-  tab.type(css("input[type=file]"), name)
-}
-
 fn is_refused_for(tab: BrowserTab, claims: Str) -> Bool {
   tab.is_visible(
     "This backup lacks your filed {claims}, so it wasn't opened. To open it anyway, start over first."
@@ -67,34 +44,31 @@ fn is_refused_for(tab: BrowserTab, claims: Str) -> Bool {
 
 test "a backup from before a filing only opens after starting over" {
   tab = open_tab("/")
-  save_backup(tab, "first.json")
+  first = save_backup(tab)
   file_claim_to(tab, "aldmark")
-  save_backup(tab, "second.json")
+  second = save_backup(tab)
   filed = tab.stored(:unsent, "records")
 
-  open_backup(tab, "first.json")
+  choose_backup(tab, first)
   expect is_refused_for(tab, "claim ALD-2027-001") and tab.count(css("dialog")) == 0
   expect tab.stored(:unsent, "records") == filed
   tab.click("Claims")
   expect not tab.texts(css(".draft strong")).has("Aldmark")
 
-  open_backup(tab, "second.json")
-  tab.click("Replace everything")
+  open_backup(tab, second)
   expect tab.is_visible("Your records were replaced.") and tab.stored(:unsent, "records") == filed
 
   tab.click("You")
   tab.click("Start over")
   expect tab.has_text(css("dialog"), "ALD-2027-001 for 1,272.00 ALK")
   tab.click("Replace everything")
-  open_backup(tab, "first.json")
-  tab.click("Replace everything")
-  expect tab.texts(css(".draft[href='/claims/aldmark'] .amount")) == ["1,272.00 ALK"]
+  open_backup(tab, first)
+  expect draft_of(tab, "aldmark") == ["1,272.00 ALK", "3 payments"]
 }
 
 test "a backup is refused if another tab files a claim while the question is open" {
   (tab, other) = (open_tab("/"), open_tab("/"))
-  save_backup(tab, "backup.json")
-  open_backup(tab, "backup.json")
+  choose_backup(tab, save_backup(tab))
   file_claim_to(other, "corvane")
   tab.click("Replace everything")
   expect is_refused_for(tab, "claim COR-2027-001")
@@ -118,9 +92,7 @@ test "a backup is refused for each filing that it lacks or has in another form" 
   }
 
   for country in ["aldmark", "corvane"] { file_claim_to(phone, country) }
-  save_backup(phone, "phone.json")
-  tab.add_file("phone.json", "application/json", phone.downloads()[0].body)
-  open_backup(tab, "phone.json")
+  choose_backup(tab, save_backup(phone))
   expect is_refused_for(tab, "claims ALD-2027-001, DUN-2027-003")
 }
 
@@ -152,11 +124,11 @@ test "nothing forgets a filing that this tab hasn't heard of" {
   (tab, elsewhere) = (open_tab("/"), open_tab("/", browser: "phone"))
   file_claim_to(elsewhere, "corvane")
   filed = elsewhere.stored(:unsent, "records")
-  save_backup(tab, "backup.json")
+  backup = save_backup(tab)
 
   way = each("backup", "fresh start", "undo")
   match way {
-    "backup" => open_backup(tab, "backup.json")
+    "backup" => choose_backup(tab, backup)
     "fresh start" => tab.click("Start over")
     else => tab.click("Remove residence from Jan 5, 2026")
   }
