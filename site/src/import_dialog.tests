@@ -3,11 +3,9 @@ import test_tabs { BrowserTab, css, open_tab, role, wait }
 import ./example { example_records }
 import ./helpers { day }
 import ./page_helpers { add_slip, choose_statement, draft_of, file_shown_claim, import_statement }
-import ./statement_cases { faulty_rows, file_of, heading, rows_of_s }
+import ./statement_cases { faulty_rows, file_of, heading, overlapping_file, overlapping_rows }
 
 with test_tabs
-
-const s = file_of(rows_of_s)
 
 // New trades, new splits, new slips, and rows that are already here.
 const counts = css(".counts dd")
@@ -17,7 +15,7 @@ const cautions = css(".cautions li")
 
 test "a preview shows what a statement would add, and cancelling changes nothing" {
   tab = open_tab(each("/shares", "/slips"))
-  choose_statement(tab, s)
+  choose_statement(tab, overlapping_file)
   expect tab.texts(new_companies) == ["Norn Mills, Ltd (Brevia)"]
   expect tab.texts(css(".counts div"))
     == ["New trades 3", "New splits 1", "New slips 2", "Already here 3"]
@@ -33,7 +31,7 @@ test "a preview shows what a statement would add, and cancelling changes nothing
 
 test "a yes adds what the preview showed" {
   tab = open_tab("/shares")
-  import_statement(tab, s)
+  import_statement(tab, overlapping_file)
   tab.click(role(:tab, "Norn Mills, Ltd"))
   expect tab.texts(css("tbody tr > :nth-child(3)"))
     == ["Sep 8, 2026", "Sep 8, 2026", "Dec 22, 2026", "Jan 4, 2027"]
@@ -46,14 +44,14 @@ test "a yes adds what the preview showed" {
 
 test "a statement adds nothing the second time, but a third copy of a purchase is new" {
   tab = open_tab("/shares")
-  import_statement(tab, s)
+  import_statement(tab, overlapping_file)
   tab.reload()
-  choose_statement(tab, s)
+  choose_statement(tab, overlapping_file)
   expect tab.texts(counts) == ["0", "0", "0", "9"] and tab.count(new_companies) == 0
   expect tab.is_visible("Nothing in this statement is new.") and not tab.is_visible("Yes, import")
   tab.click("Close")
 
-  choose_statement(tab, file_of(rows_of_s + [rows_of_s[5]]))
+  choose_statement(tab, file_of(overlapping_rows + [overlapping_rows[5]]))
   expect tab.texts(counts) == ["1", "0", "0", "9"] and tab.is_visible("Yes, import")
   expect tab.texts(drafts).has("Brevia 126.00 BRV 157.50 BRV")
 }
@@ -121,11 +119,11 @@ test "a file that's empty, too long, not UTF-8 or repeats a column is refused" {
   (content, reason): (List<u8>, Text) = match each(0..4) {
     0 => ([], "This file is empty, or has only a heading.")
     1 => (
-      file_of(List.filled(5001, rows_of_s[0])).into_bytes(),
+      file_of(List.filled(5001, overlapping_rows[0])).into_bytes(),
       "This file has more than 5,000 rows.",
     )
-    2 => (concat([s, [0xe9]]), "This file couldn't be read as UTF-8 text.")
-    else => (concat(["Gross,", s]), "Row 1: The heading has “gross” more than once.")
+    2 => (concat([overlapping_file, [0xe9]]), "This file couldn't be read as UTF-8 text.")
+    else => (concat(["Gross,", overlapping_file]), "Row 1: The heading has “gross” more than once.")
   }
 
   tab = open_tab("/slips")
@@ -137,7 +135,7 @@ test "a filing that wouldn't agree and trades that wouldn't add up are named, an
   tab = open_tab("/claims/aldmark")
   file_shown_claim(tab)
   tab.click("Slips")
-  import_statement(tab, s)
+  import_statement(tab, overlapping_file)
   choose_statement(
     tab,
     "\u{feff}Shares,Date,Note,Country,Company,Type\r\n"
@@ -236,7 +234,7 @@ test "a yes to a preview of other records imports nothing, and shows a fresh one
   // A tab that's frozen in the background misses the other tab's save.
   is_heard = each(true, false)
   (tab, other) = (open_tab("/slips"), open_tab("/slips", browser: "phone"))
-  choose_statement(tab, s)
+  choose_statement(tab, overlapping_file)
   add_slip(other, number: "A-1")
   typed = other.stored(:unsent, "records")
   tab.store(:unsent, "records", typed, is_heard: is_heard)
@@ -251,7 +249,7 @@ test "a yes to a preview of other records imports nothing, and shows a fresh one
 
 test "the rest of a double click doesn't answer a fresh preview" {
   (tab, other) = (open_tab("/slips"), open_tab("/slips"))
-  choose_statement(tab, s)
+  choose_statement(tab, overlapping_file)
 
   // The second time, the fresh preview has the same layout as the one before it.
   for number in ["X-1", "X-2"] {
@@ -263,8 +261,8 @@ test "the rest of a double click doesn't answer a fresh preview" {
 
 test "two tabs that preview one statement import it once" {
   (tab, other) = (open_tab("/slips"), open_tab("/shares"))
-  choose_statement(tab, s)
-  import_statement(other, s)
+  choose_statement(tab, overlapping_file)
+  import_statement(other, overlapping_file)
   once = other.stored(:unsent, "records")
   tab.click("Yes, import")
   expect tab.stored(:unsent, "records") == once and tab.texts(counts) == ["0", "0", "0", "9"]
@@ -272,7 +270,7 @@ test "two tabs that preview one statement import it once" {
 
 test "Undo takes back the whole import" {
   tab = open_tab("/shares")
-  import_statement(tab, s)
+  import_statement(tab, overlapping_file)
   expect tab.is_visible("Norn Mills, Ltd")
   tab.click("Undo")
   expect tab.stored(:unsent, "records") == json.encode(example_records(day("2027-03-01")))
@@ -281,7 +279,7 @@ test "Undo takes back the whole import" {
 
 test "Undo is refused once another tab has filed an imported slip" {
   (tab, other) = (open_tab("/slips"), open_tab("/slips"))
-  choose_statement(tab, s)
+  choose_statement(tab, overlapping_file)
   add_slip(other, number: "A-1")
   tab.click("Yes, import")
   expect tab.texts(counts) == ["3", "1", "1", "4"]
@@ -301,7 +299,7 @@ test "Undo is refused once another tab has filed an imported slip" {
 
 test "Undo erases no change that this tab hasn't heard of" {
   tab = open_tab("/slips")
-  import_statement(tab, s)
+  import_statement(tab, overlapping_file)
   changed = tab.stored(:unsent, "records").map(text => text.replace("Marit", "Ada"))
   tab.store(:unsent, "records", changed, is_heard: false)
   tab.click("Undo")
@@ -311,7 +309,7 @@ test "Undo erases no change that this tab hasn't heard of" {
 test "only the latest change can be undone" {
   tab = open_tab("/slips")
   tab.click("Remove slip DV-403")
-  import_statement(tab, s)
+  import_statement(tab, overlapping_file)
   expect tab.count(css("button", text: "Undo")) == 1 and tab.is_visible("Statement imported.")
   tab.click("You")
   if each(true, false) {
@@ -329,7 +327,7 @@ test "an import that the browser has no room for leaves what was saved, and says
   add_slip(tab)
   before = tab.stored(:unsent, "records")
   tab.set_storage_full(true)
-  import_statement(tab, s)
+  import_statement(tab, overlapping_file)
   expect tab.has_text(css(".unsaved"), "A reload will lose your latest changes")
   expect tab.stored(:unsent, "records") == before
   tab.reload()
@@ -338,7 +336,7 @@ test "an import that the browser has no room for leaves what was saved, and says
 
 test "the offer to undo isn't printed on a claim" {
   tab = open_tab("/slips")
-  import_statement(tab, s)
+  import_statement(tab, overlapping_file)
   tab.click("Claims")
   tab.click(css(".draft[href='/claims/brevia']"))
   expect tab.is_visible("Statement imported.")

@@ -1,12 +1,12 @@
 import ./changes
 import ./example { example_records }
 import ./helpers { day, file_first_draft, june_slip, records_with }
-import ./statement_cases { file_of, rows_of_s }
+import ./statement_cases { file_of, overlapping_file }
 
 const today = day("2027-03-01")
 
 test "each country that has a draft before or after is shown with both" {
-  plan = plan_import(file_of(rows_of_s), example_records(today), 0)
+  plan = plan_import(overlapping_file, example_records(today), 0)
   expect plan.outlook(today).drafts.map(it => (it.country, it.before, it.after))[..3]
     == [(:aldmark, 1272, 1472), (:brevia, none, 126), (:corvane, 492, 492)]
 
@@ -38,7 +38,7 @@ test "a filing is named only if the new trades would change it" {
 }
 
 test "a plan is carried out only on the records that it was made from" {
-  plan = plan_import(file_of(rows_of_s), example_records(today), 0)
+  plan = plan_import(overlapping_file, example_records(today), 0)
   var records = copy plan.before
   changes.import_entries(edit records, plan.before, plan.added)
   expect records == plan.after()

@@ -1,9 +1,11 @@
-// The ticket's files, for the tests of the rules and of the page.
+// Statements to import, for the tests of the rules and of the page.
 pub const heading = "type,company,country,date,shares,settled,ratio,slip,paid,gross,withheld"
 
 pub fn file_of(rows: [Text]) -> Text { "{heading}\n{rows.join("\n")}\n" }
 
-pub const rows_of_s: List<Text> = [
+// The example already has the first three. The fourth is a new slip of one of its companies, and the
+// rest are a new company's, with two identical purchases.
+pub const overlapping_rows: List<Text> = [
   "purchase,Halden Alpine Rail,Aldmark,2025-05-26,200,,,,,,",
   "Split,HALDEN ALPINE RAIL,aldmark,2026-06-01,,,2 for 1,,,,",
   "dividend,Halden Alpine Rail,Aldmark,2026-06-22,1200,,,dv-105,2026-07-01,2880.00,1008.00",
@@ -15,6 +17,9 @@ pub const rows_of_s: List<Text> = [
   `split,"Norn Mills, Ltd",Brevia,2027-01-04,,,3 for 2,,,,`,
 ]
 
+pub const overlapping_file = file_of(overlapping_rows)
+
+// The first is good and the third is blank. Each of the others has a fault of its own.
 pub const faulty_rows: List<Text> = [
   "purchase,Corbel Marine,Corvane,2027-01-04,10,,,,,,",
   "purchase,Corbel Marine,Brevia,2027-01-04,10,,,,,,",
