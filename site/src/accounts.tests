@@ -1,7 +1,7 @@
 import test_tabs { BrowserTab, css, open_tab }
 import ./page_helpers {
-  add_slip, add_slip_for, change_slip, draft_of, file_claim_to, open_backup, save_backup,
-  schedule_sheet, withdraw_shown_claim,
+  add_slip, add_slip_for, change_slip, draft_of, file_claim_to, open_backup, outcomes_of,
+  save_backup, schedule_sheet, withdraw_shown_claim,
 }
 
 with test_tabs
@@ -11,12 +11,6 @@ fn with_both() -> BrowserTab {
   add_slip_for(tab, "N-1", 600, account: "North 1")
   add_slip_for(tab, "S-1", 300, account: "South 2")
   tab
-}
-
-// The verdicts and refunds of the two newest slips, in the order that they were entered.
-fn outcomes(tab: BrowserTab) -> List<Text> {
-  tab.click("Slips")
-  tab.texts(css("tbody tr:nth-of-type(-n+2) > :is(:nth-child(4), :nth-child(6))"))
 }
 
 test "a slip's account is on its page and under Slips, and outlasts a correction and a reload" {
@@ -59,7 +53,7 @@ test "two accounts' slips for one dividend are both claimed, each on its own lin
   set_time_limit(120s)
   tab = with_both()
   if each(false, true) { tab.reload() }
-  expect outcomes(tab) == ["Ready", "120.00 ALK", "Ready", "60.00 ALK"]
+  expect outcomes_of(tab, ["N-1", "S-1"]) == ["Ready, 120.00 ALK", "Ready, 60.00 ALK"]
   expect tab.texts(css("tbody tr > :first-child"))[..2] == ["N-1 North 1", "S-1 South 2"]
   for (number, account) in [("N-1", "North 1"), ("S-1", "South 2")] {
     tab.click(number)
@@ -90,7 +84,7 @@ test "they're one payment if they have one account or one number, or if either h
   )
   tab = with_both()
   change_slip(tab, number, field, entry)
-  expect outcomes(tab) == ["Ready", "120.00 ALK", "Duplicate", "–"]
+  expect outcomes_of(tab, ["N-1", "S-1"]) == ["Ready, 120.00 ALK", "Duplicate, –"]
   expect draft_of(tab, "aldmark") == ["1,392.00 ALK", "4 payments"]
 }
 
@@ -132,7 +126,7 @@ test "a filed slip with no account leaves nothing for an account's slip" {
   file_claim_to(tab, "aldmark")
   tab.click("Slips")
   add_slip_for(tab, "S-1", 300, account: "South 2")
-  expect outcomes(tab) == ["Filed", "120.00 ALK", "Duplicate", "–"]
+  expect outcomes_of(tab, ["N-1", "S-1"]) == ["Filed, 120.00 ALK", "Duplicate, –"]
     and draft_of(tab, "aldmark") == []
 }
 

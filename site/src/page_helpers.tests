@@ -53,6 +53,13 @@ pub fn change_slip(tab: BrowserTab, number: Str, field: Str, entry: Str) {
   tab.click("Save")
 }
 
+// The verdict and the refund of each slip that has one of the numbers, in the order of Slips.
+pub fn outcomes_of(tab: BrowserTab, numbers: [Str]) -> List<Text> {
+  tab.click("Slips")
+  cells = tab.texts(css("tbody :is(.row-link, tr > :nth-child(4), tr > :nth-child(6))"))
+  cells.chunks(3).list().filter(row => numbers.has(row[0])).map(row => "{row[1]}, {row[2]}")
+}
+
 // The amount and the number of payments, or nothing if the country has no draft.
 pub fn draft_of(tab: BrowserTab, country: Str) -> List<Text> {
   tab.click("Claims")

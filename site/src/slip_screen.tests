@@ -1,5 +1,7 @@
 import test_tabs { css, open_tab }
-import ./page_helpers { add_slip, file_shown_claim }
+import ./page_helpers {
+  add_slip, add_slip_for, file_claim_to, file_shown_claim, outcomes_of, withdraw_shown_claim,
+}
 
 with test_tabs
 
@@ -23,6 +25,54 @@ test "a filed slip sums up the holding that it was filed on, whatever is correct
   expect tab.texts(css(".filed-holding, .lots")) == ["600 shares in all, as your claim says."]
   expect tab.texts(css(".working dd"))[3..] == ["400 of 600", "360.00 ALK"]
   expect tab.texts(problems) == ["200 shares had been held for less than Aldmark's 45 days."]
+}
+
+test "a filed slip is shown as it was sent, even once its residence has gone" {
+  tab = open_tab("/claims/aldmark")
+  file_shown_claim(tab)
+  tab.click("You")
+  tab.click("Remove residence from Feb 11, 2019")
+  expect outcomes_of(tab, ["DV-101"]) == ["Filed, 336.00 ALK"]
+  tab.click("DV-101")
+  expect tab.texts(css(".verdict")) == ["Filed"]
+  expect tab.is_visible("You lived in Brevia, so Aldmark may keep 15%.")
+  expect tab.texts(css(".working dd"))[3..] == ["400 of 400", "336.00 ALK"]
+
+  tab.click("Overview")
+  expect tab.texts(css(".disagreement a")) == ["ALD-2027-001"]
+  expect tab.texts(css(".legend div")).has("Already claimed 2,798.40")
+  tab.click("Show all concerns")
+  expect not tab.texts(css(".concerns a")).any(concern => concern.contains("Halden"))
+}
+
+test "a slip's lots give way to their total while it's filed, and its working stays" {
+  tab = open_tab("/shares")
+  tab.click("Add a purchase")
+  tab.type("Number of shares", "300")
+  tab.type("Trade date", "2027-01-12")
+  tab.click("Save")
+  tab.click("Slips")
+  add_slip_for(tab, "L-1", 1200)
+  tab.click("L-1")
+  (address, holding) = (tab.address(), css(".filed-holding, .lots li"))
+  working: List<Text> = ["420.00 ALK", "180.00 ALK", "240.00 ALK", "900 of 1,200", "180.00 ALK"]
+  lots: List<Text> = [
+    "500 shares since Jan 3, 2024 1,125 days",
+    "400 shares since May 28, 2025 614 days",
+    "300 shares since Jan 14, 2027 18 of 45 days",
+  ]
+  expect tab.texts(css(".verdict")) == ["Ready in part"]
+  expect tab.texts(css(".working dd")) == working and tab.texts(holding) == lots
+
+  file_claim_to(tab, "aldmark")
+  tab.visit(address)
+  expect tab.texts(css(".working dd")) == working
+  expect tab.texts(holding) == ["1,200 shares in all, as your claim says."]
+
+  tab.visit("/claims/filed/1")
+  withdraw_shown_claim(tab)
+  tab.visit(address)
+  expect tab.texts(holding) == lots
 }
 
 test "shares that split three weeks before a dividend keep their dates" {

@@ -13,6 +13,7 @@ import ./slip_numbers { SlipNumber }
 import ./slips { Slip }
 import ./page_helpers {
   add_slip_for, choose_statement, draft_of, file_claim_to, import_statement, open_backup,
+  outcomes_of, withdraw_shown_claim,
 }
 
 test "a filed number with a dotless i is a duplicate in another spelling" with test_tabs {
@@ -58,6 +59,52 @@ test "older records that filed two spellings still open, with their filing as it
   expect tab.texts(css("tbody .badge")).count(verdict => verdict == "Filed") == 5
 }
 
+test "a filed pair of one account's spellings keeps its shares, until it's withdrawn"
+    with test_tabs {
+  tab = open_tab("/")
+  open_backup(tab, two_accounts)
+  tab.click("Slips")
+  add_slip_for(tab, "W-1", 100, account: "West 3")
+  tab.click("W-1")
+  expect tab.texts(css(".verdict")) == ["Shares not held"]
+  expect tab.screen().contains("other accounts' slips claim 900,")
+  expect draft_of(tab, "aldmark") == []
+  expect tab.texts(css(".filings li"))
+    == ["ALD-2027-001 Sent to Aldmark on Mar 1, 2027 1,452.00 ALK"]
+
+  tab.click("ALD-2027-001")
+  withdraw_shown_claim(tab)
+  expect outcomes_of(tab, ["N-1", "S-1", "W-1"])
+    == ["Ready, 140.00 ALK", "Duplicate, –", "Ready, 20.00 ALK"]
+  expect draft_of(tab, "aldmark") == ["1,432.00 ALK", "5 payments"]
+}
+
+test "a withdrawn pair of one number's spellings is filed again as one payment" with test_tabs {
+  tab = open_tab("/")
+  open_backup(tab, two_numbers)
+  tab.visit("/claims/filed/1")
+  expect tab.texts(css(".claimed dd")) == ["1,632.00 ALK"]
+  withdraw_shown_claim(tab)
+  expect outcomes_of(tab, ["N 1"]) == ["Ready, 180.00 ALK"]
+  expect outcomes_of(tab, ["N1"]) == ["Duplicate, –"]
+  expect draft_of(tab, "aldmark") == ["1,452.00 ALK", "4 payments"]
+
+  file_claim_to(tab, "aldmark")
+  tab.reload()
+  tab.click("Claims")
+  expect tab.texts(css(".filings li"))
+    == ["ALD-2027-002 Sent to Aldmark on Mar 1, 2027 1,452.00 ALK"]
+  expect outcomes_of(tab, ["N1"]) == ["Duplicate, –"]
+}
+
+test "a number that's typed another way takes the spelling of the slip that it repeats"
+    with test_tabs {
+  tab = open_tab("/slips")
+  add_slip_for(tab, "dv -105", 900)
+  expect outcomes_of(tab, ["DV-105"]) == ["Duplicate, –", "Ready, 576.00 ALK"]
+  expect draft_of(tab, "aldmark") == ["1,272.00 ALK", "3 payments"]
+}
+
 fn statement_of(company: Str) -> Text {
   """
     type,company,country,date,shares,slip,paid,gross,withheld
@@ -74,6 +121,23 @@ test "a statement adds nothing when its company comes again in capitals" with te
   choose_statement(tab, statement_of("YAPI BANK"))
   expect tab.count(css(".new-companies li")) == 0
   expect tab.texts(css(".counts dd")) == ["0", "0", "0", "2"] and not tab.is_visible("Yes, import")
+}
+
+test "two spellings in one statement make one company, which has one country" with test_tabs {
+  statement = """
+    type,company,country,date,shares
+    purchase,Yapı Bank,Aldmark,2026-01-05,100
+    purchase,YAPI BANK,Aldmark,2026-02-02,50
+    """
+  tab = open_tab("/shares")
+  choose_statement(tab, statement)
+  expect tab.texts(css(".new-companies li")) == ["Yapı Bank (Aldmark)"]
+  expect tab.texts(css(".counts dd")) == ["2", "0", "0", "0"]
+  tab.click("Cancel")
+
+  choose_statement(tab, statement.replace("BANK,Aldmark", "BANK,Brevia"))
+  expect tab.texts(css(".bad-rows li")) == ["Row 3: Yapı Bank is in Aldmark, not Brevia."]
+  expect not tab.is_visible("Yes, import")
 }
 
 test "older records' companies stay separate, and each keeps its own rows" {
