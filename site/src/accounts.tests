@@ -93,6 +93,7 @@ test "accounts are the same just when slip numbers would be" {
     ("North 1", "north\u{a0}1\u{200b}", true),
     ("North 1", "ＮORTH1", true),
     ("Yapı 1", "YAPI 1", true),
+    ("ᾳ\u{301}", "ΑΙ\u{301}", true),
     ("North 1", "North 01", false),
     ("North 1", "North-1", false),
     ("North 1", "Nörth 1", false),

@@ -238,7 +238,7 @@ pub fn save_typed_slip(edit records: Records, slip: Slip) {
   twin = records.slips.first_where(
     other => other.id != slip.id
       and other.company == slip.company
-      and other.number.identity == slip.number.identity
+      and other.number.key == slip.number.key
   )
   save_slip(edit records, Slip { ..slip, number: twin?.number else slip.number })
 }

@@ -19,7 +19,7 @@ fn identity_of(entry: Entry) -> Identity {
       :sale(trade) => :sale(event.company, event.date, trade.shares)
       :split(_) => :split(event.company, event.date)
     }
-    :slip(slip) => :dividend(slip.company, slip.number.identity)
+    :slip(slip) => :dividend(slip.company, slip.number.key)
   }
 }
 

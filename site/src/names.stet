@@ -3,10 +3,10 @@ import unicode
 
 // Two names have the same key if they differ only in case, spacing, invisible marks, or the way
 // that a letter is encoded. Turkish pairs i with İ and ı with I, so those four are one letter.
-pub fn key_of(name: Str) -> Text { with_plain_i(older_key_of(name)) }
+pub fn key_of(name: Str) -> Text { with_plain_i(key_with_each_i(name)) }
 
-// Earlier versions went by this key, which tells i, ı and İ apart, so saved records may too.
-pub fn older_key_of(name: Str) -> Text {
+// This still tells i, ı and İ apart. It's public only for older_spellings.stet.
+pub fn key_with_each_i(name: Str) -> Text {
   var seen = ""
   for char in unicode.nfkc(unicode.name_key(name)).chars {
     if not char.is_space() and not unicode.is_default_ignorable(char) { seen.push_char(char) }

@@ -3,18 +3,20 @@ import json { Json }
 import time
 import ./assessment { Line }
 import ./claims { Claim, are_apart, has_no_repeats }
+import ./older_spellings
 import ./records { Claimant }
-import ./slips { Slip, is_same_payment, was_same_payment }
+import ./slips { Slip, is_same_payment }
 
 pub data Filing is Json { key number: Int, filed_on: time.Date, claimant: Claimant, sent: Claim }
 
 pub type Register { pub readonly filings: List<Filing> = [], last_number: Int = 0 }
-  // No payment is in a filing twice, or in two filings. Saved filings have to meet this too, so it
-  // goes by the older rule, and `add` holds each new filing to today's.
-  claim every filing in @filings { had_no_repeats(filing.sent.lines) }
+  // No payment is in a filing twice, or in two filings. `add` asks more of each new filing.
+  claim every filing in @filings { older_spellings.has_no_repeats(filing.sent.lines) }
   // allow(slow-guard): one customer files some hundreds of payments at most.
   claim every later in 0..@filings.size {
-    every earlier in 0..later { were_apart(@filings[earlier].sent, @filings[later].sent) }
+    every earlier in 0..later {
+      older_spellings.are_apart(@filings[earlier].sent, @filings[later].sent)
+    }
   }
   // A filing is found and withdrawn by its number, so no two share one.
   claim every filing in @filings { filing.number <= @last_number }
@@ -24,18 +26,6 @@ pub type Register { pub readonly filings: List<Filing> = [], last_number: Int = 
   }
 
 pub Register is Json
-
-spec fn had_no_repeats(lines: [Line]) -> Bool {
-  every later in 0..lines.size {
-    every earlier in 0..later { not was_same_payment(lines[earlier].slip, lines[later].slip) }
-  }
-}
-
-spec fn were_apart(a: Claim, b: Claim) -> Bool {
-  every one in a.lines {
-    every other in b.lines { not was_same_payment(one.slip, other.slip) }
-  }
-}
 
 pub fn Register.new() -> Register { Register {} }
 

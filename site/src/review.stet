@@ -5,10 +5,11 @@ import ./assessment {
   period_adds_up, refund_cents,
 }
 import ./history { history_of, settled_count }
+import ./older_spellings
 import ./records { Company, Records }
 import ./register { Filing, Register }
 import ./residence { residence_on }
-import ./slips { Slip, are_at_odds, is_same_payment, share_a_holding, was_same_payment }
+import ./slips { Slip, are_at_odds, is_same_payment, share_a_holding }
 import ./treaties { Country, deadline, treaty_rate }
 
 pub type Standing =
@@ -72,25 +73,27 @@ fn standing_of(
 // The eligible shares of the other payments that have this slip's company and qualifying day, if
 // they're filed or are drafted before it.
 pub spec fn claimed_before(slip: Slip, register: Register, earlier: [Finding]) -> Int {
-  register.filings.sum(
-    filing => filing.sent.lines.sum(
-      line => part_of(slip, line.slip, line.eligible, register.has_slip(slip.id))
-    )
-  )
-    + earlier.sum(
-      finding => part_of(slip, finding.slip, finding.claimable()?.eligible else 0, false)
-    )
+  filed = register.filings.sum(filing => filing.sent.lines.sum(line => {
+    is_repeat = if register.has_slip(slip.id) {
+      older_spellings.is_same_payment(line.slip, slip)
+    } else {
+      is_same_payment(line.slip, slip)
+    }
+
+    if is_on_its_day(line.slip, slip) and not is_repeat { line.eligible } else { 0 }
+  }))
+
+  drafted = earlier.sum(finding => {
+    is_repeat = is_same_payment(finding.slip, slip)
+    eligible = finding.claimable()?.eligible else 0
+    if is_on_its_day(finding.slip, slip) and not is_repeat { eligible } else { 0 }
+  })
+
+  filed + drafted
 }
 
-spec fn part_of(slip: Slip, other: Slip, eligible: Int, are_both_filed: Bool) -> Int {
-  is_same_day = other.company == slip.company and other.qualifying_day == slip.qualifying_day
-  is_repeat = if are_both_filed {
-    was_same_payment(other, slip)
-  } else {
-    is_same_payment(other, slip)
-  }
-
-  if is_same_day and not is_repeat { eligible } else { 0 }
+spec fn is_on_its_day(other: Slip, slip: Slip) -> Bool {
+  other.company == slip.company and other.qualifying_day == slip.qualifying_day
 }
 
 // Other accounts' slips that are filed, or are drafted and were entered earlier, have first call on
@@ -99,16 +102,12 @@ fn shares_taken(slip: Slip, register: Register, earlier: [Finding]) -> Int {
   claim result == claimed_before(slip, register, earlier)
 
   if slip.account is none { return 0 }
-  is_filed = register.has_slip(slip.id)
-  filed = register.filings.sum(
-    filing => filing.sent.lines.sum(
-      line => if share_a_holding(line.slip, slip, are_both_filed: is_filed) {
-        line.eligible
-      } else {
-        0
-      }
-    )
-  )
+  filed = if register.has_slip(slip.id) {
+    filed_shares(register, other => older_spellings.share_a_holding(other, slip))
+  } else {
+    filed_shares(register, other => share_a_holding(other, slip))
+  }
+
   drafted = earlier.sum(finding => if share_a_holding(finding.slip, slip) {
     finding.claimable()?.eligible else 0
   } else {
@@ -116,6 +115,14 @@ fn shares_taken(slip: Slip, register: Register, earlier: [Finding]) -> Int {
   })
 
   filed + drafted
+}
+
+fn filed_shares(register: Register, counts: pure fn(Slip) -> Bool) -> Int {
+  register.filings.sum(filing => filing.sent.lines.sum(line => if counts(line.slip) {
+    line.eligible
+  } else {
+    0
+  }))
 }
 
 // The slip's company is in `source`, and each of the line's figures follows from the records.

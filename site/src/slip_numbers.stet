@@ -1,9 +1,9 @@
 // The number that a bank gives a payment slip.
 import ./names
 
-// Slips are compared in pairs, so the identity is worked out once. Only the spelling is saved.
-pub type SlipNumber { pub readonly spelling: Text, pub readonly identity: Text }
-  claim @identity == names.key_of(@spelling)
+// Slips are compared in pairs, so the key is worked out once. Only the spelling is saved.
+pub type SlipNumber { pub readonly spelling: Text, pub readonly key: Text }
+  claim @key == names.key_of(@spelling)
 
 pub SlipNumber is Shown, FromText {
   fn text(self) -> Text { @spelling }
@@ -11,5 +11,5 @@ pub SlipNumber is Shown, FromText {
 }
 
 pub fn SlipNumber.new(spelling: Str) -> SlipNumber {
-  SlipNumber { spelling, identity: names.key_of(spelling) }
+  SlipNumber { spelling, key: names.key_of(spelling) }
 }

@@ -1,6 +1,6 @@
 import json { Json }
 import unicode
-import ./accounts { Account, is_same_account, was_same_account }
+import ./accounts { Account, is_same_account }
 import ./dates { Day }
 import ./history { Quantity }
 import ./names
@@ -29,7 +29,7 @@ pub data Slip is Json {
 // But each account is paid on the same dates, so those don't join the slips of two accounts.
 pub fn is_same_payment(a: Slip, b: Slip) -> Bool {
   a.company == b.company
-    and (a.number.identity == b.number.identity
+    and (a.number.key == b.number.key
       or ((a.qualifying_day == b.qualifying_day or a.paid_on == b.paid_on)
         and not name_two_accounts(a, b)))
 }
@@ -38,23 +38,9 @@ fn name_two_accounts(a: Slip, b: Slip) -> Bool {
   a.account is some(one) and b.account is some(other) and not is_same_account(one, other)
 }
 
-// Earlier versions told more spellings apart, and what they filed has to stay filed. This is their
-// rule, which is only for slips that have both been filed.
-pub fn was_same_payment(a: Slip, b: Slip) -> Bool {
-  claim if result { is_same_payment(a, b) }
-
-  a.company == b.company
-    and (a.number.spelling == b.number.spelling
-      or ((a.qualifying_day == b.qualifying_day or a.paid_on == b.paid_on)
-        and not (a.account is some(one)
-          and b.account is some(other)
-          and not was_same_account(one, other))))
-}
-
 // Trades have no account, so the payments of one qualifying day all rest on the same shares.
-pub fn share_a_holding(a: Slip, b: Slip, are_both_filed: Bool = false) -> Bool {
-  if a.company != b.company or a.qualifying_day != b.qualifying_day { return false }
-  if are_both_filed { not was_same_payment(a, b) } else { not is_same_payment(a, b) }
+pub fn share_a_holding(a: Slip, b: Slip) -> Bool {
+  a.company == b.company and a.qualifying_day == b.qualifying_day and not is_same_payment(a, b)
 }
 
 // A dividend has one qualifying day, so one of these slips is wrong. The page can't tell which.

@@ -6,6 +6,7 @@ import ./dates { Day }
 import ./history { Change, Event, Quantity, Trade }
 import ./lots { Ratio, SplitTerm }
 import ./names
+import ./older_spellings
 import ./records { Company, Records }
 import ./sheet { BadRow, Column, Heading, Unusable, read_sheet }
 import ./slips { Amount, Money, Slip }
@@ -35,12 +36,9 @@ pub fn read_statement(text: Str, records: Records, first_id: Int) -> Statement f
     + records.slips.map(it => it.id)
   var ids = Ids { next: first_id, used: Set.of(used) }
 
-  // Saved records may have two names that look alike, and the first of them is taken. But two that
-  // differ in an i each keep their rows, which would otherwise be added again to the first.
-  var known = Map<Text, Company>(), by_older_key = Map<Text, Company>()
-  for company in reverse records.companies {
-    known[names.key_of(company.name)] = company
-    by_older_key[names.older_key_of(company.name)] = company
+  var namesakes = Map<Text, List<Company>>()
+  for company in records.companies {
+    namesakes.get_or_insert(names.key_of(company.name), []).push(company)
   }
 
   sheet = read_sheet(text)
@@ -53,14 +51,13 @@ pub fn read_statement(text: Str, records: Records, first_id: Int) -> Statement f
       }
 
       (name, country) = (cells.filled(:company), cells.country())
-      name_key = names.key_of(name)
-      if not known.has(name_key) {
-        new_company = Company { id: ids.draw(), name, country }
-        known[name_key] = new_company
-        new_companies.push(new_company)
+      edit known = namesakes.get_or_insert(names.key_of(name), [])
+      if known.is_empty() {
+        known.push(Company { id: ids.draw(), name, country })
+        new_companies.push(known[0])
       }
 
-      company = by_older_key.get(names.older_key_of(name)) else known.get(name_key) else never
+      company = older_spellings.company_meant(name, known)
       if company.country != country {
         fail Fault { reason: "{company.name} is in {company.country.label}, not {country.label}." }
       }

@@ -3,8 +3,8 @@ pub const heading = "type,company,country,date,shares,settled,ratio,slip,paid,gr
 
 pub fn file_of(rows: [Text]) -> Text { "{heading}\n{rows.join("\n")}\n" }
 
-// The example already has the first three. The fourth is a new slip of one of its companies, and the
-// rest are a new company's, with two identical purchases.
+// The example already has the first three. The fourth is a new slip of one of its companies, and
+// the rest are a new company's, with two identical purchases.
 pub const overlapping_rows: List<Text> = [
   "purchase,Halden Alpine Rail,Aldmark,2025-05-26,200,,,,,,",
   "Split,HALDEN ALPINE RAIL,aldmark,2026-06-01,,,2 for 1,,,,",
@@ -30,6 +30,15 @@ pub const faulty_rows: List<Text> = [
   "fee,Corbel Marine,Corvane,2027-01-04,,,,,,,",
   "split,Corbel Marine,Corvane,2027-01-04,,,1 for 1,,,,",
 ]
+
+// One purchase and its dividend.
+pub fn statement_of(company: Str) -> Text {
+  """
+    type,company,country,date,shares,slip,paid,gross,withheld
+    purchase,{company},Aldmark,2026-01-05,100,,,,
+    dividend,{company},Aldmark,2026-12-01,100,Y-1,2026-12-10,100,35
+    """
+}
 
 // Each company is bought monthly for five years, and pays 1.00 a share each quarter.
 pub fn five_years_of(companies: Int) -> List<Text> {
