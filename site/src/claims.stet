@@ -4,8 +4,9 @@ import time
 import ./assessment { Line }
 import ./dates { Day }
 import ./records { Records }
-import ./review {
-  Finding, cents_due, each_payment_is_open_once, is_backed_by, is_open, review, claimed_before,
+import ./review { Finding, review }
+import ./review_specs {
+  cents_due, claimed_before, each_payment_is_open_once, is_backed_by, is_open,
 }
 import ./shared_holding {
   claimable_on, eligible_on, fit_the_holding, fit_when_paid_together,

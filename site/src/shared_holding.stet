@@ -4,7 +4,8 @@ import ./assessment { Line }
 import ./dates { Day }
 import ./history { aged_count, aged_shares_never_left, history_of, settled_count }
 import ./records { Records }
-import ./review { Finding, review, claimed_before }
+import ./review { Finding, review }
+import ./review_specs { claimed_before }
 import ./slips { Slip, are_at_odds, is_same_payment }
 import ./treaties { Country }
 
