@@ -36,7 +36,7 @@ fn portions_of(finding: Finding) -> List<Portion> {
   refund_fate: Fate = match finding.standing {
     :open => :reclaimable
     :expired => :expired
-    :day_in_doubt => :unsupported
+    :days_differ(_) => :unsupported
     :filed(_) | :repeats(_) | :not_yet_paid => return []
   }
 

@@ -28,7 +28,7 @@ test "a slip with no residence, or with trades that don't add up, is unsupported
     == ["unsupported 350.00"]
 }
 
-test "a slip whose qualifying day is in doubt had its tax withheld, but none is ready to claim" {
+test "if qualifying days differ, the later slip had its tax withheld, but none is ready to claim" {
   north = Slip { ..june_slip(), account: account_named("North") }
   south = Slip {
     ..north,

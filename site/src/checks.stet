@@ -37,7 +37,7 @@ pub fn checks_of(finding: Finding, findings: [Finding], is_warned: Bool = false)
 // A filed slip has been claimed, and can't be corrected.
 fn day_checks(finding: Finding) -> List<Check> {
   if finding.standing is :filed(_) { return [] }
-  other = finding.at_odds_with else return []
+  other = finding.days_differ_from else return []
   (its_day, own_day) = (locale.date(other.qualifying_day), locale.date(finding.slip.qualifying_day))
   detail = "Slip {other.number} was paid on the same day, but its qualifying day is {its_day}, and "
     + "this one's is {own_day}. Correct the one that's wrong."

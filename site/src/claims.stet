@@ -9,8 +9,8 @@ import ./review_specs {
   cents_due, claimed_before, each_payment_is_open_once, is_backed_by, is_open,
 }
 import ./shared_holding {
-  claimable_on, eligible_on, fit_the_holding, fit_when_paid_together,
-  paid_together_qualify_together, stays_within_the_holding,
+  claimable_on, eligible_on, fit_the_holding, fit_the_holding_by_payment_date,
+  stays_within_it_by_payment_date, stays_within_the_holding,
 }
 import ./slips { Money, Slip, is_same_payment }
 import ./treaties { Country, deadline }
@@ -65,7 +65,7 @@ pub fn draft_claims(records: Records, today: time.Date) -> List<Claim> {
 
   // However many accounts' slips there are, drafted or filed, no share is claimed twice for a day.
   claim every draft in result { fit_the_holding(records, draft.country, draft.lines) }
-  claim every draft in result { fit_when_paid_together(records, draft.lines) }
+  claim every draft in result { fit_the_holding_by_payment_date(records, draft.lines) }
 
   // A slip with no account has the whole holding to itself.
   claim every draft in result {
@@ -104,7 +104,7 @@ pub fn draft_claims(records: Records, today: time.Date) -> List<Claim> {
 
     lines = lines_for(findings, country)
     proof stays_within_the_holding(records, today, findings, country, lines)
-    proof paid_together_qualify_together(records, today, findings, country, lines)
+    proof stays_within_it_by_payment_date(records, today, findings, country, lines)
     if not lines.is_empty() { drafts.push(Claim { country, lines }) }
   }
 

@@ -7,10 +7,10 @@ import ./older_spellings
 import ./records { Company, Records }
 import ./register { Filing, Register }
 import ./review_specs {
-  agrees_on_the_day, cents_due, claimed_before, comes_first, each_payment_is_open_once,
-  has_agreed_day, has_true_standing, is_backed_by, is_open,
+  cents_due, claimed_before, comes_first, each_payment_is_open_once, no_days_differ,
+  has_true_standing, is_backed_by, is_open,
 }
-import ./slips { Slip, are_at_odds, is_same_payment, share_a_holding }
+import ./slips { Slip, days_differ, is_same_payment, share_a_holding }
 import ./treaties { deadline }
 
 pub type Standing =
@@ -19,15 +19,15 @@ pub type Standing =
   | repeats(Slip)
   | not_yet_paid
   | expired
-  | day_in_doubt
+  | days_differ(Slip)
 
-// `at_odds_with` is a filed or earlier slip that has this one's payment date, but not its
-// qualifying day.
+// `days_differ_from` is a filed or earlier slip that has this one's payment date, but not its
+// qualifying day. A slip that's set aside for some other reason is told of it too.
 pub data Finding {
   slip: Slip,
   company: Company,
   standing: Standing,
-  at_odds_with: Slip?,
+  days_differ_from: Slip?,
   assessment: Assessment,
 }
 
@@ -40,23 +40,8 @@ pub fn Finding.claimable(self) -> Line? {
   }
 }
 
-fn first_at_odds(records: Records, at: Int) -> Slip? {
-  slip = records.slips[at]
-  if records.register.find_slip(other => are_at_odds(other, slip)) is some((_, filed)) {
-    return filed
-  }
-
-  records.slips[..at].first_where(earlier => are_at_odds(earlier, slip))
-}
-
 // The slip that counts for a payment is the one that was filed, or else the first that was entered.
-fn standing_of(
-  records: Records,
-  at: Int,
-  company: Company,
-  is_at_odds: Bool,
-  today: time.Date,
-) -> Standing {
+fn standing_of(records: Records, at: Int, company: Company, today: time.Date) -> Standing {
   slip = records.slips[at]
   if records.register.find_payment(slip) is some((number, filed)) {
     return if filed.id == slip.id { :filed(number) } else { :repeats(filed) }
@@ -68,7 +53,17 @@ fn standing_of(
 
   if today < slip.paid_on { return :not_yet_paid }
   if today > deadline(company.country, slip.paid_on) { return :expired }
-  if is_at_odds { :day_in_doubt } else { :open }
+  if first_whose_days_differ(records, at) is some(other) { return :days_differ(other) }
+  :open
+}
+
+fn first_whose_days_differ(records: Records, at: Int) -> Slip? {
+  slip = records.slips[at]
+  if records.register.find_slip(other => days_differ(other, slip)) is some((_, filed)) {
+    return filed
+  }
+
+  records.slips[..at].first_where(earlier => days_differ(earlier, slip))
 }
 
 pub fn review(records: Records, today: time.Date) -> List<Finding> {
@@ -90,9 +85,10 @@ pub fn review(records: Records, today: time.Date) -> List<Finding> {
   claim every i in 0..result.size { (result[i].standing is :open) == is_open(records, i, today) }
   claim every i, finding in result { has_true_standing(records, i, finding, today) }
   claim every i, finding in result {
-    match finding.at_odds_with {
-      some(other) => not agrees_on_the_day(other, finding.slip) and comes_first(records, i, other)
-      none => has_agreed_day(records, i)
+    match finding.days_differ_from {
+      some(other) =>
+        review_specs.days_differ(other, finding.slip) and comes_first(records, i, other)
+      none => no_days_differ(records, i)
     }
   }
 
@@ -119,12 +115,18 @@ pub fn review(records: Records, today: time.Date) -> List<Finding> {
     company = records.company(slip.company) else panic("every slip has a company")
     history = history_of(records.events, slip.company)
     taken = shares_taken(slip, records.register, findings)
-    at_odds_with = first_at_odds(records, at)
+    standing = standing_of(records, at, company, today)
+    days_differ_from: Slip? = match standing {
+      :open => none
+      :days_differ(other) => other
+      else => first_whose_days_differ(records, at)
+    }
+
     findings.push(Finding {
       slip,
       company,
-      standing: standing_of(records, at, company, at_odds_with is not none, today),
-      at_odds_with,
+      standing,
+      days_differ_from,
       assessment: assess(slip, company.country, history, records.residences, taken: taken),
     })
   }

@@ -35,27 +35,27 @@ pub spec fn comes_first(records: Records, at: Int, other: Slip) -> Bool {
   }
 }
 
-pub spec fn agrees_on_the_day(other: Slip, slip: Slip) -> Bool {
+pub spec fn days_differ(other: Slip, slip: Slip) -> Bool {
   if other.company == slip.company and other.paid_on == slip.paid_on {
-    other.qualifying_day == slip.qualifying_day
+    other.qualifying_day != slip.qualifying_day
   } else {
-    true
+    false
   }
 }
 
 // Each filed or earlier slip of its company and payment date has its qualifying day too.
-pub spec fn has_agreed_day(records: Records, at: Int) -> Bool {
+pub spec fn no_days_differ(records: Records, at: Int) -> Bool {
   require 0 <= at < records.slips.size
 
   slip = records.slips[at]
-  (every earlier in 0..at { agrees_on_the_day(records.slips[earlier], slip) })
+  (every earlier in 0..at { not days_differ(records.slips[earlier], slip) })
     and every filing in records.register.filings {
-      every line in filing.sent.lines { agrees_on_the_day(line.slip, slip) }
+      every line in filing.sent.lines { not days_differ(line.slip, slip) }
     }
 }
 
-// The slip at `at` is the first for a payment that hasn't been filed, is in time today, and has a
-// qualifying day that's not in doubt.
+// The slip at `at` is the first for a payment that hasn't been filed, and is in time today, and
+// no qualifying days differ.
 pub spec fn is_open(records: Records, at: Int, today: time.Date) -> Bool {
   require 0 <= at < records.slips.size
 
@@ -63,7 +63,7 @@ pub spec fn is_open(records: Records, at: Int, today: time.Date) -> Bool {
   company = records.company(slip.company) else return false
   slip.paid_on <= today <= deadline(company.country, slip.paid_on)
     and is_unfiled(records, slip)
-    and has_agreed_day(records, at)
+    and no_days_differ(records, at)
     and every earlier in 0..at { not is_same_payment(records.slips[earlier], slip) }
 }
 
@@ -86,7 +86,7 @@ pub spec fn has_true_standing(records: Records, at: Int, finding: Finding, today
     :open => true
     :not_yet_paid => today < slip.paid_on
     :expired => today > deadline(finding.company.country, slip.paid_on)
-    :day_in_doubt => finding.at_odds_with is not none
+    :days_differ(other) => finding.days_differ_from == other
     :repeats(other) => is_same_payment(other, slip)
       and (records.slips[..at].has(other)
         or (other.id != slip.id and not is_unfiled(records, slip)))

@@ -6,7 +6,7 @@ import ./history { aged_count, aged_shares_never_left, history_of, settled_count
 import ./records { Records }
 import ./review { Finding, review }
 import ./review_specs { claimed_before }
-import ./slips { Slip, are_at_odds, is_same_payment }
+import ./slips { Slip, days_differ, is_same_payment }
 import ./treaties { Country }
 
 // The eligible shares of one company on one qualifying day, in all accounts.
@@ -58,7 +58,7 @@ spec fn eligible_paid_on(lines: [Line], company: Int, day: Day) -> Int {
 }
 
 // Each line and all that were paid with it, drafted or filed, claim no more shares than were held.
-pub spec fn fit_when_paid_together(records: Records, lines: [Line]) -> Bool {
+pub spec fn fit_the_holding_by_payment_date(records: Records, lines: [Line]) -> Bool {
   opaque
 
   every line in lines {
@@ -161,8 +161,8 @@ pub proof fn stays_within_the_holding(
   }
 }
 
-// Whatever was paid with a drafted slip has its qualifying day, so that day's bound covers it.
-pub proof fn paid_together_qualify_together(
+// No days differ for a drafted slip, so its qualifying day's bound covers its payment date too.
+pub proof fn stays_within_it_by_payment_date(
   records: Records,
   today: time.Date,
   findings: [Finding],
@@ -174,15 +174,15 @@ pub proof fn paid_together_qualify_together(
     any finding in findings { finding.claimable() == line }
   }
 
-  claim fit_when_paid_together(records, lines)
+  claim fit_the_holding_by_payment_date(records, lines)
 
   prove every line in lines {
-    every other in lines { not are_at_odds(other.slip, line.slip) }
+    every other in lines { not days_differ(other.slip, line.slip) }
   }
 
   prove every line in lines {
     every filing in records.register.filings {
-      every other in filing.sent.lines { not are_at_odds(other.slip, line.slip) }
+      every other in filing.sent.lines { not days_differ(other.slip, line.slip) }
     }
   }
 

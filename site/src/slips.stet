@@ -44,7 +44,7 @@ pub fn share_a_holding(a: Slip, b: Slip) -> Bool {
 }
 
 // A dividend has one qualifying day, so one of these slips is wrong. The page can't tell which.
-pub fn are_at_odds(a: Slip, b: Slip) -> Bool {
+pub fn days_differ(a: Slip, b: Slip) -> Bool {
   a.company == b.company and a.paid_on == b.paid_on and a.qualifying_day != b.qualifying_day
 }
 

@@ -25,7 +25,7 @@ pub fn verdict_of(finding: Finding) -> Verdict {
     :repeats(_) => :duplicate
     :not_yet_paid => :not_yet_paid
     :expired => :expired
-    :day_in_doubt => :days_differ
+    :days_differ(_) => :days_differ
     :open => match finding.assessment {
       :blocked(:no_residence) => :no_residence
       :blocked(:domestic) => :domestic
