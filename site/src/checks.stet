@@ -17,7 +17,7 @@ fn Check.new(title: Str, outcome: Outcome, detail: Str) -> Check {
 // The overview leaves out `is_warned`, since it has its own list of the warnings.
 pub fn checks_of(finding: Finding, findings: [Finding], is_warned: Bool = false) -> List<Check> {
   source = finding.company.country
-  rest: List<Check> = match finding.assessment {
+  rest: List<Check> = match finding.shown_assessment() {
     :blocked(obstacle) => [obstacle_check(obstacle, source)]
     :worked_out(line) => [
       treaty_check(line, source),
@@ -64,9 +64,7 @@ fn repeat_check(finding: Finding, findings: [Finding], is_warned: Bool) -> Check
 }
 
 fn fate_of(first: Slip, findings: [Finding]) -> Str {
-  if findings.any(
-    it => it.slip.id == first.id and (it.standing is :filed(_) or it.claimable() is not none)
-  ) {
+  if findings.any(it => it.slip.id == first.id and it.filed_or_claimable() is not none) {
     "counts in its place."
   } else {
     "isn't being claimed either. If they're different payments, correct the one that's wrong."

@@ -54,9 +54,7 @@ fn first_lookalike(slip: Slip, draft: Claim, records: Records) -> Slip? {
 
 fn is_claimed(slip: Slip, draft: Claim, records: Records) -> Bool {
   draft.has_slip(slip.id)
-    or records.register.filings.any(
-      filing => filing.sent.country == draft.country and filing.sent.has_slip(slip.id)
-    )
+    or records.register.find_line(filed => filed.id == slip.id, sent_to: draft.country) is not none
 }
 
 fn looks_alike(a: Slip, b: Slip) -> Bool {

@@ -5,7 +5,8 @@ import ./assessment { Line }
 import ./claims { Claim, are_apart, has_no_repeats }
 import ./older_spellings
 import ./records { Claimant }
-import ./slips { Slip, is_same_payment }
+import ./slips { Slip }
+import ./treaties { Country }
 
 pub data Filing is Json { key number: Int, filed_on: time.Date, claimant: Claimant, sent: Claim }
 
@@ -53,9 +54,36 @@ pub fn Register.filing(self, number: Int) -> Filing? {
   @filings.first_where(filing => filing.number == number)
 }
 
-pub fn Register.line_for(self, slip_id: Int) -> Line? {
-  for filing in @filings {
-    if filing.sent.lines.first_where(line => line.slip.id == slip_id) is some(line) { return line }
+pub data FiledLine { filing: read Filing, line: read Line }
+
+// Finds the first filed line whose slip matches, in any filing or in those `sent_to` one country.
+pub fn Register.find_line(
+  self,
+  matches: pure fn(Slip) -> Bool,
+  sent_to: Country? = none,
+) -> FiledLine? {
+  claim (result is none) == every filing in @filings {
+    (sent_to is some(country) and filing.sent.country != country)
+      or every line in filing.sent.lines { not matches(line.slip) }
+  }
+
+  claim if result is some(found) {
+    matches(found.line.slip)
+      and @filings.has(found.filing)
+      and found.filing.sent.lines.has(found.line)
+      and (sent_to is none or sent_to == found.filing.sent.country)
+  }
+
+  for at, filing in @filings {
+    invariant every earlier in @filings[..at] {
+      (sent_to is some(country) and earlier.sent.country != country)
+        or every line in earlier.sent.lines { not matches(line.slip) }
+    }
+
+    if sent_to is some(country) and filing.sent.country != country { continue }
+    for line in filing.sent.lines {
+      if matches(line.slip) { return FiledLine { filing, line } }
+    }
   }
 
   none
@@ -66,55 +94,11 @@ pub fn Register.has_slip(self, id: Int) -> Bool {
     any line in filing.sent.lines { line.slip.id == id }
   }
 
-  @line_for(id) is not none
+  @find_line(slip => slip.id == id) is not none
 }
 
 pub fn Register.has_company(self, id: Int) -> Bool {
-  @filings.any(filing => filing.sent.lines.any(line => line.slip.company == id))
-}
-
-pub spec fn Register.was_sent_in(self, number: Int, slip: Slip) -> Bool {
-  any filing in @filings {
-    filing.number == number and any line in filing.sent.lines { line.slip == slip }
-  }
-}
-
-// Finds the filing that has claimed this slip's payment, and the slip by which it did. Older
-// records may have filed it by two, and each of those then finds itself.
-pub fn Register.find_payment(self, slip: Slip) -> (Int, Slip)? {
-  claim (result is none) == every filing in @filings {
-    every line in filing.sent.lines { not is_same_payment(line.slip, slip) }
-  }
-
-  claim if result is some((number, filed)) {
-    is_same_payment(filed, slip) and @was_sent_in(number, filed)
-  }
-
-  claim every filing in @filings {
-    every line in filing.sent.lines {
-      line.slip != slip or (result is some((_, filed)) and filed.id == slip.id)
-    }
-  }
-
-  @find_slip(filed => filed.id == slip.id and is_same_payment(filed, slip))
-    else @find_slip(filed => is_same_payment(filed, slip))
-}
-
-// Finds the first filed slip that matches, and its filing's number.
-pub fn Register.find_slip(self, matches: pure fn(Slip) -> Bool) -> (Int, Slip)? {
-  claim (result is none) == every filing in @filings {
-    every line in filing.sent.lines { not matches(line.slip) }
-  }
-
-  claim if result is some((number, filed)) { matches(filed) and @was_sent_in(number, filed) }
-
-  for filing in @filings {
-    for line in filing.sent.lines {
-      if matches(line.slip) { return (filing.number, line.slip) }
-    }
-  }
-
-  none
+  @find_line(slip => slip.company == id) is not none
 }
 
 pub fn Filing.reference(self) -> Text {

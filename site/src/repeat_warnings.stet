@@ -43,5 +43,5 @@ fn name_of(slip: Slip) -> Text {
 }
 
 fn reference_of(slip: Slip) -> Text? {
-  state.records.register.filings.first_where(filing => filing.sent.has_slip(slip.id))?.reference()
+  state.records.register.find_line(filed => filed.id == slip.id)?.filing.reference()
 }

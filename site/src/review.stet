@@ -7,15 +7,15 @@ import ./older_spellings
 import ./records { Company, Records }
 import ./register { Filing, Register }
 import ./review_specs {
-  cents_due, claimed_before, comes_first, each_payment_is_open_once, no_days_differ,
-  has_true_standing, is_backed_by, is_open,
+  cents_due, claimed_before, comes_first, each_payment_is_open_once, has_true_standing,
+  is_backed_by, is_open, no_days_differ,
 }
 import ./slips { Slip, days_differ, is_same_payment, share_a_holding }
 import ./treaties { deadline }
 
 pub type Standing =
   | open
-  | filed(number: Int)
+  | filed(sent: Line)
   | repeats(Slip)
   | not_yet_paid
   | expired
@@ -31,7 +31,16 @@ pub data Finding {
   assessment: Assessment,
 }
 
-// The line that this slip adds to its country's claim.
+// A filed slip is shown with the working that was sent, whatever has been corrected since.
+pub fn Finding.shown_assessment(self) -> Assessment {
+  if @standing is :filed(sent) { :worked_out(sent) } else { @assessment }
+}
+
+pub fn Finding.filed_or_claimable(self) -> Line? {
+  if @standing is :filed(sent) { sent } else { @claimable() }
+}
+
+// The line that this slip adds to its country's draft.
 pub fn Finding.claimable(self) -> Line? {
   if @standing is :open and @assessment is :worked_out(line) and line.refund > 0 {
     line
@@ -43,8 +52,8 @@ pub fn Finding.claimable(self) -> Line? {
 // The slip that counts for a payment is the one that was filed, or else the first that was entered.
 fn standing_of(records: Records, at: Int, company: Company, today: time.Date) -> Standing {
   slip = records.slips[at]
-  if records.register.find_payment(slip) is some((number, filed)) {
-    return if filed.id == slip.id { :filed(number) } else { :repeats(filed) }
+  if filed_line_for(slip, records.register) is some(line) {
+    return if line.slip.id == slip.id { :filed(line) } else { :repeats(line.slip) }
   }
 
   if records.slips[..at].first_where(earlier => is_same_payment(earlier, slip)) is some(first) {
@@ -57,10 +66,16 @@ fn standing_of(records: Records, at: Int, company: Company, today: time.Date) ->
   :open
 }
 
+// Older records may have filed one payment by two slips, and each of those then finds its own line.
+fn filed_line_for(slip: Slip, register: Register) -> Line? {
+  own = register.find_line(filed => filed.id == slip.id and is_same_payment(filed, slip))
+  (own else register.find_line(filed => is_same_payment(filed, slip)))?.line
+}
+
 fn first_whose_days_differ(records: Records, at: Int) -> Slip? {
   slip = records.slips[at]
-  if records.register.find_slip(other => days_differ(other, slip)) is some((_, filed)) {
-    return filed
+  if records.register.find_line(other => days_differ(other, slip)) is some(filed) {
+    return filed.line.slip
   }
 
   records.slips[..at].first_where(earlier => days_differ(earlier, slip))
@@ -84,6 +99,14 @@ pub fn review(records: Records, today: time.Date) -> List<Finding> {
   // No slip is turned down that should pass, and none for a reason that's false.
   claim every i in 0..result.size { (result[i].standing is :open) == is_open(records, i, today) }
   claim every i, finding in result { has_true_standing(records, i, finding, today) }
+
+  // A slip that's in a filing stands as filed, even if another filed slip repeats it.
+  claim every finding in result {
+    every filing in records.register.filings {
+      every line in filing.sent.lines { line.slip != finding.slip or finding.standing is :filed(_) }
+    }
+  }
+
   claim every i, finding in result {
     match finding.days_differ_from {
       some(other) =>

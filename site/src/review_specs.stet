@@ -1,7 +1,9 @@
 // The terms of the claims about `review`. They stay separate from the code in review.stet, even
 // where the two look alike, so that one mistake can't change both.
 import time
-import ./assessment { Line, eligible_count, has_true_holding, has_true_refund, period_adds_up, refund_cents }
+import ./assessment {
+  Line, eligible_count, has_true_holding, has_true_refund, period_adds_up, refund_cents,
+}
 import ./history { history_of, settled_count }
 import ./older_spellings
 import ./records { Records }
@@ -78,7 +80,12 @@ pub spec fn cents_due(records: Records, slip: Slip, taken: Int) -> Int {
 }
 
 // If a slip is set aside, the reason that's given is true.
-pub spec fn has_true_standing(records: Records, at: Int, finding: Finding, today: time.Date) -> Bool {
+pub spec fn has_true_standing(
+  records: Records,
+  at: Int,
+  finding: Finding,
+  today: time.Date,
+) -> Bool {
   require 0 <= at < records.slips.size
 
   slip = finding.slip
@@ -90,9 +97,9 @@ pub spec fn has_true_standing(records: Records, at: Int, finding: Finding, today
     :repeats(other) => is_same_payment(other, slip)
       and (records.slips[..at].has(other)
         or (other.id != slip.id and not is_unfiled(records, slip)))
-    :filed(number) => any filing in records.register.filings {
-      filing.number == number and any line in filing.sent.lines { line.slip.id == slip.id }
-    }
+    :filed(sent) => sent.slip.id == slip.id
+      and is_same_payment(sent.slip, slip)
+      and any filing in records.register.filings { filing.sent.lines.has(sent) }
   }
 }
 

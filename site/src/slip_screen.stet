@@ -17,13 +17,7 @@ import ./wording { money, shares }
 
 view SlipScreen(id: Int) at "/slips/{id}" in Layout {
   if state.findings.first_where(finding => finding.slip.id == id) is some(finding) {
-    // A filed slip shows the working that was sent.
-    assessment = if state.records.register.line_for(id) is some(line) {
-      :worked_out(line)
-    } else {
-      finding.assessment
-    }
-    <SlipReport key={id} finding={Finding { ..finding, assessment }}/>
+    <SlipReport key={id} finding={finding}/>
   } else {
     <Heading title="No such slip" about="It may have been removed.">
       <a class="button" href="/slips">"All slips"</a>
@@ -34,6 +28,7 @@ view SlipScreen(id: Int) at "/slips/{id}" in Layout {
 view SlipReport(finding: Finding) {
   var is_editing = false
   (slip, company, verdict) = (finding.slip, finding.company, verdict_of(finding))
+  is_filed = finding.standing is :filed(_)
   warnings = state.warnings.filter(warning => warning.slip.id == slip.id)
 
   <Heading
@@ -41,7 +36,7 @@ view SlipReport(finding: Finding) {
     about="{company.name} paid this on {locale.date(slip.paid_on)}, to its holders of {locale.date(slip.qualifying_day)}."
   >
     <a class="button ghost" href="/slips">"All slips"</a>
-    if verdict != :filed {
+    if not is_filed {
       <button on.click={@is_editing = true}><Icon name={icons.pencil}/>"Edit"</button>
     }
   </Heading>
@@ -60,17 +55,17 @@ view SlipReport(finding: Finding) {
         }
       </ul>
     </article>
-    if finding.assessment is :worked_out(line) {
+    if finding.shown_assessment() is :worked_out(line) {
       <article class="card stack">
         <Working
           line={line}
           source={company.country}
-          counts={finding.standing is :open | :filed(_)}
+          counts={is_filed or finding.standing is :open}
         />
         if line.held > 0 {
           <h3>"Held on the qualifying day"</h3>
           // The trades may have been corrected since a filing, which only has their total.
-          if verdict == :filed {
+          if is_filed {
             <p class="filed-holding">"{shares(line.held)} in all, as your claim says."</p>
           } else {
             <Lots slip={slip} source={company.country}/>

@@ -8,7 +8,7 @@ import ./entry_dialog { EditOrRemove, Locked, new_id }
 import ./flags { Flag }
 import ./import_dialog { ImportButton }
 import ./layout { Heading, Layout }
-import ./register { Register }
+import ./register
 import ./review { Finding }
 import ./slip_form { SlipForm }
 import ./slips { Money }
@@ -59,7 +59,7 @@ view Slips() at "/slips" in Layout {
 }
 
 view SlipTable(on.change: Int) {
-  live rows = state.findings.map(finding => row_for(finding, state.records.register))
+  live rows = state.findings.map(row_for)
   live columns = [
     column("number", "Slip", also_shows: ["account"]),
     column("company", "Company", filter: true),
@@ -102,7 +102,7 @@ view SlipTable(on.change: Int) {
   </data_table.DataTable>
 }
 
-fn row_for(finding: Finding, register: Register) -> SlipRow {
+fn row_for(finding: Finding) -> SlipRow {
   (slip, verdict) = (finding.slip, verdict_of(finding))
   SlipRow {
     id: slip.id,
@@ -114,6 +114,6 @@ fn row_for(finding: Finding, register: Register) -> SlipRow {
     withheld: slip.withheld,
     verdict,
     status: verdict.label,
-    refund: (register.line_for(slip.id) else finding.claimable())?.refund,
+    refund: finding.filed_or_claimable()?.refund,
   }
 }
