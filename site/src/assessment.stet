@@ -2,10 +2,9 @@
 import json { Json }
 import ./dates { Day }
 import ./history {
-  Event, adds_up_since, aged_count, aged_shares_never_left, fault_within, has_no_split, holding_on,
-  settled_count,
+  Event, adds_up_since, aged_count, aged_shares_never_left, fault_within, has_no_split,
+  settled_count, tally_on,
 }
-import ./lots { held_for, shares_in }
 import ./residence { Residence, residence_on }
 import ./slips { Money, Slip }
 import ./treaties { Country, Percent, treaty_rate }
@@ -26,6 +25,8 @@ pub type Line {
   claim 0 <= @eligible <= @held and @eligible <= @slip.shares
   claim 0 <= @taken and (@eligible == 0 or @eligible <= @held - @taken)
 
+// Earlier versions saved each line's lots too. Naming them here lets those records open, without
+// them.
 pub Line is Json { removed = ["lots"] }
 
 pub type Obstacle = no_residence | domestic | no_treaty(Country) | broken_history(Event)
@@ -144,7 +145,7 @@ pub fn assess(
     return :blocked(:broken_history(event))
   }
 
-  spec cutoff = day.day_number() - source.holding_days
+  cutoff = day.day_number() - source.holding_days
   prove every between: Day {
     if cutoff <= between.day_number() and between <= day and has_no_split(history, between, day) {
       aged_count(history, day, cutoff) <= settled_count(history, between)
@@ -153,13 +154,13 @@ pub fn assess(
     aged_shares_never_left(history, day, cutoff, between)
   }
 
-  :known(held) = holding_on(history, day) else never
-  eligible = min(slip.shares, max(held_for(held, source.holding_days, day) - taken, 0))
+  :counted(held, aged) = tally_on(history, day, cutoff) else never
+  eligible = min(slip.shares, max(aged - taken, 0))
   :worked_out(Line {
     slip,
     residence: home.country,
     rate,
-    held: held.sum(shares_in),
+    held,
     taken,
     eligible,
     refund: excess_on(slip, rate, eligible),

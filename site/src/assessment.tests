@@ -1,4 +1,4 @@
-import ./helpers { buy, home, june_slip, sell, split }
+import ./helpers { buy, day, home, june_slip, sell, split }
 import ./history { history_of }
 import ./share_model { Few, Lag, Step, Tick, date_of, event_for }
 
@@ -24,6 +24,16 @@ test "shares held for 44 of Aldmark's 45 days are left out" {
     buy(70, "2025-04-16", "2025-04-18"), buy(30, "2025-04-17", "2025-04-19"),
   ])
   expect (line.held, line.eligible, line.too_recent(), line.refund) == (100, 70, 30, 140)
+}
+
+test "a holding period is met on its last day, and not before" {
+  (on, eligible) = each(("2025-03-30", 100), ("2025-03-31", 150))
+  slip = Slip { ..june_slip(), qualifying_day: day(on), shares: 150 }
+  events = [buy(100, "2025-01-01", "2025-01-01"), buy(50, "2025-03-01", "2025-03-01")]
+
+  // Brevia asks for 30 days.
+  assessment = assess(slip, :brevia, events, [home(:aldmark, "2020-01-01")])
+  expect assessment is :worked_out(line) and line.eligible == eligible
 }
 
 test "shares that hadn't settled are left out" {

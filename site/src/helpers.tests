@@ -3,7 +3,7 @@ import ./changes
 import ./claims { draft_claims }
 import ./dates { Day }
 import ./history { Event, Quantity, Trade }
-import ./lots { Ratio, SplitTerm }
+import ./lots { Lot, Ratio, SplitTerm }
 import ./records { Claimant, Company, Records }
 import ./residence { Residence }
 import ./slip_numbers { SlipNumber }
@@ -25,6 +25,11 @@ pub fn split(new_shares: SplitTerm, old_shares: SplitTerm, on: Str) -> Event {
 }
 
 fn trade(shares: Quantity, settles: Str) -> Trade { Trade { shares, settles_on: day(settles) } }
+
+// Counts the shares that have been held for at least `days` by the given day.
+pub fn held_for(lots: [Lot], days: Int, on: Day) -> Int {
+  lots.sum(lot => if lot.days_held(on) >= days { lot.shares } else { 0 })
+}
 
 pub fn home(country: Country, since: Str) -> Residence {
   Residence { id: 0, country, since: day(since) }

@@ -70,7 +70,7 @@ pub spec fn settled_count(history: [Event], day: Day) -> Int {
   }
 }
 
-// How many of those have been held since `cutoff`, which is a day's number, again with no lots. A
+// How many of those are aged, which means held since `cutoff`, a day's number, or for longer. A
 // later purchase adds nothing, a sale takes these first, and a split only multiplies them.
 pub spec fn aged_count(history: [Event], day: Day, cutoff: Int) -> Int {
   last = history.last() else return 0
@@ -108,7 +108,7 @@ proof fn only_settlement_changes_counts(history: [Event], one: Day, other: Day) 
   }
 }
 
-// If every purchase is old enough then so is every share, whatever splits came afterward.
+// If every purchase is aged then so is every share, whatever splits came afterward.
 pub proof fn splits_restart_nothing(history: [Event], day: Day, cutoff: Int) {
   require adds_up(history, day)
   require every event in history {
@@ -172,8 +172,8 @@ pub fn holding_on(history: [Event], day: Day) -> Holding {
 
 pub type Tally = counted(held: Int, aged: Int) | broken_at(Event)
 
-// The counts that `holding_on` would give, in one pass and without its lots. It's for callers that
-// ask about many days, since a statement can bring thousands of one company's trades.
+// The counts that `holding_on` would give, in one pass and without its lots. Use this unless the
+// lots are shown, since a statement can bring thousands of one company's trades.
 pub fn tally_on(history: [Event], day: Day, cutoff: Int) -> Tally {
   claim (result is :counted(_, _)) == adds_up(history, day)
   claim if result is :counted(held, aged) {
@@ -205,7 +205,7 @@ pub fn tally_on(history: [Event], day: Day, cutoff: Int) -> Tally {
 pub fn fault_within(history: [Event], day: Day, days: Size) -> Event? {
   claim (result is none) == adds_up_since(history, day, day.day_number() - days)
 
-  if tally_on(history, day, 0) is :broken_at(event) { return event }
+  if fault_on(history, day) is some(event) { return event }
   var checked = day
   for back in 1..=days {
     // Every later day of the period adds up.
@@ -215,7 +215,7 @@ pub fn fault_within(history: [Event], day: Day, days: Size) -> Event? {
     date = day.plus_days(-back) else continue
     earlier = Day.of(date) else continue
     if history.any(event => earlier < event.settles_on() <= checked) {
-      if tally_on(history, earlier, 0) is :broken_at(event) { return event }
+      if fault_on(history, earlier) is some(event) { return event }
       checked = earlier
     } else {
       proof only_settlement_changes_counts(history, earlier, checked)
@@ -223,6 +223,11 @@ pub fn fault_within(history: [Event], day: Day, days: Size) -> Event? {
   }
 
   none
+}
+
+// The cutoff only decides which shares are aged, and not whether they add up, so any will do.
+fn fault_on(history: [Event], day: Day) -> Event? {
+  if tally_on(history, day, 0) is :broken_at(event) { event } else { none }
 }
 
 fn after(take held: List<Lot>, change: Change) -> List<Lot>? {

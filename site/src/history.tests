@@ -1,5 +1,4 @@
-import ./helpers { buy, day, sell, split }
-import ./lots { held_for }
+import ./helpers { buy, day, held_for, sell, split }
 import ./share_model { Step, Tick, date_of, event_for }
 
 fn lots_on(events: [Event], date: Str) -> List<Text> {

@@ -71,7 +71,7 @@ pub view HoldingChart(company: Company, current_slip: Int? = none) {
 }
 
 fn describe(stretch: Stretch) -> Text {
-  "From {locale.date(stretch.from)}: {shares(stretch.held)}, {locale.number(stretch.old_enough)} held long enough"
+  "From {locale.date(stretch.from)}: {shares(stretch.held)}, {locale.number(stretch.aged)} held long enough"
 }
 
 view Block(stretch: Stretch, span: Span, top: Int) {
@@ -82,9 +82,9 @@ view Block(stretch: Stretch, span: Span, top: Int) {
     style.right="{100.0 - span.percent_at(stretch.until)}%"
     style.height="{percent(stretch.held, top)}%"
   >
-    if stretch.old_enough < stretch.held { <div class="recent"></div> }
-    if stretch.old_enough > 0 {
-      <div class="old-enough" style.height="{percent(stretch.old_enough, stretch.held)}%"></div>
+    if stretch.aged < stretch.held { <div class="recent"></div> }
+    if stretch.aged > 0 {
+      <div class="old-enough" style.height="{percent(stretch.aged, stretch.held)}%"></div>
     }
   </div>
 }

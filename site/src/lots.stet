@@ -12,7 +12,7 @@ pub type SplitTerm = Int where 1 <= it <= 10_000, "Enter a whole number from 1 t
 // Every `old_shares` become `new_shares`.
 pub data Ratio is Json { new_shares: SplitTerm, old_shares: SplitTerm }
 
-pub data Lot is Json { held_since: Day, shares: Shares }
+pub data Lot { held_since: Day, shares: Shares }
 
 pub fn shares_in(lot: Lot) -> Int { lot.shares }
 
@@ -27,13 +27,6 @@ pub spec fn is_oldest_first(lots: [Lot]) -> Bool {
 // The shares that have been held since `cutoff`, which is a day's number, or for longer.
 pub spec fn aged_shares(lots: [Lot], cutoff: Int) -> Int {
   lots.sum(lot => if lot.held_since.day_number() <= cutoff { lot.shares } else { 0 })
-}
-
-// Counts the shares that have been held for at least `days` by the given day.
-pub fn held_for(lots: [Lot], days: Int, on: Day) -> Int {
-  claim result == aged_shares(lots, on.day_number() - days)
-
-  lots.sum(lot => if lot.days_held(on) >= days { lot.shares } else { 0 })
 }
 
 // A lot's age runs from its settlement, so it can be older than one that was bought before it.

@@ -1,4 +1,4 @@
-import ./helpers { day }
+import ./helpers { day, held_for }
 
 fn lots_of(older: Shares, newer: Shares) -> List<Lot> {
   [
@@ -10,11 +10,6 @@ fn lots_of(older: Shares, newer: Shares) -> List<Lot> {
 test "a sale takes the oldest shares first" {
   expect after_sale(lots_of(100, 50), 30) == lots_of(70, 50)
   expect after_sale(lots_of(100, 50), 120) == lots_of(0, 30)
-}
-
-test "a holding period is met on its last day, and not before" {
-  expect held_for(lots_of(100, 50), 30, day("2025-03-30")) == 100
-  expect held_for(lots_of(100, 50), 30, day("2025-03-31")) == 150
 }
 
 test "a split multiplies each lot and keeps its date" {

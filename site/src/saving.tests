@@ -1,11 +1,11 @@
 // A filing has to outlast a reload, or else its payments are offered again.
-import json
+import json { Json }
 import test_tabs { BrowserTab, css, open_tab, wait }
 import ./backup { read_records }
 import ./claims { draft_claims }
+import ./dates { Day }
 import ./helpers { day, home, records_with }
 import ./history { history_of }
-import ./lots { Lot }
 import ./page_helpers {
   add_slip, change_slip, file_claim_to, file_shown_claim, import_statement, last_download,
   open_backup, save_backup, withdraw_shown_claim,
@@ -41,12 +41,14 @@ fn savers_statement() -> Text {
   file_of(rows)
 }
 
+data SavedLot is Json { held_since: Day, shares: Int }
+
 // What an earlier version saved once the saver's claim was filed, with every purchase on each line.
 fn older_backup_of(records: Records) -> Text {
   lines = draft_claims(records, today)[0].lines.map(line => {
     held = history_of(records.events, line.slip.company)
       .filter(event => event.settles_on() <= line.slip.qualifying_day)
-      .map(event => Lot { held_since: event.settles_on(), shares: 1 })
+      .map(event => SavedLot { held_since: event.settles_on(), shares: 1 })
     json.fill(
       `{"slip":?,"residence":"brevia","rate":5,"lots":?,"held":?,"taken":0,"eligible":200,"refund":?}`,
       line.slip,

@@ -3,8 +3,8 @@ import time
 import ./dates { Day }
 import ./history { Event, tally_on }
 
-// `until` is the day after a stretch's last.
-pub data Stretch { key from: time.Date, until: time.Date, held: Int, old_enough: Int }
+// `until` is the day after a stretch's last, and the `aged` shares have been held long enough.
+pub data Stretch { key from: time.Date, until: time.Date, held: Int, aged: Int }
 
 // The counts only change when an event settles, or a purchase completes its holding period.
 pub fn stretches_of(history: [Event], holding_days: Int, end: time.Date) -> List<Stretch> {
@@ -20,9 +20,8 @@ pub fn stretches_of(history: [Event], holding_days: Int, end: time.Date) -> List
   days = turning_days.keys().filter(day => day < end).sorted()
   var stretches = List<Stretch>()
   for at, from in days {
-    :counted(held, old_enough) =
-      tally_on(history, from, from.day_number() - holding_days) else continue
-    stretches.push(Stretch { from, until: days.get(at + 1) else end, held, old_enough })
+    :counted(held, aged) = tally_on(history, from, from.day_number() - holding_days) else continue
+    stretches.push(Stretch { from, until: days.get(at + 1) else end, held, aged })
   }
 
   stretches.filter(stretch => stretch.held > 0)

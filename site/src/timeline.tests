@@ -7,7 +7,7 @@ test "a stretch ends at each settlement, and when shares become old enough" {
     sell(200, "2025-03-03", "2025-03-05"),
   ]
   stretches = stretches_of(history, 30, day("2025-06-01"))
-  expect stretches.map(it => "{it.old_enough}/{it.held} until {it.until}")
+  expect stretches.map(it => "{it.aged}/{it.held} until {it.until}")
     == ["0/100 until 2025-01-20", "0/200 until 2025-02-07", "200/200 until 2025-03-05"]
 }
 
