@@ -1,10 +1,10 @@
 import calls { CallError }
 import widgets/dialog
-import ./changes
 import ./claim_screen
 import ./claimant_screen
 import ./claims_screen
 import ./example { example_records }
+import ./filing
 import ./layout { Heading, Layout }
 import ./overview_screen
 import ./records { Records }
@@ -17,7 +17,7 @@ import ./treaties_screen
 import ./whole_records
 
 // Whatever files a claim, frees its payments or forgets the filings has to ask first.
-claim before changes.file_claim(_, _, _) { dialog.confirm returned true }
+claim before filing.file_claim(_, _, _) { dialog.confirm returned true }
 claim before Register.withdraw(_, _) { dialog.confirm returned true }
 claim before state.replace_all(_, _) { dialog.confirm returned true }
 
@@ -29,7 +29,7 @@ claim before state.replace_all(_, given_up) {
 }
 
 // A number alone might name some other filing by the time that the answer comes.
-claim never uses Register.withdraw except [changes.withdraw_claim]
+claim never uses Register.withdraw except [filing.withdraw_claim]
 
 // No handler can go around `state.change`, which is proved to keep the filings.
 claim never uses Storage.set except [

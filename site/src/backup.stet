@@ -1,7 +1,7 @@
 // Reads records from the browser's storage or from a file, either of which may have been edited.
 import json
 import unicode
-import ./changes
+import ./edits
 import ./records { Company, Records }
 
 pub fn read_records(text: Str) -> Records? {
@@ -35,8 +35,8 @@ fn enter_again(found: Records) -> Records {
     is_example: found.is_example,
   }
 
-  for home in found.residences { changes.save_residence(edit records, home) }
-  for event in found.events { changes.save_event(edit records, event) }
-  for slip in found.slips { changes.save_slip(edit records, slip) }
+  for home in found.residences { edits.save_residence(edit records, home) }
+  for event in found.events { edits.save_event(edit records, event) }
+  for slip in found.slips { edits.save_slip(edit records, slip) }
   Records { ..records, register: found.register }
 }

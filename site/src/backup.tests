@@ -51,11 +51,11 @@ type Entry = residence(Residence) | company(Company) | event(Event) | slip(Slip)
 
 fn enter(edit records: Records, entry: Entry) {
   match entry {
-    :residence(home) => changes.save_residence(edit records, home)
-    :company(company) => changes.save_company(edit records, company)
-    :event(event) => changes.save_event(edit records, Event { ..event, company: 2 })
-    :slip(slip) => changes.save_slip(edit records, Slip { ..slip, company: 2 })
-    :remove_company => changes.remove_company(edit records, 3)
+    :residence(home) => edits.save_residence(edit records, home)
+    :company(company) => edits.save_company(edit records, company)
+    :event(event) => edits.save_event(edit records, Event { ..event, company: 2 })
+    :slip(slip) => edits.save_slip(edit records, Slip { ..slip, company: 2 })
+    :remove_company => edits.remove_company(edit records, 3)
   }
 }
 

@@ -1,7 +1,7 @@
 import icons { Icon }
 import locale
-import ./changes
 import ./dates { Day }
+import ./edits
 import ./entry_dialog { EditOrRemove, EntryDialog, Field, SaveOrCancel, new_id }
 import ./flags { CountryName, CountryOptions }
 import ./layout { Heading, Layout }
@@ -54,7 +54,7 @@ view Residences() {
   live homes = state.records.residences
 
   fn remove(id: Int) {
-    state.change_with_undo("Residence removed.", it => changes.remove_residence(edit it, id))
+    state.change_with_undo("Residence removed.", it => edits.remove_residence(edit it, id))
   }
 
   <section class="card stack" tabindex="-1">
@@ -97,7 +97,7 @@ view ResidenceForm(id: Int, on.close) {
 
   fn save(country: Country, since: Day) {
     home = Residence { id, country, since }
-    state.change(it => changes.save_residence(edit it, home))
+    state.change(it => edits.save_residence(edit it, home))
     on.close()
   }
 

@@ -8,6 +8,8 @@ import ./backup { read_records }
 import ./changes
 import ./checks { checks_of }
 import ./claims { Claim, draft_claims }
+import ./edits
+import ./filing { file_claim, withdraw_claim }
 import ./helpers { day, records_with }
 import ./history { Event }
 import ./lookalikes { warnings_for }
@@ -234,11 +236,11 @@ fn act(edit records: Records, edit model: Model, action: Action) {
     :enter(drawn) => {
       payment = if model.has_accounts { drawn } else { Payment { ..drawn, account: :blank } }
       if model.filed_slips().any(slip => slip.id == payment.id) {
-        expect changes.save_slip(edit records, slip_of(payment)) fails changes.Refusal.slip_filed
+        expect edits.save_slip(edit records, slip_of(payment)) fails changes.Refusal.slip_filed
         return
       }
 
-      changes.save_slip(edit records, Slip {
+      edits.save_slip(edit records, Slip {
         ..slip_of(payment),
         number: SlipNumber(" n{payment.number}"),
       })
@@ -271,24 +273,24 @@ fn act(edit records: Records, edit model: Model, action: Action) {
       act(edit records, edit model, :enter(Payment { ..payment, id, number, tick, lag, account }))
     }
     :remove(id) => if model.filed_slips().any(slip => slip.id == id) {
-      expect changes.remove_slip(edit records, id) fails changes.Refusal.slip_filed
+      expect edits.remove_slip(edit records, id) fails changes.Refusal.slip_filed
     } else {
-      changes.remove_slip(edit records, id)
+      edits.remove_slip(edit records, id)
       model.payments.retain(payment => payment.id != id)
     }
     :trade(company, step) => {
       event = Event { ..event_for(step), id: model.trades.size, company }
       if is_bad_split(model, company, step) {
-        expect changes.save_event(edit records, event) fails changes.Refusal.even_split
+        expect edits.save_event(edit records, event) fails changes.Refusal.even_split
           | changes.Refusal.split_that_day
         return
       }
 
-      changes.save_event(edit records, event)
+      edits.save_event(edit records, event)
       model.trades.push((company, step))
     }
     :move(tick, country) => {
-      changes.save_residence(edit records, Residence { id: tick, country, since: date_of(tick) })
+      edits.save_residence(edit records, Residence { id: tick, country, since: date_of(tick) })
       model.moves[tick] = country
     }
     :wait(at, turn) => if model.payments.get(at) is some(payment) {
@@ -298,14 +300,14 @@ fn act(edit records: Records, edit model: Model, action: Action) {
       country = model.countries[company]
       draft =
         draft_claims(records, model.today).first_where(it => it.country == country) else return
-      number = changes.file_claim(edit records, draft, model.today)
+      number = file_claim(edit records, draft, model.today)
       filing = records.register.filing(number) else panic("it was just filed")
       expect still_agrees(filing, review(records, model.today))
       model.filed += model.drafts().filter(sheet => sheet.country == country)
     }
     :withdraw(at) => if at < model.filed.size {
       filing = copy records.register.filings[at]
-      changes.withdraw_claim(edit records, filing)
+      withdraw_claim(edit records, filing)
       _ = model.filed.remove(at)
     }
   }

@@ -1,7 +1,7 @@
 import time
-import ./changes
 import ./claims { draft_claims }
 import ./dates { Day }
+import ./filing { file_claim }
 import ./history { Event, Quantity, Trade }
 import ./lots { Lot, Ratio, SplitTerm }
 import ./records { Claimant, Company, Records }
@@ -76,7 +76,7 @@ pub fn records_with(slips: List<Slip>) -> Records {
 
 pub fn file_first_draft(edit records: Records, today: time.Date) {
   draft = draft_claims(records, today)[0]
-  _ = changes.file_claim(edit records, draft, today)
+  _ = file_claim(edit records, draft, today)
 }
 
 // Each of these shows as a gap or as nothing, and pasted text often has them.

@@ -2,11 +2,12 @@
 import json
 import ./accounts { account_named }
 import ./backup { read_records }
-import ./changes
 import ./claims { draft_claims }
 import ./dates { Day }
+import ./edits
 import ./helpers { day, records_with }
 import ./history { Change, Event, Trade }
+import ./importing
 import ./lots { Ratio }
 import ./preview { plan_import }
 import ./records { Company, Records }
@@ -97,7 +98,7 @@ fn type_in(edit records: Records, line: Line) {
   country = companies[line.company].1
   company = records.companies.first_where(it => it.country == country)?.id else id
   if company == id {
-    changes.save_company(edit records, Company { id, name: line.name(), country })
+    edits.save_company(edit records, Company { id, name: line.name(), country })
   }
 
   trade = Trade { shares: 10 + line.size, settles_on: line.date(2 + line.detail) }
@@ -106,7 +107,7 @@ fn type_in(edit records: Records, line: Line) {
     :sale => :sale(trade)
     :split => :split(Ratio { new_shares: 2 + line.detail, old_shares: 1 })
     :dividend => {
-      changes.save_typed_slip(edit records, Slip {
+      edits.save_typed_slip(edit records, Slip {
         id,
         company,
         number: SlipNumber(line.number()),
@@ -122,7 +123,7 @@ fn type_in(edit records: Records, line: Line) {
     }
   }
 
-  changes.save_event(edit records, Event { id, company, date: line.date(0), change })
+  edits.save_event(edit records, Event { id, company, date: line.date(0), change })
 }
 
 // Ids are arbitrary, so each is replaced by its entry's place.
@@ -161,7 +162,7 @@ test "an import is the same as typing in its new rows, and a second one adds not
       == List.filled_by(file.size, at => at + 2).filter(number => fates[number - 2] == :differs)
     expect plan.adds_nothing() == not fates.has(:new)
 
-    changes.import_entries(edit imported, plan.before, plan.added)
+    importing.import_entries(edit imported, plan.before, plan.added)
     expect renumbered(imported) == renumbered(typed)
     expect draft_claims(renumbered(imported), today) == draft_claims(renumbered(typed), today)
     expect read_records(json.encode(imported)) == imported

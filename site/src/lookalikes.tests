@@ -1,5 +1,5 @@
-import ./changes
 import ./claims { draft_claims }
+import ./edits
 import ./helpers { day, file_first_draft, june_slip, records_with }
 import ./slip_numbers { SlipNumber }
 
@@ -46,7 +46,7 @@ test "a warning names the first slip entered, whether that's drafted or filed" {
   var records = records_with([reissue(1, 30), reissue(2, 1)])
   records.slips[0].withheld = 150
   file_first_draft(edit records, today)
-  changes.save_slip(edit records, reissue(1, 7))
-  changes.save_slip(edit records, reissue(3, 0))
+  edits.save_slip(edit records, reissue(1, 7))
+  edits.save_slip(edit records, reissue(3, 0))
   expect warned(records) == [(1, 2), (3, 1)]
 }

@@ -1,9 +1,9 @@
 // Works out what importing a statement would add, and what would follow from that.
 import fields
 import time
-import ./changes { Additions, with_additions }
 import ./claims { Claim, draft_claims }
 import ./history { balances, history_of }
+import ./importing { Additions, with_additions }
 import ./matching { Difference, match_rows }
 import ./records { Company, Records }
 import ./register { Filing }

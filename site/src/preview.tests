@@ -1,6 +1,7 @@
 import ./changes
 import ./example { example_records }
 import ./helpers { day, file_first_draft, june_slip, records_with }
+import ./importing
 import ./statement_cases { file_of, overlapping_file }
 
 const today = day("2027-03-01")
@@ -40,9 +41,9 @@ test "a filing is named only if the new trades would change it" {
 test "a plan is carried out only on the records that it was made from" {
   plan = plan_import(overlapping_file, example_records(today), 0)
   var records = copy plan.before
-  changes.import_entries(edit records, plan.before, plan.added)
+  importing.import_entries(edit records, plan.before, plan.added)
   expect records == plan.after()
-  expect changes.import_entries(
+  expect importing.import_entries(
     edit records,
     plan.before,
     plan.added,

@@ -1,8 +1,8 @@
 import calls
 import locale
 import unicode
-import ./changes
 import ./dates { Day }
+import ./edits
 import ./entry_dialog { EntryDialog, Field, Filled, SaveOrCancel }
 import ./flags { CountryOptions }
 import ./history { Change, Event, Quantity, Trade }
@@ -28,7 +28,7 @@ pub view CompanyForm(id: Int, on.save, on.close) {
 
   fn save(name: Filled, country: Country) {
     company = Company { id, name: unicode.trim(name), country }
-    state.change(it => changes.save_company(edit it, company))
+    state.change(it => edits.save_company(edit it, company))
     on.save()
     on.close()
   }
@@ -52,7 +52,7 @@ pub view EventForm(id: Int, kind: EventKind, company: Company, on.close) {
 
   fn save(date: Day, change: Change) {
     entered = Event { id, company: company.id, date, change }
-    state.change(it => changes.save_event(edit it, entered))
+    state.change(it => edits.save_event(edit it, entered))
     on.close()
   }
 

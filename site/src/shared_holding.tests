@@ -2,8 +2,9 @@
 import json
 import test_tabs { BrowserTab, css, open_tab }
 import ./accounts { account_named }
-import ./changes
 import ./claims { draft_claims }
+import ./edits
+import ./filing { withdraw_claim }
 import ./helpers { buy, day, file_first_draft, june_slip, records_with }
 import ./history { Event, Quantity }
 import ./page_helpers {
@@ -72,7 +73,7 @@ test "a filed slip holds up one that was entered before it and is corrected to i
   other_day = Slip { ..slip_in(1, 60), qualifying_day: day("2025-06-03") }
   var records = records_with([Slip { ..other_day, paid_on: day("2026-03-02") }, slip_in(2, 60)])
   file_first_draft(edit records, today)
-  changes.save_slip(edit records, other_day)
+  edits.save_slip(edit records, other_day)
   expect review(records, today).map(verdict_of) == [Verdict.days_differ, Verdict.filed]
   expect drafted_shares(records) == [] and agreeing(records) == [true]
 }
@@ -80,24 +81,24 @@ test "a filed slip holds up one that was entered before it and is corrected to i
 test "a filed slip keeps its shares, even from one that was entered before it" {
   var records = records_with([Slip { ..slip_in(1, 60), withheld: 150 }, slip_in(2, 60)])
   file_first_draft(edit records, today)
-  changes.save_slip(edit records, slip_in(1, 60))
+  edits.save_slip(edit records, slip_in(1, 60))
   expect drafted_shares(records) == [40] and agreeing(records) == [true]
 }
 
 test "filings that share a holding agree, until a correction leaves too few shares for both" {
   var records = records_with([slip_in(1, 60)])
   file_first_draft(edit records, today)
-  changes.save_slip(edit records, slip_in(2, 60))
+  edits.save_slip(edit records, slip_in(2, 60))
   file_first_draft(edit records, today)
   expect agreeing(records) == [true, true]
 
   if each("withdraw", "correct") == "withdraw" {
     first = copy records.register.filings[0]
-    changes.withdraw_claim(edit records, first)
+    withdraw_claim(edit records, first)
     expect drafted_shares(records) == [60] and agreeing(records) == [true]
   } else {
     records.events = [buy(99, "2020-01-06", "2020-01-08")]
-    changes.save_slip(edit records, slip_in(3, 1))
+    edits.save_slip(edit records, slip_in(3, 1))
     expect drafted_shares(records) == [] and agreeing(records) == [false, false]
   }
 }

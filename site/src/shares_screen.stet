@@ -4,8 +4,8 @@ import locale
 import time
 import extra/data_table { column }
 import widgets/tabs
-import ./changes
 import ./company_finder { CompanyFinder }
+import ./edits
 import ./entry_dialog { EditOrRemove, Locked, new_id }
 import ./flags { Flag }
 import ./history { Change, Event, balances, history_of }
@@ -66,7 +66,7 @@ view CompanyCard(company: Company, on.change) {
   fn remove(id: Int) {
     state.change_with_undo(
       "{company.name} removed, with its trades and slips.",
-      it => changes.remove_company(edit it, id),
+      it => edits.remove_company(edit it, id),
     )
   }
 
@@ -124,7 +124,7 @@ view EventTable(events: List<Event>, on.change: (Int, EventKind)) {
   live table = data_table.table(@rows, row => "{row.id}", @columns)
 
   fn remove(row: EventRow) {
-    state.change_with_undo("{row.kind.label} removed.", it => changes.remove_event(edit it, row.id))
+    state.change_with_undo("{row.kind.label} removed.", it => edits.remove_event(edit it, row.id))
   }
 
   if events.get(@counts.size) is some(fault) {

@@ -1,7 +1,7 @@
 import unicode
 import ./accounts { account_named }
-import ./changes
 import ./dates { Day }
+import ./edits
 import ./entry_dialog { EntryDialog, Field, Filled, SaveOrCancel }
 import ./history { Quantity }
 import ./slip_numbers { SlipNumber }
@@ -33,7 +33,7 @@ pub view SlipForm(id: Int, on.close) {
       account: account_named(unicode.trim(account)),
     }
 
-    state.change(it => changes.save_typed_slip(edit it, slip))
+    state.change(it => edits.save_typed_slip(edit it, slip))
     on.close()
   }
 

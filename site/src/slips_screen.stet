@@ -3,7 +3,7 @@ import icons { Icon }
 import locale
 import time
 import extra/data_table { column }
-import ./changes
+import ./edits
 import ./entry_dialog { EditOrRemove, Locked, new_id }
 import ./flags { Flag }
 import ./import_dialog { ImportButton }
@@ -72,7 +72,7 @@ view SlipTable(on.change: Int) {
   live table = data_table.table(@rows, row => "{row.id}", @columns, default_sort: "-paid_on")
 
   fn remove(id: Int) {
-    state.change_with_undo("Slip removed.", it => changes.remove_slip(edit it, id))
+    state.change_with_undo("Slip removed.", it => edits.remove_slip(edit it, id))
   }
 
   <data_table.DataTable

@@ -3,8 +3,8 @@ import json
 import test_tabs { BrowserTab, css, open_tab }
 import ./accounts { account_named }
 import ./backup { read_records }
-import ./changes
 import ./claims { draft_claims }
+import ./edits
 import ./helpers { Unseen, day, file_first_draft, june_slip, later_slip, records_with }
 import ./preview { plan_import }
 import ./records { Company, Records }
@@ -118,12 +118,12 @@ fn enter(edit records: Records, door: Door, field: Field, text: Str, at: Int) {
 
   if field == :company {
     company = Company { id: slip.company, name: text, country: :aldmark }
-    changes.save_company(edit records, company) catch :name_taken { return }
+    edits.save_company(edit records, company) catch :name_taken { return }
     records.events.push(Event { ..records.events[0], id: 30 + at, company: company.id })
   }
 
-  if door == :form { return changes.save_typed_slip(edit records, slip) }
-  changes.save_slip(edit records, slip)
+  if door == :form { return edits.save_typed_slip(edit records, slip) }
+  edits.save_slip(edit records, slip)
   records = read_records(json.encode(records)) else panic("they weren't read")
 }
 

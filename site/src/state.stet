@@ -8,10 +8,13 @@ import ./backup { read_records }
 import ./changes { Refusal }
 import ./claims { Claim, draft_claims }
 import ./example { example_records }
+import ./filing
+import ./importing
 import ./lookalikes { warnings_for }
 import ./preview { Plan }
 import ./records { Records }
 import ./register { Filing }
+import ./replacing
 import ./residence { residence_on }
 import ./review { review, still_agrees }
 import ./wording { describe_new_filings }
@@ -86,10 +89,10 @@ pub fn change(make_change: pure fn(edit Records) fails Refusal) {
 
 pub fn file(seen: Claim) -> Int {
   filed_on = @today
-  save(it => changes.file_claim(edit it, seen, filed_on))
+  save(it => filing.file_claim(edit it, seen, filed_on))
 }
 
-pub fn withdraw(seen: Filing) { save(it => changes.withdraw_claim(edit it, seen)) }
+pub fn withdraw(seen: Filing) { save(it => filing.withdraw_claim(edit it, seen)) }
 
 pub fn change_with_undo(news: Str, make_change: pure fn(edit Records) fails Refusal) {
   before = copy @records
@@ -99,7 +102,7 @@ pub fn change_with_undo(news: Str, make_change: pure fn(edit Records) fails Refu
 
 // Returns false if the newest saved records aren't the plan's, and `records` is then up to date.
 pub fn import_plan(plan: Plan) -> Bool {
-  change(it => changes.import_entries(edit it, plan.before, plan.added)) catch _ {
+  change(it => importing.import_entries(edit it, plan.before, plan.added)) catch _ {
     @saved.read_again()
     return false
   }
@@ -114,7 +117,7 @@ action offer_to_undo_import(plan: Plan) {
   restart if running
 
   if not await toasts.show_with_button("Statement imported.", "Undo", duration: 0s) { return }
-  @saved.change(it => changes.undo_import(edit it, plan.before, plan.added)) catch refusal {
+  @saved.change(it => importing.undo_import(edit it, plan.before, plan.added)) catch refusal {
     fail calls.invalid(refusal.message)
   }
 }
@@ -123,7 +126,7 @@ action offer_to_undo_import(plan: Plan) {
 pub fn replace_all(replacement: Records, given_up: [Filing]) {
   before = @saved.change(it => {
     newest = copy it
-    changes.replace_records(edit it, replacement, given_up)
+    replacing.replace_records(edit it, replacement, given_up)
     newest
   })
 
@@ -136,7 +139,7 @@ action offer_undo(news: Text, before: Records, brought: List<Filing>) {
   restart if running
 
   if not await toasts.show_with_button(news, "Undo") { return }
-  @saved.change(it => changes.replace_records(edit it, before, brought)) catch refusal {
+  @saved.change(it => replacing.replace_records(edit it, before, brought)) catch refusal {
     fail calls.invalid(describe_new_filings(refusal.filings))
   }
 }

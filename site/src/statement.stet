@@ -3,6 +3,7 @@ import time
 import ./accounts { account_named }
 import ./changes { Refusal }
 import ./dates { Day }
+import ./edits
 import ./history { Change, Event, Quantity, Trade }
 import ./lots { Ratio, SplitTerm }
 import ./names
@@ -90,7 +91,7 @@ fn Cells.entry(self, id: Int, company: Company) -> Entry {
   }
 
   event = Event { id, company: company.id, date, change }
-  changes.check_event(event)
+  edits.check_event(event)
   :event(event)
 }
 
@@ -104,7 +105,7 @@ fn Cells.slip(self, id: Int, company: Company, qualifying_day: Day) -> Slip {
   slip = Slip {
     id,
     company: company.id,
-    number: changes.tidy_number(@filled(:slip)),
+    number: edits.tidy_number(@filled(:slip)),
     qualifying_day,
     shares: @shares(),
     paid_on: @day(:paid),
@@ -113,7 +114,7 @@ fn Cells.slip(self, id: Int, company: Company, qualifying_day: Day) -> Slip {
     account: account_named(@texts.get(:account) else ""),
   }
 
-  changes.check_slip(slip)
+  edits.check_slip(slip)
   slip
 }
 

@@ -9,10 +9,10 @@ import uploads
 import widgets/dialog
 import widgets/toasts
 import ./backup { read_records }
-import ./changes
 import ./example { example_records }
 import ./records { Records }
 import ./register { Filing }
+import ./replacing
 import ./state
 import ./wording { describe_new_filings, money, references }
 
@@ -113,7 +113,7 @@ action restore(file: File) {
 }
 
 fn replace_with_backup(backup: Records) {
-  lost = changes.filings_lost(state.records, backup)
+  lost = replacing.filings_lost(state.records, backup)
   if not lost.is_empty() { fail backup_lacks(lost) }
   if not await may_replace("Open this backup?", []) { return }
   state.replace_all(backup, []) catch refusal { fail backup_lacks(refusal.filings) }
