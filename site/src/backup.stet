@@ -37,6 +37,6 @@ fn enter_again(found: Records) -> Records {
 
   for home in found.residences { edits.save_residence(edit records, home) }
   for event in found.events { edits.save_event(edit records, event) }
-  for slip in found.slips { edits.save_slip(edit records, slip) }
+  for slip in found.slips { edits.save_slip_as_spelled(edit records, slip) }
   Records { ..records, register: found.register }
 }

@@ -153,15 +153,40 @@ pub fn remove_event(edit records: Records, id: Int) {
   records.events.retain(event => event.id != id)
 }
 
+spec fn can_be_saved(slip: Slip, records: Records) -> Bool {
+  not records.register.has_slip(slip.id)
+    and records.company(slip.company) is not none
+    and slip.qualifying_day <= slip.paid_on
+    and slip.withheld <= slip.gross
+}
+
+// A number that's the same as another of the company's takes its spelling, so the repeat is plain.
 pub fn save_slip(edit records: Records, slip: Slip) {
   claim if fails { identical(records, old records) }
   claim keeps_what_is_filed(old records, records)
   claim if (old records).is_reviewable() { records.is_reviewable() }
-  claim succeeds
-    == (not records.register.has_slip(slip.id)
-      and records.company(slip.company) is not none
-      and slip.qualifying_day <= slip.paid_on
-      and slip.withheld <= slip.gross)
+  claim succeeds == can_be_saved(slip, old records)
+  claim identical(records, Records { ..old records, slips: records.slips })
+  claim every other in old records.slips { other.id == slip.id or records.slips.has(other) }
+  claim if succeeds {
+    any saved in records.slips { saved == Slip { ..slip, number: saved.number } }
+  }
+
+  twin = records.slips.first_where(
+    other => other.id != slip.id
+      and other.company == slip.company
+      and other.number.key == slip.number.key
+  )
+  save_slip_as_spelled(edit records, Slip { ..slip, number: twin?.number else slip.number })
+}
+
+// Use `save_slip` for any slip that's new or changed. This is for reading saved records, whose
+// slips have to keep the spellings that they were saved with.
+pub fn save_slip_as_spelled(edit records: Records, slip: Slip) {
+  claim if fails { identical(records, old records) }
+  claim keeps_what_is_filed(old records, records)
+  claim if (old records).is_reviewable() { records.is_reviewable() }
+  claim succeeds == can_be_saved(slip, old records)
   claim if succeeds {
     any saved in records.slips { saved == Slip { ..slip, number: saved.number } }
   }
@@ -182,25 +207,6 @@ pub fn check_slip(slip: Slip) {
 }
 
 pub fn tidy_number(number: Str) -> SlipNumber { SlipNumber(unicode.upper(unicode.trim(number))) }
-
-// A number that's the same as another of the company's takes its spelling, so the repeat is plain.
-// This isn't part of `save_slip`, which has to leave saved records as they are when they're read.
-pub fn save_typed_slip(edit records: Records, slip: Slip) {
-  claim if fails { identical(records, old records) }
-  claim keeps_what_is_filed(old records, records)
-  claim identical(records, Records { ..old records, slips: records.slips })
-  claim every other in old records.slips { other.id == slip.id or records.slips.has(other) }
-  claim if succeeds {
-    any saved in records.slips { saved == Slip { ..slip, number: saved.number } }
-  }
-
-  twin = records.slips.first_where(
-    other => other.id != slip.id
-      and other.company == slip.company
-      and other.number.key == slip.number.key
-  )
-  save_slip(edit records, Slip { ..slip, number: twin?.number else slip.number })
-}
 
 pub fn remove_slip(edit records: Records, id: Int) {
   claim if fails { identical(records, old records) }

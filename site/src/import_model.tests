@@ -107,7 +107,7 @@ fn type_in(edit records: Records, line: Line) {
     :sale => :sale(trade)
     :split => :split(Ratio { new_shares: 2 + line.detail, old_shares: 1 })
     :dividend => {
-      edits.save_typed_slip(edit records, Slip {
+      edits.save_slip(edit records, Slip {
         id,
         company,
         number: SlipNumber(line.number()),

@@ -33,7 +33,7 @@ pub view SlipForm(id: Int, on.close) {
       account: account_named(unicode.trim(account)),
     }
 
-    state.change(it => edits.save_typed_slip(edit it, slip))
+    state.change(it => edits.save_slip(edit it, slip))
     on.close()
   }
 

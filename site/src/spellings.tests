@@ -122,8 +122,8 @@ fn enter(edit records: Records, door: Door, field: Field, text: Str, at: Int) {
     records.events.push(Event { ..records.events[0], id: 30 + at, company: company.id })
   }
 
-  if door == :form { return edits.save_typed_slip(edit records, slip) }
-  edits.save_slip(edit records, slip)
+  if door == :form { return edits.save_slip(edit records, slip) }
+  edits.save_slip_as_spelled(edit records, slip)
   records = read_records(json.encode(records)) else panic("they weren't read")
 }
 
