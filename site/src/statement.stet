@@ -9,7 +9,7 @@ import ./lots { Ratio, SplitTerm }
 import ./names
 import ./older_spellings
 import ./records { Company, Records }
-import ./sheet { BadRow, Column, Heading, Unusable, read_sheet }
+import ./sheet { BadRow, Column, Content, Heading, Unusable, read_sheet }
 import ./slips { Amount, Money, Slip }
 import ./treaties { Country, usual_settlement }
 
@@ -21,8 +21,48 @@ type Kind = purchase | sale | split | dividend
 type Cells { texts: Map<Column, Text> }
 type Fault { reason: Text }
 
+// Each new company and each row gets an id of its own, from `first_id` up.
+pub fn read_statement(text: Str, records: Records, first_id: Int) -> Statement fails Unusable {
+  sheet = read_sheet(text)
+  var ids = Ids(records, first_id), companies = Companies(records.companies)
+  var rows = List<Row>(), bad = List<BadRow>()
+  for row in sheet.rows {
+    entry = read_entry(row.content, edit companies, edit ids) catch fault {
+      bad.push(BadRow { number: row.number, reason: fault.reason })
+      continue
+    }
+
+    rows.push(Row { number: row.number, entry })
+  }
+
+  if not bad.is_empty() { fail Unusable.bad_rows(bad) }
+  Statement { new_companies: companies.added, rows, ignored: sheet.ignored }
+}
+
+fn read_entry(content: Content, edit companies: Companies, edit ids: Ids) -> Entry fails Fault {
+  cells = match content {
+    :cells(texts) => Cells { texts }
+    :unreadable(reason) => fail Fault { reason }
+  }
+
+  (name, country) = (cells.filled(:company), cells.country())
+  company = companies.find_or_add(name, country, edit ids)
+  if company.country != country {
+    fail Fault { reason: "{company.name} is in {company.country.label}, not {country.label}." }
+  }
+
+  cells.entry(ids.draw(), company) catch Refusal(refusal) { fail Fault { reason: refusal.message } }
+}
+
 // Gives out ids that no entry has.
 type Ids { next: Int, used: Set<Int> }
+
+fn Ids.new(records: Records, first: Int) -> Ids {
+  used = records.companies.map(it => it.id)
+    + records.events.map(it => it.id)
+    + records.slips.map(it => it.id)
+  Ids { next: first, used: Set.of(used) }
+}
 
 fn Ids.draw(edit self) -> Int {
   while @used.has(@next) { @next += 1 }
@@ -30,53 +70,28 @@ fn Ids.draw(edit self) -> Int {
   @next - 1
 }
 
-// Each new company and each row gets an id of its own, from `first_id` up.
-pub fn read_statement(text: Str, records: Records, first_id: Int) -> Statement fails Unusable {
-  used = records.companies.map(it => it.id)
-    + records.events.map(it => it.id)
-    + records.slips.map(it => it.id)
-  var ids = Ids { next: first_id, used: Set.of(used) }
+// The records' companies and those that the statement has added, by the keys of their names. Only
+// older records have several under one key.
+type Companies { by_key: Map<Text, List<Company>> = Map(), added: List<Company> = [] }
 
-  var namesakes = Map<Text, List<Company>>()
-  for company in records.companies {
-    namesakes.get_or_insert(names.key_of(company.name), []).push(company)
+fn Companies.new(saved: [Company]) -> Companies {
+  var companies = Companies {}
+  for company in saved {
+    companies.by_key.get_or_insert(names.key_of(company.name), []).push(company)
   }
 
-  sheet = read_sheet(text)
-  var new_companies = List<Company>(), rows = List<Row>(), bad = List<BadRow>()
-  for row in sheet.rows {
-    {
-      cells = match row.content {
-        :cells(texts) => Cells { texts }
-        :unreadable(reason) => fail Fault { reason }
-      }
+  companies
+}
 
-      (name, country) = (cells.filled(:company), cells.country())
-      edit known = namesakes.get_or_insert(names.key_of(name), [])
-      if known.is_empty() {
-        known.push(Company { id: ids.draw(), name, country })
-        new_companies.push(known[0])
-      }
-
-      company = older_spellings.company_meant(name, known)
-      if company.country != country {
-        fail Fault { reason: "{company.name} is in {company.country.label}, not {country.label}." }
-      }
-
-      rows.push(Row { number: row.number, entry: cells.entry(ids.draw(), company) })
-    } catch problem {
-      bad.push(BadRow {
-        number: row.number,
-        reason: match problem {
-          Fault(fault) => fault.reason
-          Refusal(refusal) => refusal.message
-        },
-      })
-    }
+fn Companies.find_or_add(edit self, name: Str, country: Country, edit ids: Ids) -> Company {
+  edit namesakes = @by_key.get_or_insert(names.key_of(name), [])
+  if namesakes.is_empty() {
+    company = Company { id: ids.draw(), name, country }
+    namesakes.push(company)
+    @added.push(company)
   }
 
-  if not bad.is_empty() { fail Unusable.bad_rows(bad) }
-  Statement { new_companies, rows, ignored: sheet.ignored }
+  older_spellings.company_meant(name, namesakes)
 }
 
 fn Cells.entry(self, id: Int, company: Company) -> Entry {
