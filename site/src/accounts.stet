@@ -1,10 +1,12 @@
 // The custody account that a slip's dividend was paid into.
 import unicode
 import ./names
+import ./older_spellings
 
-// Slips are compared in pairs, so the key is worked out once. Only the name is saved.
-pub type Account { pub readonly name: Text, key: Text }
+// Slips are compared in pairs, so the keys are worked out once. Only the name is saved.
+pub type Account { pub readonly name: Text, key: Text, pub readonly older_key: Text }
   claim not names.looks_blank(@name) and @key == key_in_capitals(@name)
+  claim @older_key == older_spellings.account_key(@name)
 
 pub Account is Shown, FromText {
   fn text(self) -> Text { @name }
@@ -19,7 +21,7 @@ pub fn account_named(name: Str) -> Account? {
   claim if names.looks_blank(name) { result is none } else { result?.name == name }
 
   if names.looks_blank(name) { return none }
-  Account { name, key: key_in_capitals(name) }
+  Account { name, key: key_in_capitals(name), older_key: older_spellings.account_key(name) }
 }
 
 pub fn is_same_account(a: Account, b: Account) -> Bool {

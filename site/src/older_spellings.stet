@@ -13,7 +13,6 @@
 // Everything else goes by today's rule, which is `names.key_of`. That includes every comparison
 // with a slip that isn't filed, so no new filing can have such a pair.
 import unicode
-import ./accounts { Account }
 import ./assessment { Line }
 import ./claims { Claim }
 import ./names
@@ -31,15 +30,12 @@ pub fn is_same_payment(a: Slip, b: Slip) -> Bool {
 }
 
 fn name_two_accounts(a: Slip, b: Slip) -> Bool {
-  a.account is some(one) and b.account is some(other) and not is_same_account(one, other)
+  a.account is some(one) and b.account is some(other) and one.older_key != other.older_key
 }
 
-// Today's keys are at hand and settle nearly every pair, so the older ones are seldom worked out.
-fn is_same_account(a: Account, b: Account) -> Bool {
-  claim result == (key_of(unicode.upper(a.name)) == key_of(unicode.upper(b.name)))
-
-  accounts.is_same_account(a, b) and key_of(unicode.upper(a.name)) == key_of(unicode.upper(b.name))
-}
+// An account carries this. Saved filings are checked as they're read, where nothing may panic, and
+// working out a key isn't proved not to.
+pub fn account_key(name: Str) -> Text { key_of(unicode.upper(name)) }
 
 fn key_of(name: Str) -> Text { names.key_with_each_i(name) }
 
