@@ -2,7 +2,7 @@ import json
 import test_tabs { css, open_tab }
 import ./helpers { home, june_slip, records_with }
 import ./history { Event }
-import ./page_helpers { add_slip, file_shown_claim }
+import ./page_helpers { add_slip, draft_of, file_shown_claim }
 import ./records { Company }
 import ./slips { Slip }
 
@@ -42,6 +42,41 @@ test "a new customer goes from empty screens to a claim" {
   tab.click("Overview")
   expect tab.texts(css(".amount")) == ["200.00 ALK"]
   expect tab.texts(css("h1")) == ["You can reclaim about 176.00 DMP"]
+}
+
+test "the README's first claim comes out as it says" {
+  tab = open_tab("/")
+  tab.click("Start my own")
+  tab.click("Replace everything")
+  tab.click("You")
+  tab.click("Add a residence")
+  tab.type("Country", "Brevia")
+  tab.type("Resident since", "2020-01-01")
+  tab.click("Save")
+
+  tab.click("Shares")
+  tab.click("Add a company")
+  tab.type("Company name", "Alder")
+  tab.type("Based in", "Aldmark")
+  tab.click("Save")
+  tab.click("Add a purchase")
+  tab.type("Number of shares", "100")
+  tab.type("Trade date", "2026-01-05")
+  tab.click("Save")
+
+  tab.click("Slips")
+  add_slip(
+    tab,
+    company: "Alder (ALK)",
+    number: "A-1",
+    qualifying_day: "2026-06-01",
+    paid_on: "2026-06-10",
+    shares: "100",
+    gross: "1000",
+    withheld: "350",
+  )
+  expect draft_of(tab, "aldmark") == ["200.00 ALK", "1 payment"]
+  expect tab.texts(css(".due")) == ["Send by Dec 31, 2029"]
 }
 
 test "removing an entry removes no other, however alike they are" {
