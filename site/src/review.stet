@@ -8,7 +8,7 @@ import ./records { Company, Records }
 import ./register { Filing, Register }
 import ./review_specs {
   cents_due, claimed_before, comes_first, each_payment_is_open_once, has_true_standing,
-  is_backed_by, is_open, no_days_differ,
+  is_backed_by, is_open, is_unfiled, no_days_differ, was_sent,
 }
 import ./slips { Slip, days_differ, is_same_payment, share_a_holding }
 import ./treaties { deadline }
@@ -52,7 +52,7 @@ pub fn Finding.claimable(self) -> Line? {
 // The slip that counts for a payment is the one that was filed, or else the first that was entered.
 fn standing_of(records: Records, at: Int, company: Company, today: time.Date) -> Standing {
   slip = records.slips[at]
-  if filed_line_for(slip, records.register) is some(line) {
+  if filed_line_for(slip, records) is some(line) {
     return if line.slip.id == slip.id { :filed(line) } else { :repeats(line.slip) }
   }
 
@@ -67,7 +67,11 @@ fn standing_of(records: Records, at: Int, company: Company, today: time.Date) ->
 }
 
 // Older records may have filed one payment by two slips, and each of those then finds its own line.
-fn filed_line_for(slip: Slip, register: Register) -> Line? {
+fn filed_line_for(slip: Slip, records: Records) -> Line? {
+  claim (result is none) == is_unfiled(records, slip)
+  claim if result is some(line) { is_same_payment(line.slip, slip) and was_sent(records, line) }
+
+  register = records.register
   own = register.find_line(filed => filed.id == slip.id and is_same_payment(filed, slip))
   (own else register.find_line(filed => is_same_payment(filed, slip)))?.line
 }

@@ -22,7 +22,11 @@ pub spec fn is_backed_by(records: Records, source: Country, line: Line) -> Bool 
     and has_true_refund(line, source, records.residences)
 }
 
-spec fn is_unfiled(records: Records, slip: Slip) -> Bool {
+pub spec fn was_sent(records: Records, line: Line) -> Bool {
+  any filing in records.register.filings { filing.sent.lines.has(line) }
+}
+
+pub spec fn is_unfiled(records: Records, slip: Slip) -> Bool {
   every filing in records.register.filings {
     every line in filing.sent.lines { not is_same_payment(line.slip, slip) }
   }
@@ -97,9 +101,8 @@ pub spec fn has_true_standing(
     :repeats(other) => is_same_payment(other, slip)
       and (records.slips[..at].has(other)
         or (other.id != slip.id and not is_unfiled(records, slip)))
-    :filed(sent) => sent.slip.id == slip.id
-      and is_same_payment(sent.slip, slip)
-      and any filing in records.register.filings { filing.sent.lines.has(sent) }
+    :filed(sent) =>
+      sent.slip.id == slip.id and is_same_payment(sent.slip, slip) and was_sent(records, sent)
   }
 }
 
